@@ -1,0 +1,163 @@
+// Chains of support. A joint says that one thing holds a piece up, and a chain is a run of joints
+// that ends at the ledge or a peg. This module knows nothing about shapes.
+
+// A character cell, counted from the top left of the scene.
+pub data Cell { column: Int, row: Int }
+
+pub type Holder = ledge | peg(Cell) | piece(Size)
+
+// Slack is how much a joint gives in the wind. It adds up along a chain.
+pub table Grip | slack: Int | phrase: Str {
+  hooked       | 1          | "hooked on"
+  tied         | 1          | "tied to"
+  resting      | 2          | "resting on"
+  leaning      | 3          | "leaning on"
+}
+
+pub data Joint { piece: Size, holder: Holder, grip: Grip }
+
+// The first joint of a piece's tightest chain, and the slack of that whole chain.
+pub data Link { joint: Joint, slack: Int }
+
+// The ledge is smooth, so a chain that ends there gives more than one that ends at a peg.
+const ledge_slack = 3
+
+const perfect_hold = 13
+const max_bracing = 3
+
+// Whether `chain` leads from `piece` to the ledge or a peg, by these joints alone.
+pub spec fn is_chain(joints: [Joint], piece: Int, chain: [Joint]) -> Bool {
+  first = chain.first() else return false
+  joints.has(first) and first.piece == piece and match first.holder {
+    :piece(next) => is_chain(joints, next, chain[1..])
+    :ledge | :peg(_) => chain.size == 1
+  }
+}
+
+pub spec fn is_linked(links: [Link?], piece: Int) -> Bool {
+  0 <= piece < links.size and links[piece] is not none
+}
+
+pub spec fn is_firm(links: [Link?], holder: Holder) -> Bool {
+  if holder is :piece(piece) { is_linked(links, piece) } else { true }
+}
+
+// Each link is a real joint, to something that's nearer to the wall. So links never go in a circle.
+pub spec fn is_grounded(joints: [Joint], links: [Link?]) -> Bool {
+  every piece in 0..links.size {
+    if links[piece] is some(link) {
+      joints.has(link.joint)
+        and link.joint.piece == piece
+        and link.slack > 0
+        and if link.joint.holder is :piece(next) {
+          next < links.size and links[next] is some(below) and below.slack < link.slack
+        }
+    }
+  }
+}
+
+// No piece with a joint to something firm has been overlooked.
+pub spec fn is_complete(joints: [Joint], links: [Link?]) -> Bool {
+  every joint in joints {
+    if is_firm(links, joint.holder) { is_linked(links, joint.piece) }
+  }
+}
+
+// Returns the slack of the tightest chain that starts with this joint, or none if there isn't one.
+fn slack_through(links: [Link?], holder: Holder, grip: Grip) -> Int? {
+  match holder {
+    :ledge => ledge_slack + grip.slack
+    :peg(_) => grip.slack
+    :piece(piece) => (try links[piece]).slack + grip.slack
+  }
+}
+
+// Returns a link for each of `count` pieces, or none for a piece that has no chain.
+pub fn find_links(count: Size, joints: [Joint]) -> List<Link?> {
+  claim result.size == count
+  claim is_grounded(joints, result)
+  claim is_complete(joints, result)
+
+  var links: List<Link?> = List.filled(count, none)
+  loop {
+    invariant links.size == count and is_grounded(joints, links)
+
+    var is_settled = true
+    for at, joint in joints {
+      invariant links.size == count and is_grounded(joints, links)
+      invariant if is_settled { is_complete(joints[..at], links) }
+
+      slack = slack_through(links, joint.holder, joint.grip) else continue
+      if links[joint.piece] is some(known) and known.slack <= slack { continue }
+      links[joint.piece] = Link { joint, slack }
+      is_settled = false
+    }
+
+    if is_settled { return links }
+  }
+}
+
+// Returns the tightest chain from a piece to the wall, which is empty if it has none.
+pub fn chain_from(links: [Link?], piece: Size) -> List<Joint> {
+  var chain = List<Joint>(), next = piece
+  while links[next] is some(link) {
+    chain.push(link.joint)
+    :piece(holder) = link.joint.holder else break
+    next = holder
+  }
+
+  chain
+}
+
+// Returns the strongest pull that a piece with these joints can stand, which is 0 only if none of
+// them leads to the wall. Its tightest chain counts most, and each further joint braces it a
+// little.
+pub fn hold(links: [Link?], joints: [Joint]) -> Int {
+  slacks = joints.filter_map(joint => slack_through(links, joint.holder, joint.grip))
+  tightest = slacks.min() else return 0
+  max(perfect_hold - tightest, 1) + min(slacks.size - 1, max_bracing)
+}
+
+// The chain that the links spell out.
+pub spec fn linked_chain(links: [Link?], piece: Int) -> [Joint] {
+  decreases if is_linked(links, piece) and links[piece] is some(link) {
+    max(link.slack, 0)
+  } else {
+    0
+  }
+
+  if not is_linked(links, piece) { return [] }
+  link = links[piece] else return []
+  if link.joint.holder is :piece(next)
+      and next < links.size
+      and links[next] is some(below)
+      and 0 <= below.slack < link.slack {
+    [link.joint] + linked_chain(links, next)
+  } else {
+    [link.joint]
+  }
+}
+
+pub proof fn a_linked_piece_has_a_chain(joints: [Joint], links: [Link?], piece: Int) {
+  require is_grounded(joints, links), is_linked(links, piece)
+  claim is_chain(joints, piece, linked_chain(links, piece))
+  decreases if links[piece] is some(link) { link.slack } else { 0 }
+
+  if links[piece] is some(link) and link.joint.holder is :piece(next) {
+    a_linked_piece_has_a_chain(joints, links, next)
+  }
+}
+
+pub proof fn a_piece_with_a_chain_is_linked(
+  joints: [Joint],
+  links: [Link?],
+  piece: Int,
+  chain: [Joint],
+) {
+  require is_complete(joints, links), is_chain(joints, piece, chain)
+  claim is_linked(links, piece)
+
+  if chain[0].holder is :piece(next) {
+    a_piece_with_a_chain_is_linked(joints, links, next, chain[1..])
+  }
+}
