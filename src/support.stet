@@ -161,3 +161,40 @@ pub proof fn a_piece_with_a_chain_is_linked(
     a_piece_with_a_chain_is_linked(joints, links, next, chain[1..])
   }
 }
+
+pub proof fn chains_are_linked(joints: [Joint], links: [Link?]) {
+  require is_complete(joints, links)
+  claim every piece in 0..links.size {
+    every chain: List<Joint> {
+      if is_chain(joints, piece, chain) { is_linked(links, piece) }
+    }
+  } by {
+    a_piece_with_a_chain_is_linked(joints, links, piece, chain)
+  }
+}
+
+// Adding joints takes no piece's support away.
+pub proof fn links_survive(joints: [Joint], links: [Link?], more: [Joint], later: [Link?]) {
+  require is_grounded(joints, links), is_complete(more, later)
+  require every joint in joints { more.has(joint) }
+  claim every piece in 0..links.size {
+    if is_linked(links, piece) { is_linked(later, piece) }
+  }
+
+  prove every piece in 0..links.size {
+    if is_linked(links, piece) { is_linked(later, piece) }
+  } by {
+    link_survives(joints, links, more, later, piece)
+  }
+}
+
+proof fn link_survives(joints: [Joint], links: [Link?], more: [Joint], later: [Link?], piece: Int) {
+  require is_grounded(joints, links), is_complete(more, later), is_linked(links, piece)
+  require every joint in joints { more.has(joint) }
+  claim is_linked(later, piece)
+  decreases if links[piece] is some(link) { link.slack } else { 0 }
+
+  if links[piece] is some(link) and link.joint.holder is :piece(next) {
+    link_survives(joints, links, more, later, next)
+  }
+}
