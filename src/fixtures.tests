@@ -1,0 +1,34 @@
+// Small nests for tests, built by hand.
+import ./nest { Nest }
+import ./shape { Dot, Kind, Pose }
+import ./support { Cell }
+import ./wall { Ledge }
+
+// This is at dot (70, 25).
+pub const peg = Cell { column: 35, row: 6 }
+
+pub fn pose(x: Int, y: Int, to_x: Int, to_y: Int) -> Pose {
+  Pose { from: Dot { x, y }, to: Dot { x: to_x, y: to_y } }
+}
+
+// The ledge runs from dot 24 to dot 41.
+pub fn bare_nest() -> Nest { Nest(Ledge { first: 12, last: 20 }) }
+
+// Has a crow bring a new piece, and try these positions.
+pub fn bring(edit site: Nest, kind: Kind, tried: [Pose]) {
+  piece = site.pieces.all.size
+  _ = site.pieces.leave(kind, 60)
+  site.pieces.pick_up(piece, :hen)
+  site.keep_best(piece, tried, 20)
+}
+
+// A hanger on the peg, a second one hooked on that, and a twig that rests on the second, across the
+// floor of the cup.
+pub fn hanging_nest() -> Nest {
+  var site = bare_nest()
+  site.fix_peg(peg) catch _ { panic("the peg was refused") }
+  bring(edit site, :hanger, [pose(70, 25, 66, 34)])
+  bring(edit site, :hanger, [pose(59, 31, 54, 40)])
+  bring(edit site, :twig, [pose(51, 35, 38, 35)])
+  site
+}

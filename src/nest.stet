@@ -1,0 +1,128 @@
+// The nest on its wall: the pegs that the player fixes, and the pieces that the crows work in.
+import ./contact { Surroundings }
+import ./pieces { Pieces, Spot, street_length }
+import ./shape { Body, Dot, Pose }
+import ./support { Cell, Holder }
+import ./wall { Ledge }
+
+pub const peg_supply = 3
+
+// A mark counts as built once this many dots are near it.
+const built_thickness = 10
+
+pub type Nest { pub readonly ledge: Ledge, pub readonly pegs: List<Cell> = [], pub pieces: Pieces }
+  // There are only a few pegs, and none is where the crows build.
+  claim @pegs.size <= peg_supply and every peg in @pegs { not wall.is_in_site(peg) }
+
+pub table PegRefusal | message: Str {
+  off_the_wall       | "That isn't on the wall."
+  in_the_nest        | "You can't put anything in their nest."
+  taken              | "There's something there already."
+  none_left          | "You have no pegs left, but you can pull one out."
+}
+
+pub fn Nest.new(ledge: Ledge) -> Nest { Nest { ledge, pieces: Pieces.new() } }
+
+pub fn Nest.surroundings(self) -> Surroundings {
+  var bodies = List<(Size, Body)>()
+  for at, piece in @pieces.all {
+    if piece.place is :nest(pose) { bodies.push((at, Body(piece.kind, pose))) }
+  }
+
+  Surroundings { ledge: @ledge, pegs: @pegs, bodies }
+}
+
+// Returns the piece that shows in this cell.
+pub fn Nest.piece_at(self, cell: Cell) -> Size? {
+  @surroundings().bodies.last_where(((_, body)) => body.dots.any(dot => dot.cell() == cell))?.0
+}
+
+// Returns how many dots of the nest are near each of the wall's marks.
+pub fn Nest.thickness(self) -> List<Int> {
+  dots = @surroundings().bodies.flat_map(((_, body)) => body.dots)
+  wall.marks.map(mark => dots.count(dot => dot.distance(mark) <= 3))
+}
+
+pub fn Nest.built_marks(self) -> Int { @thickness().count(dots => dots >= built_thickness) }
+
+pub fn Nest.peg_refusal(self, cell: Cell) -> PegRefusal? {
+  if not wall.is_on_wall(cell) { return :off_the_wall }
+  if @ledge.covers(cell) or @pegs.has(cell) { return :taken }
+  if wall.is_in_site(cell) or @piece_at(cell) is not none { return :in_the_nest }
+  if @pegs.size >= peg_supply { :none_left } else { none }
+}
+
+// A new peg holds nothing until a crow uses it.
+pub fn Nest.fix_peg(edit self, cell: Cell) {
+  claim identical(@pieces, old @pieces)
+  claim @pegs == if succeeds { old @pegs + [cell] } else { old @pegs }
+
+  if @peg_refusal(cell) is some(refusal) { fail refusal }
+  @pegs.push(cell)
+}
+
+pub fn Nest.pull_peg(edit self, cell: Cell) {
+  @pegs.retain(peg => peg != cell)
+  @tear_out([:peg(cell)], 0)
+}
+
+// What falls is carried about `drift` columns along the street.
+pub fn Nest.tear_out(edit self, gone: [Holder], drift: Int) {
+  landings = List.filled_by(@pieces.all.size, at => {
+    start = if @pieces.all[at].place is :nest(pose) { pose.middle() } else { wall.heart }
+    within_street(start.cell().column + drift + drift * (at % 4) / 2)
+  })
+
+  @pieces.tear_out(gone, landings)
+}
+
+// There's a wall at each end of the street, which stops whatever gets that far.
+pub fn within_street(column: Int) -> Spot { column.clamp(0, street_length - 1) }
+
+// Returns how firmly a piece would be held in this position, or 0 if it wouldn't stay there.
+pub fn Nest.hold_at(self, piece: Size, pose: Pose) -> Int {
+  around = @surroundings()
+  body = Body(@pieces.all[piece].kind, pose)
+  if not around.has_room_for(body) { return 0 }
+  support.hold(@pieces.links, around.joints_under(piece, body))
+}
+
+// Returns the position of the greatest hold, the earliest in a tie, or none if nothing holds.
+pub fn best_of(holds: [Int]) -> Size? {
+  claim (result is none) == every hold in holds { hold <= 0 }
+  claim if result is some(best) {
+    best < holds.size and holds[best] > 0 and every hold in holds { hold <= holds[best] }
+  }
+
+  best = try holds.find_max_by(hold => hold)
+  if holds[best] > 0 { best } else { none }
+}
+
+// Ends a crow's work on the piece in its beak. The positions are all judged now, since a gust or
+// the other crow may have changed the nest while it tried them.
+pub fn Nest.keep_best(edit self, piece: Size, tried: [Pose], landing: Spot) {
+  require piece < @pieces.all.size and @pieces.all[piece].place is :beak(_)
+  claim @pieces.all.size == old @pieces.all.size
+  claim match @pieces.all[piece].place {
+    :nest(kept) => tried.has(kept) and (old self).hold_at(piece, kept) > 0 and every pose in tried {
+      (old self).hold_at(piece, pose) <= (old self).hold_at(piece, kept)
+    }
+    :street(_) => every pose in tried { (old self).hold_at(piece, pose) <= 0 }
+    :beak(_) => false
+  }
+
+  // Building never knocks another piece out of its place.
+  claim every at, other in old @pieces.all { at == piece or @pieces.all[at] == other }
+
+  best = best_of(tried.map(pose => @hold_at(piece, pose))) else return @pieces.drop(piece, landing)
+  around = @surroundings()
+  body = Body(@pieces.all[piece].kind, tried[best])
+
+  // allow(slow-guard): a piece has only a few joints, and they're checked once for each trip.
+  @pieces.weave(
+    piece,
+    tried[best],
+    around.joints_under(piece, body),
+    around.joints_over(piece, body),
+  )
+}
