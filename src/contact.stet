@@ -36,6 +36,11 @@ fn Surroundings.holders(self) -> List<(Holder, List<Dot>)> {
   found
 }
 
+// Whether anything would take some of this piece's weight, even if it then tipped off.
+pub fn Surroundings.is_touched_by(self, body: Body) -> Bool {
+  @holders().any(((holder, dots)) => grip_on(body, holder, dots) is not none)
+}
+
 // Returns the joints that would hold this piece up, or no joints if it would tip off them.
 pub fn Surroundings.joints_under(self, piece: Size, body: Body) -> List<Joint> {
   var joints = List<Joint>(), props = List<Int>()
