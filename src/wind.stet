@@ -1,0 +1,57 @@
+// The spring's gales, and what a gust does to the nest.
+import random { Rng }
+import ./nest { Nest }
+import ./shape { Body }
+import ./support { Holder }
+
+// Where a wind comes from. `heading` is the way that it blows along the street.
+pub table Side | heading: Int {
+  west         | 1
+  east         | -1
+}
+
+pub data Gust { from: Side, force: Int }
+
+// A gale lasts for one day, and `peak` is its strongest gust.
+pub data Gale { day: Int, peak: Gust }
+
+// How much less a gust pulls on a piece that's behind others.
+const shelter = 3
+
+// A piece is exposed if it's the first that the wind meets on this many rows of dots.
+const exposed_rows = 2
+
+// The gales come on the same days each spring, and get worse.
+pub fn forecast(edit rng: Rng) -> List<Gale> {
+  var gales = List<Gale>()
+  for (day, force) in [(5, 8), (9, 10), (13, 11), (16, 12), (19, 13)] {
+    from: Side = if rng.chance(0.5) { :west } else { :east }
+    gales.push(Gale { day, peak: Gust { from, force } })
+  }
+
+  gales
+}
+
+fn is_exposed(body: Body, bodies: [(Size, Body)], from: Side) -> Bool {
+  leading = body.dots.filter(dot => {
+    bodies.all(((_, other)) => {
+      other.dots.all(ahead => ahead.y != dot.y or (dot.x - ahead.x) * from.heading <= 0)
+    })
+  })
+
+  leading.size >= exposed_rows
+}
+
+// Returns the pieces that this gust pulls on harder than they're held.
+pub fn Gust.strips(self, site: Nest) -> List<Holder> {
+  bodies = site.surroundings().bodies
+  var stripped = List<Holder>()
+  for (piece, body) in bodies {
+    pull = if is_exposed(body, bodies, @from) { @force } else { @force - shelter }
+    if pull > site.pieces.hold(piece) { stripped.push(:piece(piece)) }
+  }
+
+  stripped
+}
+
+pub fn Gust.blow(self, edit site: Nest) { site.tear_out(@strips(site), @from.heading * @force) }
