@@ -1,4 +1,6 @@
-// Small nests for tests, built by hand.
+// Nests for tests.
+import random
+import ./instinct { positions_to_try, tries_per_piece }
 import ./nest { Nest }
 import ./shape { Dot, Kind, Pose }
 import ./support { Cell }
@@ -32,3 +34,25 @@ pub fn hanging_nest() -> Nest {
   bring(edit site, :twig, [pose(51, 35, 38, 35)])
   site
 }
+
+// Has a crow bring every piece once, hangers first. Each has to end up held just as well as its
+// best try promised.
+pub fn build(seed: Int, pegs: [(Int, Int)]) -> Nest {
+  var site = bare_nest(), rng = random.new(seed)
+  for (column, row) in pegs { site.fix_peg(Cell { column, row }) }
+  for kind in Kind.all {
+    while site.pieces.leave(kind, 60) {
+      piece = site.pieces.all.size - 1
+      site.pieces.pick_up(piece, :hen)
+      tried = positions_to_try(site, piece, edit rng)
+      expect tried.size == tries_per_piece
+      promised = tried.map(pose => site.hold_at(piece, pose)).max()
+      site.keep_best(piece, tried, 20)
+      expect site.pieces.hold(piece) == promised
+    }
+  }
+
+  site
+}
+
+pub const good_pegs = [(9, 5), (35, 5), (28, 11)]
