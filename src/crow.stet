@@ -1,0 +1,115 @@
+// One crow's round: look for a piece, fetch it, try it in several positions, and keep it or drop
+// it.
+import random { Rng }
+import ./instinct
+import ./nest { Nest, within_street }
+import ./pieces { Bird, Spot, street_length }
+import ./shape { Dot, Pose }
+import ./street { ground_row }
+import ./wall
+
+// These are in dots, and in ticks of the season's clock.
+const speed = 3
+const sight = 44
+const search_height = 52
+const ticks_per_try = 5
+
+pub type Errand =
+  | resting(ticks: Int)
+  | searching(goal: Dot)
+  | fetching(piece: Size)
+  | carrying
+  | trying(poses: List<Pose>, ticks: Int)
+
+// `at` is where its beak is, and `facing` is 1 for east and -1 for west.
+pub data Crow { bird: Bird, at: Dot, facing: Int = -1, errand: Errand }
+
+// How a crow finished with a piece.
+pub data Outcome { bird: Bird, piece: Size, last_pose: Pose }
+
+// The hen watches from the street lamp, and her mate from the tree.
+pub table perch(bird: Bird) -> Dot {
+  :hen  => Dot { x: 116, y: 34 }
+  :cock => Dot { x: 138, y: 22 }
+}
+
+pub fn Crow.new(bird: Bird) -> Crow { Crow { bird, at: perch(bird), errand: :resting(10) } }
+
+pub fn on_the_ground(spot: Spot) -> Dot { Dot { x: spot * 2, y: ground_row * 4 } }
+
+// Returns the positions that it has tried so far, ending with the one that it's trying now.
+pub fn Crow.tried(self) -> List<Pose> {
+  :trying(poses, ticks) = @errand else return []
+  copy poses[..ticks / ticks_per_try + 1]
+}
+
+// Returns true once it's there.
+fn Crow.fly_to(edit self, goal: Dot) -> Bool {
+  distance = @at.distance(goal)
+  if goal.x != @at.x { @facing = (goal.x - @at.x).sign() }
+  @at = if distance <= speed { goal } else { @at.toward(goal, speed, distance) }
+  @at == goal
+}
+
+// Sets off toward the far end of the street.
+fn Crow.start_search(edit self) {
+  @errand = :searching(Dot { x: if @at.x > street_length { 20 } else { 140 }, y: search_height })
+}
+
+// The nearer a piece is, the likelier it is to catch a crow's eye.
+fn Crow.notice(self, findable: [(Size, Spot)], edit rng: Rng) -> Size? {
+  weights = findable.map(((_, spot)) => {
+    distance = @at.distance(on_the_ground(spot))
+    if distance <= sight { 1.0 / F64(distance + 1).powi(2) } else { 0.0 }
+  })
+
+  findable[try rng.weighted(weights)].0
+}
+
+// Takes one tick's turn. `findable` has the pieces in the street that it may go for.
+pub fn Crow.act(edit self, edit site: Nest, findable: [(Size, Spot)], edit rng: Rng) -> Outcome? {
+  match copy @errand {
+    :resting(ticks) => if @fly_to(perch(@bird)) {
+      if ticks > 0 { @errand = :resting(ticks - 1) } else { @start_search() }
+    }
+    :searching(goal) => if @notice(findable, edit rng) is some(piece) {
+      @errand = :fetching(piece)
+    } else if @fly_to(goal) {
+      @errand = :resting(if findable.is_empty() { rng.between(15, 45) } else { 0 })
+    }
+    :fetching(piece) => @fetch(edit site, piece, findable)
+    :carrying => if @fly_to(wall.heart) {
+      @errand = :trying(instinct.positions_to_try(site, @load(site), edit rng), 0)
+    }
+    :trying(poses, ticks) => return @work(edit site, poses, ticks)
+  }
+
+  none
+}
+
+fn Crow.load(self, site: Nest) -> Size {
+  site.pieces.carried_by(@bird) else panic("only a crow takes a piece out of its beak")
+}
+
+fn Crow.fetch(edit self, edit site: Nest, piece: Size, findable: [(Size, Spot)]) {
+  (_, spot) = findable.first_where(((each, _)) => each == piece) else return @start_search()
+  if not @fly_to(on_the_ground(spot)) { return }
+  site.pieces.pick_up(piece, @bird)
+  @errand = :carrying
+}
+
+fn Crow.work(edit self, edit site: Nest, poses: [Pose], ticks: Int) -> Outcome? {
+  pose = poses[ticks / ticks_per_try]
+  if ticks + 1 < poses.size * ticks_per_try {
+    // It leans in from the cup's side, so that it doesn't hide the piece.
+    _ = @fly_to(pose.middle().toward(wall.heart.moved(0, -8), 2, 3))
+    @facing = if pose.middle().x < wall.heart.x { -1 } else { 1 }
+    @errand = :trying(poses, ticks + 1)
+    return none
+  }
+
+  piece = @load(site)
+  site.keep_best(piece, poses, within_street(pose.middle().cell().column))
+  @start_search()
+  Outcome { bird: @bird, piece, last_pose: pose }
+}
