@@ -13,6 +13,8 @@ const speed = 3
 const sight = 44
 const search_height = 52
 const ticks_per_try = 5
+const ticks_to_lay = 12
+const seat = wall.heart.moved(-6, 6)
 
 pub type Errand =
   | resting(ticks: Int)
@@ -20,6 +22,7 @@ pub type Errand =
   | fetching(piece: Size)
   | carrying
   | trying(poses: List<Pose>, ticks: Int)
+  | sitting(ticks: Int)
 
 // `at` is where its beak is, and `facing` is 1 for east and -1 for west.
 pub data Crow { bird: Bird, at: Dot, facing: Int = -1, errand: Errand }
@@ -42,6 +45,12 @@ pub fn Crow.tried(self) -> List<Pose> {
   :trying(poses, ticks) = @errand else return []
   copy poses[..ticks / ticks_per_try + 1]
 }
+
+pub fn Crow.is_idle(self) -> Bool { @errand is :resting(_) | :searching(_) }
+
+pub fn Crow.go_and_sit(edit self) { @errand = :sitting(ticks_to_lay) }
+
+pub fn Crow.has_sat(self) -> Bool { @errand == :sitting(0) }
 
 // Returns true once it's there.
 fn Crow.fly_to(edit self, goal: Dot) -> Bool {
@@ -82,6 +91,9 @@ pub fn Crow.act(edit self, edit site: Nest, findable: [(Size, Spot)], edit rng: 
       @errand = :trying(instinct.positions_to_try(site, @load(site), edit rng), 0)
     }
     :trying(poses, ticks) => return @work(edit site, poses, ticks)
+    :sitting(ticks) => if @fly_to(seat) {
+      if ticks > 0 { @errand = :sitting(ticks - 1) } else { @start_search() }
+    }
   }
 
   none
@@ -94,6 +106,8 @@ fn Crow.load(self, site: Nest) -> Size {
 fn Crow.fetch(edit self, edit site: Nest, piece: Size, findable: [(Size, Spot)]) {
   (_, spot) = findable.first_where(((each, _)) => each == piece) else return @start_search()
   if not @fly_to(on_the_ground(spot)) { return }
+
+  // allow(slow-guard): it looks through three dozen pieces, once for each trip.
   site.pieces.pick_up(piece, @bird)
   @errand = :carrying
 }

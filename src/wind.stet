@@ -24,7 +24,7 @@ const exposed_rows = 2
 // The gales come on the same days each spring, and get worse.
 pub fn forecast(edit rng: Rng) -> List<Gale> {
   var gales = List<Gale>()
-  for (day, force) in [(5, 8), (9, 10), (13, 11), (16, 12), (19, 13)] {
+  for (day, force) in [(5, 8), (9, 11), (13, 13), (16, 14), (19, 15)] {
     from: Side = if rng.chance(0.5) { :west } else { :east }
     gales.push(Gale { day, peak: Gust { from, force } })
   }

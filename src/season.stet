@@ -1,0 +1,240 @@
+// One spring, a tick at a time: the calendar, the crows, the wind and the player's few moves.
+import random { Rng }
+import ./crow { Crow, Outcome }
+import ./eggs { Clutch }
+import ./nest { Nest, within_street }
+import ./pieces { Bird, Piece, Spot }
+import ./shape { Kind, Pose }
+import ./street { Street }
+import ./support { Cell }
+import ./wall
+import ./wind { Gale, Gust }
+
+pub const ticks_per_day = 120
+pub const first_laying_day = 6
+pub const last_laying_day = 12
+pub const hatching_day = 20
+
+pub const ticks_to_fall = 12
+
+// Crows ignore a piece for this long after one of them has given up on it.
+const ticks_shunned = 100
+
+const kick_distance = 6
+
+pub type Ending = hatched(chicks: Size) | no_eggs | eggs_lost
+
+pub type News =
+  | kept(Bird, piece: Size)
+  | dropped(Bird, piece: Size)
+  | gusted(Gust, pieces: Int, eggs: Int)
+  | unpegged(pieces: Int, eggs: Int)
+  | laid
+
+pub type Faller = piece(Size, from: Pose) | egg(from: Cell)
+
+// Something that was seen to fall at tick `since`. By the rules it's in the street from then on.
+pub data Fall { what: Faller, since: Int }
+
+pub type Season {
+  pub readonly site: Nest,
+  pub readonly gales: List<Gale>,
+  pub readonly street: Street = Street {},
+  pub readonly crows: List<Crow>,
+  pub readonly clutch: Clutch,
+  pub readonly ticks: Int = 0,
+  pub readonly falls: List<Fall> = [],
+  // The latest gust, and the tick at which it struck.
+  pub readonly gust: (Gust, Int)? = none,
+  pub readonly ending: Ending? = none,
+  last_egg_day: Int = 0,
+  shunned_until: Map<Size, Int> = Map(),
+  rng: Rng,
+}
+
+pub fn Season.new(seed: Int) -> Season {
+  var rng = random.new(seed)
+  site = Nest(wall.awkward_ledge(edit rng))
+  gales = wind.forecast(edit rng)
+  Season { site, gales, crows: Bird.all.map(bird => Crow(bird)), clutch: Clutch.new(), rng }
+}
+
+pub fn Season.day(self) -> Int { @ticks / ticks_per_day + 1 }
+
+// Returns today's gale, or else the next one.
+pub fn Season.next_gale(self) -> Gale? { @gales.first_where(gale => gale.day >= @day()) }
+
+pub fn Season.is_stormy(self) -> Bool { @next_gale()?.day == @day() }
+
+// Returns the pieces that have come to rest in the street.
+pub fn Season.litter(self) -> List<(Size, Spot)> {
+  var found = List<(Size, Spot)>()
+  for at, piece in @site.pieces.all {
+    is_falling = @falls.any(fall => fall.what is :piece(falling, _) and falling == at)
+    if piece.place is :street(spot) and not is_falling { found.push((at, spot)) }
+  }
+
+  found
+}
+
+// Whether the nest has just the pieces that it had before, each where it was.
+spec fn is_nest_untouched(before: [Piece], after: [Piece]) -> Bool {
+  after.size >= before.size and every at, piece in after {
+    if at < before.size and before[at].place is :nest(_) {
+      piece == before[at]
+    } else {
+      piece.place is not :nest(_)
+    }
+  }
+}
+
+pub fn Season.walk(edit self, steps: Int) {
+  claim @site.pieces.all == old @site.pieces.all
+
+  @street.walk(steps)
+}
+
+// Leaves a piece at the player's feet. Returns false if there are no more of that kind.
+pub fn Season.leave(edit self, kind: Kind) -> Bool {
+  claim is_nest_untouched(old @site.pieces.all, @site.pieces.all)
+
+  @site.pieces.leave(kind, @street.player)
+}
+
+// Returns the pieces that are at the player's feet, or beside them.
+pub fn Season.underfoot(self) -> List<(Size, Spot)> {
+  @litter().filter(((_, spot)) => (spot - @street.player).abs() <= 1)
+}
+
+// Kicks what's underfoot the way that the player is facing. Returns false if there's nothing.
+pub fn Season.kick(edit self) -> Bool {
+  claim is_nest_untouched(old @site.pieces.all, @site.pieces.all)
+
+  kicked = @underfoot()
+  for (piece, spot) in kicked {
+    invariant is_nest_untouched(old @site.pieces.all, @site.pieces.all)
+
+    @site.pieces.slide(piece, within_street(spot + kick_distance * @street.facing))
+  }
+
+  not kicked.is_empty()
+}
+
+pub fn Season.fix_peg(edit self, cell: Cell) {
+  claim @site.pieces.all == old @site.pieces.all
+
+  @site.fix_peg(cell)
+}
+
+pub fn Season.pull_peg(edit self, cell: Cell) -> News {
+  before = copy @site.pieces.all
+  @site.pull_peg(cell)
+  (pieces, eggs) = @follow_falls(before)
+  :unpegged(pieces, eggs)
+}
+
+// Lets the eggs follow the pieces that have left the nest since `before`, and returns how many of
+// each fell.
+fn Season.follow_falls(edit self, before: [Piece]) -> (Int, Int) {
+  var pieces = 0
+  for at, piece in before {
+    if piece.place is :nest(pose) and not @site.pieces.is_built_in(at) {
+      @falls.push(Fall { what: :piece(at, pose), since: @ticks })
+      pieces += 1
+    }
+  }
+
+  eggs = @clutch.settle(@site)
+  for place in eggs { @falls.push(Fall { what: :egg(place), since: @ticks }) }
+  (pieces, eggs.size)
+}
+
+// Moves everything on by one tick, and returns what happened.
+pub fn Season.tick(edit self) -> List<News> {
+  var news = List<News>()
+  if @ending is not none { return news }
+
+  @ticks += 1
+  now = @ticks
+  @falls.retain(fall => now < fall.since + ticks_to_fall)
+  @street.prowl(@litter().map(((_, spot)) => spot), edit @rng)
+  for at in 0..@crows.size {
+    findable = @findable_by(@crows[at].bird)
+    if @crows[at].act(edit @site, findable, edit @rng) is some(outcome) {
+      news.push(@note(outcome))
+    }
+  }
+
+  if @gust_due() is some(gust) { news.push(@blow(gust)) }
+  if @lay_if_ready() { news.push(:laid) }
+  @ending = @ending_due()
+  news
+}
+
+fn Season.findable_by(self, bird: Bird) -> List<(Size, Spot)> {
+  @litter().filter(((piece, spot)) => {
+    is_mates = @crows.any(crow => crow.bird != bird and crow.errand == :fetching(piece))
+    is_shunned = @shunned_until.get(piece) is some(until) and @ticks < until
+    @street.obstacle(spot) is none and not is_mates and not is_shunned
+  })
+}
+
+fn Season.note(edit self, outcome: Outcome) -> News {
+  if @site.pieces.is_built_in(outcome.piece) { return :kept(outcome.bird, outcome.piece) }
+  @falls.push(Fall { what: :piece(outcome.piece, outcome.last_pose), since: @ticks })
+  @shunned_until[outcome.piece] = @ticks + ticks_shunned
+  :dropped(outcome.bird, outcome.piece)
+}
+
+// A gale is three gusts that rise to its peak. Any other day has one, from the side that the next
+// gale will come from, and much weaker.
+fn Season.gust_due(self) -> Gust? {
+  peak = (try @next_gale()).peak
+  below_peak = match (@is_stormy(), @ticks % ticks_per_day) {
+    (true, 30) => 2
+    (true, 60) => 1
+    (true, 90) => 0
+    (false, 60) => 5
+    else => return none
+  }
+
+  Gust { ..peak, force: peak.force - below_peak }
+}
+
+fn Season.blow(edit self, gust: Gust) -> News {
+  // Wire is too heavy to blow along the ground.
+  for (piece, spot) in @litter() {
+    if @is_stormy() and @site.pieces.all[piece].kind is not :hanger {
+      @site.pieces.slide(piece, within_street(spot + gust.from.heading * @rng.between(0, 3)))
+    }
+  }
+
+  before = copy @site.pieces.all
+  gust.blow(edit @site)
+  @gust = (gust, @ticks)
+  (pieces, eggs) = @follow_falls(before)
+  :gusted(gust, pieces, eggs)
+}
+
+// The hen lays one egg a day at most, between her trips. Returns true as she does.
+fn Season.lay_if_ready(edit self) -> Bool {
+  day = @day()
+  if not (first_laying_day <= day <= last_laying_day and @last_egg_day < day) { return false }
+
+  edit hen = @crows[Int(Bird.hen)]
+  if hen.is_idle() and @clutch.next_place(@site) is not none { hen.go_and_sit() }
+  if not (hen.has_sat() and @clutch.lay(@site)) { return false }
+  @last_egg_day = day
+  true
+}
+
+// The ending waits for any egg that's still in the air.
+fn Season.ending_due(self) -> Ending? {
+  if @falls.any(fall => fall.what is :egg(_)) { return none }
+  if @clutch.lying.is_empty() {
+    if @day() <= last_laying_day and @clutch.broken < eggs.places.size { return none }
+    return if @clutch.broken == 0 { :no_eggs } else { :eggs_lost }
+  }
+
+  if @day() >= hatching_day { :hatched(@clutch.lying.size) } else { none }
+}
