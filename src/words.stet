@@ -1,0 +1,163 @@
+// What the screen says about a season.
+import ./eggs
+import ./instinct { tries_per_piece }
+import ./nest { peg_supply }
+import ./pieces { Bird }
+import ./scene
+import ./season { Ending, News, Season, first_laying_day, hatching_day, last_laying_day }
+import ./shape { Kind }
+import ./street { Obstacle }
+import ./support { Cell }
+import ./wall
+
+table subject(bird: Bird) -> Str {
+  :hen  => "The hen"
+  :cock => "Her mate"
+}
+
+pub fn sentence(text: Str) -> Text { text.first_bytes(1).upper_ascii() + text[1..] + "." }
+
+fn losses(pieces: Int, eggs: Int) -> Text {
+  fallen = pieces.with_noun("piece", "pieces")
+  if eggs == 0 { "{fallen}." } else { "{fallen} and {eggs.with_noun("egg", "eggs")}!" }
+}
+
+// A breeze that does no harm isn't news.
+pub fn news(spring: Season, event: News) -> Text? {
+  pieces = spring.site.pieces
+  match event {
+    :kept(bird, piece) => {
+      link = try pieces.links[piece]
+      "{subject(bird)} leaves {scene.name(pieces, piece)} {link.joint.grip.phrase} {holder(spring, link.joint.holder)}, with a hold of {pieces.hold(piece)}."
+    }
+    :dropped(bird, piece) =>
+      "{subject(bird)} finds nowhere that holds {scene.name(pieces, piece)}, and drops it."
+    :gusted(gust, 0, _) => if spring.is_stormy() {
+      "A gust of force {gust.force}, and everything holds."
+    } else {
+      none
+    }
+    :gusted(gust, fallen, broken) =>
+      "A gust of force {gust.force} brings down {losses(fallen, broken)}"
+    :unpegged(0, _) => "You pull the peg out, and nothing falls."
+    :unpegged(fallen, broken) => "You pull the peg out, which brings down {losses(fallen, broken)}"
+    :laid => "The hen has laid an egg!"
+  }
+}
+
+pub fn holder(spring: Season, held_by: support.Holder) -> Text {
+  match held_by {
+    :ledge => "the ledge"
+    :peg(_) => "a peg"
+    :piece(piece) => scene.name(spring.site.pieces, piece)
+  }
+}
+
+pub fn calendar(spring: Season) -> Text {
+  progress = "Day {spring.day()}/{hatching_day}   Cup {spring.site.built_marks()}/{wall.marks.size}"
+  "{progress}   {if spring.ending is some(:hatched(_)) { "Chicks" } else { "Eggs" }} {spring.clutch.lying.size}"
+}
+
+pub fn forecast(spring: Season) -> Text {
+  gale = spring.next_gale() else return "The gales are over"
+  when = match gale.day - spring.day() {
+    0 => "GALE TODAY"
+    1 => "Gale tomorrow"
+    else => "Gale on day {gale.day}"
+  }
+
+  "{when}: force {gale.peak.force} from the {gale.peak.from.name}"
+}
+
+pub fn ledger(spring: Season) -> Text {
+  all = spring.site.pieces.all
+  in_street = all.count(piece => piece.place is :street(_))
+  in_beaks = all.count(piece => piece.place is :beak(_))
+  in_nest = all.count(piece => piece.place is :nest(_))
+  "Street {in_street} + beaks {in_beaks} + nest {in_nest} = {all.size}"
+}
+
+pub fn bag(spring: Season) -> Text {
+  counts =
+    Kind.all.map(kind => spring.site.pieces.in_bag(kind).with_noun(kind.name, "{kind.name}s"))
+  "{counts.join(", ")}, {(peg_supply - spring.site.pegs.size).with_noun("peg", "pegs")}"
+}
+
+// Says what each crow at the nest has found so far, with the hold of each position.
+pub fn tries(spring: Season) -> List<Text> {
+  spring.crows.filter_map(crow => {
+    piece = try spring.site.pieces.carried_by(crow.bird)
+    holds = crow.tried().map(pose => spring.site.hold_at(piece, pose))
+    if holds.is_empty() or spring.ending is not none { return none }
+    found = holds.map(hold => if hold == 0 { " ✗" } else { "{hold}".pad_start(2) }).join(" ")
+    "{subject(crow.bird).pad_end(8)} tries {found}{"  ·".repeat(tries_per_piece - holds.size)}"
+  })
+}
+
+// Describes what's at the cursor.
+pub fn at_cursor(spring: Season, cell: Cell) -> Text {
+  site = spring.site
+  if site.pegs.has(cell) {
+    held = site.pieces.joints.count(joint => joint.holder == :peg(cell))
+    return "This peg holds {held.with_noun("piece", "pieces")}. Enter pulls it out."
+  }
+
+  if site.piece_at(cell) is some(piece) and site.pieces.links[piece] is some(link) {
+    how = "{link.joint.grip.phrase} {holder(spring, link.joint.holder)}"
+    return sentence(
+      "{scene.name(site.pieces, piece)}, {how}, with a hold of {site.pieces.hold(piece)}"
+    )
+  }
+
+  if site.peg_refusal(cell) is some(refusal) { return refusal.message }
+  "Enter fixes a peg here. Hangers hook on pegs at the sides, close to the nest."
+}
+
+table trouble(obstacle: Obstacle) -> Str {
+  :hidden(:awning) => "Crows can't see what's under the awning. Kick it out with k."
+  :hidden(:van)    => "Crows can't see what's under the van. Kick it out with k."
+  :cat             => "The cat is keeping the crows off. Walk up to it to shoo it away."
+  :player          => "Step away, and a crow will come for it."
+}
+
+// What the player could most usefully do now.
+pub fn advice(spring: Season) -> Text {
+  site = spring.site
+  if not spring.underfoot().is_empty() {
+    return trouble(spring.street.obstacle(spring.underfoot()[0].1) else :player)
+  }
+
+  if site.pegs.is_empty() {
+    return "The ledge is too slippery by itself. Press p to fix pegs to the wall."
+  }
+
+  if site.pieces.all.is_empty() {
+    return "Press h to leave a few hangers for a frame, and then step away."
+  }
+
+  obstacles = spring.litter().map(((_, spot)) => spring.street.obstacle(spot))
+  if obstacles.all(each => each is not none) and obstacles.first() is some(some(obstacle)) {
+    return trouble(obstacle)
+  }
+
+  laid = spring.clutch.lying.size + spring.clutch.broken
+  if spring.day() > last_laying_day or laid == eggs.places.size {
+    return "The eggs hatch on day {hatching_day}. String lashes a nest together against the gales."
+  }
+
+  if site.built_marks() < eggs.marks_to_lay {
+    "The hen lays on days {first_laying_day} to {last_laying_day}, once {eggs.marks_to_lay} parts of the cup are built."
+  } else if spring.clutch.next_place(site) is none {
+    "The hen wants a twig under each egg. Leave some with t."
+  } else {
+    "The cup is ready. The hen lays one egg a day, on days {first_laying_day} to {last_laying_day}."
+  }
+}
+
+pub fn verdict(ending: Ending) -> Text {
+  match ending {
+    :hatched(chicks) => "The nest stood through the gales, and {chicks.with_noun("chick has", "chicks have")} hatched!"
+    :no_eggs => "The nest wasn't ready in time, so the crows have given up on this ledge."
+    :eggs_lost => "Every egg has fallen. The crows will try again next spring."
+  }
+}
