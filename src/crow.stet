@@ -14,6 +14,7 @@ const sight = 44
 const search_height = 52
 const ticks_per_try = 5
 const ticks_to_lay = 12
+const waiting_place = Dot { x: 84, y: 28 }
 const seat = wall.heart.moved(-6, 6)
 
 pub type Errand =
@@ -48,6 +49,8 @@ pub fn Crow.tried(self) -> List<Pose> {
 
 pub fn Crow.is_idle(self) -> Bool { @errand is :resting(_) | :searching(_) }
 
+pub fn Crow.is_at_nest(self) -> Bool { @errand is :trying(_, _) | :sitting(_) }
+
 pub fn Crow.go_and_sit(edit self) { @errand = :sitting(ticks_to_lay) }
 
 pub fn Crow.has_sat(self) -> Bool { @errand == :sitting(0) }
@@ -75,8 +78,15 @@ fn Crow.notice(self, findable: [(Size, Spot)], edit rng: Rng) -> Size? {
   findable[try rng.weighted(weights)].0
 }
 
-// Takes one tick's turn. `findable` has the pieces in the street that it may go for.
-pub fn Crow.act(edit self, edit site: Nest, findable: [(Size, Spot)], edit rng: Rng) -> Outcome? {
+// Takes one tick's turn. `findable` has the pieces in the street that it may go for. There's
+// room for one crow to work at the nest, so it hovers nearby while its mate is there.
+pub fn Crow.act(
+  edit self,
+  edit site: Nest,
+  findable: [(Size, Spot)],
+  is_nest_busy: Bool,
+  edit rng: Rng,
+) -> Outcome? {
   match copy @errand {
     :resting(ticks) => if @fly_to(perch(@bird)) {
       if ticks > 0 { @errand = :resting(ticks - 1) } else { @start_search() }
@@ -87,7 +97,9 @@ pub fn Crow.act(edit self, edit site: Nest, findable: [(Size, Spot)], edit rng: 
       @errand = :resting(if findable.is_empty() { rng.between(15, 45) } else { 0 })
     }
     :fetching(piece) => @fetch(edit site, piece, findable)
-    :carrying => if @fly_to(wall.heart) {
+    :carrying => if is_nest_busy {
+      _ = @fly_to(waiting_place)
+    } else if @fly_to(wall.heart) {
       @errand = :trying(instinct.positions_to_try(site, @load(site), edit rng), 0)
     }
     :trying(poses, ticks) => return @work(edit site, poses, ticks)

@@ -13,7 +13,7 @@ fn one_trip(edit site: Nest, kind: Kind, spot: Spot, seed: Int) -> List<Pose> {
       []
     }
 
-    if crow.act(edit site, findable, edit rng) is not none { return tried }
+    if crow.act(edit site, findable, false, edit rng) is not none { return tried }
     tried = crow.tried()
     expect (site.pieces.carried_by(crow.bird) == 0) == (crow.errand is :carrying | :trying(_, _))
   }
@@ -44,6 +44,6 @@ test "a crow turns away from a piece that it can no longer have" {
   var site = bare_nest(), rng = random.new(1)
   _ = site.pieces.leave(:twig, 30)
   var crow = Crow { bird: :hen, at: on_the_ground(31), errand: :fetching(0) }
-  _ = crow.act(edit site, [], edit rng)
+  _ = crow.act(edit site, [], false, edit rng)
   expect crow.errand is :searching(_) and site.pieces.all[0].place == :street(30)
 }

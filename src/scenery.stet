@@ -84,7 +84,7 @@ fn shop(edit scene: Picture, column: Int, width: Int, name: Str, sign: Color) {
 }
 
 fn park(edit scene: Picture, is_swaying: Bool) {
-  scene.stamp(59, 10, ["▗▄▄▖", " ▘ ▌"], ink(70, 76, 88))
+  scene.stamp(59, 10, ["▛▀▀▌", "   ▌"], ink(70, 76, 88))
   for row in 12..=ground_row { scene.write(62, row, "▌", ink(70, 76, 88)) }
 
   for row in 11..=ground_row { scene.write(72, row, "▐▌", ink(116, 84, 58)) }

@@ -160,7 +160,8 @@ pub fn Season.tick(edit self) -> List<News> {
   @street.prowl(@litter().map(((_, spot)) => spot), edit @rng)
   for at in 0..@crows.size {
     findable = @findable_by(@crows[at].bird)
-    if @crows[at].act(edit @site, findable, edit @rng) is some(outcome) {
+    is_nest_busy = @crows.any(crow => crow.is_at_nest())
+    if @crows[at].act(edit @site, findable, is_nest_busy, edit @rng) is some(outcome) {
       news.push(@note(outcome))
     }
   }

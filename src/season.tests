@@ -101,6 +101,7 @@ fn expect_the_rules(season: Season, left_out: [Kind]) {
   expect site.pieces.all.map(piece => piece.kind) == left_out
   standing = supported(site)
   for at, piece in site.pieces.all { expect (piece.place is :nest(_)) == standing.has(at) }
+  expect season.crows.count(crow => crow.errand is :trying(_, _)) <= 1
   for crow in season.crows {
     is_loaded = crow.errand is :carrying | :trying(_, _)
     expect site.pieces.all.count(piece => piece.place == :beak(crow.bird))
