@@ -23,6 +23,7 @@ pub data App {
   is_at_wall: Bool = false,
   is_paused: Bool = false,
   is_fast: Bool = false,
+  shows_support: Bool = false,
   shows_help: Bool = false,
   message: Message? = none,
 }

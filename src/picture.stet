@@ -67,6 +67,12 @@ pub fn Picture.plot(edit self, dots: [Dot], style: Style) {
   }
 }
 
+// Like `plot`, but first clears the cells that these dots are in.
+pub fn Picture.plot_alone(edit self, dots: [Dot], style: Style) {
+  for dot in dots { @write(dot.cell().column, dot.cell().row, " ", style) }
+  @plot(dots, style)
+}
+
 // Inks a solid pixel, which is one dot wide and two tall.
 pub fn Picture.pixel(edit self, dot: Dot, style: Style) {
   edit tile = @tiles[index(dot.cell().column, dot.cell().row) else return]

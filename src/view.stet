@@ -6,6 +6,7 @@ import ./picture { Picture }
 import ./scene
 import ./scenery { ink }
 import ./support { Cell }
+import ./support_view
 import ./wall
 import ./words
 
@@ -27,7 +28,8 @@ const help = """
 
     ← →     walk            h t s   leave a hanger, a twig or string
     p       go to the wall  k       kick what's at your feet
-    Space   pause           f       fast forward
+    v       support view    f       fast forward
+    Space   pause           ?       show this again
 
   Press Enter to play, or q to quit.
   """
@@ -64,6 +66,7 @@ fn help_dialog(edit app: App) {
 
 fn keys(edit app: App) {
   if ui.is_pressed(:char('?')) { app.shows_help = true }
+  if ui.is_pressed(:char('v')) { app.shows_support = not app.shows_support }
   if app.spring.ending is not none {
     if ui.is_pressed(:char('n')) { app.next_spring() }
     if ui.is_pressed(:char('r')) { app.restart() }
@@ -86,11 +89,11 @@ fn keys(edit app: App) {
 
 fn key_line(app: App) -> Text {
   if app.spring.ending is not none {
-    "n next spring  r try this one again (seed {app.seed})  q quit"
+    "n next spring  r try this one again (seed {app.seed})  v support  q quit"
   } else if app.is_at_wall {
-    "←↑↓→ move  Enter fix or pull a peg  p back to the street  ? help"
+    "←↑↓→ move  Enter fix or pull a peg  p back to the street  v support  ? help"
   } else {
-    "←→ walk  h hanger  t twig  s string  k kick  p pegs  ? help"
+    "←→ walk  h hanger  t twig  s string  k kick  p pegs  v support  ? help"
   }
 }
 
@@ -108,7 +111,12 @@ fn draw(edit frame: Frame, app: App) {
   (left, top) = ((frame.columns - picture.columns) / 2, (frame.rows - rows) / 2)
   spring = app.spring
   var painted = scene.draw(spring, app.beats)
-  for row, line in words.tries(spring) { painted.write(7, 1 + row, " {line} ", caption) }
+  if app.shows_support {
+    support_view.draw(edit painted, spring, app.beats)
+  } else {
+    for row, line in words.tries(spring) { painted.write(7, 1 + row, " {line} ", caption) }
+  }
+
   if app.is_at_wall and spring.ending is none { draw_cursor(edit painted, app) }
   if app.is_paused or (app.is_fast and spring.ending is none) {
     painted.write(70, 0, if app.is_paused { " PAUSED " } else { " FAST " }, caption)

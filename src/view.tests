@@ -90,3 +90,8 @@ test "any keys leave the screen whole" (choices: List<u8>) {
     expect game.screen().lines().all(line => line.char_count() <= 80)
   }
 }
+
+test "v shows the support view, and hides it again" {
+  var game = Game()
+  expect game.press("v").contains("key hanger") and not game.press("v").contains("key hanger")
+}

@@ -15,7 +15,7 @@ table subject(bird: Bird) -> Str {
   :cock => "Her mate"
 }
 
-pub fn sentence(text: Str) -> Text { text.first_bytes(1).upper_ascii() + text[1..] + "." }
+pub fn capitalized(text: Str) -> Text { text.first_bytes(1).upper_ascii() + text[1..] }
 
 fn losses(pieces: Int, eggs: Int) -> Text {
   fallen = pieces.with_noun("piece", "pieces")
@@ -104,8 +104,8 @@ pub fn at_cursor(spring: Season, cell: Cell) -> Text {
 
   if site.piece_at(cell) is some(piece) and site.pieces.links[piece] is some(link) {
     how = "{link.joint.grip.phrase} {holder(spring, link.joint.holder)}"
-    return sentence(
-      "{scene.name(site.pieces, piece)}, {how}, with a hold of {site.pieces.hold(piece)}"
+    return capitalized(
+      "{scene.name(site.pieces, piece)}, {how}, with a hold of {site.pieces.hold(piece)}."
     )
   }
 
@@ -142,7 +142,7 @@ pub fn advice(spring: Season) -> Text {
 
   laid = spring.clutch.lying.size + spring.clutch.broken
   if spring.day() > last_laying_day or laid == eggs.places.size {
-    return "The eggs hatch on day {hatching_day}. String lashes a nest together against the gales."
+    return "The eggs hatch on day {hatching_day}. Press v to see what's holding them up."
   }
 
   if site.built_marks() < eggs.marks_to_lay {

@@ -1,0 +1,159 @@
+// The support view, which paints over the scene to show what's holding up the eggs.
+import extra/tui { Style }
+import ./eggs { Keystone }
+import ./picture { Picture }
+import ./scene
+import ./scenery { ink }
+import ./season { Season }
+import ./street
+import ./support { Cell, Joint }
+import ./wall
+import ./words
+
+const panel_column = wall.columns + 1
+const max_chain_rows = 5
+
+const plain = ink(215, 222, 235)
+const key_style = Style { ..ink(255, 215, 0), bold: true }
+const chain_style = Style { ..ink(255, 255, 255), bold: true }
+
+// How a piece would fare in the next gale, as the nest is now.
+table Outlook | style: Style {
+  safe        | Style { ..ink(70, 150, 120), dim: true }
+  at_risk     | Style { ..ink(255, 80, 80), italic: true }
+}
+
+// Until there are eggs, this shows what would hold them.
+fn egg_places(spring: Season) -> List<Cell> {
+  if spring.clutch.lying.is_empty() { copy eggs.places[..] } else { spring.clutch.lying }
+}
+
+pub fn draw(edit painted: Picture, spring: Season, frame: Int) {
+  site = spring.site
+  places = egg_places(spring)
+  key = eggs.keystone(site, places)
+  chains = places.map(place => eggs.chain_under(site, place))
+  doomed: List<support.Holder> = if spring.next_gale() is some(gale) {
+    gale.peak.strips(site)
+  } else {
+    []
+  }
+
+  painted.fill(0, 0, picture.columns, wall.rows, :rgb(14, 26, 52))
+  bodies = site.surroundings().bodies
+  (bearing, others) = (
+    bodies.filter(((piece, _)) => is_in(chains, piece)),
+    bodies.filter(((piece, _)) => not is_in(chains, piece)),
+  )
+  for (piece, body) in others {
+    outlook: Outlook = if doomed.has(:piece(piece)) { :at_risk } else { :safe }
+    painted.plot(body.dots, outlook.style)
+  }
+
+  // The chains, and then the keystone, get their cells to themselves, so that their shapes show.
+  painted.plot_alone(bearing.flat_map(((_, body)) => body.dots), chain_style)
+  for (piece, body) in bearing {
+    if doomed.has(:piece(piece)) {
+      painted.plot(body.dots, Style { ..Outlook.at_risk.style, bold: true })
+    }
+  }
+
+  for (piece, body) in bearing {
+    if piece == key?.piece { painted.plot_alone(body.dots, key_style) }
+  }
+
+  scene.draw_fixtures(edit painted, spring, ink(170, 185, 215))
+  for place in places {
+    painted.write(place.column, place.row, "○", ink(0, 170, 170))
+  }
+
+  scene.draw_eggs(edit painted, spring, frame)
+
+  chain = chains.first_where(each => each.any(joint => joint.piece == key?.piece))
+    else chains.max_by(each => each.size)
+  for row, (text, style) in explanation(spring, key, chain else panic("there's always a place")) {
+    painted.write(panel_column, row + 1, text, style)
+  }
+
+  legend(
+    edit painted,
+    spring,
+    doomed.size,
+    key is some(hanger) and doomed.has(:piece(hanger.piece)),
+  )
+}
+
+fn is_in(chains: [List<Joint>], piece: Size) -> Bool {
+  chains.any(chain => chain.any(joint => joint.piece == piece))
+}
+
+fn explanation(spring: Season, key: Keystone?, chain: [Joint]) -> List<(Text, Style)> {
+  pieces = spring.site.pieces
+  has_eggs = not spring.clutch.lying.is_empty()
+  first = chain.first() else return [("Nothing is under the cup yet.", plain)]
+
+  var lines: List<(Text, Style)> = [
+    (if has_eggs { "HOLDING UP THE EGGS" } else { "READY TO HOLD UP EGGS" }, plain),
+  ]
+  if key is some(hanger) {
+    source = pieces.all[hanger.piece].source else panic("a crow brought it")
+    lines.push((words.capitalized(scene.name(pieces, hanger.piece)) + ",", key_style))
+    lines.push(("stolen from {street.landmark(source)}.", key_style))
+    lines.push((consequence(hanger, has_eggs), plain))
+  } else {
+    lines.push(("No hanger is taking the weight.", key_style))
+  }
+
+  lines.push(("", plain))
+  lines.push(
+    (
+      "An egg {if has_eggs { "lies" } else { "would lie" }} on {scene.name(pieces, first.piece)}",
+      chain_style,
+    )
+  )
+  for at, joint in chain {
+    if at < max_chain_rows - 2 or at == chain.size - 1 or chain.size <= max_chain_rows {
+      style = if joint.holder is :piece(piece) and piece == key?.piece {
+        key_style
+      } else {
+        chain_style
+      }
+
+      lines.push((" └ {joint.grip.phrase} {words.holder(spring, joint.holder)}", style))
+    } else if at == max_chain_rows - 2 {
+      lines.push((" └ … {chain.size - max_chain_rows + 1} more joints", chain_style))
+    }
+  }
+
+  lines
+}
+
+fn consequence(hanger: Keystone, has_eggs: Bool) -> Text {
+  if hanger.would_fall > 0 and not has_eggs { return "No other chain backs it up." }
+  if hanger.would_fall > 0 {
+    return "Without it, {hanger.would_fall.with_noun("egg", "eggs")} would fall."
+  }
+
+  if hanger.added_slack > 0 {
+    "Only looser chains back it up."
+  } else {
+    "Other chains would do as well."
+  }
+}
+
+fn legend(edit painted: Picture, spring: Season, doomed: Int, is_key_doomed: Bool) {
+  row = wall.rows - 1
+  painted.write(2, 0, "⣿ key hanger", key_style)
+  painted.write(16, 0, "⣿ chain", chain_style)
+  painted.write(25, 0, "⣿ safe", Outlook.safe.style)
+  painted.write(33, 0, "⣿ at risk", Outlook.at_risk.style)
+  gale = spring.next_gale() else return
+  stripped = if is_key_doomed { "this hanger!" } else { "{doomed.with_noun("piece", "pieces")}." }
+
+  painted.write(
+    panel_column,
+    row,
+    "Force {gale.peak.force} would strip {stripped}",
+    if doomed > 0 { Outlook.at_risk.style } else { plain },
+  )
+}
