@@ -169,6 +169,9 @@ pub fn Season.tick(edit self) -> List<News> {
   if @gust_due() is some(gust) { news.push(@blow(gust)) }
   if @lay_if_ready() { news.push(:laid) }
   @ending = @ending_due()
+
+  // Time stops at the end, and mustn't leave a piece in mid-air.
+  if @ending is not none { @falls.clear() }
   news
 }
 

@@ -156,5 +156,5 @@ test "the rules hold all spring, with both crows, the wind and a meddling player
     if not news.is_empty() { expect_real_joints(season.site) }
   }
 
-  expect season.day() <= hatching_day
+  expect season.day() <= hatching_day and season.falls.is_empty()
 }

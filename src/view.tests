@@ -1,4 +1,6 @@
 // A Session runs the view with no terminal.
+import ./fixtures { good_pegs }
+import ./shape { Kind }
 
 const left = "\x1b[D"
 
@@ -94,4 +96,26 @@ test "any keys leave the screen whole" (choices: List<u8>) {
 test "v shows the support view, and hides it again" {
   var game = Game()
   expect game.press("v").contains("key hanger") and not game.press("v").contains("key hanger")
+}
+
+test "whatever is said in a spring fits on its row" {
+  set_time_limit(120s)
+  var app = App(each(0..3)), said = Set<Text>()
+  for (column, row) in good_pegs { app.spring.fix_peg(Cell { column, row }) }
+  while app.spring.ending is none {
+    if app.beats % 25 == 0 { app.leave(Kind.all[app.beats / 25 % 3]) }
+    if app.beats % 25 == 1 {
+      app.step(if app.beats / 500 % 2 == 0 { -1 } else { 1 }, 0)
+    }
+
+    app.beat()
+    said.add(status(app))
+    if app.beats % 10 == 0 {
+      said.add(words.at_cursor(app.spring, Cell { column: app.beats / 10 % 45, row: 6 }))
+      said.add("{words.calendar(app.spring)} {words.forecast(app.spring)}")
+      said.add("{words.bag(app.spring)} {words.ledger(app.spring)}")
+    }
+  }
+
+  for line in said { expect line.char_count() <= 78 }
 }

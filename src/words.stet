@@ -28,7 +28,7 @@ pub fn news(spring: Season, event: News) -> Text? {
   match event {
     :kept(bird, piece) => {
       link = try pieces.links[piece]
-      "{subject(bird)} leaves {scene.name(pieces, piece)} {link.joint.grip.phrase} {holder(spring, link.joint.holder)}, with a hold of {pieces.hold(piece)}."
+      "{subject(bird)} leaves {scene.name(pieces, piece)} {link.joint.grip.phrase} {holder(spring, link.joint.holder)}: hold {pieces.hold(piece)}."
     }
     :dropped(bird, piece) =>
       "{subject(bird)} finds nowhere that holds {scene.name(pieces, piece)}, and drops it."
@@ -138,6 +138,11 @@ pub fn advice(spring: Season) -> Text {
   obstacles = spring.litter().map(((_, spot)) => spring.street.obstacle(spot))
   if obstacles.all(each => each is not none) and obstacles.first() is some(some(obstacle)) {
     return trouble(obstacle)
+  }
+
+  is_bag_empty = Kind.all.all(kind => site.pieces.in_bag(kind) == 0)
+  if site.pieces.all.all(piece => piece.place is :nest(_)) and not is_bag_empty {
+    return "The crows have used everything. Leave them more with h, t or s."
   }
 
   laid = spring.clutch.lying.size + spring.clutch.broken
