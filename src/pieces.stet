@@ -155,6 +155,18 @@ pub fn Pieces.tear_out(edit self, gone: [Holder], landings: [Spot]) {
   // Nothing is held by what's gone, or by a joint that it didn't have before.
   claim every joint in @joints { (old @joints).has(joint) and not is_cut(joint, gone) }
 
+  // No other joint between two things that stay is broken.
+  claim every joint in old @joints {
+    if not is_cut(joint, gone) and @is_built_in(joint.piece) and @can_hold(joint.holder) {
+      @joints.has(joint)
+    }
+  }
+
+  // What's torn out does fall.
+  claim every at in 0..@all.size {
+    if gone.has(:piece(at)) { not @is_built_in(at) }
+  }
+
   left = @joints_without(gone)
   links = support.find_links(@all.size, left)
   proof support.chains_are_linked(left, links)

@@ -44,6 +44,9 @@ fn is_exposed(body: Body, bodies: [(Size, Body)], from: Side) -> Bool {
 
 // Returns the pieces that this gust pulls on harder than they're held.
 pub fn Gust.strips(self, site: Nest) -> List<Holder> {
+  // A piece that's held as firmly as the gust blows is never torn out.
+  claim every gone in result { gone is :piece(piece) and site.pieces.hold(piece) < @force }
+
   bodies = site.surroundings().bodies
   var stripped = List<Holder>()
   for (piece, body) in bodies {
