@@ -193,5 +193,6 @@ pub proof fn nothing_hangs_in_mid_air(pieces: Pieces, piece: Size) {
   require pieces.is_built_in(piece)
   claim is_chain(pieces.joints, piece, support.linked_chain(pieces.links, piece))
 
+  // Each link leads nearer to the wall, so following them has to end there.
   support.a_linked_piece_has_a_chain(pieces.joints, pieces.links, piece)
 }

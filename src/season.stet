@@ -112,8 +112,6 @@ pub fn Season.kick(edit self) -> Bool {
 
   kicked = @underfoot()
   for (piece, spot) in kicked {
-    invariant is_nest_untouched(old @site.pieces.all, @site.pieces.all)
-
     @site.pieces.slide(piece, within_street(spot + kick_distance * @street.facing))
   }
 

@@ -80,11 +80,12 @@ pub fn find_links(count: Size, joints: [Joint]) -> List<Link?> {
 
   var links: List<Link?> = List.filled(count, none)
   loop {
-    invariant links.size == count and is_grounded(joints, links)
-
     var is_settled = true
     for at, joint in joints {
+      // A link only ever gets tighter, so those that rely on it stay grounded.
       invariant links.size == count and is_grounded(joints, links)
+
+      // A pass that changes nothing has seen that no joint was overlooked.
       invariant if is_settled { is_complete(joints[..at], links) }
 
       slack = slack_through(links, joint.holder, joint.grip) else continue
