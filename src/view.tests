@@ -1,8 +1,11 @@
 // A Session runs the view with no terminal.
 import ./fixtures { good_pegs }
+import ./season { ticks_per_day }
 import ./shape { Kind }
 
 const left = "\x1b[D"
+const right = "\x1b[C"
+const down = "\x1b[B"
 
 type Game { app: App, session: ui.Session }
 
@@ -10,10 +13,12 @@ fn Game.new(size: (Int, Int) = (80, 24)) -> Game {
   Game { app: App(0), session: ui.Session.new(size) }
 }
 
-fn Game.screen(edit self) -> Text {
+fn Game.frame(edit self) -> Frame {
   edit state = @app
-  @session.render((edit provider) => with ui.View = edit provider { show(edit state) }).text()
+  @session.render((edit provider) => with ui.View = edit provider { show(edit state) })
 }
+
+fn Game.screen(edit self) -> Text { @frame().text() }
 
 fn Game.press(edit self, keys: Str) -> Text {
   _ = @screen()
@@ -118,4 +123,75 @@ test "whatever is said in a spring fits on its row" {
   }
 
   for line in said { expect line.char_count() <= 78 }
+}
+
+// Fixes three pegs and leaves the whole bag before any time has passed, and opens the support view.
+fn opened(seed: app.Seed) -> Game {
+  var game = Game { ..Game(), app: App(seed) }
+  _ = game.press(" p\r" + left.repeat(26) + "\r" + right.repeat(19) + down.repeat(6) + "\rp")
+  _ = game.press(left.repeat(5) + "h".repeat(12) + "t".repeat(18) + "s".repeat(6))
+  _ = game.press(right.repeat(8) + " v")
+  game
+}
+
+// A gale's gusts strike 30, 60 and 90 ticks into its day.
+fn Game.watch_until(edit self, day: Int, ticks: Int = 0) -> Text {
+  while @app.spring.ticks < (day - 1) * ticks_per_day + ticks and @app.spring.ending is none {
+    @app.beat()
+  }
+
+  @screen()
+}
+
+// What's at risk is in italics, and the top two rows have the calendar and the legend.
+fn Game.marks_a_risk(edit self) -> Bool {
+  @frame().runs()[2..].any(runs => runs.any(run => run.style.italic))
+}
+
+fn forecasts(screen: Str, day: Int, losses: Str) -> Bool {
+  screen.contains("By the end of day {day}'s gale,") and screen.contains(" {losses} would fall.")
+}
+
+const hanger_warning = "This hanger would fall!"
+
+test "the forecast counts all that's still to fall in a gale" {
+  var game = opened(77)
+  screen = game.watch_until(19)
+  expect screen.contains("nest 31") and screen.contains("Eggs 3")
+  expect forecasts(screen, 19, "13 pieces and 3 eggs") and game.marks_a_risk()
+  expect screen.contains("The blue hanger,") and screen.contains(hanger_warning)
+
+  expect game.watch_until(19, 30).contains("nest 28")
+  expect forecasts(game.watch_until(19, each(30, 59)), 19, "10 pieces and 3 eggs")
+  expect game.watch_until(19, 60).contains("nest 23")
+  expect game.watch_until(19, 90).contains("nest 18") and game.screen().contains("Eggs 0")
+}
+
+test "the forecast doesn't warn of a hanger or eggs that would stay" {
+  var game = opened(42)
+  screen = game.watch_until(19)
+  expect screen.contains("nest 30") and forecasts(screen, 19, "9 pieces")
+  expect screen.contains("The red hanger,") and not screen.contains(hanger_warning)
+}
+
+test "there's no forecast after the last gust of the spring" {
+  var game = opened(42)
+  screen = game.watch_until(19, 90)
+  expect not game.marks_a_risk() and not screen.contains("'s gale")
+  expect screen.contains("GALE TODAY: force 15")
+}
+
+test "the forecast gives its counts as well as a warning for the hanger" {
+  var game = opened(75)
+  screen = game.watch_until(19)
+  expect forecasts(screen, 19, "12 pieces and 4 eggs")
+  expect screen.contains("The blue hanger,") and screen.contains(hanger_warning)
+}
+
+test "the forecast moves on to the next gale once the last gust has struck" {
+  var game = opened(0)
+  expect forecasts(game.watch_until(13), 13, "0 pieces") and not game.marks_a_risk()
+  screen = game.watch_until(13, 90)
+  expect forecasts(screen, 16, "2 pieces") and game.marks_a_risk()
+  expect screen.contains("GALE TODAY: force 13")
 }
