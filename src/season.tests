@@ -32,6 +32,14 @@ fn play(seed: Int, pegs: [(Int, Int)], order: Str) -> Season {
   season
 }
 
+// Plays on until this tick or the end, with crows that rest, and so add no piece and lay no egg.
+pub fn left_alone(take season: Season, until: Int) -> Season {
+  for edit crow in season.crows { crow.errand = :resting(until) }
+  season.last_egg_day = hatching_day
+  while season.ticks < until and season.ending is none { _ = season.tick() }
+  season
+}
+
 fn chicks(season: Season) -> Int {
   if season.ending is some(:hatched(count)) { count } else { 0 }
 }

@@ -1,5 +1,7 @@
+import random
 import extra/tui { Frame }
 import ./fixtures { good_pegs }
+import ./season { left_alone, ticks_per_day }
 import ./shape { Kind }
 
 fn frame_of(spring: Season) -> Frame {
@@ -7,6 +9,22 @@ fn frame_of(spring: Season) -> Frame {
   draw(edit painted, spring, 0)
   painted.put_on(edit frame, 0, 0)
   frame
+}
+
+// Returns the style of each cell below the legend that shows part of a piece.
+fn inked_cells(frame: Frame) -> Map<Cell, Style> {
+  var inked = Map<Cell, Style>()
+  for row, runs in frame.runs() {
+    var column = 0
+    for run in runs {
+      for letter in run.text.chars {
+        if row > 0 and letter is '⠁'..='⣿' { inked[Cell { column, row }] = run.style }
+        column += 1
+      }
+    }
+  }
+
+  inked
 }
 
 // The hangers are left outside the laundry, and the rest outside the bakery.
@@ -42,19 +60,9 @@ test "the keystone is named, and just its cells are lit" {
 
   body = Map.of_pairs(spring.site.surroundings().bodies).get(hanger.piece) else panic("it fell")
   cells = Set.of(body.dots.map(dot => dot.cell()).filter(cell => not spring.site.pegs.has(cell)))
-  var lit = Set<Cell>()
-  for row, runs in frame.runs() {
-    var column = 0
-    for run in runs {
-      for letter in run.text.chars {
-        is_key = run.style.color == key_style.color and letter is '⠁'..='⣿'
-        if is_key and row > 0 { lit.add(Cell { column, row }) }
-        column += 1
-      }
-    }
-  }
-
-  expect lit == cells
+  lit = inked_cells(frame)
+    .filter_map((cell, style) => if style.color == key_style.color { cell } else { none })
+  expect Set.of(lit) == cells
 }
 
 test "a long chain is shortened, and still ends at the wall" {
@@ -71,4 +79,76 @@ test "a long chain is shortened, and still ends at the wall" {
   lines = explanation(spring, none, chain).map(((text, _)) => text)
   expect lines.size == 4 + min(size, max_chain_rows) and lines.last() == " └ leaning on the ledge"
   expect lines.all(line => panel_column + line.char_count() <= picture.columns)
+}
+
+// The day of each gale, and the tick of its last gust.
+const gale_ends = [5, 9, 13, 16, 19].map(day => (day, (day - 1) * ticks_per_day + 90))
+
+// Reads the view, and then lets the spring itself show what falls.
+fn expect_a_true_forecast(spring: Season) {
+  frame = frame_of(spring)
+  (text, inked) = (frame.text(), inked_cells(frame))
+  gale = gale_ends.first_where(((_, end)) => spring.ticks < end and spring.ending is none)
+  later = left_alone(spring, gale?.1 else spring.ticks)
+  bodies = spring.site.surroundings().bodies
+  fallen =
+    bodies.map(((piece, _)) => piece).filter(piece => not later.site.pieces.is_built_in(piece))
+
+  // Pieces can share a cell, which has just one color.
+  var sharing = Map<Cell, List<Size>>()
+  for (piece, body) in bodies {
+    for dot in body.dots { sharing.get_or_insert(dot.cell(), []).push(piece) }
+  }
+
+  for cell, style in inked {
+    pieces = sharing.get(cell) else panic("no piece is there")
+    if style.color == Outlook.at_risk.style.color {
+      expect pieces.any(piece => fallen.has(piece))
+    } else if style.color != key_style.color {
+      expect not pieces.all(piece => fallen.has(piece))
+    }
+  }
+
+  key = eggs.keystone(spring.site, egg_places(spring))
+  expect text.contains("This hanger would fall!") == fallen.any(piece => piece == key?.piece)
+
+  (day, end) = gale else {
+    expect not text.contains("gale") and not text.contains("piece")
+    return
+  }
+
+  broken = later.clutch.broken - spring.clutch.broken
+  and_eggs = if broken > 0 { " and {broken.with_noun("egg", "eggs")}" } else { "" }
+  expect text.contains(" {fallen.size.with_noun("piece", "pieces")}{and_eggs} would fall.")
+  expect text.contains(
+    if later.ticks == end {
+      "By the end of day {day}'s gale,"
+    } else {
+      "Spring would end by day {day}'s gale."
+    }
+  )
+}
+
+// With fewer pegs the eggs fall early, or none is laid, and the spring ends before its gales do.
+test "just what the view forecasts falls, at any time in any spring" {
+  set_time_limit(120s)
+  seed = each(0..12)
+  var spring = Season(seed), rng = random.new(seed)
+  for (column, row) in good_pegs[..3 - seed % 4 % 3] { spring.fix_peg(Cell { column, row }) }
+  spring.walk(-10)
+  for kind in Kind.all {
+    while spring.leave(kind) {}
+  }
+
+  spring.walk(16)
+  while spring.ending is none {
+    news = spring.tick()
+    is_unpegged = rng.below(1500) == 0 and not spring.site.pegs.is_empty()
+    if is_unpegged { _ = spring.pull_peg(spring.site.pegs[0]) }
+    if is_unpegged or news.any(event => event is :gusted(_, _, _)) or rng.below(60) == 0 {
+      expect_a_true_forecast(spring)
+    }
+  }
+
+  expect_a_true_forecast(spring)
 }
