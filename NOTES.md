@@ -1,9 +1,7 @@
 # Notes
 
 ## Open questions about the spec
-- It doesn't say when the game ends. Here a spring has a fixed length, and it's won if an egg hatches.
-- It names three places for a piece. What's still in your bag isn't a piece yet, a falling piece already counts as in the street, and nothing goes back in the bag.
-- It doesn't say whether a peg can be moved. Here you can pull one out, and whatever hung only from it falls.
+- Should the forecast count gusts that can't come, because the spring would be over first? Here it doesn't, so that just what it shows does fall. With no egg in the nest, that leaves out day 13's gale until one is laid, and the view says that the spring would end.
 
 ## Rules that must always hold
 1. No piece is ever lost or doubled. Each is in the street, in a beak or in the nest, and a beak holds one at most.
@@ -12,9 +10,12 @@
 4. A crow keeps the best supported position that it tried, and drops the piece only if none holds.
 5. I can't put anything in the nest. Only a crow can.
 6. The support view tells the truth about which hanger is holding up the eggs.
+7. If nothing is added or pulled, just the pieces shown at risk, and just as many eggs as the forecast said, fall by the end of that gale.
+8. Looking at the forecast never changes the spring.
 
 ## Other rules
 - The bag has 12 hangers, 18 twigs and 6 strings. A spring starts with nothing in the street.
+- What's in the bag isn't a piece yet, and nothing goes back in it. A falling piece already counts as in the street.
 - A day is 12 seconds. Gales come on days 5, 9, 13, 16 and 19, with forces of 8, 11, 13, 14 and 15. The seed picks each one's side, and the ledge.
 - A gale is three gusts that rise to its force, and that nudge twigs and string along the street. Any other day has one gust, 5 weaker than the next gale.
 - A gust pulls 3 less on a piece that's behind others.
@@ -23,11 +24,14 @@
 - A position holds if there's room, and the piece is hooked, tied or balanced there. In a tie, the crow keeps the earlier try.
 - Tries are judged as the nest is when the crow decides. One crow tries positions at a time.
 - String has to be tied to a peg or a piece, and lashes the pieces that it crosses. Nothing hooks or ties to the ledge.
-- A new peg holds nothing until a crow uses it, and can't go on a piece or the ledge.
+- A new peg holds nothing until a crow uses it, and can't go on a piece or the ledge. When one is pulled out, whatever hung only from it falls.
 - Crows prefer near pieces. They don't take one that's under cover, within 4 columns of you or the cat, or that they dropped in the last 10 seconds.
 - The cat likes to nap by pieces, and bolts when you come close.
 - The hen lays up to four eggs, one a day on days 6 to 12. She needs 8 of the cup's 9 parts built, and a twig under the egg. A broken egg isn't replaced.
 - Eggs hatch on day 20. The spring ends sooner if there's no egg and no more can be laid.
 - The support view chooses among the hangers in the eggs' tightest chains: the one whose loss drops the most eggs, then the one that's under the most, then the one with the loosest backup. If those chains have no hanger, it says so. While there are no eggs, it shows what would hold them.
+- The forecast covers every gust from now to the end of the next gale, ordinary days' gusts included, as if no crow added a piece, no egg were laid and no peg were pulled. A piece is at risk if it would fall in that time, whether torn out or left with no chain.
+- It gives the gale's day, how many pieces would fall and, if any, how many eggs. If the named hanger would fall, it says that as well, and the hanger stays gold.
+- Once a gale's last gust has struck, the forecast is for the following gale, though the top row still shows today's. After the final gale, or once the spring is over, there's no forecast and nothing is marked at risk.
 - A hanger is "stolen from" where a crow first picked it up.
 - Time stops while the help is open or the terminal is too small. You can still act while paused. Nothing is saved.

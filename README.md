@@ -14,7 +14,7 @@ It needs a terminal of at least 80 by 24, with a font that has braille dots.
 | h, t, s | Leave a hanger, a twig or string. Step away, or the crows won't land |
 | k | Kick what's at your feet, as when it's hidden under the van or the awning |
 | p | Go to the wall, or back. There the arrows move a cursor, which describes the piece under it, and Enter fixes or pulls a peg |
-| v | The support view: the chains under the eggs, the stolen hanger that matters most, and what the next gale would strip |
+| v | The support view: the chains under the eggs, the stolen hanger that matters most, and the pieces and eggs that would fall by the end of the next gale |
 | Space, f | Pause, fast forward |
 | n, r | Once it's over, play the next spring or retry this one |
 | ?, q | Help, quit |
@@ -34,6 +34,7 @@ Each piece has a *hold*, which is the strongest gust that it can stand in the op
 - Which joints two shapes make, that a joint's peg is really there, the size of a hold, and which pieces are under an egg. The proofs take these as given.
 - That gusts do strip poorly held pieces, and that the eggs are checked after every gust or pulled peg.
 - That the support view names the right hanger. The test tears each one out, and counts the eggs that fall.
+- That the forecast is right. All through twelve springs, the test reads the view, plays on with the crows at rest, and compares what falls.
 - The crows' searching, the cat, the calendar, the keys and the drawing. Whole springs are played with random moves, and the rules are checked at every tick.
 
-It's checked at run time that a piece enters the nest only from a beak, and a beak only from the street.
+It's checked at run time that a piece enters the nest only from a beak, and a beak only from the street. The compiler checks that working out the forecast and drawing it can't change the spring.

@@ -20,6 +20,9 @@ pub const ticks_to_fall = 12
 // Crows ignore a piece for this long after one of them has given up on it.
 const ticks_shunned = 100
 
+// How far into its day a gale's last gust strikes, in ticks.
+const last_gust = 90
+
 const kick_distance = 6
 
 pub type Ending = hatched(chicks: Size) | no_eggs | eggs_lost
@@ -35,6 +38,10 @@ pub type Faller = piece(Size, from: Pose) | egg(from: Cell)
 
 // Something that was seen to fall at tick `since`. By the rules it's in the street from then on.
 pub data Fall { what: Faller, since: Int }
+
+// The pieces and the eggs that would fall by the end of the gale on `day`. It's cut short if the
+// spring would end before that gale's last gust.
+pub data Forecast { day: Int, pieces: List<Size>, eggs: Int, is_cut_short: Bool }
 
 pub type Season {
   pub readonly site: Nest,
@@ -152,9 +159,7 @@ pub fn Season.tick(edit self) -> List<News> {
   var news = List<News>()
   if @ending is not none { return news }
 
-  @ticks += 1
-  now = @ticks
-  @falls.retain(fall => now < fall.since + ticks_to_fall)
+  @advance_clock()
   @street.prowl(@litter().map(((_, spot)) => spot), edit @rng)
   for at in 0..@crows.size {
     findable = @findable_by(@crows[at].bird)
@@ -172,6 +177,42 @@ pub fn Season.tick(edit self) -> List<News> {
   if @ending is not none { @falls.clear() }
   news
 }
+
+fn Season.advance_clock(edit self) {
+  @ticks += 1
+  now = @ticks
+  @falls.retain(fall => now < fall.since + ticks_to_fall)
+}
+
+// Returns what would fall by the end of the next gale, if nothing were added to the nest or pulled
+// from the wall, or none if no gust is to come.
+pub fn Season.forecast(self) -> Forecast? {
+  if @ending is not none { return none }
+  gale = try @gales.first_where(each => @ticks < last_tick_of(each))
+
+  // Each gust changes what's held and sheltered for the next, and losing the eggs ends the spring.
+  // So this plays a copy on as `tick` would, without the cat and the crows.
+  var later = copy self
+  while later.ticks < last_tick_of(gale) and later.ending is none {
+    later.advance_clock()
+    if later.gust_due() is some(gust) { _ = later.blow(gust) }
+    later.ending = later.ending_due()
+  }
+
+  var pieces = List<Size>()
+  for at in 0..@site.pieces.all.size {
+    if @site.pieces.is_built_in(at) and not later.site.pieces.is_built_in(at) { pieces.push(at) }
+  }
+
+  Forecast {
+    day: gale.day,
+    pieces,
+    eggs: later.clutch.broken - @clutch.broken,
+    is_cut_short: later.ticks < last_tick_of(gale),
+  }
+}
+
+fn last_tick_of(gale: Gale) -> Int { (gale.day - 1) * ticks_per_day + last_gust }
 
 fn Season.findable_by(self, bird: Bird) -> List<(Size, Spot)> {
   @litter().filter(((piece, spot)) => {
@@ -195,7 +236,7 @@ fn Season.gust_due(self) -> Gust? {
   below_peak = match (@is_stormy(), @ticks % ticks_per_day) {
     (true, 30) => 2
     (true, 60) => 1
-    (true, 90) => 0
+    (true, season.last_gust) => 0
     (false, 60) => 5
     else => return none
   }

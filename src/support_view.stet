@@ -4,7 +4,7 @@ import ./eggs { Keystone }
 import ./picture { Picture }
 import ./scene
 import ./scenery { ink }
-import ./season { Season }
+import ./season { Forecast, Season }
 import ./street
 import ./support { Cell, Joint }
 import ./wall
@@ -17,7 +17,7 @@ const plain = ink(215, 222, 235)
 const key_style = Style { ..ink(255, 215, 0), bold: true }
 const chain_style = Style { ..ink(255, 255, 255), bold: true }
 
-// How a piece would fare in the next gale, as the nest is now.
+// How a piece would fare between now and the end of the next gale.
 table Outlook | style: Style {
   safe        | Style { ..ink(70, 150, 120), dim: true }
   at_risk     | Style { ..ink(255, 80, 80), italic: true }
@@ -33,11 +33,8 @@ pub fn draw(edit painted: Picture, spring: Season, frame: Int) {
   places = egg_places(spring)
   key = eggs.keystone(site, places)
   chains = places.map(place => eggs.chain_under(site, place))
-  doomed: List<support.Holder> = if spring.next_gale() is some(gale) {
-    gale.peak.strips(site)
-  } else {
-    []
-  }
+  forecast = spring.forecast()
+  doomed: List<Size> = forecast?.pieces else []
 
   painted.fill(0, 0, picture.columns, wall.rows, :rgb(14, 26, 52))
   bodies = site.surroundings().bodies
@@ -46,14 +43,14 @@ pub fn draw(edit painted: Picture, spring: Season, frame: Int) {
     bodies.filter(((piece, _)) => not is_in(chains, piece)),
   )
   for (piece, body) in others {
-    outlook: Outlook = if doomed.has(:piece(piece)) { :at_risk } else { :safe }
+    outlook: Outlook = if doomed.has(piece) { :at_risk } else { :safe }
     painted.plot(body.dots, outlook.style)
   }
 
   // The chains, and then the keystone, get their cells to themselves, so that their shapes show.
   painted.plot_alone(bearing.flat_map(((_, body)) => body.dots), chain_style)
   for (piece, body) in bearing {
-    if doomed.has(:piece(piece)) {
+    if doomed.has(piece) {
       painted.plot(body.dots, Style { ..Outlook.at_risk.style, bold: true })
     }
   }
@@ -71,23 +68,29 @@ pub fn draw(edit painted: Picture, spring: Season, frame: Int) {
 
   chain = chains.first_where(each => each.any(joint => joint.piece == key?.piece))
     else chains.max_by(each => each.size)
-  for row, (text, style) in explanation(spring, key, chain else panic("there's always a place")) {
+  for row, (text, style) in explanation(
+    spring,
+    key,
+    doomed,
+    chain else panic("there's always a place"),
+  ) {
     painted.write(panel_column, row + 1, text, style)
   }
 
-  legend(
-    edit painted,
-    spring,
-    doomed.size,
-    key is some(hanger) and doomed.has(:piece(hanger.piece)),
-  )
+  legend(edit painted)
+  if forecast is some(coming) { draw_forecast(edit painted, coming) }
 }
 
 fn is_in(chains: [List<Joint>], piece: Size) -> Bool {
   chains.any(chain => chain.any(joint => joint.piece == piece))
 }
 
-fn explanation(spring: Season, key: Keystone?, chain: [Joint]) -> List<(Text, Style)> {
+fn explanation(
+  spring: Season,
+  key: Keystone?,
+  doomed: [Size],
+  chain: [Joint],
+) -> List<(Text, Style)> {
   pieces = spring.site.pieces
   has_eggs = not spring.clutch.lying.is_empty()
   first = chain.first() else return [("Nothing is under the cup yet.", plain)]
@@ -104,7 +107,8 @@ fn explanation(spring: Season, key: Keystone?, chain: [Joint]) -> List<(Text, St
     lines.push(("No hanger is taking the weight.", key_style))
   }
 
-  lines.push(("", plain))
+  is_key_doomed = key is some(hanger) and doomed.has(hanger.piece)
+  lines.push((if is_key_doomed { "This hanger would fall!" } else { "" }, Outlook.at_risk.style))
   lines.push(
     (
       "An egg {if has_eggs { "lies" } else { "would lie" }} on {scene.name(pieces, first.piece)}",
@@ -141,19 +145,22 @@ fn consequence(hanger: Keystone, has_eggs: Bool) -> Text {
   }
 }
 
-fn legend(edit painted: Picture, spring: Season, doomed: Int, is_key_doomed: Bool) {
-  row = wall.rows - 1
+fn legend(edit painted: Picture) {
   painted.write(2, 0, "⣿ key hanger", key_style)
   painted.write(16, 0, "⣿ chain", chain_style)
   painted.write(25, 0, "⣿ safe", Outlook.safe.style)
   painted.write(33, 0, "⣿ at risk", Outlook.at_risk.style)
-  gale = spring.next_gale() else return
-  stripped = if is_key_doomed { "this hanger!" } else { "{doomed.with_noun("piece", "pieces")}." }
+}
 
+fn draw_forecast(edit painted: Picture, forecast: Forecast) {
+  gale = "day {forecast.day}'s gale"
+  when = if forecast.is_cut_short { "Spring would end by {gale}." } else { "By the end of {gale}," }
+  style = if forecast.pieces.is_empty() { plain } else { Outlook.at_risk.style }
+  painted.write(panel_column, wall.rows - 2, when, style)
   painted.write(
     panel_column,
-    row,
-    "Force {gale.peak.force} would strip {stripped}",
-    if doomed > 0 { Outlook.at_risk.style } else { plain },
+    wall.rows - 1,
+    "{words.losses(forecast.pieces.size, forecast.eggs)} would fall.",
+    style,
   )
 }

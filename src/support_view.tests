@@ -76,7 +76,7 @@ test "a long chain is shortened, and still ends at the wall" {
     }
   })
 
-  lines = explanation(spring, none, chain).map(((text, _)) => text)
+  lines = explanation(spring, none, [], chain).map(((text, _)) => text)
   expect lines.size == 4 + min(size, max_chain_rows) and lines.last() == " └ leaning on the ledge"
   expect lines.all(line => panel_column + line.char_count() <= picture.columns)
 }

@@ -188,6 +188,20 @@ test "the forecast gives its counts as well as a warning for the hanger" {
   expect screen.contains("The blue hanger,") and screen.contains(hanger_warning)
 }
 
+test "a spring plays out the same whether or not the forecast is watched" {
+  var watched = opened(77), unwatched = opened(77)
+  _ = unwatched.press("v")
+  for day in 1..=20 {
+    _ = watched.watch_until(day)
+    _ = unwatched.watch_until(day)
+    (seen, unseen) = (watched.app.spring, unwatched.app.spring)
+    expect seen.site.pieces.all == unseen.site.pieces.all and seen.clutch == unseen.clutch
+    expect seen.ticks == unseen.ticks
+      and seen.crows == unseen.crows
+      and seen.street == unseen.street
+  }
+}
+
 test "the forecast moves on to the next gale once the last gust has struck" {
   var game = opened(0)
   expect forecasts(game.watch_until(13), 13, "0 pieces") and not game.marks_a_risk()

@@ -17,9 +17,13 @@ table subject(bird: Bird) -> Str {
 
 pub fn capitalized(text: Str) -> Text { text.first_bytes(1).upper_ascii() + text[1..] }
 
-fn losses(pieces: Int, eggs: Int) -> Text {
+pub fn losses(pieces: Int, eggs: Int) -> Text {
   fallen = pieces.with_noun("piece", "pieces")
-  if eggs == 0 { "{fallen}." } else { "{fallen} and {eggs.with_noun("egg", "eggs")}!" }
+  if eggs == 0 { fallen } else { "{fallen} and {eggs.with_noun("egg", "eggs")}" }
+}
+
+fn brings_down(pieces: Int, eggs: Int) -> Text {
+  "brings down {losses(pieces, eggs)}{if eggs == 0 { "." } else { "!" }}"
 }
 
 // A breeze that does no harm isn't news.
@@ -37,10 +41,9 @@ pub fn news(spring: Season, event: News) -> Text? {
     } else {
       none
     }
-    :gusted(gust, fallen, broken) =>
-      "A gust of force {gust.force} brings down {losses(fallen, broken)}"
+    :gusted(gust, fallen, broken) => "A gust of force {gust.force} {brings_down(fallen, broken)}"
     :unpegged(0, _) => "You pull the peg out, and nothing falls."
-    :unpegged(fallen, broken) => "You pull the peg out, which brings down {losses(fallen, broken)}"
+    :unpegged(fallen, broken) => "You pull the peg out, which {brings_down(fallen, broken)}"
     :laid => "The hen has laid an egg!"
   }
 }
