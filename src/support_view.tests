@@ -129,18 +129,24 @@ fn expect_a_true_forecast(spring: Season) {
   )
 }
 
-// With fewer pegs the eggs fall early, or none is laid, and the spring ends before its gales do.
-test "just what the view forecasts falls, at any time in any spring" {
-  set_time_limit(120s)
-  seed = each(0..12)
-  var spring = Season(seed), rng = random.new(seed)
-  for (column, row) in good_pegs[..3 - seed % 4 % 3] { spring.fix_peg(Cell { column, row }) }
+// Leaves the whole bag at once.
+fn stocked(seed: Int, pegs: [(Int, Int)]) -> Season {
+  var spring = Season(seed)
+  for (column, row) in pegs { spring.fix_peg(Cell { column, row }) }
   spring.walk(-10)
   for kind in Kind.all {
     while spring.leave(kind) {}
   }
 
   spring.walk(16)
+  spring
+}
+
+// With fewer pegs the eggs fall early, or none is laid, and the spring ends before its gales do.
+test "just what the view forecasts falls, at any time in any spring" {
+  set_time_limit(120s)
+  seed = each(0..12)
+  var spring = stocked(seed, good_pegs[..3 - seed % 4 % 3]), rng = random.new(seed)
   while spring.ending is none {
     news = spring.tick()
     is_unpegged = rng.below(1500) == 0 and not spring.site.pegs.is_empty()
@@ -151,4 +157,14 @@ test "just what the view forecasts falls, at any time in any spring" {
   }
 
   expect_a_true_forecast(spring)
+}
+
+test "a twig that's at risk isn't painted over by safe pieces" {
+  var spring = stocked(20, good_pegs)
+  while spring.day() < 17 { _ = spring.tick() }
+  expect not left_alone(spring, 19 * ticks_per_day).site.pieces.is_built_in(20)
+
+  twig = Map.of_pairs(spring.site.surroundings().bodies).get(20) else panic("it isn't in the nest")
+  inked = inked_cells(frame_of(spring))
+  expect twig.dots.any(dot => inked.get(dot.cell())?.color == Outlook.at_risk.style.color)
 }
