@@ -104,6 +104,8 @@ fn expect_a_true_forecast(spring: Season) {
     pieces = sharing.get(cell) else panic("no piece is there")
     if style.color == Outlook.at_risk.style.color {
       expect pieces.any(piece => fallen.has(piece))
+    } else if style.color == Outlook.safe.style.color {
+      expect not pieces.any(piece => fallen.has(piece))
     } else if style.color != key_style.color {
       expect not pieces.all(piece => fallen.has(piece))
     }
