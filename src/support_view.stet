@@ -42,7 +42,9 @@ pub fn draw(edit painted: Picture, spring: Season, frame: Int) {
     bodies.filter(((piece, _)) => is_in(chains, piece)),
     bodies.filter(((piece, _)) => not is_in(chains, piece)),
   )
-  for (piece, body) in others {
+
+  // A cell has the last color that it's given, so what's at risk goes on top of what's safe.
+  for (piece, body) in others.sorted_by(((piece, _)) => doomed.has(piece)) {
     outlook: Outlook = if doomed.has(piece) { :at_risk } else { :safe }
     painted.plot(body.dots, outlook.style)
   }
