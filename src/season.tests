@@ -1,4 +1,4 @@
-import ./fixtures { good_pegs }
+import ./fixtures { build, good_pegs }
 import ./nest { peg_supply }
 
 // Hangers for a frame first, and then twigs and string.
@@ -84,6 +84,106 @@ test "two crows don't both get one piece" {
     _ = season.tick()
     expect season.crows.count(crow => not crow.is_idle()) <= 1
   }
+}
+
+// Each row has a gale's day, the force of each day's gust before it, and the forces of its own.
+// These tests write their numbers out, so that a change to a constant is noticed.
+const calendar = [
+  (5, 3, [6, 7, 8]),
+  (9, 6, [9, 10, 11]),
+  (13, 8, [11, 12, 13]),
+  (16, 9, [12, 13, 14]),
+  (19, 10, [13, 14, 15]),
+]
+
+test "every gust of a spring comes on its day, with its force, from its gale's side" (seed: u16) {
+  var season = Season(seed), gusts = List<(Int, Gust)>()
+  while season.ticks < 19 * 120 {
+    season.ending = none  // With no eggs, it would be over on day 13.
+    for news in season.tick() {
+      if news is :gusted(gust, _, _) { gusts.push((season.ticks, gust)) }
+    }
+  }
+
+  var expected = List<(Int, Gust)>(), today = 1
+  for at, (day, breeze, forces) in calendar {
+    from = season.gales[at].peak.from
+    expect season.gales[at] == Gale { day, peak: Gust { from, force: forces[2] } }
+    for calm in today..day {
+      expected.push((120 * (calm - 1) + 60, Gust { from, force: breeze }))
+    }
+
+    for count, force in forces {
+      expected.push((120 * (day - 1) + 30 * (count + 1), Gust { from, force }))
+    }
+
+    today = day + 1
+  }
+
+  expect gusts == expected
+}
+
+test "each gale can come from either side" {
+  at = each(0..5)
+  expect Set.of(List.filled_by(20, seed => Season(seed).gales[at].peak.from)).size == 2
+}
+
+// A spring with no wind, whose cup is finished as this day begins.
+fn ready_on(day: Int) -> Season {
+  Season { ..Season(0), site: build(0, good_pegs), gales: [], ticks: (day - 1) * 120 }
+}
+
+test "the hen lays an egg a day on days 6 to 12, four at most, and they hatch on day 20" {
+  (ready, expected): (Int, List<Int>) =
+    each((4, [6, 7, 8, 9]), (9, [9, 10, 11, 12]), (11, [11, 12]), (12, [12]))
+  var season = ready_on(ready), laid = List<Int>()
+  while season.ending is none {
+    if season.tick().has(:laid) { laid.push(season.day()) }
+  }
+
+  expect laid == expected
+  expect season.ending == :hatched(expected.size) and season.ticks == 19 * 120
+}
+
+test "a cup that's finished on day 13 is too late" {
+  var season = ready_on(13)
+  expect season.tick().is_empty() and season.ending == :no_eggs
+}
+
+test "a broken egg isn't replaced, and the spring ends once no more can be laid" {
+  (laid, last_day) = each((1, 13), (4, 9))
+  var season = ready_on(6)
+  while season.clutch.lying.size < laid { _ = season.tick() }
+
+  // With no ledge under it, the whole nest comes down with its pegs.
+  season.site.tear_out([:ledge], 0)
+  for peg in copy season.site.pegs { _ = season.pull_peg(peg) }
+  expect season.clutch.lying.is_empty() and season.clutch.broken == laid
+  while season.ending is none { _ = season.tick() }
+  expect season.ending == :eggs_lost and season.day() == last_day
+}
+
+test "both crows shun a dropped piece for 10 seconds, and then come back for it" {
+  // With no peg, there's nothing to tie string to.
+  var season = Season(each(0..4))
+  season.street.cat.nap = 1000
+  season.leave_at(:string, 30)
+  while not season.tick().any(news => news is :dropped(_, _)) {}
+
+  // It may have landed under the awning, where it would never be found.
+  season.site.pieces.slide(0, 30)
+  for _ in 0..100 {
+    expect Bird.all.all(bird => season.findable_by(bird).is_empty())
+    expect season.crows.all(crow => crow.is_idle())
+    _ = season.tick()
+  }
+
+  expect Bird.all.any(bird => season.findable_by(bird) == [(0, 30)])
+  for _ in 0..200 {
+    if season.site.pieces.all[0].place is :street(_) { _ = season.tick() }
+  }
+
+  expect season.site.pieces.all[0].place is :beak(_)
 }
 
 // Returns the pieces that a chain joins to the wall, working from the spec's words alone.

@@ -71,6 +71,16 @@ test "time stops for a pause, the help and a terminal that's too small" {
   expect game.session.has_quit()
 }
 
+test "a day is 12 seconds" {
+  var game = Game()
+  for _ in 0..240 {
+    expect game.screen().contains("Day 1/20")
+    game.session.advance(50ms)
+  }
+
+  expect game.screen().contains("Day 2/20")
+}
+
 test "f runs time four times as fast" {
   var game = Game((120, 40))
   _ = game.wait(5)
