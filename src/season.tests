@@ -40,6 +40,13 @@ pub fn left_alone(take season: Season, until: Int) -> Season {
   season
 }
 
+// Tears a piece out of the nest, as a gust would.
+pub fn without(take season: Season, piece: Size) -> Season {
+  season.site.tear_out([:piece(piece)], 0)
+  _ = season.clutch.settle(season.site)
+  season
+}
+
 fn chicks(season: Season) -> Int {
   if season.ending is some(:hatched(count)) { count } else { 0 }
 }

@@ -1,8 +1,9 @@
 import random
 import extra/tui { Frame }
 import ./fixtures { good_pegs }
-import ./season { left_alone, ticks_per_day }
+import ./season { left_alone, ticks_per_day, without }
 import ./shape { Kind }
+import ./nest
 
 fn frame_of(spring: Season) -> Frame {
   var painted = Picture.new(), frame = Frame.new((picture.columns, picture.rows))
@@ -169,4 +170,85 @@ test "a twig that's at risk isn't painted over by safe pieces" {
   twig = Map.of_pairs(spring.site.surroundings().bodies).get(20) else panic("it isn't in the nest")
   inked = inked_cells(frame_of(spring))
   expect twig.dots.any(dot => inked.get(dot.cell())?.color == Outlook.at_risk.style.color)
+}
+
+// What the panel can say of the named hanger, apart from a number of eggs.
+const no_backup = "No other chain backs it up."
+const looser_backup = "Only looser chains back it up."
+const equal_backup = "Other chains would do as well."
+const no_hanger = "No hanger is taking the weight."
+
+// Returns the slack of the tightest chain under each place that has one.
+fn slacks_under(site: nest.Nest, places: [Cell]) -> List<Int> {
+  places.filter_map(place => {
+    eggs.bed(site, place).filter_map(piece => site.pieces.links[piece]?.slack).min()
+  })
+}
+
+// Really tears each hanger out, to see which one the panel should name and what it should say.
+// Returns that sentence.
+fn expect_a_true_keystone(spring: Season) -> Text {
+  (site, text) = (spring.site, frame_of(spring).text())
+  has_eggs = not spring.clutch.lying.is_empty()
+  places: List<Cell> = if has_eggs { spring.clutch.lying } else { copy eggs.places[..] }
+  now = slacks_under(site, places)
+  if now.is_empty() {
+    expect text.contains("Nothing is under the cup yet.")
+    return ""
+  }
+
+  var named: (Int, Int, Int)? = none, worst = (0, 0, 0)
+  for piece, each in site.pieces.all {
+    if each.kind is not :hanger { continue }
+    var damaged = copy site
+    damaged.tear_out([:piece(piece)], 0)
+    kept = places.filter(place => not eggs.bed(damaged, place).is_empty())
+    harm = (
+      now.size - kept.size,
+      places.count(place => eggs.chain_under(site, place).any(joint => joint.piece == piece)),
+      slacks_under(damaged, kept).sum() - slacks_under(site, kept).sum(),
+    )
+
+    if harm > worst { worst = harm }
+    if text.contains(words.capitalized(scene.name(site.pieces, piece)) + ",") { named = harm }
+  }
+
+  expect named == if worst == (0, 0, 0) { none } else { worst }
+  sentence: Text = match worst {
+    (0, 0, 0) => no_hanger
+    (0, _, 0) => equal_backup
+    (0, _, _) => looser_backup
+    (1, _, _) if has_eggs => "Without it, 1 egg would fall."
+    (fallen, _, _) if has_eggs => "Without it, {fallen} eggs would fall."
+    else => no_backup
+  }
+
+  for start in [no_hanger, equal_backup, looser_backup, no_backup, "Without it"] {
+    expect text.contains(start) == sentence.starts_with(start)
+  }
+
+  expect text.contains(sentence)
+  sentence
+}
+
+test "the panel names the hanger whose loss is worst, and says just what that loss would do" {
+  set_time_limit(120s)
+  var said = Set<Text>()
+  for seed in 0..8 {
+    var spring = stocked(seed, good_pegs)
+    while spring.day() < 10 {
+      _ = spring.tick()
+      if spring.ticks % 150 == 0 { said.add(expect_a_true_keystone(spring)) }
+    }
+
+    // Thin the nest out a piece at a time, so that fewer and fewer chains are left.
+    for piece in reverse 0..spring.site.pieces.all.size {
+      spring = without(spring, piece)
+      said.add(expect_a_true_keystone(spring))
+    }
+  }
+
+  // These springs have to reach each thing that the panel can say.
+  expect said.has_all(Set.of([no_hanger, equal_backup, looser_backup, no_backup]))
+  expect said.has("Without it, 1 egg would fall.") and said.has("Without it, 3 eggs would fall.")
 }
