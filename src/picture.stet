@@ -73,6 +73,13 @@ pub fn Picture.plot_alone(edit self, dots: [Dot], style: Style) {
   @plot(dots, style)
 }
 
+// Whether this dot has been plotted, and can still be seen in this color.
+pub fn Picture.shows(self, dot: Dot, color: Color) -> Bool {
+  tile = @tiles[index(dot.cell().column, dot.cell().row) else return false]
+  :dots(bits) = tile.mark else return false
+  tile.style.color == color and (bits & braille_bits[dot.y % 4][dot.x % 2]) != 0
+}
+
 // Inks a solid pixel, which is one dot wide and two tall.
 pub fn Picture.pixel(edit self, dot: Dot, style: Style) {
   edit tile = @tiles[index(dot.cell().column, dot.cell().row) else return]

@@ -40,6 +40,11 @@ pub fn left_alone(take season: Season, until: Int) -> Season {
   season
 }
 
+// A spring with this nest, and a gale on its first day that nothing can stand.
+pub fn before_a_hurricane(take site: Nest) -> Season {
+  Season { ..Season(0), site, gales: [Gale { day: 1, peak: Gust { from: :west, force: 30 } }] }
+}
+
 // Tears a piece out of the nest, as a gust would.
 pub fn without(take season: Season, piece: Size) -> Season {
   season.site.tear_out([:piece(piece)], 0)

@@ -5,6 +5,7 @@ import ./picture { Picture }
 import ./scene
 import ./scenery { ink }
 import ./season { Forecast, Season }
+import ./shape { Body }
 import ./street
 import ./support { Cell, Joint }
 import ./wall
@@ -81,6 +82,19 @@ pub fn draw(edit painted: Picture, spring: Season, frame: Int) {
 
   legend(edit painted)
   if forecast is some(coming) { draw_forecast(edit painted, coming) }
+
+  // This has to come last. The keystone stays gold, since the panel says if it would fall.
+  at_risk = bodies.filter(((piece, _)) => doomed.has(piece) and piece != key?.piece)
+  uncover(edit painted, at_risk.map(((_, body)) => body))
+}
+
+// If one of these pieces can't be seen to be at risk, this gives its cells back to them.
+fn uncover(edit painted: Picture, at_risk: [Body]) {
+  style = Outlook.at_risk.style
+  hidden = at_risk.filter(body => not body.dots.any(dot => painted.shows(dot, style.color)))
+  cells = Set.of(hidden.flat_map(body => body.dots.map(dot => dot.cell())))
+  dots = at_risk.flat_map(body => body.dots)
+  painted.plot_alone(dots.filter(dot => cells.has(dot.cell())), style)
 }
 
 fn is_in(chains: [List<Joint>], piece: Size) -> Bool {

@@ -1,8 +1,8 @@
 import random
 import extra/tui { Frame }
-import ./fixtures { good_pegs }
-import ./season { left_alone, ticks_per_day, without }
-import ./shape { Kind }
+import ./fixtures { bare_nest, bring, good_pegs, pose }
+import ./season { before_a_hurricane, left_alone, ticks_per_day, without }
+import ./shape { Dot, Kind }
 import ./nest
 
 fn frame_of(spring: Season) -> Frame {
@@ -26,6 +26,29 @@ fn inked_cells(frame: Frame) -> Map<Cell, Style> {
   }
 
   inked
+}
+
+// Returns the dots that are drawn as at risk, apart from the legend's.
+fn dots_at_risk(frame: Frame) -> Set<Dot> {
+  braille = [(0, 0), (0, 1), (0, 2), (1, 0), (1, 1), (1, 2), (0, 3), (1, 3)]
+  var dots = Set<Dot>()
+  for row, runs in frame.runs() {
+    var column = 0
+    for run in runs {
+      for letter in run.text.chars {
+        is_red = run.style.color == Outlook.at_risk.style.color and letter is '⠁'..='⣿'
+        for bit, (right, down) in braille {
+          if is_red and (row, column) != (0, 33) and (Int(letter) >> bit) % 2 == 1 {
+            dots.add(Dot { x: 2 * column + right, y: 4 * row + down })
+          }
+        }
+
+        column += 1
+      }
+    }
+  }
+
+  dots
 }
 
 // The hangers are left outside the laundry, and the rest outside the bakery.
@@ -115,6 +138,12 @@ fn expect_a_true_forecast(spring: Season) {
   key = eggs.keystone(spring.site, egg_places(spring))
   expect text.contains("This hanger would fall!") == fallen.any(piece => piece == key?.piece)
 
+  // Each of the other pieces that fall can be seen to be at risk.
+  red = dots_at_risk(frame)
+  for (piece, body) in bodies {
+    if fallen.has(piece) and piece != key?.piece { expect body.dots.any(dot => red.has(dot)) }
+  }
+
   (day, end) = gale else {
     expect not text.contains("gale") and not text.contains("piece")
     return
@@ -170,6 +199,24 @@ test "a twig that's at risk isn't painted over by safe pieces" {
   twig = Map.of_pairs(spring.site.surroundings().bodies).get(20) else panic("it isn't in the nest")
   inked = inked_cells(frame_of(spring))
   expect twig.dots.any(dot => inked.get(dot.cell())?.color == Outlook.at_risk.style.color)
+}
+
+test "a twig that's at risk isn't hidden by the eggs' chains" {
+  var spring = stocked(36, good_pegs)
+  while spring.day() < 17 { _ = spring.tick() }
+  expect not left_alone(spring, 19 * ticks_per_day).site.pieces.is_built_in(20)
+  expect_a_true_forecast(spring)
+}
+
+test "a string that's at risk isn't hidden by the legend" {
+  var site = bare_nest()
+  site.fix_peg(Cell { column: 5, row: 0 })
+  bring(edit site, :string, [pose(10, 1, 24, 2)])
+  expect site.surroundings().bodies[0].1.dots.all(dot => dot.cell().row == 0)
+
+  spring = before_a_hurricane(site)
+  expect not left_alone(spring, ticks_per_day).site.pieces.is_built_in(0)
+  expect dots_at_risk(frame_of(spring)) == Set.of(site.surroundings().bodies[0].1.dots)
 }
 
 // What the panel can say of the named hanger, apart from a number of eggs.
