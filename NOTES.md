@@ -32,7 +32,7 @@
 - The support view chooses among the hangers in the eggs' tightest chains: the one whose loss drops the most eggs, then the one that's under the most, then the one with the loosest backup. If those chains have no hanger, it says so. While there are no eggs, it shows what would hold them.
 - The forecast covers every gust from now to the end of the next gale, ordinary days' gusts included, as if no crow added a piece, no egg were laid and no peg were pulled. A piece is at risk if it would fall in that time, whether torn out or left with no chain.
 - It gives the gale's day, how many pieces would fall and, if any, how many eggs. If the named hanger would fall, it says that as well, and the hanger stays gold.
-- Where a piece at risk shares a cell with a safe one, the cell is marked at risk. The eggs' chains are drawn over both. But a piece at risk that would be hidden altogether is drawn over everything, even the named hanger.
+- Where a piece at risk shares a cell with a safe one, the cell shows only the one at risk. The eggs' chains are drawn over both. But a piece at risk that would be hidden altogether is drawn over everything, even the named hanger.
 - Once a gale's last gust has struck, the forecast is for the following gale, though the top row still shows today's. After the final gale, or once the spring is over, there's no forecast and nothing is marked at risk.
 - A hanger is "stolen from" where a crow first picked it up.
 - Time stops while the help is open or the terminal is too small. You can still act while paused. Nothing is saved.

@@ -5,7 +5,7 @@ import ./picture { Picture }
 import ./scene
 import ./scenery { ink }
 import ./season { Forecast, Season }
-import ./shape { Body }
+import ./shape { Body, Dot }
 import ./street
 import ./support { Cell, Joint }
 import ./wall
@@ -44,19 +44,18 @@ pub fn draw(edit painted: Picture, spring: Season, frame: Int) {
     bodies.filter(((piece, _)) => not is_in(chains, piece)),
   )
 
-  // A cell has the last color that it's given, so what's at risk goes on top of what's safe.
-  for (piece, body) in others.sorted_by(((piece, _)) => doomed.has(piece)) {
-    outlook: Outlook = if doomed.has(piece) { :at_risk } else { :safe }
-    painted.plot(body.dots, outlook.style)
-  }
-
-  // The chains, and then the keystone, get their cells to themselves, so that their shapes show.
-  painted.plot_alone(bearing.flat_map(((_, body)) => body.dots), chain_style)
-  for (piece, body) in bearing {
-    if doomed.has(piece) {
-      painted.plot(body.dots, Style { ..Outlook.at_risk.style, bold: true })
-    }
-  }
+  // A cell has one color. So each layer gets its cells to itself, which lets its shapes show, and
+  // keeps a safe piece from taking on the color of one that's at risk.
+  painted.plot(dots_of(others), Outlook.safe.style)
+  painted.plot_alone(
+    dots_of(others.filter(((piece, _)) => doomed.has(piece))),
+    Outlook.at_risk.style,
+  )
+  painted.plot_alone(dots_of(bearing), chain_style)
+  painted.plot_alone(dots_of(bearing.filter(((piece, _)) => doomed.has(piece))), Style {
+    ..Outlook.at_risk.style,
+    bold: true,
+  })
 
   for (piece, body) in bearing {
     if piece == key?.piece { painted.plot_alone(body.dots, key_style) }
@@ -84,17 +83,17 @@ pub fn draw(edit painted: Picture, spring: Season, frame: Int) {
   if forecast is some(coming) { draw_forecast(edit painted, coming) }
 
   // This has to come last. The keystone stays gold, since the panel says if it would fall.
-  at_risk = bodies.filter(((piece, _)) => doomed.has(piece) and piece != key?.piece)
-  uncover(edit painted, at_risk.map(((_, body)) => body))
+  uncover(edit painted, bodies.filter(((piece, _)) => doomed.has(piece) and piece != key?.piece))
 }
 
+fn dots_of(bodies: [(Size, Body)]) -> List<Dot> { bodies.flat_map(((_, body)) => body.dots) }
+
 // If one of these pieces can't be seen to be at risk, this gives its cells back to them.
-fn uncover(edit painted: Picture, at_risk: [Body]) {
+fn uncover(edit painted: Picture, at_risk: [(Size, Body)]) {
   style = Outlook.at_risk.style
-  hidden = at_risk.filter(body => not body.dots.any(dot => painted.shows(dot, style.color)))
-  cells = Set.of(hidden.flat_map(body => body.dots.map(dot => dot.cell())))
-  dots = at_risk.flat_map(body => body.dots)
-  painted.plot_alone(dots.filter(dot => cells.has(dot.cell())), style)
+  hidden = at_risk.filter(((_, body)) => not body.dots.any(dot => painted.shows(dot, style.color)))
+  cells = Set.of(dots_of(hidden).map(dot => dot.cell()))
+  painted.plot_alone(dots_of(at_risk).filter(dot => cells.has(dot.cell())), style)
 }
 
 fn is_in(chains: [List<Joint>], piece: Size) -> Bool {

@@ -138,8 +138,10 @@ fn expect_a_true_forecast(spring: Season) {
   key = eggs.keystone(spring.site, egg_places(spring))
   expect text.contains("This hanger would fall!") == fallen.any(piece => piece == key?.piece)
 
-  // Each of the other pieces that fall can be seen to be at risk.
+  // Each of the other pieces that fall can be seen to be at risk, and no part of a safe one can.
   red = dots_at_risk(frame)
+  falling = bodies.filter(((piece, _)) => fallen.has(piece)).flat_map(((_, body)) => body.dots)
+  expect Set.of(falling).has_all(red)
   for (piece, body) in bodies {
     if fallen.has(piece) and piece != key?.piece { expect body.dots.any(dot => red.has(dot)) }
   }
@@ -205,6 +207,13 @@ test "a twig that's at risk isn't hidden by the eggs' chains" {
   var spring = stocked(36, good_pegs)
   while spring.day() < 17 { _ = spring.tick() }
   expect not left_alone(spring, 19 * ticks_per_day).site.pieces.is_built_in(20)
+  expect_a_true_forecast(spring)
+}
+
+test "a safe piece isn't drawn as at risk because its neighbors are" {
+  var spring = stocked(27, good_pegs)
+  while spring.day() < 17 { _ = spring.tick() }
+  expect left_alone(spring, 19 * ticks_per_day).site.pieces.is_built_in(26)
   expect_a_true_forecast(spring)
 }
 
