@@ -22,6 +22,10 @@ pub fn Surroundings.has_room_for(self, body: Body) -> Bool {
 
 // Returns each thing that could hold a piece, with its dots.
 fn Surroundings.holders(self) -> List<(Holder, List<Dot>)> {
+  claim every (holder, _) in result {
+    if holder is :peg(cell) { @pegs.has(cell) }
+  }
+
   ledge_dots = List.filled_by(2 * (@ledge.last - @ledge.first + 1), at => {
     Dot { x: 2 * @ledge.first + at, y: wall.ledge_top }
   })
@@ -43,6 +47,10 @@ pub fn Surroundings.is_touched_by(self, body: Body) -> Bool {
 
 // Returns the joints that would hold this piece up, or no joints if it would tip off them.
 pub fn Surroundings.joints_under(self, piece: Size, body: Body) -> List<Joint> {
+  claim every joint in result {
+    if joint.holder is :peg(cell) { @pegs.has(cell) }
+  }
+
   var joints = List<Joint>(), props = List<Int>()
   for (holder, dots) in @holders() {
     grip = grip_on(body, holder, dots) else continue

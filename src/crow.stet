@@ -120,7 +120,7 @@ fn Crow.fetch(edit self, edit site: Nest, piece: Size, findable: [(Size, Spot)])
   if not @fly_to(on_the_ground(spot)) { return }
 
   // allow(slow-guard): it looks through three dozen pieces, once for each trip.
-  site.pieces.pick_up(piece, @bird)
+  site.pick_up(piece, @bird)
   @errand = :carrying
 }
 

@@ -5,7 +5,7 @@ import ./shape { Kind }
 // positions that it was seen to try.
 fn one_trip(edit site: Nest, kind: Kind, spot: Spot, seed: Int) -> List<Pose> {
   var crow = Crow(each(Bird.all)), rng = random.new(seed), tried = List<Pose>()
-  _ = site.pieces.leave(kind, spot)
+  _ = site.leave(kind, spot)
   for _ in 0..300 {
     findable: List<(Size, Spot)> = if site.pieces.all[0].place is :street(_) {
       [(0, spot)]
@@ -26,7 +26,7 @@ test "a crow finds a piece anywhere in the street, and keeps the best position i
   var site = bare_nest()
   site.fix_peg(peg)
   var before = copy site
-  _ = before.pieces.leave(:hanger, spot)
+  _ = before.leave(:hanger, spot)
 
   tried = one_trip(edit site, :hanger, spot, spot)
   expect tried.size == instinct.tries_per_piece
@@ -42,7 +42,7 @@ test "string is dropped when there's nothing to tie it to" {
 
 test "a crow turns away from a piece that it can no longer have" {
   var site = bare_nest(), rng = random.new(1)
-  _ = site.pieces.leave(:twig, 30)
+  _ = site.leave(:twig, 30)
   var crow = Crow { bird: :hen, at: on_the_ground(31), errand: :fetching(0) }
   _ = crow.act(edit site, [], false, edit rng)
   expect crow.errand is :searching(_) and site.pieces.all[0].place == :street(30)

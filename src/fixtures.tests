@@ -19,8 +19,8 @@ pub fn bare_nest() -> Nest { Nest(Ledge { first: 12, last: 20 }) }
 // Has a crow bring a new piece, and try these positions.
 pub fn bring(edit site: Nest, kind: Kind, tried: [Pose]) {
   piece = site.pieces.all.size
-  _ = site.pieces.leave(kind, 60)
-  site.pieces.pick_up(piece, :hen)
+  _ = site.leave(kind, 60)
+  site.pick_up(piece, :hen)
   site.keep_best(piece, tried, 20)
 }
 
@@ -41,9 +41,9 @@ pub fn build(seed: Int, pegs: [(Int, Int)]) -> Nest {
   var site = bare_nest(), rng = random.new(seed)
   for (column, row) in pegs { site.fix_peg(Cell { column, row }) }
   for kind in Kind.all {
-    while site.pieces.leave(kind, 60) {
+    while site.leave(kind, 60) {
       piece = site.pieces.all.size - 1
-      site.pieces.pick_up(piece, :hen)
+      site.pick_up(piece, :hen)
       tried = positions_to_try(site, piece, edit rng)
       expect tried.size == tries_per_piece
       promised = tried.map(pose => site.hold_at(piece, pose)).max()

@@ -1,7 +1,7 @@
 // The nest on its wall: the pegs that the player fixes, and the pieces that the crows work in.
 import ./contact { Surroundings }
-import ./pieces { Pieces, Spot, street_length }
-import ./shape { Body, Dot, Pose }
+import ./pieces { Bird, Pieces, Spot, street_length }
+import ./shape { Body, Dot, Kind, Pose }
 import ./support { Cell, Holder }
 import ./wall { Ledge }
 
@@ -10,9 +10,17 @@ pub const peg_supply = 3
 // A mark counts as built once this many dots are near it.
 const built_thickness = 10
 
-pub type Nest { pub readonly ledge: Ledge, pub readonly pegs: List<Cell> = [], pub pieces: Pieces }
+pub type Nest {
+  pub readonly ledge: Ledge,
+  pub readonly pegs: List<Cell> = [],
+  pub readonly pieces: Pieces,
+}
   // There are only a few pegs, and none is where the crows build.
   claim @pegs.size <= peg_supply and every peg in @pegs { not wall.is_in_site(peg) }
+  // Whatever hangs from a peg hangs from one that's really there.
+  claim every joint in @pieces.joints {
+    if joint.holder is :peg(cell) { @pegs.has(cell) }
+  }
 
 pub table PegRefusal | message: Str {
   off_the_wall       | "That isn't on the wall."
@@ -22,6 +30,13 @@ pub table PegRefusal | message: Str {
 }
 
 pub fn Nest.new(ledge: Ledge) -> Nest { Nest { ledge, pieces: Pieces.new() } }
+
+// Other modules move pieces through the nest, so that none can make a joint to a missing peg.
+pub fn Nest.leave(edit self, kind: Kind, spot: Spot) -> Bool { @pieces.leave(kind, spot) }
+
+pub fn Nest.slide(edit self, piece: Size, spot: Spot) { @pieces.slide(piece, spot) }
+
+pub fn Nest.pick_up(edit self, piece: Size, bird: Bird) { @pieces.pick_up(piece, bird) }
 
 pub fn Nest.surroundings(self) -> Surroundings {
   var bodies = List<(Size, Body)>()
@@ -62,8 +77,10 @@ pub fn Nest.fix_peg(edit self, cell: Cell) {
 }
 
 pub fn Nest.pull_peg(edit self, cell: Cell) {
-  @pegs.retain(peg => peg != cell)
+  claim every peg: Cell { @pegs.has(peg) == ((old @pegs).has(peg) and peg != cell) }
+
   @tear_out([:peg(cell)], 0)
+  @pegs.retain(peg => peg != cell)
 }
 
 // What falls is carried about `drift` columns along the street.

@@ -105,7 +105,7 @@ pub fn Season.walk(edit self, steps: Int) {
 pub fn Season.leave(edit self, kind: Kind) -> Bool {
   claim is_nest_untouched(old @site.pieces.all, @site.pieces.all)
 
-  @site.pieces.leave(kind, @street.player)
+  @site.leave(kind, @street.player)
 }
 
 // Returns the pieces that are at the player's feet, or beside them.
@@ -119,7 +119,7 @@ pub fn Season.kick(edit self) -> Bool {
 
   kicked = @underfoot()
   for (piece, spot) in kicked {
-    @site.pieces.slide(piece, within_street(spot + kick_distance * @street.facing))
+    @site.slide(piece, within_street(spot + kick_distance * @street.facing))
   }
 
   not kicked.is_empty()
@@ -248,7 +248,7 @@ fn Season.blow(edit self, gust: Gust) -> News {
   // Wire is too heavy to blow along the ground.
   for (piece, spot) in @litter() {
     if @is_stormy() and @site.pieces.all[piece].kind is not :hanger {
-      @site.pieces.slide(piece, within_street(spot + gust.from.heading * @rng.between(0, 3)))
+      @site.slide(piece, within_street(spot + gust.from.heading * @rng.between(0, 3)))
     }
   }
 

@@ -183,7 +183,7 @@ test "both crows shun a dropped piece for 10 seconds, and then come back for it"
   while not season.tick().any(news => news is :dropped(_, _)) {}
 
   // It may have landed under the awning, where it would never be found.
-  season.site.pieces.slide(0, 30)
+  season.site.slide(0, 30)
   for _ in 0..100 {
     expect Bird.all.all(bird => season.findable_by(bird).is_empty())
     expect season.crows.all(crow => crow.is_idle())
