@@ -59,7 +59,19 @@ pub fn Pieces.carried_by(self, bird: Bird) -> Size? {
 }
 
 pub fn Pieces.hold(self, piece: Size) -> Int {
-  support.hold(@links, @joints.filter(joint => joint.piece == piece))
+  // A hold is the strongest pull that any of the piece's chains can stand.
+  claim every pull: Int {
+    if @is_built_in(piece) { (pull <= result) == support.withstands(@joints, piece, pull) }
+  } by {
+    support.the_link_decides(@joints, @links, piece, pull)
+  }
+
+  claim (result > 0) == @is_built_in(piece)
+
+  own = @joints.filter(joint => joint.piece == piece)
+  prove own.size == @joints.count(joint => joint.piece == piece)
+  prove if piece < @links.size and @links[piece] is some(link) { own.has(link.joint) }
+  support.hold(@links, own)
 }
 
 // Leaves a new piece in the street. Returns false if the bag has no more of that kind.

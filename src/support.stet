@@ -34,12 +34,56 @@ pub spec fn is_chain(joints: [Joint], piece: Int, chain: [Joint]) -> Bool {
   }
 }
 
+// A chain of any length, for claims that speak of all chains.
+pub spec data Chain { joints: List<Joint> }
+
+pub spec fn has_chain(joints: [Joint], piece: Int) -> Bool {
+  any chain: Chain { is_chain(joints, piece, chain.joints) }
+}
+
+// These specs write their numbers out, as NOTES.md gives them, so that they check the constants.
+pub spec fn give_of(joint: Joint) -> Int {
+  grip = match joint.grip {
+    :hooked | :tied => 1
+    :resting => 2
+    :leaning => 3
+  }
+
+  if joint.holder is :ledge { grip + 3 } else { grip }
+}
+
+pub spec fn slack_of(chain: [Joint]) -> Int { chain.sum(joint => give_of(joint)) }
+
+pub spec fn hold_by(joints: [Joint], piece: Int, slack: Int) -> Int {
+  max(13 - slack, 1) + min(joints.count(joint => joint.piece == piece) - 1, 3)
+}
+
+// Whether any chain holds a piece firmly enough to stand this pull.
+pub spec fn withstands(joints: [Joint], piece: Int, pull: Int) -> Bool {
+  any chain: Chain {
+    is_chain(joints, piece, chain.joints) and pull <= hold_by(joints, piece, slack_of(chain.joints))
+  }
+}
+
 pub spec fn is_linked(links: [Link?], piece: Int) -> Bool {
   0 <= piece < links.size and links[piece] is not none
 }
 
 pub spec fn is_firm(links: [Link?], holder: Holder) -> Bool {
   if holder is :piece(piece) { is_linked(links, piece) } else { true }
+}
+
+pub spec fn linked_slack(links: [Link?], holder: Holder) -> Int {
+  if holder is :piece(piece) and piece < links.size and links[piece] is some(link) {
+    link.slack
+  } else {
+    0
+  }
+}
+
+// The slack of the chain that starts with this joint, and then follows the links.
+pub spec fn slack_by(links: [Link?], joint: Joint) -> Int {
+  give_of(joint) + linked_slack(links, joint.holder)
 }
 
 // Each link is a real joint, to something that's nearer to the wall. So links never go in a circle.
@@ -49,6 +93,7 @@ pub spec fn is_grounded(joints: [Joint], links: [Link?]) -> Bool {
       joints.has(link.joint)
         and link.joint.piece == piece
         and link.slack > 0
+        and link.slack >= slack_by(links, link.joint)
         and if link.joint.holder is :piece(next) {
           next < links.size and links[next] is some(below) and below.slack < link.slack
         }
@@ -56,10 +101,13 @@ pub spec fn is_grounded(joints: [Joint], links: [Link?]) -> Bool {
   }
 }
 
-// No piece with a joint to something firm has been overlooked.
+// No piece with a joint to something firm has been overlooked, and no joint gives a tighter chain.
 pub spec fn is_complete(joints: [Joint], links: [Link?]) -> Bool {
   every joint in joints {
-    if is_firm(links, joint.holder) { is_linked(links, joint.piece) }
+    if is_firm(links, joint.holder) {
+      is_linked(links, joint.piece)
+        and linked_slack(links, :piece(joint.piece)) <= slack_by(links, joint)
+    }
   }
 }
 
@@ -114,9 +162,21 @@ pub fn chain_from(links: [Link?], piece: Size) -> List<Joint> {
 // them leads to the wall. Its tightest chain counts most, and each further joint braces it a
 // little.
 pub fn hold(links: [Link?], joints: [Joint]) -> Int {
+  claim every tightest in joints {
+    if every joint in joints {
+      is_firm(links, joint.holder) and slack_by(links, tightest) <= slack_by(links, joint)
+    } {
+      result == max(13 - slack_by(links, tightest), 1) + min(joints.size - 1, 3)
+    }
+  }
+
   slacks = joints.filter_map(joint => slack_through(links, joint.holder, joint.grip))
-  tightest = slacks.min() else return 0
-  max(perfect_hold - tightest, 1) + min(slacks.size - 1, max_bracing)
+  prove if every joint in joints { is_firm(links, joint.holder) } {
+    slacks == joints.map(joint => slack_by(links, joint))
+  }
+
+  least = slacks.min() else return 0
+  max(perfect_hold - least, 1) + min(slacks.size - 1, max_bracing)
 }
 
 // The chain that the links spell out.
@@ -171,6 +231,40 @@ pub proof fn chains_are_linked(joints: [Joint], links: [Link?]) {
     }
   } by {
     a_piece_with_a_chain_is_linked(joints, links, piece, chain)
+  }
+}
+
+pub proof fn a_link_has_the_slack_of_its_chain(joints: [Joint], links: [Link?], piece: Size) {
+  require is_grounded(joints, links), is_complete(joints, links), is_linked(links, piece)
+  claim slack_of(linked_chain(links, piece)) == linked_slack(links, :piece(piece))
+  decreases if links[piece] is some(link) { link.slack } else { 0 }
+
+  if links[piece] is some(link) and link.joint.holder is :piece(next) {
+    a_link_has_the_slack_of_its_chain(joints, links, next)
+  }
+}
+
+pub proof fn no_chain_is_tighter(joints: [Joint], links: [Link?], piece: Size, chain: [Joint]) {
+  require is_complete(joints, links), is_chain(joints, piece, chain)
+  claim is_linked(links, piece) and linked_slack(links, :piece(piece)) <= slack_of(chain)
+
+  if chain[0].holder is :piece(next) { no_chain_is_tighter(joints, links, next, chain[1..]) }
+}
+
+// A piece stands a pull by some chain just if it does by the one that its link starts.
+pub proof fn the_link_decides(joints: [Joint], links: [Link?], piece: Size, pull: Int) {
+  require is_grounded(joints, links), is_complete(joints, links), is_linked(links, piece)
+  claim withstands(joints, piece, pull)
+    == (pull <= hold_by(joints, piece, linked_slack(links, :piece(piece))))
+
+  a_linked_piece_has_a_chain(joints, links, piece)
+  a_link_has_the_slack_of_its_chain(joints, links, piece)
+  tightest = Chain { joints: linked_chain(links, piece) }
+  prove is_chain(joints, piece, tightest.joints)
+  prove every chain: Chain {
+    if is_chain(joints, piece, chain.joints) { slack_of(tightest.joints) <= slack_of(chain.joints) }
+  } by {
+    no_chain_is_tighter(joints, links, piece, chain.joints)
   }
 }
 
