@@ -2,6 +2,7 @@
 import ./contact { Surroundings }
 import ./pieces { Bird, Pieces, Spot, street_length }
 import ./shape { Body, Dot, Kind, Pose }
+import ./structure { bodies_of }
 import ./support { Cell, Holder }
 import ./wall { Ledge }
 
@@ -39,8 +40,12 @@ pub fn Nest.slide(edit self, piece: Size, spot: Spot) { @pieces.slide(piece, spo
 pub fn Nest.pick_up(edit self, piece: Size, bird: Bird) { @pieces.pick_up(piece, bird) }
 
 pub fn Nest.surroundings(self) -> Surroundings {
+  claim result.bodies == bodies_of(@pieces.all)
+
   var bodies = List<(Size, Body)>()
   for at, piece in @pieces.all {
+    invariant bodies == bodies_of(@pieces.all[..at])
+
     if piece.place is :nest(pose) { bodies.push((at, Body(piece.kind, pose))) }
   }
 
@@ -78,6 +83,7 @@ pub fn Nest.fix_peg(edit self, cell: Cell) {
 
 pub fn Nest.pull_peg(edit self, cell: Cell) {
   claim every peg: Cell { @pegs.has(peg) == ((old @pegs).has(peg) and peg != cell) }
+  claim @pieces.structure() == (old @pieces).structure().without([:peg(cell)])
 
   @tear_out([:peg(cell)], 0)
   @pegs.retain(peg => peg != cell)
@@ -85,6 +91,8 @@ pub fn Nest.pull_peg(edit self, cell: Cell) {
 
 // What falls is carried about `drift` columns along the street.
 pub fn Nest.tear_out(edit self, gone: [Holder], drift: Int) {
+  claim @pieces.structure() == (old @pieces).structure().without(gone)
+
   landings = List.filled_by(@pieces.all.size, at => {
     start = if @pieces.all[at].place is :nest(pose) { pose.middle() } else { wall.heart }
     within_street(start.cell().column + drift + drift * (at % 4) / 2)

@@ -1,5 +1,6 @@
 // Where every piece is, and what holds up those in the nest. Only this module can move a piece.
 import ./shape { Kind, Pose }
+import ./structure { Structure, bodies_of }
 import ./support {
   Cell, Holder, Joint, Link, is_chain, is_complete, is_firm, is_grounded, is_linked,
 }
@@ -45,6 +46,10 @@ spec fn has_one_per_beak(all: [Piece]) -> Bool {
 spec fn only_moved(before: [Piece], after: [Piece], piece: Int) -> Bool {
   after.size == before.size
     and every at in 0..before.size { at == piece or after[at] == before[at] }
+}
+
+pub spec fn Pieces.structure(self) -> Structure {
+  Structure { bodies: bodies_of(@all), joints: @joints }
 }
 
 pub fn Pieces.new() -> Pieces { Pieces {} }
@@ -151,6 +156,7 @@ pub fn Pieces.joints_without(self, gone: [Holder]) -> List<Joint> {
 pub fn Pieces.tear_out(edit self, gone: [Holder], landings: [Spot]) {
   require landings.size == @all.size
   claim @all.size == old @all.size
+  claim @structure() == (old self).structure().without(gone)
 
   // A piece stays where it was, unless it was in the nest and is now in the street.
   claim every at, piece in old @all {
@@ -182,7 +188,10 @@ pub fn Pieces.tear_out(edit self, gone: [Holder], landings: [Spot]) {
   left = @joints_without(gone)
   links = support.find_links(@all.size, left)
   proof support.chains_are_linked(left, links)
+  proof support.links_show_the_chains(left, links)
+  spec before = @all
   @all = fallen(@all, links, landings)
+  proof structure.fallen_bodies_go(before, @all, left)
   @joints = left.filter(joint => {
     links[joint.piece] is not none
       and if joint.holder is :piece(holder) { links[holder] is not none } else { true }

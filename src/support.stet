@@ -268,6 +268,29 @@ pub proof fn the_link_decides(joints: [Joint], links: [Link?], piece: Size, pull
   }
 }
 
+pub proof fn links_show_the_chains(joints: [Joint], links: [Link?]) {
+  require is_grounded(joints, links), is_complete(joints, links)
+  claim every piece: Size { is_linked(links, piece) == has_chain(joints, piece) } by {
+    link_shows_a_chain(joints, links, piece)
+  }
+}
+
+proof fn link_shows_a_chain(joints: [Joint], links: [Link?], piece: Size) {
+  require is_grounded(joints, links), is_complete(joints, links)
+  claim is_linked(links, piece) == has_chain(joints, piece)
+
+  if is_linked(links, piece) {
+    a_linked_piece_has_a_chain(joints, links, piece)
+    prove is_chain(joints, piece, Chain { joints: linked_chain(links, piece) }.joints)
+  }
+
+  prove every chain: Chain {
+    if is_chain(joints, piece, chain.joints) { is_linked(links, piece) }
+  } by {
+    a_piece_with_a_chain_is_linked(joints, links, piece, chain.joints)
+  }
+}
+
 // Adding joints takes no piece's support away.
 pub proof fn links_survive(joints: [Joint], links: [Link?], more: [Joint], later: [Link?]) {
   require is_grounded(joints, links), is_complete(more, later)
