@@ -1,8 +1,9 @@
 // What stands in the nest, and what a fall or a gust leaves of it. This is the rules in slow, plain
 // words for claims to use. None of it runs, and it mustn't share its reasoning with the code.
 import ./pieces { Piece }
-import ./shape { Body, Kind, Pose }
-import ./support { Holder, Joint, has_chain }
+import ./shape { Body, Dot, Kind, Pose }
+import ./support { Chain, Holder, Joint, has_chain, is_chain, withstands }
+import ./wind { Gust, Side }
 
 // `bodies` has the pieces in the nest, by their numbers. The street and the beaks are left out.
 pub spec data Structure { bodies: List<(Size, Body)>, joints: List<Joint> }
@@ -16,6 +17,8 @@ pub spec fn body_of(kind: Kind, pose: Pose) -> Body {
 }
 
 pub spec fn bodies_of(all: [Piece]) -> [(Size, Body)] {
+  claim every (piece, _) in result { piece < all.size and all[piece].place is :nest(_) }
+
   last = all.last() else return []
   earlier = bodies_of(all[..all.size - 1])
   if last.place is :nest(pose) {
@@ -25,15 +28,78 @@ pub spec fn bodies_of(all: [Piece]) -> [(Size, Body)] {
   }
 }
 
+pub spec fn uncut(joints: [Joint], gone: [Holder]) -> [Joint] {
+  joints.filter(joint => not gone.has(joint.holder) and not gone.has(:piece(joint.piece)))
+}
+
 // What's left when these pieces or pegs come away: just what still has a chain.
 pub spec fn Structure.without(self, gone: [Holder]) -> Structure {
-  left = @joints.filter(joint => not gone.has(joint.holder) and not gone.has(:piece(joint.piece)))
+  left = uncut(@joints, gone)
   Structure {
     bodies: @bodies.filter(((piece, _)) => has_chain(left, piece)),
     joints: left.filter(joint => {
       has_chain(left, joint.piece) and if joint.holder is :piece(holder) { has_chain(left, holder) }
     }),
   }
+}
+
+// Whether the wind gets to this dot before any other in its row.
+pub spec fn is_in_front(bodies: [(Size, Body)], dot: Dot, from: Side) -> Bool {
+  every (_, body) in bodies {
+    every other in body.dots {
+      other.y != dot.y or if from is :west { dot.x <= other.x } else { dot.x >= other.x }
+    }
+  }
+}
+
+pub spec fn Structure.pull_on(self, body: Body, gust: Gust) -> Int {
+  is_exposed = body.dots.count(dot => is_in_front(@bodies, dot, gust.from)) >= 2
+  if is_exposed { gust.force } else { gust.force - 3 }
+}
+
+pub spec fn Structure.gives_way(self, piece: Size, body: Body, gust: Gust) -> Bool {
+  not withstands(@joints, piece, @pull_on(body, gust))
+}
+
+pub spec fn Structure.stripped_by(self, gust: Gust) -> [Holder] {
+  @bodies
+    .filter(((piece, body)) => @gives_way(piece, body, gust))
+    .map(((piece, _)) => Holder.piece(piece))
+}
+
+pub spec fn Structure.after(self, gust: Gust) -> Structure { @without(@stripped_by(gust)) }
+
+// However it's sheltered, nothing that's held too weakly gets through a gust.
+pub proof fn a_gust_leaves_nothing_loose(standing: Structure, gust: Gust) {
+  claim every (piece, _) in standing.after(gust).bodies {
+    withstands(standing.joints, piece, gust.force - 3)
+  }
+}
+
+// However it's exposed, a piece stays if all of one chain under it can stand the gust's full force.
+pub proof fn a_gust_spares_a_firm_chain(
+  standing: Structure,
+  gust: Gust,
+  piece: Size,
+  body: Body,
+  chain: Chain,
+) {
+  require standing.bodies.has((piece, body)), is_chain(standing.joints, piece, chain.joints)
+  require every joint in chain.joints { withstands(standing.joints, joint.piece, gust.force) }
+  claim standing.after(gust).bodies.has((piece, body))
+
+  an_uncut_chain_survives(standing.joints, standing.stripped_by(gust), piece, chain.joints)
+}
+
+proof fn an_uncut_chain_survives(joints: [Joint], gone: [Holder], piece: Size, chain: [Joint]) {
+  require is_chain(joints, piece, chain)
+  require every holder in gone {
+    holder is :piece(torn) and every joint in chain { joint.piece != torn }
+  }
+
+  claim is_chain(uncut(joints, gone), piece, chain)
+
+  if chain[0].holder is :piece(next) { an_uncut_chain_survives(joints, gone, next, chain[1..]) }
 }
 
 // Pieces that leave the nest take their bodies with them.

@@ -2,6 +2,7 @@
 import random { Rng }
 import ./nest { Nest }
 import ./shape { Body }
+import ./structure { is_in_front }
 import ./support { Holder }
 
 // Where a wind comes from. `heading` is the way that it blows along the street.
@@ -33,6 +34,8 @@ pub fn forecast(edit rng: Rng) -> List<Gale> {
 }
 
 fn is_exposed(body: Body, bodies: [(Size, Body)], from: Side) -> Bool {
+  claim result == (body.dots.count(dot => is_in_front(bodies, dot, from)) >= 2)
+
   leading = body.dots.filter(dot => {
     bodies.all(((_, other)) => {
       other.dots.all(ahead => ahead.y != dot.y or (dot.x - ahead.x) * from.heading <= 0)
@@ -47,9 +50,18 @@ pub fn Gust.strips(self, site: Nest) -> List<Holder> {
   // A piece that's held as firmly as the gust blows is never torn out.
   claim every gone in result { gone is :piece(piece) and site.pieces.hold(piece) < @force }
 
+  // It tears out all that's held less firmly than it pulls, and nothing else.
+  claim result == site.pieces.structure().stripped_by(self)
+
   bodies = site.surroundings().bodies
   var stripped = List<Holder>()
-  for (piece, body) in bodies {
+  spec standing = site.pieces.structure()
+  for at, (piece, body) in bodies {
+    invariant stripped
+      == bodies[..at]
+        .filter(((each, shape)) => standing.gives_way(each, shape, self))
+        .map(((each, _)) => Holder.piece(each))
+
     pull = if is_exposed(body, bodies, @from) { @force } else { @force - shelter }
     if pull > site.pieces.hold(piece) { stripped.push(:piece(piece)) }
   }
@@ -57,4 +69,8 @@ pub fn Gust.strips(self, site: Nest) -> List<Holder> {
   stripped
 }
 
-pub fn Gust.blow(self, edit site: Nest) { site.tear_out(@strips(site), @from.heading * @force) }
+pub fn Gust.blow(self, edit site: Nest) {
+  claim site.pieces.structure() == (old site).pieces.structure().after(self)
+
+  site.tear_out(@strips(site), @from.heading * @force)
+}
