@@ -87,6 +87,8 @@ pub fn Crow.act(
   is_nest_busy: Bool,
   edit rng: Rng,
 ) -> Outcome? {
+  claim (old site).pieces.structure().is_part_of(site.pieces.structure())
+
   match copy @errand {
     :resting(ticks) => if @fly_to(perch(@bird)) {
       if ticks > 0 { @errand = :resting(ticks - 1) } else { @start_search() }

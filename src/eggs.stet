@@ -1,6 +1,7 @@
 // The eggs, what they lie on, and which hanger they depend on.
 import ./nest { Nest }
 import ./shape { middle_of }
+import ./structure { is_under }
 import ./support { Cell, Joint, Link }
 import ./wall
 
@@ -21,10 +22,15 @@ pub fn Clutch.new() -> Clutch { Clutch {} }
 
 // Returns the pieces that an egg in this place lies on.
 pub fn bed(site: Nest, place: Cell) -> List<Size> {
+  claim result == site.pieces.structure().bodies
+    .filter(((_, body)) => is_under(body, place))
+    .map(((piece, _)) => piece)
+  claim (result.size > 0) == site.pieces.structure().bears(place)
+
   middle = middle_of(place).x
   site.surroundings().bodies.filter_map(((piece, body)) => {
-    is_under = body.dots.any(dot => dot.y <= wall.cup_floor + 4 and (dot.x - middle).abs() <= 2)
-    if is_under { piece } else { none }
+    is_close = body.dots.any(dot => dot.y <= wall.cup_floor + 4 and (dot.x - middle).abs() <= 2)
+    if is_close { piece } else { none }
   })
 }
 
@@ -38,6 +44,15 @@ pub fn Clutch.next_place(self, site: Nest) -> Cell? {
 }
 
 pub fn Clutch.lay(edit self, site: Nest) -> Bool {
+  claim @broken == old @broken
+  claim if result {
+    @lying.last() is some(place)
+      and @lying == old @lying + [place]
+      and site.pieces.structure().bears(place)
+  } else {
+    @lying == old @lying
+  }
+
   @lying.push(@next_place(site) else return false)
   true
 }
@@ -46,6 +61,8 @@ pub fn Clutch.lay(edit self, site: Nest) -> Bool {
 pub fn Clutch.settle(edit self, site: Nest) -> List<Cell> {
   claim every place in old @lying { @lying.has(place) == (bed(site, place).size > 0) }
   claim @lying.size + @broken == old @lying.size + old @broken
+  claim @lying == (old @lying).filter(place => site.pieces.structure().bears(place))
+  claim result.size == @broken - old @broken
 
   fallen = @lying.filter(place => not (bed(site, place).size > 0))
   @lying.retain(place => bed(site, place).size > 0)

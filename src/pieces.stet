@@ -83,6 +83,9 @@ pub fn Pieces.hold(self, piece: Size) -> Int {
 pub fn Pieces.leave(edit self, kind: Kind, spot: Spot) -> Bool {
   claim result == ((old self).in_bag(kind) > 0)
   claim @all == if result { old @all + [Piece { kind, place: :street(spot) }] } else { old @all }
+  claim @structure() == (old self).structure() by {
+    structure.untouched_bodies_stay(old @all, @all)
+  }
 
   if @in_bag(kind) <= 0 { return false }
   @all.push(Piece { kind, place: :street(spot) })
@@ -94,6 +97,9 @@ pub fn Pieces.leave(edit self, kind: Kind, spot: Spot) -> Bool {
 pub fn Pieces.slide(edit self, piece: Size, spot: Spot) {
   require piece < @all.size and @all[piece].place is :street(_)
   claim only_moved(old @all, @all, piece) and @all[piece].place == :street(spot)
+  claim @structure() == (old self).structure() by {
+    structure.untouched_bodies_stay(old @all, @all)
+  }
 
   @all[piece].place = :street(spot)
 }
@@ -101,6 +107,9 @@ pub fn Pieces.slide(edit self, piece: Size, spot: Spot) {
 pub fn Pieces.pick_up(edit self, piece: Size, bird: Bird) {
   require piece < @all.size and @all[piece].place is :street(_) and @carried_by(bird) is none
   claim only_moved(old @all, @all, piece) and @all[piece].place == :beak(bird)
+  claim @structure() == (old self).structure() by {
+    structure.untouched_bodies_stay(old @all, @all)
+  }
 
   edit taken = @all[piece]
   if taken.source is none and taken.place is :street(spot) { taken.source = spot }
@@ -110,6 +119,9 @@ pub fn Pieces.pick_up(edit self, piece: Size, bird: Bird) {
 pub fn Pieces.drop(edit self, piece: Size, spot: Spot) {
   require piece < @all.size and @all[piece].place is :beak(_)
   claim only_moved(old @all, @all, piece) and @all[piece].place == :street(spot)
+  claim @structure() == (old self).structure() by {
+    structure.untouched_bodies_stay(old @all, @all)
+  }
 
   @all[piece].place = :street(spot)
 }
@@ -131,6 +143,9 @@ pub fn Pieces.weave(edit self, piece: Size, pose: Pose, under: [Joint], over: [J
   require over.all(joint => joint.holder == :piece(piece) and @is_built_in(joint.piece))
   claim only_moved(old @all, @all, piece) and @all[piece].place == :nest(pose)
   claim @joints == old @joints + under + over
+  claim (old self).structure().is_part_of(@structure()) by {
+    structure.bodies_stay_as_more_come(old @all, @all)
+  }
 
   spec (old_joints, old_links) = (@joints, @links)
   @all[piece].place = :nest(pose)

@@ -6,6 +6,7 @@ import ./nest { Nest, within_street }
 import ./pieces { Bird, Piece, Spot }
 import ./shape { Kind, Pose }
 import ./street { Street }
+import ./structure { is_nest_untouched }
 import ./support { Cell }
 import ./wall
 import ./wind { Gale, Gust }
@@ -58,6 +59,8 @@ pub type Season {
   shunned_until: Map<Size, Int> = Map(),
   rng: Rng,
 }
+  // No egg is ever left in mid-air.
+  claim every place in @clutch.lying { @site.pieces.structure().bears(place) }
 
 pub fn Season.new(seed: Int) -> Season {
   var rng = random.new(seed)
@@ -82,17 +85,6 @@ pub fn Season.litter(self) -> List<(Size, Spot)> {
   }
 
   found
-}
-
-// Whether the nest has just the pieces that it had before, each where it was.
-spec fn is_nest_untouched(before: [Piece], after: [Piece]) -> Bool {
-  after.size >= before.size and every at, piece in after {
-    if at < before.size and before[at].place is :nest(_) {
-      piece == before[at]
-    } else {
-      piece.place is not :nest(_)
-    }
-  }
 }
 
 pub fn Season.walk(edit self, steps: Int) {
@@ -134,23 +126,29 @@ pub fn Season.fix_peg(edit self, cell: Cell) {
 pub fn Season.pull_peg(edit self, cell: Cell) -> News {
   before = copy @site.pieces.all
   @site.pull_peg(cell)
-  (pieces, eggs) = @follow_falls(before)
+  (pieces, eggs) = follow_falls(before, @site, edit @clutch, edit @falls, @ticks)
   :unpegged(pieces, eggs)
 }
 
 // Lets the eggs follow the pieces that have left the nest since `before`, and returns how many of
-// each fell.
-fn Season.follow_falls(edit self, before: [Piece]) -> (Int, Int) {
+// each fell. It can't take the whole season, whose claim is broken until the eggs have followed.
+fn follow_falls(
+  before: [Piece],
+  site: Nest,
+  edit clutch: Clutch,
+  edit falls: List<Fall>,
+  now: Int,
+) -> (Int, Int) {
   var pieces = 0
   for at, piece in before {
-    if piece.place is :nest(pose) and not @site.pieces.is_built_in(at) {
-      @falls.push(Fall { what: :piece(at, pose), since: @ticks })
+    if piece.place is :nest(pose) and not site.pieces.is_built_in(at) {
+      falls.push(Fall { what: :piece(at, pose), since: now })
       pieces += 1
     }
   }
 
-  eggs = @clutch.settle(@site)
-  for place in eggs { @falls.push(Fall { what: :egg(place), since: @ticks }) }
+  eggs = clutch.settle(site)
+  for place in eggs { falls.push(Fall { what: :egg(place), since: now }) }
   (pieces, eggs.size)
 }
 
@@ -255,7 +253,7 @@ fn Season.blow(edit self, gust: Gust) -> News {
   before = copy @site.pieces.all
   gust.blow(edit @site)
   @gust = (gust, @ticks)
-  (pieces, eggs) = @follow_falls(before)
+  (pieces, eggs) = follow_falls(before, @site, edit @clutch, edit @falls, @ticks)
   :gusted(gust, pieces, eggs)
 }
 

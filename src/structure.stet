@@ -2,7 +2,7 @@
 // words for claims to use. None of it runs, and it mustn't share its reasoning with the code.
 import ./pieces { Piece }
 import ./shape { Body, Dot, Kind, Pose }
-import ./support { Chain, Holder, Joint, has_chain, is_chain, withstands }
+import ./support { Cell, Chain, Holder, Joint, has_chain, is_chain, withstands }
 import ./wind { Gust, Side }
 
 // `bodies` has the pieces in the nest, by their numbers. The street and the beaks are left out.
@@ -69,6 +69,31 @@ pub spec fn Structure.stripped_by(self, gust: Gust) -> [Holder] {
 
 pub spec fn Structure.after(self, gust: Gust) -> Structure { @without(@stripped_by(gust)) }
 
+// Whether part of this piece is close under an egg's place.
+pub spec fn is_under(body: Body, place: Cell) -> Bool {
+  any dot in body.dots { dot.y <= 35 and -2 <= dot.x - 2 * place.column <= 2 }
+}
+
+pub spec fn Structure.bears(self, place: Cell) -> Bool {
+  any (_, body) in @bodies { is_under(body, place) }
+}
+
+// Whether `later` has all these pieces and joints, and perhaps more.
+pub spec fn Structure.is_part_of(self, later: Structure) -> Bool {
+  @joints.is_prefix_of(later.joints) and every body in @bodies { later.bodies.has(body) }
+}
+
+// Whether the nest has just the pieces that it had before, each where it was.
+pub spec fn is_nest_untouched(before: [Piece], after: [Piece]) -> Bool {
+  after.size >= before.size and every at, piece in after {
+    if at < before.size and before[at].place is :nest(_) {
+      piece == before[at]
+    } else {
+      piece.place is not :nest(_)
+    }
+  }
+}
+
 // However it's sheltered, nothing that's held too weakly gets through a gust.
 pub proof fn a_gust_leaves_nothing_loose(standing: Structure, gust: Gust) {
   claim every (piece, _) in standing.after(gust).bodies {
@@ -100,6 +125,30 @@ proof fn an_uncut_chain_survives(joints: [Joint], gone: [Holder], piece: Size, c
   claim is_chain(uncut(joints, gone), piece, chain)
 
   if chain[0].holder is :piece(next) { an_uncut_chain_survives(joints, gone, next, chain[1..]) }
+}
+
+pub proof fn untouched_bodies_stay(before: [Piece], after: [Piece]) {
+  require is_nest_untouched(before, after)
+  claim bodies_of(after) == bodies_of(before)
+
+  if after.size > before.size {
+    untouched_bodies_stay(before, after[..after.size - 1])
+  } else if after.size > 0 {
+    untouched_bodies_stay(before[..before.size - 1], after[..after.size - 1])
+  }
+}
+
+pub proof fn bodies_stay_as_more_come(before: [Piece], after: [Piece]) {
+  require after.size == before.size
+  require every at, piece in before {
+    if piece.place is :nest(_) { after[at] == piece }
+  }
+
+  claim every body in bodies_of(before) { bodies_of(after).has(body) }
+
+  if after.size > 0 {
+    bodies_stay_as_more_come(before[..before.size - 1], after[..after.size - 1])
+  }
 }
 
 // Pieces that leave the nest take their bodies with them.
