@@ -1,5 +1,6 @@
 // One spring, a tick at a time: the calendar, the crows, the wind and the player's few moves.
 import random { Rng }
+import ./calendar { day_at, gust_at }
 import ./crow { Crow, Outcome }
 import ./eggs { Clutch }
 import ./nest { Nest, within_street }
@@ -230,6 +231,8 @@ fn Season.note(edit self, outcome: Outcome) -> News {
 // A gale is three gusts that rise to its peak. Any other day has one, from the side that the next
 // gale will come from, and much weaker.
 fn Season.gust_due(self) -> Gust? {
+  claim result == gust_at(@gales, @ticks)
+
   peak = (try @next_gale()).peak
   below_peak = match (@is_stormy(), @ticks % ticks_per_day) {
     (true, 30) => 2
@@ -259,6 +262,12 @@ fn Season.blow(edit self, gust: Gust) -> News {
 
 // The hen lays one egg a day at most, between her trips. Returns true as she does.
 fn Season.lay_if_ready(edit self) -> Bool {
+  claim if result {
+    6 <= day_at(@ticks) <= 12
+      and old @last_egg_day < @last_egg_day
+      and @last_egg_day == day_at(@ticks)
+  }
+
   day = @day()
   if not (first_laying_day <= day <= last_laying_day and @last_egg_day < day) { return false }
 

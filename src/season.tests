@@ -100,7 +100,7 @@ test "two crows don't both get one piece" {
 
 // Each row has a gale's day, the force of each day's gust before it, and the forces of its own.
 // These tests write their numbers out, so that a change to a constant is noticed.
-const calendar = [
+const gusts_by_gale = [
   (5, 3, [6, 7, 8]),
   (9, 6, [9, 10, 11]),
   (13, 8, [11, 12, 13]),
@@ -118,7 +118,7 @@ test "every gust of a spring comes on its day, with its force, from its gale's s
   }
 
   var expected = List<(Int, Gust)>(), today = 1
-  for at, (day, breeze, forces) in calendar {
+  for at, (day, breeze, forces) in gusts_by_gale {
     from = season.gales[at].peak.from
     expect season.gales[at] == Gale { day, peak: Gust { from, force: forces[2] } }
     for calm in today..day {

@@ -14,7 +14,7 @@ pub table Side | heading: Int {
 pub data Gust { from: Side, force: Int }
 
 // A gale lasts for one day, and `peak` is its strongest gust.
-pub data Gale { day: Int, peak: Gust }
+pub data Gale { day: Int, peak: Gust } where peak.force > 0
 
 // How much less a gust pulls on a piece that's behind others.
 const shelter = 3
@@ -24,6 +24,9 @@ const exposed_rows = 2
 
 // The gales come on the same days each spring, and get worse.
 pub fn forecast(edit rng: Rng) -> List<Gale> {
+  claim result.map(gale => (gale.day, gale.peak.force))
+    == [(5, 8), (9, 11), (13, 13), (16, 14), (19, 15)]
+
   var gales = List<Gale>()
   for (day, force) in [(5, 8), (9, 11), (13, 13), (16, 14), (19, 15)] {
     from: Side = if rng.chance(0.5) { :west } else { :east }

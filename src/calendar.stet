@@ -1,0 +1,21 @@
+// The calendar, as specs for claims to use. Its numbers are written out, as NOTES.md gives them, so
+// that they check the season's constants.
+import ./wind { Gale, Gust }
+
+pub spec fn day_at(ticks: Int) -> Int { ticks / 120 + 1 }
+
+// The gust that strikes at this tick, if any does.
+pub spec fn gust_at(gales: [Gale], ticks: Int) -> Gust? {
+  gale = gales.first_where(each => each.day >= day_at(ticks)) else return none
+  (peak, into_day) = (gale.peak, ticks % 120)
+  if gale.day > day_at(ticks) {
+    return if into_day == 60 { Gust { ..peak, force: peak.force - 5 } } else { none }
+  }
+
+  match into_day {
+    30 => Gust { ..peak, force: peak.force - 2 }
+    60 => Gust { ..peak, force: peak.force - 1 }
+    90 => peak
+    else => none
+  }
+}
