@@ -87,7 +87,26 @@ pub fn Crow.act(
   is_nest_busy: Bool,
   edit rng: Rng,
 ) -> Outcome? {
-  claim (old site).pieces.structure().is_part_of(site.pieces.structure())
+  spec before = old site.pieces
+  claim @bird == old @bird and site.pieces.all.size == before.all.size
+  claim before.structure().is_part_of(site.pieces.structure())
+
+  // It moves a piece only from the street to its beak, or from there as it finishes with it.
+  claim every at, piece in before.all {
+    if result is some(outcome) and outcome.piece == at {
+      piece.place == :beak(@bird) and site.pieces.all[at].place is not :beak(_)
+    } else {
+      site.pieces.all[at] == piece
+        or (piece.place is :street(_) and site.pieces.all[at].place == :beak(@bird))
+    }
+  }
+
+  claim if result is some(outcome) {
+    outcome.bird == @bird and outcome.piece < site.pieces.all.size
+  }
+
+  claim (result is some(outcome) and site.pieces.is_built_in(outcome.piece))
+    or site.pieces.structure() == before.structure()
 
   match copy @errand {
     :resting(ticks) => if @fly_to(perch(@bird)) {

@@ -139,6 +139,7 @@ pub fn Nest.keep_best(edit self, piece: Size, tried: [Pose], landing: Spot) {
   // Building never knocks another piece out of its place.
   claim every at, other in old @pieces.all { at == piece or @pieces.all[at] == other }
   claim (old @pieces).structure().is_part_of(@pieces.structure())
+  claim @pieces.is_built_in(piece) or @pieces.structure() == (old @pieces).structure()
 
   best = best_of(tried.map(pose => @hold_at(piece, pose))) else return @pieces.drop(piece, landing)
   around = @surroundings()

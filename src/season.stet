@@ -7,7 +7,7 @@ import ./nest { Nest, within_street }
 import ./pieces { Bird, Piece, Spot }
 import ./shape { Kind, Pose }
 import ./street { Street }
-import ./structure { is_nest_untouched }
+import ./structure { Structure, is_nest_untouched }
 import ./support { Cell }
 import ./wall
 import ./wind { Gale, Gust }
@@ -62,6 +62,34 @@ pub type Season {
 }
   // No egg is ever left in mid-air.
   claim every place in @clutch.lying { @site.pieces.structure().bears(place) }
+  claim every at, crow in @crows { Int(crow.bird) == at }
+  // No piece vanishes, or turns into something else.
+  claim every method {
+    @site.pieces.all.size >= old @site.pieces.all.size
+      and every at, piece in old @site.pieces.all { @site.pieces.all[at].kind == piece.kind }
+  }
+  // Only the crows' turn puts a piece in the nest, or moves one within it.
+  claim every method except [tick, let_crows_act] {
+    every at, piece in @site.pieces.all {
+      if piece.place is :nest(_) { (old @site.pieces.all).get(at) == piece }
+    }
+  }
+
+spec fn Season.structure(self) -> Structure { @site.pieces.structure() }
+
+// Whether each piece in the nest was there before, or else came from the beak of a crow that's said
+// to have kept it.
+spec fn is_built_by_crows(before: [Piece], after: [Piece], news: [News]) -> Bool {
+  after.size == before.size and every at, piece in after {
+    if piece.place is :nest(_) {
+      piece == before[at] or (before[at].place is :beak(bird) and news.has(:kept(bird, at)))
+    }
+  }
+}
+
+spec fn has_kept(news: [News]) -> Bool {
+  any each in news { each is :kept(_, _) }
+}
 
 pub fn Season.new(seed: Int) -> Season {
   var rng = random.new(seed)
@@ -125,6 +153,10 @@ pub fn Season.fix_peg(edit self, cell: Cell) {
 }
 
 pub fn Season.pull_peg(edit self, cell: Cell) -> News {
+  // Just what's left with no chain falls, and then just the eggs that have nothing under them.
+  claim @structure() == (old self).structure().without([:peg(cell)])
+  claim @clutch.lying == (old @clutch.lying).filter(place => @structure().bears(place))
+
   before = copy @site.pieces.all
   @site.pull_peg(cell)
   (pieces, eggs) = follow_falls(before, @site, edit @clutch, edit @falls, @ticks)
@@ -155,12 +187,66 @@ fn follow_falls(
 
 // Moves everything on by one tick, and returns what happened.
 pub fn Season.tick(edit self) -> List<News> {
-  var news = List<News>()
-  if @ending is not none { return news }
+  spec was = old self
+  claim is_built_by_crows(was.site.pieces.all, @site.pieces.all, result)
+
+  // The crows may add to the nest, and then any gust that's due does what a gust does. Nothing else
+  // happens to it.
+  claim if was.ending is none {
+    @ticks == was.ticks + 1 and any built: Structure {
+      was.structure().is_part_of(built)
+        and (has_kept(result) or built == was.structure())
+        and @structure() == built.after_any(gust_at(@gales, @ticks))
+    }
+  }
+
+  // Whatever the crows do, a piece stays unless a gust pulls harder than part of its chain is held.
+  claim every (piece, body) in was.structure().bodies {
+    @structure().bodies.has((piece, body))
+      or (gust_at(@gales, @ticks) is some(gust)
+        and not was.structure().has_firm_chain(piece, gust.force))
+  }
+
+  // An egg stays for as long as there's a piece under it.
+  claim every place in was.clutch.lying { @clutch.lying.has(place) == @structure().bears(place) }
+  claim if was.ending is not none { identical(self, was) and result.is_empty() }
+
+  if @ending is not none { return [] }
 
   @advance_clock()
   @street.prowl(@litter().map(((_, spot)) => spot), edit @rng)
+  var news = @let_crows_act()
+  spec built = @structure()
+  if @gust_due() is some(gust) {
+    proof structure.a_gust_spares_firm_chains(was.structure(), built, gust)
+    news.push(@blow(gust))
+  }
+
+  if @lay_if_ready() { news.push(:laid) }
+  @ending = @ending_due()
+
+  // Time stops at the end, and mustn't leave a piece in mid-air.
+  if @ending is not none { @falls.clear() }
+  news
+}
+
+fn Season.let_crows_act(edit self) -> List<News> {
+  spec was = old self
+  claim is_built_by_crows(was.site.pieces.all, @site.pieces.all, result)
+  claim was.structure().is_part_of(@structure())
+  claim has_kept(result) or @structure() == was.structure()
+
+  var news = List<News>()
   for at in 0..@crows.size {
+    invariant is_built_by_crows(was.site.pieces.all, @site.pieces.all, news)
+    invariant was.structure().is_part_of(@structure())
+    invariant has_kept(news) or @structure() == was.structure()
+
+    // A crow that hasn't had its turn still has what it had, so it can't build with a new piece.
+    invariant every piece, each in @site.pieces.all {
+      if each.place is :beak(bird) and Int(bird) >= at { each == was.site.pieces.all[piece] }
+    }
+
     findable = @findable_by(@crows[at].bird)
     is_nest_busy = @crows.any(crow => crow.is_at_nest())
     if @crows[at].act(edit @site, findable, is_nest_busy, edit @rng) is some(outcome) {
@@ -168,12 +254,6 @@ pub fn Season.tick(edit self) -> List<News> {
     }
   }
 
-  if @gust_due() is some(gust) { news.push(@blow(gust)) }
-  if @lay_if_ready() { news.push(:laid) }
-  @ending = @ending_due()
-
-  // Time stops at the end, and mustn't leave a piece in mid-air.
-  if @ending is not none { @falls.clear() }
   news
 }
 
@@ -246,8 +326,16 @@ fn Season.gust_due(self) -> Gust? {
 }
 
 fn Season.blow(edit self, gust: Gust) -> News {
+  claim @structure() == (old self).structure().after(gust)
+  claim @clutch.lying == (old @clutch.lying).filter(place => @structure().bears(place))
+
   // Wire is too heavy to blow along the ground.
   for (piece, spot) in @litter() {
+    invariant is_nest_untouched(old @site.pieces.all, @site.pieces.all)
+    invariant @site.pieces.all.size == old @site.pieces.all.size
+    invariant every at, each in old @site.pieces.all { @site.pieces.all[at].kind == each.kind }
+    invariant @structure() == (old self).structure()
+
     if @is_stormy() and @site.pieces.all[piece].kind is not :hanger {
       @site.slide(piece, within_street(spot + gust.from.heading * @rng.between(0, 3)))
     }

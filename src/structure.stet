@@ -69,6 +69,19 @@ pub spec fn Structure.stripped_by(self, gust: Gust) -> [Holder] {
 
 pub spec fn Structure.after(self, gust: Gust) -> Structure { @without(@stripped_by(gust)) }
 
+pub spec fn Structure.after_any(self, gust: Gust?) -> Structure {
+  if gust is some(blowing) { @after(blowing) } else { self }
+}
+
+// Whether every piece along a chain can stand this pull.
+pub spec fn is_firm_chain(joints: [Joint], piece: Int, chain: [Joint], pull: Int) -> Bool {
+  is_chain(joints, piece, chain) and every joint in chain { withstands(joints, joint.piece, pull) }
+}
+
+pub spec fn Structure.has_firm_chain(self, piece: Int, pull: Int) -> Bool {
+  any chain: Chain { is_firm_chain(@joints, piece, chain.joints, pull) }
+}
+
 // Whether part of this piece is close under an egg's place.
 pub spec fn is_under(body: Body, place: Cell) -> Bool {
   any dot in body.dots { dot.y <= 35 and -2 <= dot.x - 2 * place.column <= 2 }
@@ -101,19 +114,42 @@ pub proof fn a_gust_leaves_nothing_loose(standing: Structure, gust: Gust) {
   }
 }
 
-// However it's exposed, a piece stays if all of one chain under it can stand the gust's full force.
-pub proof fn a_gust_spares_a_firm_chain(
+// However it's exposed, and whatever is built onto it, a piece with a firm chain gets through a
+// gust.
+pub proof fn a_gust_spares_firm_chains(standing: Structure, built: Structure, gust: Gust) {
+  require standing.is_part_of(built)
+  claim every (piece, body) in standing.bodies {
+    if standing.has_firm_chain(piece, gust.force) { built.after(gust).bodies.has((piece, body)) }
+  }
+
+  prove every piece: Size {
+    every chain: Chain {
+      if is_firm_chain(standing.joints, piece, chain.joints, gust.force) {
+        is_chain(uncut(built.joints, built.stripped_by(gust)), piece, chain.joints)
+      }
+    }
+  } by {
+    a_firm_chain_is_uncut(standing, built, gust, piece, chain.joints)
+  }
+}
+
+proof fn a_firm_chain_is_uncut(
   standing: Structure,
+  built: Structure,
   gust: Gust,
   piece: Size,
-  body: Body,
-  chain: Chain,
+  chain: [Joint],
 ) {
-  require standing.bodies.has((piece, body)), is_chain(standing.joints, piece, chain.joints)
-  require every joint in chain.joints { withstands(standing.joints, joint.piece, gust.force) }
-  claim standing.after(gust).bodies.has((piece, body))
+  require standing.is_part_of(built), is_firm_chain(standing.joints, piece, chain, gust.force)
+  claim is_chain(uncut(built.joints, built.stripped_by(gust)), piece, chain)
 
-  an_uncut_chain_survives(standing.joints, standing.stripped_by(gust), piece, chain.joints)
+  support.a_chain_survives(standing.joints, built.joints, piece, chain)
+  prove every joint in chain { withstands(built.joints, joint.piece, gust.force) } by {
+    support.more_joints_hold_as_well(standing.joints, built.joints, joint.piece, gust.force)
+  }
+
+  prove every joint in chain { withstands(built.joints, joint.piece, gust.force - 3) }
+  an_uncut_chain_survives(built.joints, built.stripped_by(gust), piece, chain)
 }
 
 proof fn an_uncut_chain_survives(joints: [Joint], gone: [Holder], piece: Size, chain: [Joint]) {

@@ -291,6 +291,26 @@ proof fn link_shows_a_chain(joints: [Joint], links: [Link?], piece: Size) {
   }
 }
 
+pub proof fn a_chain_survives(joints: [Joint], more: [Joint], piece: Int, chain: [Joint]) {
+  require joints.is_prefix_of(more), is_chain(joints, piece, chain)
+  claim is_chain(more, piece, chain)
+
+  if chain[0].holder is :piece(next) { a_chain_survives(joints, more, next, chain[1..]) }
+}
+
+pub proof fn more_joints_hold_as_well(joints: [Joint], more: [Joint], piece: Int, pull: Int) {
+  require joints.is_prefix_of(more), withstands(joints, piece, pull)
+  claim withstands(more, piece, pull)
+
+  prove more == joints + more[joints.size..]
+  prove joints.count(joint => joint.piece == piece) <= more.count(joint => joint.piece == piece)
+  prove every chain: Chain {
+    if is_chain(joints, piece, chain.joints) { is_chain(more, piece, chain.joints) }
+  } by {
+    a_chain_survives(joints, more, piece, chain.joints)
+  }
+}
+
 // Adding joints takes no piece's support away.
 pub proof fn links_survive(joints: [Joint], links: [Link?], more: [Joint], later: [Link?]) {
   require is_grounded(joints, links), is_complete(more, later)
