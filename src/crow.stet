@@ -108,6 +108,16 @@ pub fn Crow.act(
   claim (result is some(outcome) and site.pieces.is_built_in(outcome.piece))
     or site.pieces.structure() == before.structure()
 
+  // It chooses among just the positions that it's been seen to try.
+  claim if result is some(outcome) {
+    match site.pieces.all[outcome.piece].place {
+      :nest(kept) => (old self).tried().has(kept) and every pose in (old self).tried() {
+        (old site).hold_at(outcome.piece, pose) <= (old site).hold_at(outcome.piece, kept)
+      }
+      else => every pose in (old self).tried() { (old site).hold_at(outcome.piece, pose) <= 0 }
+    }
+  }
+
   match copy @errand {
     :resting(ticks) => if @fly_to(perch(@bird)) {
       if ticks > 0 { @errand = :resting(ticks - 1) } else { @start_search() }
