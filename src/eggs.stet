@@ -1,7 +1,6 @@
 // The eggs, what they lie on, and which hanger they depend on.
 import ./nest { Nest }
 import ./shape { middle_of }
-import ./structure { is_under }
 import ./support { Cell, Joint, Link }
 import ./wall
 
@@ -22,9 +21,7 @@ pub fn Clutch.new() -> Clutch { Clutch {} }
 
 // Returns the pieces that an egg in this place lies on.
 pub fn bed(site: Nest, place: Cell) -> List<Size> {
-  claim result == site.pieces.structure().bodies
-    .filter(((_, body)) => is_under(body, place))
-    .map(((piece, _)) => piece)
+  claim result == site.pieces.structure().bed(place)
   claim (result.size > 0) == site.pieces.structure().bears(place)
 
   middle = middle_of(place).x
@@ -72,12 +69,39 @@ pub fn Clutch.settle(edit self, site: Nest) -> List<Cell> {
 
 // Returns the piece in an egg's bed that has the tightest chain under these links.
 fn bearer(bed: [Size], links: [Link?]) -> Link? {
+  claim (result is none) == every piece in bed { links[piece] is none }
+  claim if result is some(best) {
+    (any piece in bed { links[piece] == best }) and every piece in bed {
+      if links[piece] is some(link) { best.slack <= link.slack }
+    }
+  }
+
   bed.filter_map(piece => links[piece]).min_by(link => link.slack)
 }
 
 // Returns the tightest chain from an egg in this place to the wall.
 pub fn chain_under(site: Nest, place: Cell) -> List<Joint> {
+  spec standing = site.pieces.structure()
+  claim if standing.bears(place) {
+    standing.is_tightest_under(place, result)
+  } else {
+    result.is_empty()
+  }
+
   first = bearer(bed(site, place), site.pieces.links) else return []
+  proof {
+    support.a_linked_piece_has_a_chain(site.pieces.joints, site.pieces.links, first.joint.piece)
+    support.a_link_has_the_slack_of_its_chain(
+      site.pieces.joints, site.pieces.links, first.joint.piece,
+    )
+    support.links_show_the_slack(
+      site.pieces.joints,
+      site.pieces.links,
+      standing.bed(place),
+      first.slack - 1,
+    )
+  }
+
   support.chain_from(site.pieces.links, first.joint.piece)
 }
 

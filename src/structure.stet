@@ -2,7 +2,9 @@
 // words for claims to use. None of it runs, and it mustn't share its reasoning with the code.
 import ./pieces { Piece }
 import ./shape { Body, Dot, Kind, Pose }
-import ./support { Cell, Chain, Holder, Joint, has_chain, is_chain, withstands }
+import ./support {
+  Cell, Chain, Holder, Joint, hangs_within, has_chain, is_chain, slack_of, withstands,
+}
 import ./wind { Gust, Side }
 
 // `bodies` has the pieces in the nest, by their numbers. The street and the beaks are left out.
@@ -89,6 +91,16 @@ pub spec fn is_under(body: Body, place: Cell) -> Bool {
 
 pub spec fn Structure.bears(self, place: Cell) -> Bool {
   any (_, body) in @bodies { is_under(body, place) }
+}
+
+pub spec fn Structure.bed(self, place: Cell) -> [Size] {
+  @bodies.filter(((_, body)) => is_under(body, place)).map(((piece, _)) => piece)
+}
+
+// Whether this chain starts under an egg's place, and none that does is tighter.
+pub spec fn Structure.is_tightest_under(self, place: Cell, chain: [Joint]) -> Bool {
+  (any piece in @bed(place) { is_chain(@joints, piece, chain) })
+    and not hangs_within(@joints, @bed(place), slack_of(chain) - 1)
 }
 
 // Whether `later` has all these pieces and joints, and perhaps more.

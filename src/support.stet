@@ -65,6 +65,15 @@ pub spec fn withstands(joints: [Joint], piece: Int, pull: Int) -> Bool {
   }
 }
 
+// Whether one of these pieces has a chain with no more than this slack.
+pub spec fn hangs_within(joints: [Joint], pieces: [Size], slack: Int) -> Bool {
+  any piece in pieces {
+    any chain: Chain {
+      is_chain(joints, piece, chain.joints) and slack_of(chain.joints) <= slack
+    }
+  }
+}
+
 pub spec fn is_linked(links: [Link?], piece: Int) -> Bool {
   0 <= piece < links.size and links[piece] is not none
 }
@@ -146,10 +155,23 @@ pub fn find_links(count: Size, joints: [Joint]) -> List<Link?> {
   }
 }
 
+pub spec fn is_descending(links: [Link?]) -> Bool {
+  every each in links {
+    if each is some(link) and link.joint.holder is :piece(next) {
+      next < links.size and links[next] is some(below) and 0 <= below.slack < link.slack
+    }
+  }
+}
+
 // Returns the tightest chain from a piece to the wall, which is empty if it has none.
 pub fn chain_from(links: [Link?], piece: Size) -> List<Joint> {
+  proved require is_descending(links)
+  claim result == linked_chain(links, piece)
+
   var chain = List<Joint>(), next = piece
   while links[next] is some(link) {
+    invariant chain + linked_chain(links, next) == linked_chain(links, piece)
+
     chain.push(link.joint)
     :piece(holder) = link.joint.holder else break
     next = holder
@@ -263,6 +285,33 @@ pub proof fn the_link_decides(joints: [Joint], links: [Link?], piece: Size, pull
   prove is_chain(joints, piece, tightest.joints)
   prove every chain: Chain {
     if is_chain(joints, piece, chain.joints) { slack_of(tightest.joints) <= slack_of(chain.joints) }
+  } by {
+    no_chain_is_tighter(joints, links, piece, chain.joints)
+  }
+}
+
+pub proof fn links_show_the_slack(joints: [Joint], links: [Link?], pieces: [Size], slack: Int) {
+  require is_grounded(joints, links), is_complete(joints, links)
+  claim hangs_within(joints, pieces, slack) == any piece in pieces {
+    is_linked(links, piece) and linked_slack(links, :piece(piece)) <= slack
+  }
+
+  prove every piece in pieces {
+    if is_linked(links, piece) and linked_slack(links, :piece(piece)) <= slack {
+      hangs_within(joints, pieces, slack)
+    }
+  } by {
+    a_linked_piece_has_a_chain(joints, links, piece)
+    a_link_has_the_slack_of_its_chain(joints, links, piece)
+    prove is_chain(joints, piece, Chain { joints: linked_chain(links, piece) }.joints)
+  }
+
+  prove every piece in pieces {
+    every chain: Chain {
+      if is_chain(joints, piece, chain.joints) {
+        is_linked(links, piece) and linked_slack(links, :piece(piece)) <= slack_of(chain.joints)
+      }
+    }
   } by {
     no_chain_is_tighter(joints, links, piece, chain.joints)
   }
