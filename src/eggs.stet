@@ -1,7 +1,11 @@
 // The eggs, what they lie on, and which hanger they depend on.
 import ./nest { Nest }
+import ./pieces { Pieces }
 import ./shape { middle_of }
-import ./support { Cell, Joint, Link }
+import ./structure { uncut }
+import ./support {
+  Cell, Chain, Joint, Link, hangs_within, is_complete, is_grounded, is_linked, linked_slack,
+}
 import ./wall
 
 // Each egg has its own place on the floor of the cup. They're filled from the middle outward.
@@ -67,14 +71,16 @@ pub fn Clutch.settle(edit self, site: Nest) -> List<Cell> {
   fallen
 }
 
+spec fn is_bearer(best: Link?, bed: [Size], links: [Link?]) -> Bool {
+  link = best else return every piece in bed { not is_linked(links, piece) }
+  (any piece in bed { piece < links.size and links[piece] == link }) and every piece in bed {
+    if is_linked(links, piece) { link.slack <= linked_slack(links, :piece(piece)) }
+  }
+}
+
 // Returns the piece in an egg's bed that has the tightest chain under these links.
 fn bearer(bed: [Size], links: [Link?]) -> Link? {
-  claim (result is none) == every piece in bed { links[piece] is none }
-  claim if result is some(best) {
-    (any piece in bed { links[piece] == best }) and every piece in bed {
-      if links[piece] is some(link) { best.slack <= link.slack }
-    }
-  }
+  claim is_bearer(result, bed, links)
 
   bed.filter_map(piece => links[piece]).min_by(link => link.slack)
 }
@@ -112,25 +118,156 @@ pub data Keystone { piece: Size, carries: Int, would_fall: Int, added_slack: Int
 // Returns the hanger that matters most to eggs in these places, or none if their tightest chains
 // have no hanger.
 pub fn keystone(site: Nest, eggs: [Cell]) -> Keystone? {
+  spec standing = site.pieces.structure()
+  claim if result is some(key) { is_true_of(key, site, eggs) }
+
+  // No hanger at all would drop more eggs, so if none is named then none would drop any.
+  claim every piece, each in site.pieces.all {
+    if each.kind is :hanger {
+      standing.eggs_dropped(piece, eggs) <= (result?.would_fall else 0)
+    }
+  }
+
+  // A hanger is named whenever there's one in an egg's tightest chain.
+  claim every place in eggs {
+    every joint in chain_under(site, place) {
+      if site.pieces.all.get(joint.piece)?.kind == :hanger { result is not none }
+    }
+  }
+
   chains = eggs.map(place => chain_under(site, place))
   beds = eggs.map(place => bed(site, place))
   var hangers = List<Keystone>()
   for piece, each in site.pieces.all {
-    carries = chains.count(chain => chain.any(joint => joint.piece == piece))
-    if each.kind is not :hanger or carries == 0 { continue }
-
-    without = support.find_links(site.pieces.all.size, site.pieces.joints_without([:piece(piece)]))
-    var would_fall = 0, added_slack = 0
-    for under in beds {
-      now = bearer(under, site.pieces.links) else continue
-      match bearer(under, without) {
-        some(then) => added_slack += then.slack - now.slack
-        none => would_fall += 1
+    invariant every key in hangers { is_true_of(key, site, eggs) }
+    invariant every earlier in 0..piece {
+      if site.pieces.all[earlier].kind is :hanger {
+        (any key in hangers { key.piece == earlier }) or every chain in chains {
+          every joint in chain { joint.piece != earlier }
+        }
       }
     }
 
+    invariant every earlier in 0..piece {
+      if site.pieces.all[earlier].kind is :hanger {
+        standing.eggs_dropped(earlier, eggs) == 0 or any key in hangers { key.piece == earlier }
+      }
+    }
+
+    carries = chains.count(chain => chain.any(joint => joint.piece == piece))
+    prove every at in 0..eggs.size {
+      if carries == 0 and standing.bears(eggs[at]) { not standing.drops(piece, eggs[at]) }
+    } by {
+      structure.other_pieces_drop_nothing(standing, piece, eggs[at], chains[at])
+    }
+
+    prove if carries == 0 { standing.eggs_dropped(piece, eggs) == 0 }
+    if each.kind is not :hanger or carries == 0 { continue }
+
+    (would_fall, added_slack) = harm_without(site, piece, beds, proof_only(eggs))
     hangers.push(Keystone { piece, carries, would_fall, added_slack })
   }
 
   hangers.max_by(hanger => (hanger.would_fall, hanger.carries, hanger.added_slack))
+}
+
+// Whether this is a hanger in an egg's tightest chain, and what's said of it is so.
+pub spec fn is_true_of(key: Keystone, site: Nest, eggs: [Cell]) -> Bool {
+  standing = site.pieces.structure()
+  site.pieces.all.get(key.piece)?.kind == :hanger
+    and (any place in eggs {
+      any chain: Chain {
+        standing.is_tightest_under(place, chain.joints)
+          and any joint in chain.joints { joint.piece == key.piece }
+      }
+    })
+    and key.would_fall == standing.eggs_dropped(key.piece, eggs)
+    and (key.would_fall == 0 and key.added_slack <= 0)
+      == every place in eggs { standing.can_spare(key.piece, place) }
+}
+
+// Returns how many eggs would have no chain without this piece, and how much more slack the chains
+// of the rest would have.
+fn harm_without(
+  site: Nest,
+  piece: Size,
+  beds: [List<Size>],
+  eggs: ProofOnly<List<Cell>>,
+) -> (Int, Int) {
+  spec standing = site.pieces.structure()
+  proved require beds.size == eggs.size
+    and every at, place in eggs { beds[at] == standing.bed(place) }
+  claim result.0 == standing.eggs_dropped(piece, eggs)
+  claim (result.0 == 0 and result.1 <= 0)
+    == every place in eggs { standing.can_spare(piece, place) }
+
+  left = site.pieces.joints_without([:piece(piece)])
+  without = support.find_links(site.pieces.all.size, left)
+  var would_fall = 0, added_slack = 0
+  for at, under in beds {
+    invariant would_fall == standing.eggs_dropped(piece, eggs[..at]) and added_slack >= 0
+    invariant (would_fall == 0 and added_slack == 0)
+      == every place in eggs[..at] { standing.can_spare(piece, place) }
+
+    proof bearers_show_the_harm(
+      site.pieces,
+      piece,
+      without,
+      eggs[at],
+      bearer(under, site.pieces.links),
+      bearer(under, without),
+    )
+    now = bearer(under, site.pieces.links) else continue
+    match bearer(under, without) {
+      some(then) => added_slack += then.slack - now.slack
+      none => would_fall += 1
+    }
+  }
+
+  (would_fall, added_slack)
+}
+
+proof fn bearers_show_the_harm(
+  pieces: Pieces,
+  piece: Size,
+  without: [Link?],
+  place: Cell,
+  now: Link?,
+  then: Link?,
+) {
+  standing = pieces.structure()
+  left = uncut(pieces.joints, [:piece(piece)])
+
+  require is_grounded(left, without), is_complete(left, without)
+  require is_bearer(now, standing.bed(place), pieces.links),
+    is_bearer(then, standing.bed(place), without)
+
+  claim standing.drops(piece, place) == (now is not none and then is none)
+  claim if now is some(tight) and then is some(loose) { tight.slack <= loose.slack }
+  claim standing.can_spare(piece, place) == (now is none or then?.slack == now?.slack)
+
+  structure.a_bed_bears_while_it_has_a_chain(standing, [:piece(piece)], place)
+  support.links_show_the_chains(left, without)
+  prove standing.bears(place) == (now is not none)
+  prove every slack: Int {
+    hangs_within(pieces.joints, standing.bed(place), slack)
+      == (now is some(link) and link.slack <= slack)
+  } by {
+    support.links_show_the_slack(pieces.joints, pieces.links, standing.bed(place), slack)
+  }
+
+  prove every slack: Int {
+    hangs_within(left, standing.bed(place), slack) == (then is some(link) and link.slack <= slack)
+  } by {
+    support.links_show_the_slack(left, without, standing.bed(place), slack)
+  }
+
+  if then is some(loose) {
+    prove hangs_within(left, standing.bed(place), loose.slack)
+    support.more_joints_hang_as_well(left, pieces.joints, standing.bed(place), loose.slack)
+  }
+
+  if now is some(tight) {
+    prove hangs_within(pieces.joints, standing.bed(place), tight.slack)
+  }
 }

@@ -103,6 +103,24 @@ pub spec fn Structure.is_tightest_under(self, place: Cell, chain: [Joint]) -> Bo
     and not hangs_within(@joints, @bed(place), slack_of(chain) - 1)
 }
 
+// Whether an egg in this place would fall if this piece were torn out.
+pub spec fn Structure.drops(self, piece: Size, place: Cell) -> Bool {
+  @bears(place) and not @without([:piece(piece)]).bears(place)
+}
+
+pub spec fn Structure.eggs_dropped(self, piece: Size, eggs: [Cell]) -> Int {
+  eggs.count(place => @drops(piece, place))
+}
+
+// Whether an egg in this place would have just as tight a chain without this piece.
+pub spec fn Structure.can_spare(self, piece: Size, place: Cell) -> Bool {
+  every slack: Int {
+    if hangs_within(@joints, @bed(place), slack) {
+      hangs_within(uncut(@joints, [:piece(piece)]), @bed(place), slack)
+    }
+  }
+}
+
 // Whether `later` has all these pieces and joints, and perhaps more.
 pub spec fn Structure.is_part_of(self, later: Structure) -> Bool {
   @joints.is_prefix_of(later.joints) and every body in @bodies { later.bodies.has(body) }
@@ -164,7 +182,7 @@ proof fn a_firm_chain_is_uncut(
   an_uncut_chain_survives(built.joints, built.stripped_by(gust), piece, chain)
 }
 
-proof fn an_uncut_chain_survives(joints: [Joint], gone: [Holder], piece: Size, chain: [Joint]) {
+pub proof fn an_uncut_chain_survives(joints: [Joint], gone: [Holder], piece: Size, chain: [Joint]) {
   require is_chain(joints, piece, chain)
   require every holder in gone {
     holder is :piece(torn) and every joint in chain { joint.piece != torn }
@@ -173,6 +191,28 @@ proof fn an_uncut_chain_survives(joints: [Joint], gone: [Holder], piece: Size, c
   claim is_chain(uncut(joints, gone), piece, chain)
 
   if chain[0].holder is :piece(next) { an_uncut_chain_survives(joints, gone, next, chain[1..]) }
+}
+
+// Only a piece in an egg's chain can drop it.
+pub proof fn other_pieces_drop_nothing(
+  standing: Structure,
+  piece: Size,
+  place: Cell,
+  chain: [Joint],
+) {
+  require standing.is_tightest_under(place, chain)
+  require every joint in chain { joint.piece != piece }
+  claim not standing.drops(piece, place)
+
+  first = chain[0].piece
+  an_uncut_chain_survives(standing.joints, [:piece(piece)], first, chain)
+  prove is_chain(uncut(standing.joints, [:piece(piece)]), first, Chain { joints: chain }.joints)
+  a_bed_bears_while_it_has_a_chain(standing, [:piece(piece)], place)
+}
+
+pub proof fn a_bed_bears_while_it_has_a_chain(standing: Structure, gone: [Holder], place: Cell) {
+  claim standing.without(gone).bears(place)
+    == any piece in standing.bed(place) { has_chain(uncut(standing.joints, gone), piece) }
 }
 
 pub proof fn untouched_bodies_stay(before: [Piece], after: [Piece]) {

@@ -341,7 +341,7 @@ proof fn link_shows_a_chain(joints: [Joint], links: [Link?], piece: Size) {
 }
 
 pub proof fn a_chain_survives(joints: [Joint], more: [Joint], piece: Int, chain: [Joint]) {
-  require joints.is_prefix_of(more), is_chain(joints, piece, chain)
+  require is_chain(joints, piece, chain), every joint in joints { more.has(joint) }
   claim is_chain(more, piece, chain)
 
   if chain[0].holder is :piece(next) { a_chain_survives(joints, more, next, chain[1..]) }
@@ -355,6 +355,19 @@ pub proof fn more_joints_hold_as_well(joints: [Joint], more: [Joint], piece: Int
   prove joints.count(joint => joint.piece == piece) <= more.count(joint => joint.piece == piece)
   prove every chain: Chain {
     if is_chain(joints, piece, chain.joints) { is_chain(more, piece, chain.joints) }
+  } by {
+    a_chain_survives(joints, more, piece, chain.joints)
+  }
+}
+
+pub proof fn more_joints_hang_as_well(joints: [Joint], more: [Joint], pieces: [Size], slack: Int) {
+  require hangs_within(joints, pieces, slack), every joint in joints { more.has(joint) }
+  claim hangs_within(more, pieces, slack)
+
+  prove every piece in pieces {
+    every chain: Chain {
+      if is_chain(joints, piece, chain.joints) { is_chain(more, piece, chain.joints) }
+    }
   } by {
     a_chain_survives(joints, more, piece, chain.joints)
   }
