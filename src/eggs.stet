@@ -63,6 +63,7 @@ pub fn Clutch.settle(edit self, site: Nest) -> List<Cell> {
   claim every place in old @lying { @lying.has(place) == (bed(site, place).size > 0) }
   claim @lying.size + @broken == old @lying.size + old @broken
   claim @lying == (old @lying).filter(place => site.pieces.structure().bears(place))
+  claim result == (old @lying).filter(place => not site.pieces.structure().bears(place))
   claim result.size == @broken - old @broken
 
   fallen = @lying.filter(place => not (bed(site, place).size > 0))

@@ -5,6 +5,7 @@ import ./crow { Crow, Outcome }
 import ./eggs { Clutch }
 import ./nest { Nest, within_street }
 import ./pieces { Bird, Piece, Spot }
+import ./prospect { Prospect }
 import ./shape { Kind, Pose }
 import ./street { Street }
 import ./structure { Structure, is_nest_untouched }
@@ -77,6 +78,22 @@ pub type Season {
 
 spec fn Season.structure(self) -> Structure { @site.pieces.structure() }
 
+spec fn eggs_in(falls: [Fall]) -> [Int] {
+  falls.filter(fall => fall.what is :egg(_)).map(fall => fall.since)
+}
+
+spec fn Season.prospect(self) -> Prospect {
+  Prospect {
+    gales: @gales,
+    ticks: @ticks,
+    standing: @structure(),
+    lying: @clutch.lying,
+    broken: @clutch.broken,
+    falling: eggs_in(@falls),
+    is_over: @ending is not none,
+  }
+}
+
 // Whether each piece in the nest was there before, or else came from the beak of a crow that's said
 // to have kept it.
 spec fn is_built_by_crows(before: [Piece], after: [Piece], news: [News]) -> Bool {
@@ -118,6 +135,7 @@ pub fn Season.litter(self) -> List<(Size, Spot)> {
 
 pub fn Season.walk(edit self, steps: Int) {
   claim @site.pieces.all == old @site.pieces.all
+  claim @prospect() == (old self).prospect()
 
   @street.walk(steps)
 }
@@ -125,6 +143,7 @@ pub fn Season.walk(edit self, steps: Int) {
 // Leaves a piece at the player's feet. Returns false if there are no more of that kind.
 pub fn Season.leave(edit self, kind: Kind) -> Bool {
   claim is_nest_untouched(old @site.pieces.all, @site.pieces.all)
+  claim @prospect() == (old self).prospect()
 
   @site.leave(kind, @street.player)
 }
@@ -137,6 +156,7 @@ pub fn Season.underfoot(self) -> List<(Size, Spot)> {
 // Kicks what's underfoot the way that the player is facing. Returns false if there's nothing.
 pub fn Season.kick(edit self) -> Bool {
   claim is_nest_untouched(old @site.pieces.all, @site.pieces.all)
+  claim @prospect() == (old self).prospect()
 
   kicked = @underfoot()
   for (piece, spot) in kicked {
@@ -148,6 +168,7 @@ pub fn Season.kick(edit self) -> Bool {
 
 pub fn Season.fix_peg(edit self, cell: Cell) {
   claim @site.pieces.all == old @site.pieces.all
+  claim @prospect() == (old self).prospect()
 
   @site.fix_peg(cell)
 }
@@ -172,8 +193,15 @@ fn follow_falls(
   edit falls: List<Fall>,
   now: Int,
 ) -> (Int, Int) {
+  spec lost = (old clutch.lying).filter(place => not site.pieces.structure().bears(place))
+  claim clutch.lying == (old clutch.lying).filter(place => site.pieces.structure().bears(place))
+  claim clutch.broken == old clutch.broken + lost.size and result.1 == lost.size
+  claim eggs_in(falls) == eggs_in(old falls) + lost.map(_ => now)
+
   var pieces = 0
   for at, piece in before {
+    invariant eggs_in(falls) == eggs_in(old falls)
+
     if piece.place is :nest(pose) and not site.pieces.is_built_in(at) {
       falls.push(Fall { what: :piece(at, pose), since: now })
       pieces += 1
@@ -181,7 +209,12 @@ fn follow_falls(
   }
 
   eggs = clutch.settle(site)
-  for place in eggs { falls.push(Fall { what: :egg(place), since: now }) }
+  for at, place in eggs {
+    invariant eggs_in(falls) == eggs_in(old falls) + eggs[..at].map(_ => now)
+
+    falls.push(Fall { what: :egg(place), since: now })
+  }
+
   (pieces, eggs.size)
 }
 
@@ -209,6 +242,17 @@ pub fn Season.tick(edit self) -> List<News> {
 
   // An egg stays for as long as there's a piece under it.
   claim every place in was.clutch.lying { @clutch.lying.has(place) == @structure().bears(place) }
+
+  // Unless a piece is kept or an egg is laid, the spring goes just as the forecast expects.
+  claim has_kept(result) or result.has(:laid) or @prospect() == was.prospect().next()
+
+  // The news of those is true.
+  claim every each in result {
+    if each is :kept(bird, piece) { was.site.pieces.all.get(piece)?.place == :beak(bird) }
+  }
+
+  claim @clutch.lying.size + @clutch.broken
+    == was.clutch.lying.size + was.clutch.broken + if result.has(:laid) { 1 } else { 0 }
   claim if was.ending is not none { identical(self, was) and result.is_empty() }
 
   if @ending is not none { return [] }
@@ -234,12 +278,21 @@ fn Season.let_crows_act(edit self) -> List<News> {
   spec was = old self
   claim is_built_by_crows(was.site.pieces.all, @site.pieces.all, result)
   claim was.structure().is_part_of(@structure())
+  claim @prospect() == Prospect { ..was.prospect(), standing: @structure() }
   claim has_kept(result) or @structure() == was.structure()
+  claim not result.has(:laid) and every each in result {
+    if each is :kept(bird, piece) { was.site.pieces.all.get(piece)?.place == :beak(bird) }
+  }
 
   var news = List<News>()
   for at in 0..@crows.size {
     invariant is_built_by_crows(was.site.pieces.all, @site.pieces.all, news)
     invariant was.structure().is_part_of(@structure())
+    invariant @prospect() == Prospect { ..was.prospect(), standing: @structure() }
+    invariant not news.has(:laid) and every each in news {
+      if each is :kept(bird, piece) { was.site.pieces.all.get(piece)?.place == :beak(bird) }
+    }
+
     invariant has_kept(news) or @structure() == was.structure()
 
     // A crow that hasn't had its turn still has what it had, so it can't build with a new piece.
@@ -258,9 +311,19 @@ fn Season.let_crows_act(edit self) -> List<News> {
 }
 
 fn Season.advance_clock(edit self) {
+  claim @prospect() == (old self).prospect().aged()
+
   @ticks += 1
   now = @ticks
+  proof eggs_land_in_time(@falls, now)
   @falls.retain(fall => now < fall.since + ticks_to_fall)
+}
+
+proof fn eggs_land_in_time(falls: [Fall], now: Int) {
+  claim eggs_in(falls.filter(fall => now < fall.since + ticks_to_fall))
+    == eggs_in(falls).filter(since => now < since + 12)
+
+  if falls.size > 0 { eggs_land_in_time(falls[..falls.size - 1], now) }
 }
 
 // Returns what would fall by the end of the next gale, if nothing were added to the nest or pulled
@@ -326,8 +389,7 @@ fn Season.gust_due(self) -> Gust? {
 }
 
 fn Season.blow(edit self, gust: Gust) -> News {
-  claim @structure() == (old self).structure().after(gust)
-  claim @clutch.lying == (old @clutch.lying).filter(place => @structure().bears(place))
+  claim @prospect() == (old self).prospect().struck_by(gust)
 
   // Wire is too heavy to blow along the ground.
   for (piece, spot) in @litter() {
@@ -368,6 +430,8 @@ fn Season.lay_if_ready(edit self) -> Bool {
 
 // The ending waits for any egg that's still in the air.
 fn Season.ending_due(self) -> Ending? {
+  claim (result is not none) == @prospect().should_end()
+
   if @falls.any(fall => fall.what is :egg(_)) { return none }
   if @clutch.lying.is_empty() {
     if @day() <= last_laying_day and @clutch.broken < eggs.places.size { return none }
