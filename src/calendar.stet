@@ -4,6 +4,8 @@ import ./wind { Gale, Gust }
 
 pub spec fn day_at(ticks: Int) -> Int { ticks / 120 + 1 }
 
+pub spec fn last_gust_on(day: Int) -> Int { (day - 1) * 120 + 90 }
+
 // The gust that strikes at this tick, if any does.
 pub spec fn gust_at(gales: [Gale], ticks: Int) -> Gust? {
   gale = gales.first_where(each => each.day >= day_at(ticks)) else return none

@@ -1,6 +1,8 @@
 // One spring, a tick at a time: the calendar, the crows, the wind and the player's few moves.
+part proofs/season
+
 import random { Rng }
-import ./calendar { day_at, gust_at }
+import ./calendar { day_at, gust_at, last_gust_on }
 import ./crow { Crow, Outcome }
 import ./eggs { Clutch }
 import ./nest { Nest, within_street }
@@ -319,16 +321,15 @@ fn Season.advance_clock(edit self) {
   @falls.retain(fall => now < fall.since + ticks_to_fall)
 }
 
-proof fn eggs_land_in_time(falls: [Fall], now: Int) {
-  claim eggs_in(falls.filter(fall => now < fall.since + ticks_to_fall))
-    == eggs_in(falls).filter(since => now < since + 12)
-
-  if falls.size > 0 { eggs_land_in_time(falls[..falls.size - 1], now) }
-}
-
 // Returns what would fall by the end of the next gale, if nothing were added to the nest or pulled
 // from the wall, or none if no gust is to come.
 pub fn Season.forecast(self) -> Forecast? {
+  spec coming = @gales.first_where(gale => @ticks < last_gust_on(gale.day))
+  claim result?.day == if @ending is none { coming?.day } else { none }
+  claim if result is some(forecast) {
+    foresees(forecast, @prospect(), @prospect().until(last_gust_on(forecast.day)))
+  }
+
   if @ending is not none { return none }
   gale = try @gales.first_where(each => @ticks < last_tick_of(each))
 
@@ -336,13 +337,26 @@ pub fn Season.forecast(self) -> Forecast? {
   // So this plays a copy on as `tick` would, without the cat and the crows.
   var later = copy self
   while later.ticks < last_tick_of(gale) and later.ending is none {
+    invariant later.prospect().until(last_gust_on(gale.day))
+      == @prospect().until(last_gust_on(gale.day))
+
+    spec before = later.prospect()
     later.advance_clock()
     if later.gust_due() is some(gust) { _ = later.blow(gust) }
     later.ending = later.ending_due()
+    prove later.prospect() == before.next()
   }
 
   var pieces = List<Size>()
   for at in 0..@site.pieces.all.size {
+    invariant every i in 1..pieces.size { pieces[i - 1] < pieces[i] }
+    invariant every piece: Size {
+      pieces.has(piece)
+        == (piece < at
+          and @site.pieces.is_built_in(piece)
+          and not later.site.pieces.is_built_in(piece))
+    }
+
     if @site.pieces.is_built_in(at) and not later.site.pieces.is_built_in(at) { pieces.push(at) }
   }
 
@@ -352,6 +366,17 @@ pub fn Season.forecast(self) -> Forecast? {
     eggs: later.clutch.broken - @clutch.broken,
     is_cut_short: later.ticks < last_tick_of(gale),
   }
+}
+
+// Whether a forecast lists just the pieces that fall between `now` and `then`, each once, and
+// counts just the eggs that do.
+spec fn foresees(forecast: Forecast, now: Prospect, then: Prospect) -> Bool {
+  (every piece: Size {
+    forecast.pieces.has(piece) == (now.standing.has(piece) and not then.standing.has(piece))
+  })
+    and (every at in 1..forecast.pieces.size { forecast.pieces[at - 1] < forecast.pieces[at] })
+    and forecast.eggs == then.broken - now.broken
+    and forecast.is_cut_short == (then.ticks < last_gust_on(forecast.day))
 }
 
 fn last_tick_of(gale: Gale) -> Int { (gale.day - 1) * ticks_per_day + last_gust }

@@ -20,6 +20,11 @@ pub spec fn body_of(kind: Kind, pose: Pose) -> Body {
 
 pub spec fn bodies_of(all: [Piece]) -> [(Size, Body)] {
   claim every (piece, _) in result { piece < all.size and all[piece].place is :nest(_) }
+  claim every at, each in all {
+    if each.place is :nest(_) {
+      any (piece, _) in result { piece == at }
+    }
+  }
 
   last = all.last() else return []
   earlier = bodies_of(all[..all.size - 1])
@@ -28,6 +33,10 @@ pub spec fn bodies_of(all: [Piece]) -> [(Size, Body)] {
   } else {
     earlier
   }
+}
+
+pub spec fn Structure.has(self, piece: Int) -> Bool {
+  any (each, _) in @bodies { each == piece }
 }
 
 pub spec fn uncut(joints: [Joint], gone: [Holder]) -> [Joint] {

@@ -1,0 +1,41 @@
+// The proof that the forecast comes true. The game never calls this.
+part of season
+
+pub type Move = wait | walk(i8) | leave(Kind) | kick | fix_peg(Cell)
+
+// Reads the forecast, and then plays the real spring with the crows and the cat at work, while the
+// player does anything but pull a peg. It returns false only if the forecast was wrong.
+pub fn is_forecast_right(spring: Season, moves: [Move]) -> Bool {
+  claim result
+
+  forecast = spring.forecast() else return true
+  end = (forecast.day - 1) * ticks_per_day + last_gust
+  var later = copy spring
+  for move in moves {
+    invariant later.prospect().until(end) == spring.prospect().until(end)
+
+    if later.ticks >= end { break }
+    match move {
+      :wait => if later.tick().any(news => news is :kept(_, _) | :laid) { return true }
+      :walk(steps) => later.walk(steps)
+      :leave(kind) => _ = later.leave(kind)
+      :kick => _ = later.kick()
+      :fix_peg(cell) => _ = later.fix_peg(cell) catch _ {}
+    }
+  }
+
+  if later.ticks < end and later.ending is none { return true }
+  for piece in 0..spring.site.pieces.all.size {
+    has_fallen = spring.site.pieces.is_built_in(piece) and not later.site.pieces.is_built_in(piece)
+    if has_fallen != forecast.pieces.has(piece) { return false }
+  }
+
+  later.clutch.broken == spring.clutch.broken + forecast.eggs
+}
+
+proof fn eggs_land_in_time(falls: [Fall], now: Int) {
+  claim eggs_in(falls.filter(fall => now < fall.since + ticks_to_fall))
+    == eggs_in(falls).filter(since => now < since + 12)
+
+  if falls.size > 0 { eggs_land_in_time(falls[..falls.size - 1], now) }
+}
