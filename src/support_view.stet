@@ -126,7 +126,7 @@ fn explanation(
   lines.push((if is_key_doomed { "This hanger would fall!" } else { "" }, Outlook.at_risk.style))
   lines.push(
     (
-      "An egg {if has_eggs { "lies" } else { "would lie" }} on {scene.name(pieces, first.piece)}",
+      "An egg {if has_eggs { "lies" } else { "goes" }} on {scene.name(pieces, first.piece)}",
       chain_style,
     )
   )

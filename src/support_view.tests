@@ -102,7 +102,15 @@ test "a long chain is shortened, and still ends at the wall" {
 
   lines = explanation(spring, none, [], chain).map(((text, _)) => text)
   expect lines.size == 4 + min(size, max_chain_rows) and lines.last() == " └ leaning on the ledge"
+  expect lines[3..] == spelled_out(spring, chain)
   expect lines.all(line => panel_column + line.char_count() <= picture.columns)
+}
+
+test "the panel has room for the name of any hanger that's under an egg" {
+  piece = each(0..Kind.hanger.supply)
+  chain = [Joint { piece, holder: :piece(piece), grip: :resting }]
+  lines = explanation(stocked(0, []), none, [], chain)
+  expect lines.all(((line, _)) => panel_column + line.char_count() <= picture.columns)
 }
 
 // The day of each gale, and the tick of its last gust.
@@ -241,6 +249,14 @@ fn slacks_under(site: nest.Nest, places: [Cell]) -> List<Int> {
   })
 }
 
+fn spelled_out(spring: Season, chain: [Joint]) -> List<Text> {
+  lies = if spring.clutch.lying.is_empty() { "goes" } else { "lies" }
+  egg: List<Text> = ["An egg {lies} on {scene.name(spring.site.pieces, chain[0].piece)}"]
+  joints = chain.map(joint => " └ {joint.grip.phrase} {words.holder(spring, joint.holder)}")
+  if joints.size <= 5 { return egg + joints }
+  egg + joints[..3] + [" └ … {joints.size - 4} more joints", joints[joints.size - 1]]
+}
+
 // Really tears each hanger out, to see which one the panel should name and what it should say.
 // Returns that sentence.
 fn expect_a_true_keystone(spring: Season) -> Text {
@@ -253,7 +269,7 @@ fn expect_a_true_keystone(spring: Season) -> Text {
     return ""
   }
 
-  var named: (Int, Int, Int)? = none, worst = (0, 0, 0)
+  var named: (Size, (Int, Int, Int))? = none, worst = (0, 0, 0)
   for piece, each in site.pieces.all {
     if each.kind is not :hanger { continue }
     var damaged = copy site
@@ -266,10 +282,25 @@ fn expect_a_true_keystone(spring: Season) -> Text {
     )
 
     if harm > worst { worst = harm }
-    if text.contains(words.capitalized(scene.name(site.pieces, piece)) + ",") { named = harm }
+    if text.contains(words.capitalized(scene.name(site.pieces, piece)) + ",") {
+      named = (piece, harm)
+    }
   }
 
-  expect named == if worst == (0, 0, 0) { none } else { worst }
+  expect named?.1 == if worst == (0, 0, 0) { none } else { worst }
+
+  // The chain that's spelled out is an egg's, and runs through that hanger.
+  listed = text.lines().filter_map(line => {
+    start = try (line.find_bytes("An egg ") else line.find_bytes(" └"))
+    "{line[start..].trim_end()}"
+  })
+
+  expect places.map(place => eggs.chain_under(site, place)).any(chain => {
+    not chain.is_empty()
+      and listed == spelled_out(spring, chain)
+      and (named is none or chain.any(joint => joint.piece == named?.0))
+  })
+
   sentence: Text = match worst {
     (0, 0, 0) => no_hanger
     (0, _, 0) => equal_backup
