@@ -169,10 +169,38 @@ test "a broken egg isn't replaced, and the spring ends once no more can be laid"
 
   // With no ledge under it, the whole nest comes down with its pegs.
   season.site.tear_out([:ledge], 0)
-  for peg in copy season.site.pegs { _ = season.pull_peg(peg) }
-  expect season.clutch.lying.is_empty() and season.clutch.broken == laid
+  var reported = 0
+  for peg in copy season.site.pegs {
+    if season.pull_peg(peg) is :unpegged(_, eggs) { reported += eggs }
+  }
+
+  expect season.clutch.lying.is_empty() and season.clutch.broken == laid and reported == laid
   while season.ending is none { _ = season.tick() }
   expect season.ending == :eggs_lost and season.day() == last_day
+}
+
+test "only the eggs that are still in the nest hatch" {
+  var season = ready_on(6)
+  while season.clutch.lying.size < 4 { _ = season.tick() }
+  for piece in eggs.bed(season.site, season.clutch.lying[3]) { season = without(season, piece) }
+
+  left = season.clutch.lying.size
+  expect 0 < left < 4 and left_alone(season, 20 * 120).ending == :hatched(left)
+}
+
+test "a gale blows twigs and string downwind, and no other gust moves what's in the street" {
+  var season = Season(each(0..4))
+  for kind in Kind.all {
+    for _ in 0..6 { _ = season.leave(kind) }
+  }
+
+  season = left_alone(season, 4 * 120)
+  expect season.litter().size == 18 and season.litter().all(((_, spot)) => spot == 40)
+
+  season = left_alone(season, 5 * 120)
+  blown = season.litter().map(((_, spot)) => (spot - 40) * season.gales[0].peak.from.heading)
+  expect blown[..6].all(distance => distance == 0) and blown.all(distance => distance >= 0)
+  expect blown[6..12].sum() > 0 and blown[12..].sum() > 0
 }
 
 test "both crows shun a dropped piece for 10 seconds, and then come back for it" {
@@ -265,7 +293,12 @@ test "the rules hold all spring, with both crows, the wind and a meddling player
     }
 
     before = copy season.site.pieces.all
+    broken = season.clutch.broken
     news = season.tick()
+    for each in news {
+      if each is :gusted(_, _, eggs) { expect eggs == season.clutch.broken - broken }
+    }
+
     expect_the_rules(season, left_out)
     if not news.any(each => each is :gusted(_, _, _)) {
       for at, piece in before {

@@ -1,0 +1,48 @@
+import ./fixtures { bare_nest, bring, good_pegs, hanging_nest, peg, pose }
+import ./season { before_a_hurricane }
+
+test "the ledger accounts for every piece, whichever crow has it" {
+  var site = hanging_nest()
+  for _ in 0..6 { _ = site.leave(:twig, 30) }
+  site.pick_up(3, :hen)
+  site.pick_up(4, :cock)
+  expect ledger(before_a_hurricane(site)) == "Street 4 + beaks 2 + nest 3 = 9"
+}
+
+test "the cursor gives a piece's joint and its hold" {
+  var site = bare_nest()
+  bring(edit site, :twig, [pose(26, 39, 42, 39)])
+  expect at_cursor(before_a_hurricane(site), Cell { column: 14, row: 9 })
+    == "A twig, resting on the ledge, with a hold of 8."
+}
+
+test "the best hold that's shown among a crow's tries is the one that the piece ends up with" {
+  var spring = Season(each(0..6)), shown = ""
+  for (column, row) in good_pegs { spring.fix_peg(Cell { column, row }) }
+  _ = spring.leave(:hanger)
+  spring.walk(20)
+  while not spring.tick().any(event => event is :kept(_, _) | :dropped(_, _)) {
+    shown = tries(spring).join("")
+  }
+
+  (_, some(found)) = shown.cut_text(" tries ") else panic("no try was shown")
+  holds =
+    found.words().map(word => if word == "✗" { 0 } else { word.to_int() else panic("not a hold") })
+  expect holds.size == 5 and holds.max() == spring.site.pieces.hold(0)
+}
+
+test "the news of a gust counts the pieces that fell" {
+  var spring = before_a_hurricane(hanging_nest()), said = List<Text>()
+  while spring.ticks < 60 {
+    said.append(spring.tick().filter_map(event => news(spring, event)))
+  }
+
+  expect said
+    == ["A gust of force 28 brings down 3 pieces.", "A gust of force 29, and everything holds."]
+}
+
+test "the news of a pulled peg counts the pieces that fell" {
+  var spring = before_a_hurricane(hanging_nest())
+  event = spring.pull_peg(peg)
+  expect news(spring, event) == "You pull the peg out, which brings down 3 pieces."
+}
