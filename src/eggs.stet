@@ -35,9 +35,22 @@ pub fn bed(site: Nest, place: Cell) -> List<Size> {
   })
 }
 
+spec fn has_twig_under(site: Nest, place: Cell) -> Bool {
+  any piece in site.pieces.structure().bed(place) { site.pieces.all.get(piece)?.kind == :twig }
+}
+
 // Returns where the hen would lay next. She wants a cup around her, and a twig under the egg, since
 // bare wire is too hard.
 pub fn Clutch.next_place(self, site: Nest) -> Cell? {
+  spec is_ready = @lying.size + @broken < 4 and site.built_marks() >= 8
+  claim if result is some(place) {
+    is_ready and not @lying.has(place) and has_twig_under(site, place)
+  }
+
+  claim if result is none and is_ready {
+    every place in places { @lying.has(place) or not has_twig_under(site, place) }
+  }
+
   if @lying.size + @broken >= places.size or site.built_marks() < marks_to_lay { return none }
   places.first_where(place => {
     not @lying.has(place) and bed(site, place).any(piece => site.pieces.all[piece].kind is :twig)
