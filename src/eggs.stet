@@ -1,4 +1,6 @@
 // The eggs, what they lie on, and which hanger they depend on.
+part proofs/eggs
+
 import ./nest { Nest }
 import ./pieces { Pieces }
 import ./shape { middle_of }
@@ -71,7 +73,7 @@ pub fn Clutch.lay(edit self, site: Nest) -> Bool {
   true
 }
 
-// Call this whenever pieces have left the nest. It returns the places of the eggs that fell.
+// Drops the eggs that have nothing left under them, and returns their places.
 pub fn Clutch.settle(edit self, site: Nest) -> List<Cell> {
   claim every place in old @lying { @lying.has(place) == (bed(site, place).size > 0) }
   claim @lying.size + @broken == old @lying.size + old @broken
@@ -239,49 +241,4 @@ fn harm_without(
   }
 
   (would_fall, added_slack)
-}
-
-proof fn bearers_show_the_harm(
-  pieces: Pieces,
-  piece: Size,
-  without: [Link?],
-  place: Cell,
-  now: Link?,
-  then: Link?,
-) {
-  standing = pieces.structure()
-  left = uncut(pieces.joints, [:piece(piece)])
-
-  require is_grounded(left, without), is_complete(left, without)
-  require is_bearer(now, standing.bed(place), pieces.links),
-    is_bearer(then, standing.bed(place), without)
-
-  claim standing.drops(piece, place) == (now is not none and then is none)
-  claim if now is some(tight) and then is some(loose) { tight.slack <= loose.slack }
-  claim standing.can_spare(piece, place) == (now is none or then?.slack == now?.slack)
-
-  structure.a_bed_bears_while_it_has_a_chain(standing, [:piece(piece)], place)
-  support.links_show_the_chains(left, without)
-  prove standing.bears(place) == (now is not none)
-  prove every slack: Int {
-    hangs_within(pieces.joints, standing.bed(place), slack)
-      == (now is some(link) and link.slack <= slack)
-  } by {
-    support.links_show_the_slack(pieces.joints, pieces.links, standing.bed(place), slack)
-  }
-
-  prove every slack: Int {
-    hangs_within(left, standing.bed(place), slack) == (then is some(link) and link.slack <= slack)
-  } by {
-    support.links_show_the_slack(left, without, standing.bed(place), slack)
-  }
-
-  if then is some(loose) {
-    prove hangs_within(left, standing.bed(place), loose.slack)
-    support.more_joints_hang_as_well(left, pieces.joints, standing.bed(place), loose.slack)
-  }
-
-  if now is some(tight) {
-    prove hangs_within(pieces.joints, standing.bed(place), tight.slack)
-  }
 }
