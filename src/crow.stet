@@ -150,7 +150,6 @@ fn Crow.fetch(edit self, edit site: Nest, piece: Size, findable: [(Size, Spot)])
   (_, spot) = findable.first_where(((each, _)) => each == piece) else return @start_search()
   if not @fly_to(on_the_ground(spot)) { return }
 
-  // allow(slow-guard): it looks through three dozen pieces, once for each trip.
   site.pick_up(piece, @bird)
   @errand = :carrying
 }

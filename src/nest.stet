@@ -37,7 +37,10 @@ pub fn Nest.leave(edit self, kind: Kind, spot: Spot) -> Bool { @pieces.leave(kin
 
 pub fn Nest.slide(edit self, piece: Size, spot: Spot) { @pieces.slide(piece, spot) }
 
-pub fn Nest.pick_up(edit self, piece: Size, bird: Bird) { @pieces.pick_up(piece, bird) }
+pub fn Nest.pick_up(edit self, piece: Size, bird: Bird) {
+  // allow(slow-guard): it looks through three dozen pieces, once for each trip.
+  @pieces.pick_up(piece, bird)
+}
 
 pub fn Nest.surroundings(self) -> Surroundings {
   claim result.bodies == bodies_of(@pieces.all)

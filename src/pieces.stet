@@ -83,9 +83,7 @@ pub fn Pieces.hold(self, piece: Size) -> Int {
 pub fn Pieces.leave(edit self, kind: Kind, spot: Spot) -> Bool {
   claim result == ((old self).in_bag(kind) > 0)
   claim @all == if result { old @all + [Piece { kind, place: :street(spot) }] } else { old @all }
-  claim @structure() == (old self).structure() by {
-    structure.untouched_bodies_stay(old @all, @all)
-  }
+  claim @structure() == (old self).structure()
 
   if @in_bag(kind) <= 0 { return false }
   @all.push(Piece { kind, place: :street(spot) })
@@ -97,9 +95,7 @@ pub fn Pieces.leave(edit self, kind: Kind, spot: Spot) -> Bool {
 pub fn Pieces.slide(edit self, piece: Size, spot: Spot) {
   require piece < @all.size and @all[piece].place is :street(_)
   claim only_moved(old @all, @all, piece) and @all[piece].place == :street(spot)
-  claim @structure() == (old self).structure() by {
-    structure.untouched_bodies_stay(old @all, @all)
-  }
+  claim @structure() == (old self).structure()
 
   @all[piece].place = :street(spot)
 }
@@ -107,9 +103,7 @@ pub fn Pieces.slide(edit self, piece: Size, spot: Spot) {
 pub fn Pieces.pick_up(edit self, piece: Size, bird: Bird) {
   require piece < @all.size and @all[piece].place is :street(_) and @carried_by(bird) is none
   claim only_moved(old @all, @all, piece) and @all[piece].place == :beak(bird)
-  claim @structure() == (old self).structure() by {
-    structure.untouched_bodies_stay(old @all, @all)
-  }
+  claim @structure() == (old self).structure()
 
   edit taken = @all[piece]
   if taken.source is none and taken.place is :street(spot) { taken.source = spot }
@@ -119,9 +113,7 @@ pub fn Pieces.pick_up(edit self, piece: Size, bird: Bird) {
 pub fn Pieces.drop(edit self, piece: Size, spot: Spot) {
   require piece < @all.size and @all[piece].place is :beak(_)
   claim only_moved(old @all, @all, piece) and @all[piece].place == :street(spot)
-  claim @structure() == (old self).structure() by {
-    structure.untouched_bodies_stay(old @all, @all)
-  }
+  claim @structure() == (old self).structure()
 
   @all[piece].place = :street(spot)
 }
@@ -202,7 +194,6 @@ pub fn Pieces.tear_out(edit self, gone: [Holder], landings: [Spot]) {
 
   left = @joints_without(gone)
   links = support.find_links(@all.size, left)
-  proof support.chains_are_linked(left, links)
   proof support.links_show_the_chains(left, links)
   spec before = @all
   @all = fallen(@all, links, landings)

@@ -10,7 +10,7 @@ import ./pieces { Bird, Piece, Spot }
 import ./prospect { Prospect }
 import ./shape { Kind, Pose }
 import ./street { Street }
-import ./structure { Structure, is_nest_untouched }
+import ./structure { Structure }
 import ./support { Cell }
 import ./wall
 import ./wind { Gale, Gust }
@@ -65,6 +65,7 @@ pub type Season {
 }
   // No egg is ever left in mid-air.
   claim every place in @clutch.lying { @site.pieces.structure().bears(place) }
+  // Each crow has a beak of its own.
   claim every at, crow in @crows { Int(crow.bird) == at }
   // No piece vanishes, or turns into something else.
   claim every method {
@@ -106,6 +107,12 @@ spec fn is_built_by_crows(before: [Piece], after: [Piece], news: [News]) -> Bool
   }
 }
 
+spec fn had_what_they_kept(before: [Piece], news: [News]) -> Bool {
+  every each in news {
+    if each is :kept(bird, piece) { before.get(piece)?.place == :beak(bird) }
+  }
+}
+
 spec fn has_kept(news: [News]) -> Bool {
   any each in news { each is :kept(_, _) }
 }
@@ -133,6 +140,17 @@ pub fn Season.litter(self) -> List<(Size, Spot)> {
   }
 
   found
+}
+
+// Whether the nest has just the pieces that it had before, each where it was.
+spec fn is_nest_untouched(before: [Piece], after: [Piece]) -> Bool {
+  after.size >= before.size and every at, piece in after {
+    if at < before.size and before[at].place is :nest(_) {
+      piece == before[at]
+    } else {
+      piece.place is not :nest(_)
+    }
+  }
 }
 
 pub fn Season.walk(edit self, steps: Int) {
@@ -249,9 +267,7 @@ pub fn Season.tick(edit self) -> List<News> {
   claim has_kept(result) or result.has(:laid) or @prospect() == was.prospect().next()
 
   // The news of those is true.
-  claim every each in result {
-    if each is :kept(bird, piece) { was.site.pieces.all.get(piece)?.place == :beak(bird) }
-  }
+  claim had_what_they_kept(was.site.pieces.all, result)
 
   claim @clutch.lying.size + @clutch.broken
     == was.clutch.lying.size + was.clutch.broken + if result.has(:laid) { 1 } else { 0 }
@@ -268,6 +284,9 @@ pub fn Season.tick(edit self) -> List<News> {
     news.push(@blow(gust))
   }
 
+  // A gust only takes pieces away, and its news is of no crow.
+  prove had_what_they_kept(was.site.pieces.all, news) and not news.has(:laid)
+  prove is_built_by_crows(was.site.pieces.all, @site.pieces.all, news)
   if @lay_if_ready() { news.push(:laid) }
   @ending = @ending_due()
 
@@ -282,19 +301,14 @@ fn Season.let_crows_act(edit self) -> List<News> {
   claim was.structure().is_part_of(@structure())
   claim @prospect() == Prospect { ..was.prospect(), standing: @structure() }
   claim has_kept(result) or @structure() == was.structure()
-  claim not result.has(:laid) and every each in result {
-    if each is :kept(bird, piece) { was.site.pieces.all.get(piece)?.place == :beak(bird) }
-  }
+  claim not result.has(:laid) and had_what_they_kept(was.site.pieces.all, result)
 
   var news = List<News>()
   for at in 0..@crows.size {
+    // The claims hold after each crow's turn.
     invariant is_built_by_crows(was.site.pieces.all, @site.pieces.all, news)
     invariant was.structure().is_part_of(@structure())
     invariant @prospect() == Prospect { ..was.prospect(), standing: @structure() }
-    invariant not news.has(:laid) and every each in news {
-      if each is :kept(bird, piece) { was.site.pieces.all.get(piece)?.place == :beak(bird) }
-    }
-
     invariant has_kept(news) or @structure() == was.structure()
 
     // A crow that hasn't had its turn still has what it had, so it can't build with a new piece.
@@ -337,14 +351,13 @@ pub fn Season.forecast(self) -> Forecast? {
   // So this plays a copy on as `tick` would, without the cat and the crows.
   var later = copy self
   while later.ticks < last_tick_of(gale) and later.ending is none {
+    // Each pass is one `Prospect.next`, so it doesn't change where the prospect ends up.
     invariant later.prospect().until(last_gust_on(gale.day))
       == @prospect().until(last_gust_on(gale.day))
 
-    spec before = later.prospect()
     later.advance_clock()
     if later.gust_due() is some(gust) { _ = later.blow(gust) }
     later.ending = later.ending_due()
-    prove later.prospect() == before.next()
   }
 
   var pieces = List<Size>()
@@ -415,6 +428,9 @@ fn Season.gust_due(self) -> Gust? {
 
 fn Season.blow(edit self, gust: Gust) -> News {
   claim @prospect() == (old self).prospect().struck_by(gust)
+  claim @clutch.lying.size + @clutch.broken == old @clutch.lying.size + old @clutch.broken
+  claim result is :gusted(_, _, eggs) and eggs == @clutch.broken - old @clutch.broken
+  claim @site.pieces.all.size == old @site.pieces.all.size
 
   // Wire is too heavy to blow along the ground.
   for (piece, spot) in @litter() {
@@ -437,6 +453,8 @@ fn Season.blow(edit self, gust: Gust) -> News {
 
 // The hen lays one egg a day at most, between her trips. Returns true as she does.
 fn Season.lay_if_ready(edit self) -> Bool {
+  claim @clutch.lying.size == old @clutch.lying.size + if result { 1 } else { 0 }
+  claim @clutch.broken == old @clutch.broken
   claim if result {
     6 <= day_at(@ticks) <= 12
       and old @last_egg_day < @last_egg_day

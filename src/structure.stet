@@ -137,17 +137,6 @@ pub spec fn Structure.is_part_of(self, later: Structure) -> Bool {
   @joints.is_prefix_of(later.joints) and every body in @bodies { later.bodies.has(body) }
 }
 
-// Whether the nest has just the pieces that it had before, each where it was.
-pub spec fn is_nest_untouched(before: [Piece], after: [Piece]) -> Bool {
-  after.size >= before.size and every at, piece in after {
-    if at < before.size and before[at].place is :nest(_) {
-      piece == before[at]
-    } else {
-      piece.place is not :nest(_)
-    }
-  }
-}
-
 // However it's sheltered, nothing that's held too weakly gets through a gust.
 pub proof fn a_gust_leaves_nothing_loose(standing: Structure, gust: Gust) {
   claim every (piece, _) in standing.after(gust).bodies {

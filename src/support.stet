@@ -171,8 +171,6 @@ pub fn chain_from(links: [Link?], piece: Size) -> List<Joint> {
 
   var chain = List<Joint>(), next = piece
   while links[next] is some(link) {
-    invariant chain + linked_chain(links, next) == linked_chain(links, piece)
-
     chain.push(link.joint)
     :piece(holder) = link.joint.holder else break
     next = holder

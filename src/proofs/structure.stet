@@ -12,11 +12,12 @@ proof fn a_firm_chain_is_uncut(
   claim is_chain(uncut(built.joints, built.stripped_by(gust)), piece, chain)
 
   support.a_chain_survives(standing.joints, built.joints, piece, chain)
+
+  // What the crows add can only brace the chain.
   prove every joint in chain { withstands(built.joints, joint.piece, gust.force) } by {
     support.more_joints_hold_as_well(standing.joints, built.joints, joint.piece, gust.force)
   }
 
-  prove every joint in chain { withstands(built.joints, joint.piece, gust.force - 3) }
   an_uncut_chain_survives(built.joints, built.stripped_by(gust), piece, chain)
 }
 
@@ -44,24 +45,11 @@ pub proof fn other_pieces_drop_nothing(
 
   first = chain[0].piece
   an_uncut_chain_survives(standing.joints, [:piece(piece)], first, chain)
-  prove is_chain(uncut(standing.joints, [:piece(piece)]), first, Chain { joints: chain }.joints)
-  a_bed_bears_while_it_has_a_chain(standing, [:piece(piece)], place)
 }
 
 pub proof fn a_bed_bears_while_it_has_a_chain(standing: Structure, gone: [Holder], place: Cell) {
   claim standing.without(gone).bears(place)
     == any piece in standing.bed(place) { has_chain(uncut(standing.joints, gone), piece) }
-}
-
-pub proof fn untouched_bodies_stay(before: [Piece], after: [Piece]) {
-  require is_nest_untouched(before, after)
-  claim bodies_of(after) == bodies_of(before)
-
-  if after.size > before.size {
-    untouched_bodies_stay(before, after[..after.size - 1])
-  } else if after.size > 0 {
-    untouched_bodies_stay(before[..before.size - 1], after[..after.size - 1])
-  }
 }
 
 pub proof fn bodies_stay_as_more_come(before: [Piece], after: [Piece]) {

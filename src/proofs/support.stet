@@ -25,17 +25,6 @@ pub proof fn a_piece_with_a_chain_is_linked(
   }
 }
 
-pub proof fn chains_are_linked(joints: [Joint], links: [Link?]) {
-  require is_complete(joints, links)
-  claim every piece in 0..links.size {
-    every chain: List<Joint> {
-      if is_chain(joints, piece, chain) { is_linked(links, piece) }
-    }
-  } by {
-    a_piece_with_a_chain_is_linked(joints, links, piece, chain)
-  }
-}
-
 pub proof fn a_link_has_the_slack_of_its_chain(joints: [Joint], links: [Link?], piece: Size) {
   require is_grounded(joints, links), is_complete(joints, links), is_linked(links, piece)
   claim slack_of(linked_chain(links, piece)) == linked_slack(links, :piece(piece))
@@ -62,7 +51,6 @@ pub proof fn the_link_decides(joints: [Joint], links: [Link?], piece: Size, pull
   a_linked_piece_has_a_chain(joints, links, piece)
   a_link_has_the_slack_of_its_chain(joints, links, piece)
   tightest = Chain { joints: linked_chain(links, piece) }
-  prove is_chain(joints, piece, tightest.joints)
   prove every chain: Chain {
     if is_chain(joints, piece, chain.joints) { slack_of(tightest.joints) <= slack_of(chain.joints) }
   } by {
@@ -83,7 +71,6 @@ pub proof fn links_show_the_slack(joints: [Joint], links: [Link?], pieces: [Size
   } by {
     a_linked_piece_has_a_chain(joints, links, piece)
     a_link_has_the_slack_of_its_chain(joints, links, piece)
-    prove is_chain(joints, piece, Chain { joints: linked_chain(links, piece) }.joints)
   }
 
   prove every piece in pieces {
@@ -108,10 +95,7 @@ proof fn link_shows_a_chain(joints: [Joint], links: [Link?], piece: Size) {
   require is_grounded(joints, links), is_complete(joints, links)
   claim is_linked(links, piece) == has_chain(joints, piece)
 
-  if is_linked(links, piece) {
-    a_linked_piece_has_a_chain(joints, links, piece)
-    prove is_chain(joints, piece, Chain { joints: linked_chain(links, piece) }.joints)
-  }
+  if is_linked(links, piece) { a_linked_piece_has_a_chain(joints, links, piece) }
 
   prove every chain: Chain {
     if is_chain(joints, piece, chain.joints) { is_linked(links, piece) }
@@ -131,8 +115,6 @@ pub proof fn more_joints_hold_as_well(joints: [Joint], more: [Joint], piece: Int
   require joints.is_prefix_of(more), withstands(joints, piece, pull)
   claim withstands(more, piece, pull)
 
-  prove more == joints + more[joints.size..]
-  prove joints.count(joint => joint.piece == piece) <= more.count(joint => joint.piece == piece)
   prove every chain: Chain {
     if is_chain(joints, piece, chain.joints) { is_chain(more, piece, chain.joints) }
   } by {
