@@ -2,6 +2,9 @@
 // that they check the season's constants.
 import ./wind { Gale, Gust }
 
+// Each gale's day and force.
+pub spec fn all_gales() -> [(Int, Int)] { [(5, 8), (9, 11), (13, 13), (16, 14), (19, 15)] }
+
 pub spec fn day_at(ticks: Int) -> Int { ticks / 120 + 1 }
 
 pub spec fn last_gust_on(day: Int) -> Int { (day - 1) * 120 + 90 }

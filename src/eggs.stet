@@ -60,6 +60,8 @@ pub fn Clutch.next_place(self, site: Nest) -> Cell? {
 }
 
 pub fn Clutch.lay(edit self, site: Nest) -> Bool {
+  spec next = (old self).next_place(site)
+  claim result == (next is not none) and if result { @lying.last() == next }
   claim @broken == old @broken
   claim if result {
     @lying.last() is some(place)

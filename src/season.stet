@@ -67,6 +67,7 @@ pub type Season {
   claim every place in @clutch.lying { @site.pieces.structure().bears(place) }
   // Each crow has a beak of its own.
   claim every at, crow in @crows { Int(crow.bird) == at }
+  claim every method { @gales == old @gales }
   // No piece vanishes, or turns into something else.
   claim every method {
     @site.pieces.all.size >= old @site.pieces.all.size
@@ -118,6 +119,8 @@ spec fn has_kept(news: [News]) -> Bool {
 }
 
 pub fn Season.new(seed: Int) -> Season {
+  claim result.gales.map(gale => (gale.day, gale.peak.force)) == calendar.all_gales()
+
   var rng = random.new(seed)
   site = Nest(wall.awkward_ledge(edit rng))
   gales = wind.forecast(edit rng)
@@ -271,6 +274,10 @@ pub fn Season.tick(edit self) -> List<News> {
 
   claim @clutch.lying.size + @clutch.broken
     == was.clutch.lying.size + was.clutch.broken + if result.has(:laid) { 1 } else { 0 }
+  claim if result.has(:laid) { 6 <= day_at(@ticks) <= 12 }
+
+  // The spring ends just when it should, and then time stops.
+  claim if was.ending is none { (@ending is not none) == @prospect().should_end() }
   claim if was.ending is not none { identical(self, was) and result.is_empty() }
 
   if @ending is not none { return [] }

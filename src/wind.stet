@@ -1,5 +1,6 @@
 // The spring's gales, and what a gust does to the nest.
 import random { Rng }
+import ./calendar
 import ./nest { Nest }
 import ./shape { Body }
 import ./structure { is_in_front }
@@ -24,8 +25,7 @@ const exposed_rows = 2
 
 // The gales come on the same days each spring, and get worse.
 pub fn forecast(edit rng: Rng) -> List<Gale> {
-  claim result.map(gale => (gale.day, gale.peak.force))
-    == [(5, 8), (9, 11), (13, 13), (16, 14), (19, 15)]
+  claim result.map(gale => (gale.day, gale.peak.force)) == calendar.all_gales()
 
   var gales = List<Gale>()
   for (day, force) in [(5, 8), (9, 11), (13, 13), (16, 14), (19, 15)] {
