@@ -219,3 +219,16 @@ test "the forecast moves on to the next gale once the last gust has struck" {
   expect forecasts(screen, 16, "2 pieces") and game.marks_a_risk()
   expect screen.contains("GALE TODAY: force 13")
 }
+
+// Returns what the status row says with the cursor on this cell.
+fn Game.point_at(edit self, cell: Cell) -> Text {
+  (@app.is_at_wall, @app.cursor, @app.message) = (true, cell, none)
+  @screen().lines()[rows - 3].trim()
+}
+
+test "the cursor describes the key hanger, and not a twig that's hidden behind it" {
+  var game = opened(77)
+  expect game.watch_until(19).contains("The blue hanger,")
+  expect game.point_at(Cell { column: 21, row: 9 })
+    == "The blue hanger, resting on some string, with a hold of 13."
+}
