@@ -8,6 +8,8 @@ fn text_of(spring: Season) -> Text {
   frame.text()
 }
 
+pub fn color_of(pieces: Pieces, piece: Size) -> Color { style(pieces, piece).color }
+
 test "what's left in the street is drawn there" {
   var spring = Season(1)
   expect not text_of(spring).contains("∆")

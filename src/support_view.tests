@@ -1,5 +1,5 @@
 import random
-import extra/tui { Frame }
+import extra/tui { Color, Frame }
 import ./fixtures { bare_nest, bring, good_pegs, pose }
 import ./season { before_a_hurricane, left_alone, ticks_per_day, without }
 import ./shape { Dot, Kind }
@@ -13,7 +13,7 @@ fn frame_of(spring: Season) -> Frame {
 }
 
 // Returns the style of each cell below the legend that shows part of a piece.
-fn inked_cells(frame: Frame) -> Map<Cell, Style> {
+pub fn inked_cells(frame: Frame) -> Map<Cell, Style> {
   var inked = Map<Cell, Style>()
   for row, runs in frame.runs() {
     var column = 0
@@ -26,6 +26,19 @@ fn inked_cells(frame: Frame) -> Map<Cell, Style> {
   }
 
   inked
+}
+
+// Returns the color that the legend gives each piece.
+pub fn legend_colors(spring: Season) -> List<Color> {
+  places = egg_places(spring)
+  key = eggs.keystone(spring.site, places)
+  doomed: List<Size> = spring.forecast()?.pieces else []
+  chains = places.map(place => eggs.chain_under(spring.site, place))
+  List.filled_by(spring.site.pieces.all.size, piece => {
+    if piece == key?.piece { return key_style.color }
+    if doomed.has(piece) { return Outlook.at_risk.style.color }
+    if is_in(chains, piece) { chain_style.color } else { Outlook.safe.style.color }
+  })
 }
 
 // Returns the dots that are drawn as at risk, apart from the legend's.

@@ -1,7 +1,9 @@
 // A Session runs the view with no terminal.
 import ./fixtures { good_pegs }
-import ./season { ticks_per_day }
+import ./scene { color_of }
+import ./season { Season, left_alone, ticks_per_day }
 import ./shape { Kind }
+import ./support_view { inked_cells, legend_colors }
 
 const left = "\x1b[D"
 const right = "\x1b[C"
@@ -231,4 +233,46 @@ test "the cursor describes the key hanger, and not a twig that's hidden behind i
   expect game.watch_until(19).contains("The blue hanger,")
   expect game.point_at(Cell { column: 21, row: 9 })
     == "The blue hanger, resting on some string, with a hold of 13."
+}
+
+fn description(spring: Season, piece: Size) -> Text {
+  pieces = spring.site.pieces
+  joint = pieces.links[piece]?.joint else panic("it isn't in the nest")
+  how = "{joint.grip.phrase} {words.holder(spring, joint.holder)}"
+  words.capitalized("{scene.name(pieces, piece)}, {how}, with a hold of {pieces.hold(piece)}.")
+}
+
+test "in either view, the cursor describes a piece that has the color of its cell" {
+  set_time_limit(120s)
+  (seed, day) = each((1, 7), (36, 17), (42, 19))
+  var game = opened(seed)
+  game.app.shows_support = each(false, true)
+  _ = game.watch_until(day)
+
+  // The crows fly off, so that the nest is all that's drawn on the wall.
+  game.app.spring = left_alone(game.app.spring, game.app.spring.ticks + 29)
+  spring = copy game.app.spring
+  (pieces, bodies) = (spring.site.pieces, spring.site.surroundings().bodies)
+  colors = if game.app.shows_support {
+    legend_colors(spring)
+  } else {
+    List.filled_by(pieces.all.size, piece => color_of(pieces, piece))
+  }
+
+  inked = inked_cells(game.frame())
+  var pointed = 0
+  for cell in Set.of(bodies.flat_map(((_, body)) => body.dots.map(dot => dot.cell()))) {
+    // The calendar's row is above the scene.
+    style = inked.get(Cell { ..cell, row: cell.row + 1 }) else continue
+    said = game.point_at(cell)
+    expect bodies.any(((piece, body)) => {
+      colors[piece] == style.color
+        and body.dots.any(dot => dot.cell() == cell)
+        and said == description(spring, piece)
+    })
+
+    pointed += 1
+  }
+
+  expect pointed > 50
 }
