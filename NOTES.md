@@ -34,5 +34,6 @@
 - It gives the gale's day, how many pieces would fall and, if any, how many eggs. If the named hanger would fall, it says that as well, and the hanger stays gold.
 - Where a piece at risk shares a cell with a safe one, the cell shows only the one at risk. The eggs' chains are drawn over both. But a piece at risk that would be hidden altogether is drawn over everything, even the named hanger.
 - Once a gale's last gust has struck, the forecast is for the following gale, though the top row still shows today's. After the final gale, or once the spring is over, there's no forecast and nothing is marked at risk.
+- Where pieces share a cell, the cursor describes the one that's drawn on top in that view.
 - A hanger is "stolen from" where a crow first picked it up.
 - Time stops while the help is open or the terminal is too small. You can still act while paused. Nothing is saved.

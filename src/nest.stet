@@ -55,9 +55,8 @@ pub fn Nest.surroundings(self) -> Surroundings {
   Surroundings { ledge: @ledge, pegs: @pegs, bodies }
 }
 
-// Returns the piece that shows in this cell.
-pub fn Nest.piece_at(self, cell: Cell) -> Size? {
-  @surroundings().bodies.last_where(((_, body)) => body.dots.any(dot => dot.cell() == cell))?.0
+fn Nest.has_piece_in(self, cell: Cell) -> Bool {
+  @surroundings().bodies.any(((_, body)) => body.dots.any(dot => dot.cell() == cell))
 }
 
 // Returns how many dots of the nest are near each of the wall's marks.
@@ -71,7 +70,7 @@ pub fn Nest.built_marks(self) -> Int { @thickness().count(dots => dots >= built_
 pub fn Nest.peg_refusal(self, cell: Cell) -> PegRefusal? {
   if not wall.is_on_wall(cell) { return :off_the_wall }
   if @ledge.covers(cell) or @pegs.has(cell) { return :taken }
-  if wall.is_in_site(cell) or @piece_at(cell) is not none { return :in_the_nest }
+  if wall.is_in_site(cell) or @has_piece_in(cell) { return :in_the_nest }
   if @pegs.size >= peg_supply { :none_left } else { none }
 }
 

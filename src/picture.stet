@@ -1,6 +1,7 @@
 // A grid of cells that can be painted in layers, with text, braille dots and block pixels.
 import extra/tui { Color, Frame, Style }
 import ./shape { Dot }
+import ./support { Cell }
 
 pub const columns = 80
 pub const rows = 20
@@ -8,7 +9,7 @@ pub const rows = 20
 // `dots` and `pixels` have a bit for each part of the cell that's inked.
 type Mark = letter(Char) | dots(u8) | pixels(u8)
 
-type Tile { mark: Mark = :letter(' '), style: Style = Style {} }
+type Tile { mark: Mark = :letter(' '), style: Style = Style {}, piece: Size? = none }
 
 pub type Picture { tiles: List<Tile> }
 
@@ -78,6 +79,18 @@ pub fn Picture.shows(self, dot: Dot, color: Color) -> Bool {
   tile = @tiles[index(dot.cell().column, dot.cell().row) else return false]
   :dots(bits) = tile.mark else return false
   tile.style.color == color and (bits & braille_bits[dot.y % 4][dot.x % 2]) != 0
+}
+
+// Notes that this piece of the nest is now the top one in these dots' cells.
+pub fn Picture.label(edit self, dots: [Dot], piece: Size) {
+  for dot in dots {
+    if index(dot.cell().column, dot.cell().row) is some(at) { @tiles[at].piece = piece }
+  }
+}
+
+// Returns the piece of the nest that shows in this cell.
+pub fn Picture.piece_at(self, cell: Cell) -> Size? {
+  @tiles[try index(cell.column, cell.row)].piece
 }
 
 // Inks a solid pixel, which is one dot wide and two tall.

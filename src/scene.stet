@@ -93,6 +93,9 @@ fn draw_nest(edit scene: Picture, spring: Season, force: Int) {
       .sorted_by(((_, body)) => body.kind is :hanger) {
     shake = if pieces.hold(piece) <= force { (spring.ticks + piece) % 2 } else { 0 }
     scene.plot(body.dots.map(dot => dot.moved(shake, 0)), style(pieces, piece))
+
+    // Its label stays still, so that what the cursor says doesn't flicker.
+    scene.label(body.dots, piece)
   }
 }
 

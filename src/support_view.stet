@@ -46,21 +46,15 @@ pub fn draw(edit painted: Picture, spring: Season, frame: Int) {
 
   // A cell has one color. So each layer gets its cells to itself, which lets its shapes show, and
   // keeps a safe piece from taking on the color of one that's at risk.
-  painted.plot(dots_of(others), Outlook.safe.style)
-  painted.plot_alone(
-    dots_of(others.filter(((piece, _)) => doomed.has(piece))),
-    Outlook.at_risk.style,
-  )
-  painted.plot_alone(dots_of(bearing), chain_style)
-  painted.plot_alone(dots_of(bearing.filter(((piece, _)) => doomed.has(piece))), Style {
+  draw_layer(edit painted, others, Outlook.safe.style)
+  draw_layer(edit painted, others.filter(((piece, _)) => doomed.has(piece)), Outlook.at_risk.style)
+  draw_layer(edit painted, bearing, chain_style)
+  draw_layer(edit painted, bearing.filter(((piece, _)) => doomed.has(piece)), Style {
     ..Outlook.at_risk.style,
     bold: true,
   })
 
-  for (piece, body) in bearing {
-    if piece == key?.piece { painted.plot_alone(body.dots, key_style) }
-  }
-
+  draw_layer(edit painted, bearing.filter(((piece, _)) => piece == key?.piece), key_style)
   scene.draw_fixtures(edit painted, spring, ink(170, 185, 215))
   for place in places {
     painted.write(place.column, place.row, "○", ink(0, 170, 170))
@@ -88,12 +82,21 @@ pub fn draw(edit painted: Picture, spring: Season, frame: Int) {
 
 fn dots_of(bodies: [(Size, Body)]) -> List<Dot> { bodies.flat_map(((_, body)) => body.dots) }
 
+fn draw_layer(edit painted: Picture, bodies: [(Size, Body)], style: Style) {
+  painted.plot_alone(dots_of(bodies), style)
+  for (piece, body) in bodies { painted.label(body.dots, piece) }
+}
+
 // If one of these pieces can't be seen to be at risk, this gives its cells back to them.
 fn uncover(edit painted: Picture, at_risk: [(Size, Body)]) {
   style = Outlook.at_risk.style
   hidden = at_risk.filter(((_, body)) => not body.dots.any(dot => painted.shows(dot, style.color)))
   cells = Set.of(dots_of(hidden).map(dot => dot.cell()))
-  painted.plot_alone(dots_of(at_risk).filter(dot => cells.has(dot.cell())), style)
+  parts = at_risk.map(((piece, body)) => {
+    (piece, Body { ..body, dots: body.dots.filter(dot => cells.has(dot.cell())) })
+  })
+
+  draw_layer(edit painted, parts, style)
 }
 
 fn is_in(chains: [List<Joint>], piece: Size) -> Bool {

@@ -97,13 +97,17 @@ fn key_line(app: App) -> Text {
   }
 }
 
-fn status(app: App) -> Text {
+fn status(app: App, under_cursor: Size?) -> Text {
   if app.spring.ending is some(ending) { return words.verdict(ending) }
   if app.message is some(message) and (message.is_urgent or not app.is_at_wall) {
     return message.text
   }
 
-  if app.is_at_wall { words.at_cursor(app.spring, app.cursor) } else { words.advice(app.spring) }
+  if app.is_at_wall {
+    words.at_cursor(app.spring, app.cursor, under_cursor)
+  } else {
+    words.advice(app.spring)
+  }
 }
 
 // The game is in the middle of a larger terminal.
@@ -129,7 +133,7 @@ fn draw(edit frame: Frame, app: App) {
 
   painted.put_on(edit frame, left, top + 1)
   is_urgent = spring.ending is not none or app.message?.is_urgent == true
-  frame.put(left, top + rows - 3, spread(status(app), ""), Style {
+  frame.put(left, top + rows - 3, spread(status(app, painted.piece_at(app.cursor)), ""), Style {
     ..bar,
     color: :rgb(255, 224, 130),
     bold: is_urgent,

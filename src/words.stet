@@ -97,15 +97,16 @@ pub fn tries(spring: Season) -> List<Text> {
   })
 }
 
-// Describes what's at the cursor.
-pub fn at_cursor(spring: Season, cell: Cell) -> Text {
+// Describes what's at the cursor. Pieces can share a cell, and `shown` is the one that's on top.
+pub fn at_cursor(spring: Season, cell: Cell, shown: Size?) -> Text {
   site = spring.site
   if site.pegs.has(cell) {
     held = site.pieces.joints.count(joint => joint.holder == :peg(cell))
     return "This peg holds {held.with_noun("piece", "pieces")}. Enter pulls it out."
   }
 
-  if site.piece_at(cell) is some(piece) and site.pieces.links[piece] is some(link) {
+  if shown is some(piece) {
+    link = site.pieces.links[piece] else panic("each piece in the nest has a chain")
     how = "{link.joint.grip.phrase} {holder(spring, link.joint.holder)}"
     return capitalized(
       "{scene.name(site.pieces, piece)}, {how}, with a hold of {site.pieces.hold(piece)}."

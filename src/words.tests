@@ -12,7 +12,7 @@ test "the ledger accounts for every piece, whichever crow has it" {
 test "the cursor gives a piece's joint and its hold" {
   var site = bare_nest()
   bring(edit site, :twig, [pose(26, 39, 42, 39)])
-  expect at_cursor(before_a_hurricane(site), Cell { column: 14, row: 9 })
+  expect at_cursor(before_a_hurricane(site), Cell { column: 14, row: 9 }, 0)
     == "A twig, resting on the ledge, with a hold of 8."
 }
 
