@@ -352,3 +352,13 @@ test "the panel names the hanger whose loss is worst, and says just what that lo
   expect said.has_all(Set.of([no_hanger, equal_backup, looser_backup, no_backup]))
   expect said.has("Without it, 1 egg would fall.") and said.has("Without it, 3 eggs would fall.")
 }
+
+// How a style looks under NO_COLOR.
+fn colorless(style: Style) -> Style { Style { ..style, color: :usual, background: :usual } }
+
+test "with no color, the legend's key hanger doesn't look like its chain" {
+  runs = frame_of(Season(1)).runs()[0]
+  key = runs.first_where(run => run.text == "⣿ key hanger") else panic("it isn't in the legend")
+  chain = runs.first_where(run => run.text == "⣿ chain") else panic("it isn't in the legend")
+  expect colorless(key.style) != colorless(chain.style)
+}
