@@ -1,3 +1,4 @@
+import colors { ColorSupport }
 import random
 import extra/tui { Color, Frame }
 import ./fixtures { bare_nest, bring, good_pegs, pose }
@@ -361,4 +362,18 @@ test "with no color, the legend's key hanger doesn't look like its chain" {
   key = runs.first_where(run => run.text == "⣿ key hanger") else panic("it isn't in the legend")
   chain = runs.first_where(run => run.text == "⣿ chain") else panic("it isn't in the legend")
   expect colorless(key.style) != colorless(chain.style)
+}
+
+test "every layer can be told from the others, on any terminal that has styles" {
+  palette: ColorSupport = each(:no_color, :ansi16, :ansi256)
+  var spring = stocked(77, good_pegs)
+  while spring.day() < 17 { _ = spring.tick() }
+
+  var styles = List<Style>()
+  for _, style in inked_cells(frame_of(spring)) { _ = styles.push_unique(style) }
+
+  // This nest has every layer: safe and at risk, each in a chain and not, and the key hanger.
+  expect styles.size == 5
+  sent = styles.map(style => tui.format_runs([tui.Run { text: "⣿", style }], palette))
+  expect Set.of(sent).size == styles.size
 }
