@@ -15,8 +15,10 @@ const panel_column = wall.columns + 1
 const max_chain_rows = 5
 
 const plain = ink(215, 222, 235)
+
+// The layers differ in more than color, so that they can be told apart under NO_COLOR.
 const key_style = Style { ..ink(255, 215, 0), bold: true }
-const chain_style = Style { ..ink(255, 255, 255), bold: true }
+const chain_style = ink(255, 255, 255)
 
 // How a piece would fare between now and the end of the next gale.
 table Outlook | style: Style {
