@@ -277,3 +277,16 @@ test "in either view, the cursor describes a piece that has the color of its cel
 
   expect pointed > 50
 }
+
+test "I'm not told to leave twigs when I have none" {
+  var game = opened(77)
+  screen = game.watch_until(11)
+  expect screen.contains("0 twigs") and screen.contains("The hen wants a twig under each egg")
+  expect not screen.contains("with t")
+}
+
+test "I'm not told that the eggs will hatch while the last of them is falling" {
+  var game = opened(77)
+  expect game.watch_until(19, 90).contains("Eggs 0")
+  expect not game.press(left).contains("The eggs hatch")
+}
