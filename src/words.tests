@@ -1,3 +1,4 @@
+import random
 import ./fixtures { bare_nest, bring, good_pegs, hanging_nest, peg, pose }
 import ./season { before_a_hurricane }
 
@@ -45,4 +46,62 @@ test "the news of a pulled peg counts the pieces that fell" {
   var spring = before_a_hurricane(hanging_nest())
   event = spring.pull_peg(peg)
   expect news(spring, event) == "You pull the peg out, which brings down 3 pieces."
+}
+
+// Returns the kinds whose keys are named in this advice.
+fn kinds_asked_for(said: Str) -> List<Kind> {
+  keys: List<(Kind, Str)> = [(:hanger, "h"), (:twig, "t"), (:string, "s")]
+  keys.filter(((_, key)) => said.split_in(ascii_set(" ,.")).has(key)).map(((kind, _)) => kind)
+}
+
+test "the advice names only keys that would leave something, and only eggs that are there" {
+  set_time_limit(120s)
+  var asked_for = Set<Kind>(), has_promised_chicks = false
+  for seed in 0..8 {
+    // One kind stays in the bag, or none does. The pegs are pulled on day 14.
+    var spring = Season(seed)
+    for (column, row) in good_pegs { spring.fix_peg(Cell { column, row }) }
+    for at, kind in Kind.all {
+      while at != seed % 4 and spring.leave(kind) {}
+    }
+
+    spring.walk(20)
+    while spring.ending is none {
+      if spring.ticks == 13 * season.ticks_per_day {
+        for (column, row) in good_pegs { _ = spring.pull_peg(Cell { column, row }) }
+      }
+
+      said = advice(spring)
+      for kind in kinds_asked_for(said) {
+        expect spring.site.pieces.in_bag(kind) > 0
+        asked_for.add(kind)
+      }
+
+      if said.contains("hatch") {
+        expect not spring.clutch.lying.is_empty()
+        has_promised_chicks = true
+      }
+
+      for _ in 0..10 { _ = spring.tick() }
+    }
+  }
+
+  expect asked_for.has(:twig) and has_promised_chicks
+}
+
+test "crows that have used everything ask for just what's still in the bag" {
+  var site = hanging_nest(), rng = random.new(0)
+  for kind in Kind.all {
+    is_used_up = each(false, true)
+    while is_used_up and site.leave(kind, 30) {
+      piece = site.pieces.all.size - 1
+      while not site.pieces.is_built_in(piece) {
+        site.pick_up(piece, :hen)
+        site.keep_best(piece, instinct.positions_to_try(site, piece, edit rng), 30)
+      }
+    }
+  }
+
+  expect kinds_asked_for(advice(before_a_hurricane(site)))
+    == Kind.all.filter(kind => site.pieces.in_bag(kind) > 0)
 }
