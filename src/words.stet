@@ -124,9 +124,21 @@ table trouble(obstacle: Obstacle) -> Str {
   :player          => "Step away, and a crow will come for it."
 }
 
+// Lists the keys that leave one or more kinds, as in "h, t or s".
+fn keys_for(kinds: [Kind]) -> Text {
+  keys = kinds.map(kind => "{kind.name[..1]}")
+  last = keys.size - 1
+  if last == 0 { keys[0] } else { "{keys[..last].join(", ")} or {keys[last]}" }
+}
+
 // What the player could most usefully do now.
 pub fn advice(spring: Season) -> Text {
   site = spring.site
+  laid = spring.clutch.lying.size + spring.clutch.broken
+  is_laying_over = spring.day() > last_laying_day or laid == eggs.places.size
+
+  // The spring ends only once the last egg has landed.
+  if is_laying_over and spring.clutch.lying.is_empty() { return verdict(:eggs_lost) }
   if not spring.underfoot().is_empty() {
     return trouble(spring.street.obstacle(spring.underfoot()[0].1) else :player)
   }
@@ -144,20 +156,20 @@ pub fn advice(spring: Season) -> Text {
     return trouble(obstacle)
   }
 
-  is_bag_empty = Kind.all.all(kind => site.pieces.in_bag(kind) == 0)
-  if site.pieces.all.all(piece => piece.place is :nest(_)) and not is_bag_empty {
-    return "The crows have used everything. Leave them more with h, t or s."
+  in_bag = Kind.all.filter(kind => site.pieces.in_bag(kind) > 0)
+  if site.pieces.all.all(piece => piece.place is :nest(_)) and not in_bag.is_empty() {
+    return "The crows have used everything. Leave them more with {keys_for(in_bag)}."
   }
 
-  laid = spring.clutch.lying.size + spring.clutch.broken
-  if spring.day() > last_laying_day or laid == eggs.places.size {
+  if is_laying_over {
     return "The eggs hatch on day {hatching_day}. Press v to see what's holding them up."
   }
 
   if site.built_marks() < eggs.marks_to_lay {
     "The hen lays on days {first_laying_day} to {last_laying_day}, once {eggs.marks_to_lay} parts of the cup are built."
   } else if spring.clutch.next_place(site) is none {
-    "The hen wants a twig under each egg. Leave some with t."
+    remedy = if in_bag.has(:twig) { "Leave some with t." } else { "You have no more to leave." }
+    "The hen wants a twig under each egg. {remedy}"
   } else {
     "The cup is ready. The hen lays one egg a day, on days {first_laying_day} to {last_laying_day}."
   }
