@@ -24,15 +24,15 @@ Each piece has a *hold*, which is the strongest gust that it can stand in the op
 ## What's proved
 The numbers are those of the rules in NOTES.md.
 
-1. Each piece is in just one place: the street, a beak or the nest. No move or tick loses a piece or changes its kind, and a beak holds one at most.
+1. Each piece is in just one place: the street, a beak or the nest. No move or tick loses a piece or changes its kind, and a beak holds one at most. The only new piece is the one that you leave at your feet.
 2. After every move and tick, each piece in the nest has a chain of joints that ends at the ledge or at a peg that's really there, and each egg has a piece under it.
 3. A gust tears out just the pieces that it pulls harder than they're held, with holds and shelter as NOTES.md gives them. After a gust or a pulled peg, just what still has a chain stays, and just the eggs with nothing under them fall. In a tick, the crows may add to the nest, then any gust that's due strikes, and nothing else happens to it. So a piece stays if all of one chain under it can stand the gust.
 4. A crow that finishes with a piece keeps one of the positions that it tried, with a hold that no other try beats. It drops the piece only if none holds, and it moves no other piece.
-5. A piece enters the nest only during a tick, from the beak of a crow that had it before that tick. Walking, leaving, kicking and fixing a peg don't add, move or remove a piece in the nest. There are three pegs at most, and none is inside the nest's outline.
+5. A piece enters the nest only during a tick, from the beak of a crow that had it before that tick. Walking, leaving, kicking and fixing a peg don't add, move or remove a piece in the nest. Only you fix or pull a peg, there are three at most, and none is inside the nest's outline.
 6. The chain that's found under an egg is real, and none is tighter. If those chains have a hanger, one is picked for the support view, and it's in a tightest chain. The number of eggs that would fall without it is right, and no other hanger would drop more. If it would drop none, it's right about whether every egg would have as tight a chain without it.
 7. If no piece is added, no egg is laid and no peg is pulled, then just the pieces in the forecast, and just as many eggs, fall by the end of that gale, or of the spring if that comes first. That holds whatever else you, the crows and the cat do.
 
-So are the gales' days and forces, the tick and the force of every gust, and when a spring ends. The hen lays only on days 6 to 12, four eggs at most, with eight parts of the cup built and a twig under the egg.
+So are the gales' days and forces, the tick and the force of every gust, when a spring ends, and that just the eggs that are then in the nest hatch. The hen lays only on days 6 to 12, four eggs at most, with eight parts of the cup built and a twig under the egg.
 
 The proofs stop at the geometry and at the screen. They take as given a piece's shape, which joints it makes, whether a position has room and holds, and which parts of the cup are built. They don't cover the words and colors that show their results, and they don't say that the game can't panic.
 
@@ -40,7 +40,7 @@ The proofs stop at the geometry and at the screen. They take as given a piece's 
 - That geometry, on examples. In whole springs with random moves, each joint is checked to be between things that touch.
 - What the support view says of the hanger and its chain, and which one it picks when several would drop as many eggs. The test reads the panel, really tears out each hanger, and compares.
 - How the forecast is shown. All through twelve springs, the test reads the view, plays on with the crows at rest, and compares. Each piece that falls has to show in red, unless it's the named hanger, and no dot of a safe one may.
-- That a day is 12 seconds, that the hen does lay, once a day, how many chicks hatch, and that a dropped piece is shunned for 10 seconds.
+- That a day is 12 seconds, that the hen does lay, once a day, and that a dropped piece is shunned for 10 seconds.
 - The counts and holds in the messages, the crows' searching, the cat, the keys and the rest of the drawing.
 
 ## What's checked in other ways

@@ -73,6 +73,14 @@ pub type Season {
     @site.pieces.all.size >= old @site.pieces.all.size
       and every at, piece in old @site.pieces.all { @site.pieces.all[at].kind == piece.kind }
   }
+  // No piece is doubled, since only the player adds one.
+  claim every method except [leave] { @site.pieces.all.size == old @site.pieces.all.size }
+  // Each egg that's been laid is either in the nest or broken.
+  claim every method except [tick, lay_if_ready] {
+    @clutch.lying.size + @clutch.broken == old @clutch.lying.size + old @clutch.broken
+  }
+  // Only the player moves a peg.
+  claim every method except [fix_peg, pull_peg] { @site.pegs == old @site.pegs }
   // Only the crows' turn puts a piece in the nest, or moves one within it.
   claim every method except [tick, let_crows_act] {
     every at, piece in @site.pieces.all {
@@ -116,6 +124,15 @@ spec fn had_what_they_kept(before: [Piece], news: [News]) -> Bool {
 
 spec fn has_kept(news: [News]) -> Bool {
   any each in news { each is :kept(_, _) }
+}
+
+// A spring is won just if it ends with an egg in the nest, and then each of those hatches.
+spec fn is_earned(ending: Ending, clutch: Clutch) -> Bool {
+  match ending {
+    :hatched(chicks) => chicks == clutch.lying.size and chicks > 0
+    :no_eggs => clutch.lying.is_empty() and clutch.broken == 0
+    :eggs_lost => clutch.lying.is_empty() and clutch.broken > 0
+  }
 }
 
 pub fn Season.new(seed: Int) -> Season {
@@ -165,6 +182,10 @@ pub fn Season.walk(edit self, steps: Int) {
 
 // Leaves a piece at the player's feet. Returns false if there are no more of that kind.
 pub fn Season.leave(edit self, kind: Kind) -> Bool {
+  spec left = Piece { kind, place: :street(old @street.player) }
+  claim result == ((old @site.pieces).in_bag(kind) > 0)
+  claim @site.pieces.all
+    == if result { old @site.pieces.all + [left] } else { old @site.pieces.all }
   claim is_nest_untouched(old @site.pieces.all, @site.pieces.all)
   claim @prospect() == (old self).prospect()
 
@@ -276,8 +297,9 @@ pub fn Season.tick(edit self) -> List<News> {
     == was.clutch.lying.size + was.clutch.broken + if result.has(:laid) { 1 } else { 0 }
   claim if result.has(:laid) { 6 <= day_at(@ticks) <= 12 }
 
-  // The spring ends just when it should, and then time stops.
+  // The spring ends just when and how it should, and then time stops.
   claim if was.ending is none { (@ending is not none) == @prospect().should_end() }
+  claim if was.ending is none and @ending is some(ending) { is_earned(ending, @clutch) }
   claim if was.ending is not none { identical(self, was) and result.is_empty() }
 
   if @ending is not none { return [] }
@@ -481,6 +503,7 @@ fn Season.lay_if_ready(edit self) -> Bool {
 // The ending waits for any egg that's still in the air.
 fn Season.ending_due(self) -> Ending? {
   claim (result is not none) == @prospect().should_end()
+  claim if result is some(ending) { is_earned(ending, @clutch) }
 
   if @falls.any(fall => fall.what is :egg(_)) { return none }
   if @clutch.lying.is_empty() {
