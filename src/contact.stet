@@ -9,6 +9,14 @@ const balance_margin = 2
 // Everything that a piece could touch. `bodies` has the pieces in the nest, by their numbers.
 pub data Surroundings { ledge: Ledge, pegs: List<Cell>, bodies: List<(Size, Body)> }
 
+pub spec fn Surroundings.has(self, holder: Holder) -> Bool {
+  match holder {
+    :ledge => true
+    :peg(cell) => @pegs.has(cell)
+    :piece(piece) => any (each, _) in @bodies { each == piece }
+  }
+}
+
 // Pieces can cross, since the nest has depth, but a crow can't force one into a solid tangle.
 pub fn Surroundings.has_room_for(self, body: Body) -> Bool {
   is_clear = body.dots.all(dot => {
@@ -22,9 +30,7 @@ pub fn Surroundings.has_room_for(self, body: Body) -> Bool {
 
 // Returns each thing that could hold a piece, with its dots.
 fn Surroundings.holders(self) -> List<(Holder, List<Dot>)> {
-  claim every (holder, _) in result {
-    if holder is :peg(cell) { @pegs.has(cell) }
-  }
+  claim every (holder, _) in result { @has(holder) }
 
   ledge_dots = List.filled_by(2 * (@ledge.last - @ledge.first + 1), at => {
     Dot { x: 2 * @ledge.first + at, y: wall.ledge_top }
@@ -47,9 +53,7 @@ pub fn Surroundings.is_touched_by(self, body: Body) -> Bool {
 
 // Returns the joints that would hold this piece up, or no joints if it would tip off them.
 pub fn Surroundings.joints_under(self, piece: Size, body: Body) -> List<Joint> {
-  claim every joint in result {
-    if joint.holder is :peg(cell) { @pegs.has(cell) }
-  }
+  claim every joint in result { joint.piece == piece and @has(joint.holder) }
 
   var joints = List<Joint>(), props = List<Int>()
   for (holder, dots) in @holders() {

@@ -3,7 +3,7 @@ import ./contact { Surroundings }
 import ./pieces { Bird, Pieces, Spot, street_length }
 import ./shape { Body, Dot, Kind, Pose }
 import ./structure { bodies_of }
-import ./support { Cell, Holder }
+import ./support { Cell, Holder, Joint, hold_by, slack_by }
 import ./wall { Ledge }
 
 pub const peg_supply = 3
@@ -108,10 +108,26 @@ pub fn within_street(column: Int) -> Spot { column.clamp(0, street_length - 1) }
 
 // Returns how firmly a piece would be held in this position, or 0 if it wouldn't stay there.
 pub fn Nest.hold_at(self, piece: Size, pose: Pose) -> Int {
+  // It's the hold that the piece's joints would give it, by the tightest of them.
+  spec under = @joints_at(piece, pose)
+  spec links = @pieces.links
+  claim (result > 0) == (under.size > 0)
+  claim every tightest in under {
+    if every joint in under { slack_by(links, tightest) <= slack_by(links, joint) } {
+      result == hold_by(under, piece, slack_by(links, tightest))
+    }
+  }
+
+  support.hold(@pieces.links, @joints_at(piece, pose))
+}
+
+// Returns the joints that would hold a piece in this position, or none if it wouldn't stay there.
+fn Nest.joints_at(self, piece: Size, pose: Pose) -> List<Joint> {
+  claim every joint in result { joint.piece == piece and @pieces.can_hold(joint.holder) }
+
   around = @surroundings()
   body = Body(@pieces.all[piece].kind, pose)
-  if not around.has_room_for(body) { return 0 }
-  support.hold(@pieces.links, around.joints_under(piece, body))
+  if around.has_room_for(body) { around.joints_under(piece, body) } else { [] }
 }
 
 // Returns the position of the greatest hold, the earliest in a tie, or none if nothing holds.
@@ -138,20 +154,20 @@ pub fn Nest.keep_best(edit self, piece: Size, tried: [Pose], landing: Spot) {
     :beak(_) => false
   }
 
+  // The piece really gets the joints that it was judged by.
+  claim if @pieces.all[piece].place is :nest(kept) {
+    (old @pieces.joints + (old self).joints_at(piece, kept)).is_prefix_of(@pieces.joints)
+  }
+
   // Building never knocks another piece out of its place.
   claim every at, other in old @pieces.all { at == piece or @pieces.all[at] == other }
   claim (old @pieces).structure().is_part_of(@pieces.structure())
   claim @pieces.is_built_in(piece) or @pieces.structure() == (old @pieces).structure()
 
   best = best_of(tried.map(pose => @hold_at(piece, pose))) else return @pieces.drop(piece, landing)
-  around = @surroundings()
-  body = Body(@pieces.all[piece].kind, tried[best])
+  pose = tried[best]
+  over = @surroundings().joints_over(piece, Body(@pieces.all[piece].kind, pose))
 
   // allow(slow-guard): a piece has only a few joints, and they're checked once for each trip.
-  @pieces.weave(
-    piece,
-    tried[best],
-    around.joints_under(piece, body),
-    around.joints_over(piece, body),
-  )
+  @pieces.weave(piece, pose, @joints_at(piece, pose), over)
 }
