@@ -25,7 +25,7 @@ Each piece has a *hold*, which is the strongest gust that it can stand in the op
 The numbers are those of the rules in NOTES.md.
 
 1. Each piece is in just one place: the street, a beak or the nest. No move or tick loses a piece or changes its kind, and a beak holds one at most. The only new piece is the one that you leave at your feet.
-2. After every move and tick, each piece in the nest has a chain of joints that ends at the ledge or at a peg that's really there, and each egg has a piece under it.
+2. After every move and tick, each piece in the nest has a chain of joints that ends at the ledge or at a peg that's really there, and each egg has a piece just under it. Nothing is built where the eggs go, or over them.
 3. A gust tears out just the pieces that it pulls harder than they're held, with holds and shelter as NOTES.md gives them. After a gust or a pulled peg, just what still has a chain stays, and just the eggs with nothing under them fall. In a tick, the crows may add to the nest, then any gust that's due strikes, and nothing else happens to it. So a piece stays if all of one chain under it can stand the gust.
 4. A crow that finishes with a piece keeps one of the positions that it tried, with a hold that no other try beats. A try's hold follows from its joints as NOTES.md says, and the piece really gets those joints. The crow drops the piece only if none holds, and it moves no other piece.
 5. A piece enters the nest only during a tick, from the beak of a crow that had it before that tick. Walking, leaving, kicking and fixing a peg don't add, move or remove a piece in the nest. Only you fix or pull a peg, there are three at most, and none is inside the nest's outline.

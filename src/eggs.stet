@@ -30,6 +30,15 @@ pub fn bed(site: Nest, place: Cell) -> List<Size> {
   claim result == site.pieces.structure().bed(place)
   claim (result.size > 0) == site.pieces.structure().bears(place)
 
+  // An egg is never held up by something that's level with it, or above it.
+  claim if result.size > 0 and places.has(place) {
+    any (_, body) in site.pieces.structure().bodies {
+      any dot in body.dots {
+        dot.y / 4 == place.row + 1 and -2 <= dot.x - 2 * place.column <= 2
+      }
+    }
+  }
+
   middle = middle_of(place).x
   site.surroundings().bodies.filter_map(((piece, body)) => {
     is_close = body.dots.any(dot => dot.y <= wall.cup_floor + 4 and (dot.x - middle).abs() <= 2)

@@ -2,7 +2,7 @@
 import ./contact { Surroundings }
 import ./pieces { Bird, Pieces, Spot, street_length }
 import ./shape { Body, Dot, Kind, Pose }
-import ./structure { bodies_of }
+import ./structure { bodies_of, body_of, is_clear_of_the_eggs }
 import ./support { Cell, Holder, Joint, hold_by, slack_by }
 import ./wall { Ledge }
 
@@ -21,6 +21,10 @@ pub type Nest {
   // Whatever hangs from a peg hangs from one that's really there.
   claim every joint in @pieces.joints {
     if joint.holder is :peg(cell) { @pegs.has(cell) }
+  }
+  // Nothing is built where the eggs go, or above there. So what bears an egg is really under it.
+  claim every piece in @pieces.all {
+    if piece.place is :nest(pose) { is_clear_of_the_eggs(body_of(piece.kind, pose)) }
   }
 
 pub table PegRefusal | message: Str {
@@ -123,7 +127,13 @@ pub fn Nest.hold_at(self, piece: Size, pose: Pose) -> Int {
 
 // Returns the joints that would hold a piece in this position, or none if it wouldn't stay there.
 fn Nest.joints_at(self, piece: Size, pose: Pose) -> List<Joint> {
-  claim every joint in result { joint.piece == piece and @pieces.can_hold(joint.holder) }
+  claim every joint in result {
+    joint.piece == piece
+      and @pieces.can_hold(joint.holder)
+      and if joint.holder is :peg(cell) { @pegs.has(cell) }
+  }
+
+  claim if result.size > 0 { is_clear_of_the_eggs(body_of(@pieces.all[piece].kind, pose)) }
 
   around = @surroundings()
   body = Body(@pieces.all[piece].kind, pose)

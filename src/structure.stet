@@ -21,7 +21,10 @@ pub spec fn body_of(kind: Kind, pose: Pose) -> Body {
 }
 
 pub spec fn bodies_of(all: [Piece]) -> [(Size, Body)] {
-  claim every (piece, _) in result { piece < all.size and all[piece].place is :nest(_) }
+  claim every (piece, body) in result {
+    piece < all.size and all[piece].place is :nest(pose) and body == body_of(all[piece].kind, pose)
+  }
+
   claim every at, each in all {
     if each.place is :nest(_) {
       any (piece, _) in result { piece == at }
@@ -93,6 +96,11 @@ pub spec fn is_firm_chain(joints: [Joint], piece: Int, chain: [Joint], pull: Int
 
 pub spec fn Structure.has_firm_chain(self, piece: Int, pull: Int) -> Bool {
   any chain: Chain { is_firm_chain(@joints, piece, chain.joints, pull) }
+}
+
+// The eggs' places span these dots, and the floor of the cup is at 31.
+pub spec fn is_clear_of_the_eggs(body: Body) -> Bool {
+  every dot in body.dots { dot.y > 31 or dot.x < 36 or dot.x > 52 }
 }
 
 // Whether part of this piece is close under an egg's place.
