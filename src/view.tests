@@ -64,6 +64,20 @@ test "a peg can be fixed and pulled, but not in the nest" {
   expect game.app.spring.site.pegs.is_empty()
 }
 
+test "k kicks a piece the way that I last walked" {
+  var game = Game()
+  expect game.press("k").contains("nothing here to kick")
+  (arrow, spot) = each((left, 32), (right, 48))
+  _ = game.press(arrow + "tk")
+  expect game.app.spring.site.pieces.all[0].place is :street(landed) and landed == spot
+}
+
+test "the cursor stays on the wall" {
+  var game = Game()
+  _ = game.press("p" + right.repeat(12) + down.repeat(12))
+  expect game.app.cursor == Cell { column: 44, row: 13 }
+}
+
 test "time stops for a pause, the help and a terminal that's too small" {
   var game = Game(each((80, 24), (79, 24), (80, 23), (1, 1)))
   if game.screen().contains("Day 1") { _ = game.press(each(" ", "?")) }

@@ -1,6 +1,6 @@
 import random
 import ./fixtures { bare_nest, bring, good_pegs, hanging_nest, peg, pose }
-import ./season { before_a_hurricane }
+import ./season { before_a_hurricane, left_alone }
 
 test "the ledger accounts for every piece, whichever crow has it" {
   var site = hanging_nest()
@@ -104,4 +104,40 @@ test "crows that have used everything ask for just what's still in the bag" {
 
   expect kinds_asked_for(advice(before_a_hurricane(site)))
     == Kind.all.filter(kind => site.pieces.in_bag(kind) > 0)
+}
+
+test "the news counts the eggs that fell too, and the verdict counts the chicks" {
+  spring = Season(0)
+  expect news(spring, :gusted(spring.gales[0].peak, 5, 2))
+    == "A gust of force 8 brings down 5 pieces and 2 eggs!"
+  expect news(spring, :unpegged(2, 1))
+    == "You pull the peg out, which brings down 2 pieces and 1 egg!"
+  expect verdict(:hatched(3)) == "The nest stood through the gales, and 3 chicks have hatched!"
+}
+
+test "the news of a piece that's kept gives its joint and its hold" {
+  expect news(before_a_hurricane(hanging_nest()), :kept(:cock, 1))
+    == "Her mate leaves the blue hanger hooked on the red hanger: hold 11."
+}
+
+test "the cursor counts the pieces on its own peg" {
+  spare = Cell { column: 0, row: 0 }
+  var spring = before_a_hurricane(hanging_nest())
+  spring.fix_peg(spare)
+  expect at_cursor(spring, peg, none) == "This peg holds 1 piece. Enter pulls it out."
+  expect at_cursor(spring, spare, none) == "This peg holds 0 pieces. Enter pulls it out."
+}
+
+test "the top row gives the day, the force and the side of the next gale" {
+  (day, at, warning) = each(
+    (3, 0, "Gale on day 5: force 8"),
+    (4, 0, "Gale tomorrow: force 8"),
+    (5, 0, "GALE TODAY: force 8"),
+    (6, 1, "Gale on day 9: force 11"),
+  )
+
+  spring = left_alone(Season(each(0..6)), (day - 1) * 120)
+  side = if spring.gales[at].peak.from is :west { "west" } else { "east" }
+  expect forecast(spring) == "{warning} from the {side}"
+  expect calendar(spring) == "Day {day}/20   Cup 0/9   Eggs 0"
 }
