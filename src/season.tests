@@ -45,6 +45,9 @@ pub fn before_a_hurricane(take site: Nest) -> Season {
   Season { ..Season(0), site, gales: [Gale { day: 1, peak: Gust { from: :west, force: 30 } }] }
 }
 
+// A spring with this nest, and no wind.
+pub fn calm_with(take site: Nest) -> Season { Season { ..Season(0), site, gales: [] } }
+
 // Tears a piece out of the nest, as a gust would.
 pub fn without(take season: Season, piece: Size) -> Season {
   season.site.tear_out([:piece(piece)], 0)
@@ -142,7 +145,7 @@ test "each gale can come from either side" {
 
 // A spring with no wind, whose cup is finished as this day begins.
 fn ready_on(day: Int) -> Season {
-  Season { ..Season(0), site: build(0, good_pegs), gales: [], ticks: (day - 1) * 120 }
+  Season { ..calm_with(build(0, good_pegs)), ticks: (day - 1) * 120 }
 }
 
 test "the hen lays an egg a day on days 6 to 12, four at most, and they hatch on day 20" {
