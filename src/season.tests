@@ -314,3 +314,14 @@ test "the rules hold all spring, with both crows, the wind and a meddling player
 
   expect season.day() <= hatching_day and season.falls.is_empty()
 }
+
+test "a slanted hanger isn't hooked on one that it doesn't touch" {
+  var season = with_pegs(167, good_pegs)
+  for kind in Kind.all {
+    for _ in 0..kind.supply { season.leave_at(kind, 30) }
+  }
+
+  while season.ticks < 1176 { _ = season.tick() }
+  expect season.site.pieces.is_built_in(6) and season.site.pieces.is_built_in(11)
+  expect_real_joints(season.site)
+}
