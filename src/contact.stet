@@ -78,6 +78,13 @@ pub fn Surroundings.joints_over(self, piece: Size, body: Body) -> List<Joint> {
 // Returns how `body` is held by a holder that's made of these dots. The ledge has nothing to catch
 // a hook or a knot, and a hook that's below its own bar catches nothing.
 fn grip_on(body: Body, holder: Holder, dots: [Dot]) -> Grip? {
+  // Nothing is held across a gap.
+  claim if result is not none {
+    any own in body.dots {
+      any dot in dots { -1 <= dot.x - own.x <= 1 and -1 <= dot.y - own.y <= 1 }
+    }
+  }
+
   if holder is not :ledge {
     (from, to) = (body.pose.from, body.pose.to)
     if body.kind is :hanger and from.y <= to.y and touches(from, dots) { return :hooked }

@@ -1,3 +1,5 @@
+import random
+import ./fixtures { build, good_pegs }
 import ./shape { Kind, Pose }
 
 // The ledge runs from dot 24 to dot 41, and the peg is at dot (70, 21).
@@ -59,4 +61,52 @@ test "there's no room in the cup, the ledge, the sky or another piece" {
   expect not around([]).has_room_for(body(:twig, 30, 28, 46, 28))
   expect not around([]).has_room_for(body(:twig, 30, 36, 36, 48))
   expect not around([]).has_room_for(body(:twig, 80, 36, 96, 36))
+}
+
+// Returns the dots of one holder in this nest.
+fn Surroundings.dots_of(self, holder: Holder) -> List<Dot> {
+  match holder {
+    :ledge => List.filled_by(90, x => Dot { x, y: 40 }).filter(dot => @ledge.covers(dot.cell()))
+    :peg(cell) => List.filled_by(4, at => middle_of(cell).moved(at % 2, at / 2))
+    :piece(piece) => (Map.of_pairs(@bodies).get(piece) else panic("it isn't in the nest")).dots
+  }
+}
+
+test "a position holds just if the piece is hooked, tied or balanced there" {
+  set_time_limit(120s)
+  seed = each(0..4)
+  nest = build(seed, good_pegs.first_items(seed)).surroundings()
+  catches = nest.pegs.flat_map(cell => nest.dots_of(:peg(cell)))
+    + nest.bodies.flat_map(((_, each)) => each.dots)
+  solid = Set.of(catches + nest.dots_of(:ledge))
+
+  var rng = random.new(seed), seen = Set<(Bool, Bool)>()
+  for _ in 0..400 {
+    (x, y, kind) = (rng.between(15, 75), rng.between(10, 50), Kind.all[rng.below(3)])
+    added = body(kind, x, y, x + rng.between(-12, 12), y + rng.between(-12, 12))
+    ends: List<Dot> = match kind {
+      :hanger if added.pose.to.y >= y => [added.pose.from]
+      :string => [added.pose.from, added.pose.to]
+      else => []
+    }
+
+    is_fastened =
+      ends.any(end => catches.any(dot => dot.distance(end) <= 1 and added.is_near(dot, 1)))
+
+    // How far each dot that has something under it is to the right of the balance point.
+    arms = added.dots
+      .filter(dot => [-1, 0, 1].any(right => solid.has(dot.moved(right, 1))))
+      .map(dot => dot.x - added.balance_point())
+    is_steady = kind is not :string and arms.any(arm => arm <= 2) and arms.any(arm => arm >= -2)
+
+    joints = nest.joints_under(99, added)
+    expect (joints.size > 0) == (is_fastened or is_steady)
+    for joint in joints {
+      expect nest.dots_of(joint.holder).any(dot => added.is_near(dot, 1))
+    }
+
+    seen.add((is_fastened, is_steady))
+  }
+
+  expect seen.size == 4
 }
