@@ -34,10 +34,10 @@ The numbers are those of the rules in NOTES.md.
 
 So are the gales' days and forces, the tick and the force of every gust, when a spring ends, and that just the eggs that are then in the nest hatch. The hen lays only on days 6 to 12, four eggs at most, with eight parts of the cup built and a twig under the egg.
 
-The proofs stop at the geometry and at the screen. They take as given a piece's shape, which joints it makes, whether a position has room and holds, and which parts of the cup are built. They don't cover the words and colors that show their results, and they don't say that the game can't panic.
+The proofs stop at the geometry and at the screen. They show that a hook, a string's end, a rest or a lean needs two dots that touch. Beyond that, they take as given a piece's shape, which joints it makes, whether a position has room and holds, and which parts of the cup are built. They don't cover the words and colors that show their results, and they don't say that the game can't panic.
 
 ## What's only tested
-- That geometry, on examples. In whole springs with random moves, each joint is checked to be between things that touch.
+- That geometry, on examples. Random positions have to hold just if the piece is hooked, tied or balanced. In whole springs with random moves, each joint is checked to be between things that touch.
 - What the support view says of the hanger and its chain, and which one it picks when several would drop as many eggs. The test reads the panel, really tears out each hanger, and compares.
 - How the forecast is shown. All through twelve springs, the test reads the view, plays on with the crows at rest, and compares. Each piece that falls has to show in red, unless it's the named hanger, and no dot of a safe one may.
 - That a day is 12 seconds, that the hen does lay, once a day, and that a dropped piece is shunned for 10 seconds.

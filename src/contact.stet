@@ -87,8 +87,10 @@ fn grip_on(body: Body, holder: Holder, dots: [Dot]) -> Grip? {
 
   if holder is not :ledge {
     (from, to) = (body.pose.from, body.pose.to)
-    if body.kind is :hanger and from.y <= to.y and touches(from, dots) { return :hooked }
-    if body.kind is :string and (touches(from, dots) or touches(to, dots)) { return :tied }
+    if body.kind is :hanger and from.y <= to.y and catches(body, from, dots) { return :hooked }
+    if body.kind is :string and (catches(body, from, dots) or catches(body, to, dots)) {
+      return :tied
+    }
   }
 
   props = propped_at(body, dots)
@@ -96,7 +98,11 @@ fn grip_on(body: Body, holder: Holder, dots: [Dot]) -> Grip? {
   if is_balanced(body, props) { :resting } else { :leaning }
 }
 
-fn touches(spot: Dot, dots: [Dot]) -> Bool { dots.any(dot => dot.distance(spot) <= 1) }
+// Whether this end of the body touches one of `dots`. It isn't enough to be next to `end`, which
+// rounding can leave just off a slanted hanger's wire.
+fn catches(body: Body, end: Dot, dots: [Dot]) -> Bool {
+  dots.any(dot => dot.distance(end) <= 1 and body.is_near(dot, 1))
+}
 
 // Returns the columns of dots at which one of `dots` is just under the body.
 fn propped_at(body: Body, dots: [Dot]) -> List<Int> {

@@ -76,9 +76,9 @@ test "a position holds just if the piece is hooked, tied or balanced there" {
   set_time_limit(120s)
   seed = each(0..4)
   nest = build(seed, good_pegs.first_items(seed)).surroundings()
-  catches = nest.pegs.flat_map(cell => nest.dots_of(:peg(cell)))
+  anchors = nest.pegs.flat_map(cell => nest.dots_of(:peg(cell)))
     + nest.bodies.flat_map(((_, each)) => each.dots)
-  solid = Set.of(catches + nest.dots_of(:ledge))
+  solid = Set.of(anchors + nest.dots_of(:ledge))
 
   var rng = random.new(seed), seen = Set<(Bool, Bool)>()
   for _ in 0..400 {
@@ -91,7 +91,7 @@ test "a position holds just if the piece is hooked, tied or balanced there" {
     }
 
     is_fastened =
-      ends.any(end => catches.any(dot => dot.distance(end) <= 1 and added.is_near(dot, 1)))
+      ends.any(end => anchors.any(dot => dot.distance(end) <= 1 and added.is_near(dot, 1)))
 
     // How far each dot that has something under it is to the right of the balance point.
     arms = added.dots
