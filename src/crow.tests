@@ -47,3 +47,13 @@ test "a crow turns away from a piece that it can no longer have" {
   _ = crow.act(edit site, [], false, edit rng)
   expect crow.errand is :searching(_) and site.pieces.all[0].place == :street(30)
 }
+
+test "a crow prefers a near piece, but may take a far one" {
+  crow = Crow { bird: :hen, at: on_the_ground(30).moved(0, -10), errand: :resting(0) }
+  var rng = random.new(each(0..4)), near = 0
+  for _ in 0..200 {
+    if crow.notice([(0, 45), (1, 30)], edit rng) == 1 { near += 1 }
+  }
+
+  expect 150 < near < 200
+}
