@@ -1,7 +1,10 @@
 # Notes
 
 ## Open questions about the spec
-- Should the forecast count gusts that can't come, because the spring would be over first? Here it doesn't, so that just what it shows does fall. With no egg in the nest, that leaves out day 13's gale until one is laid, and the view says that the spring would end.
+- Should the forecast count gusts that can't come, because the spring would be over first? Here it doesn't, so that just what it shows does fall. With no egg in the nest, that leaves out day 13's gale until one is laid, and the view says that the spring would end. So a piece can be shown as safe just before the hen lays, and then fall in that gale. The alternative is to count the gale for as long as an egg can still be laid.
+- Should a piece be braced by something that hangs only from it? Here it is. A twig on the ledge has a hold of 8, and 9 with a loose string dangling from it. The alternative is to count only joints that reach the wall another way, which would weaken nests and change how seeds play out.
+- Should the support view name a hanger that's only a backup? Here it names none if the eggs' tightest chains are all twigs and string, as in about one spring in ten. It follows one chain for each egg, so it also passes over a hanger in another that's just as tight.
+- Should the top row still announce a gale once the spring is over? Here it does, though that gale never comes. The alternative is to say that the spring is over.
 
 ## Rules that must always hold
 1. No piece is ever lost or doubled. Each is in the street, in a beak or in the nest, and a beak holds one at most.

@@ -41,7 +41,9 @@ The proofs stop at the geometry and at the screen. They show that a hook, a stri
 - What the support view says of the hanger and its chain, and which one it picks when several would drop as many eggs. The test reads the panel, really tears out each hanger, and compares.
 - How the forecast is shown. All through twelve springs, the test reads the view, plays on with the crows at rest, and compares. Each piece that falls has to show in red, unless it's the named hanger, and no dot of a safe one may.
 - That a day is 12 seconds, that the hen does lay, once a day, and that a dropped piece is shunned for 10 seconds.
-- The counts and holds in the messages, the crows' searching, the cat, the keys and the rest of the drawing.
+- That the cursor describes the piece that's drawn on top, and that the support view's layers can be told apart with no color.
+- That the advice asks only for what's in the bag, and doesn't promise chicks when there's no egg.
+- On examples: the top row, the counts and holds in the messages, the crows' searching, the cat, the keys, and that a piece is drawn wherever it is. No test looks at the scenery, or at how the crows and the cat are drawn.
 
 ## What's checked in other ways
 It's checked at run time that only a piece in the street is picked up, kicked or blown along, that a beak is empty before it picks one up, and that a new piece's joints are to things in the nest. The proofs rely on those checks. The compiler checks rule 8, that working out the forecast and drawing it can't change the spring.
