@@ -6,7 +6,7 @@ import ./pieces { Pieces }
 import ./shape { middle_of }
 import ./structure { uncut }
 import ./support {
-  Cell, Chain, Joint, Link, hangs_within, is_complete, is_grounded, is_linked, linked_slack,
+  Cell, Joint, Link, hangs_within, is_complete, is_grounded, is_linked, linked_slack,
 }
 import ./wall
 
@@ -155,10 +155,12 @@ pub fn keystone(site: Nest, eggs: [Cell]) -> Keystone? {
     }
   }
 
-  // A hanger is named whenever there's one in an egg's tightest chain.
-  claim every place in eggs {
-    every joint in chain_under(site, place) {
-      if site.pieces.all.get(joint.piece)?.kind == :hanger { result is not none }
+  // One is named whenever any tightest chain has a hanger, and no such hanger comes before it.
+  claim every piece, each in site.pieces.all {
+    if each.kind is :hanger and standing.eggs_carried(piece, eggs) > 0 {
+      result is some(key) and any rival: Keystone {
+        rival.piece == piece and is_true_of(rival, site, eggs) and not comes_before(rival, key)
+      }
     }
   }
 
@@ -202,15 +204,20 @@ pub fn keystone(site: Nest, eggs: [Cell]) -> Keystone? {
 pub spec fn is_true_of(key: Keystone, site: Nest, eggs: [Cell]) -> Bool {
   standing = site.pieces.structure()
   site.pieces.all.get(key.piece)?.kind == :hanger
-    and (any place in eggs {
-      any chain: Chain {
-        standing.is_tightest_under(place, chain.joints)
-          and any joint in chain.joints { joint.piece == key.piece }
-      }
-    })
+    and key.carries == standing.eggs_carried(key.piece, eggs)
+    and key.carries > 0
+    and standing.loosens_in_all(key.piece, eggs, key.added_slack)
     and key.would_fall == standing.eggs_dropped(key.piece, eggs)
     and (key.would_fall == 0 and key.added_slack <= 0)
       == every place in eggs { standing.can_spare(key.piece, place) }
+}
+
+// Pieces are numbered in the order that the player left them.
+spec fn comes_before(one: Keystone, other: Keystone) -> Bool {
+  if one.would_fall != other.would_fall { return one.would_fall > other.would_fall }
+  if one.carries != other.carries { return one.carries > other.carries }
+  if one.added_slack != other.added_slack { return one.added_slack > other.added_slack }
+  one.piece < other.piece
 }
 
 // Returns how many eggs would have no chain without this piece, and how much more slack the chains

@@ -5,7 +5,7 @@ part proofs/structure
 import ./pieces { Piece }
 import ./shape { Body, Dot, Kind, Pose }
 import ./support {
-  Cell, Chain, Holder, Joint, hangs_within, has_chain, is_chain, slack_of, withstands,
+  Cell, Chain, Holder, Joint, goes_through, hangs_within, has_chain, is_chain, slack_of, withstands,
 }
 import ./wind { Gust, Side }
 
@@ -122,6 +122,15 @@ pub spec fn Structure.is_tightest_under(self, place: Cell, chain: [Joint]) -> Bo
     and not hangs_within(@joints, @bed(place), slack_of(chain) - 1)
 }
 
+// Whether this piece is in any of the tightest chains under an egg's place.
+pub spec fn Structure.carries(self, piece: Size, place: Cell) -> Bool {
+  any chain: Chain { @is_tightest_under(place, chain.joints) and goes_through(chain.joints, piece) }
+}
+
+pub spec fn Structure.eggs_carried(self, piece: Size, eggs: [Cell]) -> Int {
+  eggs.count(place => @carries(piece, place))
+}
+
 // Whether an egg in this place would fall if this piece were torn out.
 pub spec fn Structure.drops(self, piece: Size, place: Cell) -> Bool {
   @bears(place) and not @without([:piece(piece)]).bears(place)
@@ -137,6 +146,25 @@ pub spec fn Structure.can_spare(self, piece: Size, place: Cell) -> Bool {
     if hangs_within(@joints, @bed(place), slack) {
       hangs_within(uncut(@joints, [:piece(piece)]), @bed(place), slack)
     }
+  }
+}
+
+// Whether the tightest chain under an egg's place would have just this much more slack without this
+// piece. That's 0 if there would be no chain.
+pub spec fn Structure.loosens(self, piece: Size, place: Cell, added: Int) -> Bool {
+  if not @without([:piece(piece)]).bears(place) { return added == 0 }
+  every slack: Int {
+    hangs_within(@joints, @bed(place), slack)
+      == hangs_within(uncut(@joints, [:piece(piece)]), @bed(place), slack + added)
+  }
+}
+
+// The same, added up over these eggs.
+pub spec fn Structure.loosens_in_all(self, piece: Size, eggs: [Cell], total: Int) -> Bool {
+  any added: List<Int> {
+    added.size == eggs.size
+      and added.sum() == total
+      and every at, place in eggs { @loosens(piece, place, added[at]) }
   }
 }
 

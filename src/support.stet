@@ -42,6 +42,10 @@ pub spec fn has_chain(joints: [Joint], piece: Int) -> Bool {
   any chain: Chain { is_chain(joints, piece, chain.joints) }
 }
 
+pub spec fn goes_through(chain: [Joint], piece: Int) -> Bool {
+  any joint in chain { joint.piece == piece }
+}
+
 // These specs write their numbers out, as NOTES.md gives them, so that they check the constants.
 pub spec fn give_of(joint: Joint) -> Int {
   grip = match joint.grip {

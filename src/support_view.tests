@@ -263,6 +263,33 @@ fn slacks_under(site: nest.Nest, places: [Cell]) -> List<Int> {
   })
 }
 
+// Returns every chain from this piece that has no more than this slack.
+fn chains_within(site: nest.Nest, piece: Size, slack: Int) -> List<List<Joint>> {
+  var chains = List<List<Joint>>()
+  if not (site.pieces.links[piece] is some(link) and link.slack <= slack) { return chains }
+  for first in site.pieces.joints.filter(joint => joint.piece == piece) {
+    left = slack - first.grip.slack
+    match first.holder {
+      :ledge => if left >= 3 { chains.push([first]) }
+      :peg(_) => if left >= 0 { chains.push([first]) }
+      :piece(next) => for rest in chains_within(site, next, left) { chains.push([first] + rest) }
+    }
+  }
+
+  chains
+}
+
+fn tightest_chains(site: nest.Nest, place: Cell) -> List<List<Joint>> {
+  least = slacks_under(site, [place]).first() else return []
+  eggs.bed(site, place).flat_map(piece => chains_within(site, piece, least))
+}
+
+// Whether no cell of this chain's pieces is drawn as safe and outside the chains.
+fn is_drawn(chain: [Joint], bodies: [(Size, Body)], inked: Map<Cell, Style>) -> Bool {
+  dots_of(bodies.filter(((piece, _)) => chain.any(joint => joint.piece == piece)))
+    .all(dot => inked.get(dot.cell())?.color != Outlook.safe.style.color)
+}
+
 fn spelled_out(spring: Season, chain: [Joint]) -> List<Text> {
   lies = if spring.clutch.lying.is_empty() { "goes" } else { "lies" }
   egg: List<Text> = ["An egg {lies} on {scene.name(spring.site.pieces, chain[0].piece)}"]
@@ -274,7 +301,8 @@ fn spelled_out(spring: Season, chain: [Joint]) -> List<Text> {
 // Really tears each hanger out, to see which one the panel should name and what it should say.
 // Returns that sentence.
 fn expect_a_true_keystone(spring: Season) -> Text {
-  (site, text) = (spring.site, frame_of(spring).text())
+  frame = frame_of(spring)
+  (site, text) = (spring.site, frame.text())
   has_eggs = not spring.clutch.lying.is_empty()
   places: List<Cell> = if has_eggs { spring.clutch.lying } else { copy eggs.places[..] }
   now = slacks_under(site, places)
@@ -283,36 +311,45 @@ fn expect_a_true_keystone(spring: Season) -> Text {
     return ""
   }
 
-  var named: (Size, (Int, Int, Int))? = none, worst = (0, 0, 0)
+  tightest = places.map(place => tightest_chains(site, place))
+  var named: Size? = none, first: Size? = none, worst = (0, 0, 0)
   for piece, each in site.pieces.all {
     if each.kind is not :hanger { continue }
+    if text.contains(words.capitalized(scene.name(site.pieces, piece)) + ",") { named = piece }
+
+    under = tightest.count(chains => is_in(chains, piece))
+    if under == 0 { continue }
     var damaged = copy site
     damaged.tear_out([:piece(piece)], 0)
     kept = places.filter(place => not eggs.bed(damaged, place).is_empty())
-    harm = (
-      now.size - kept.size,
-      places.count(place => eggs.chain_under(site, place).any(joint => joint.piece == piece)),
-      slacks_under(damaged, kept).sum() - slacks_under(site, kept).sum(),
-    )
+    looser = slacks_under(damaged, kept).sum() - slacks_under(site, kept).sum()
+    harm = (now.size - kept.size, under, looser)
 
-    if harm > worst { worst = harm }
-    if text.contains(words.capitalized(scene.name(site.pieces, piece)) + ",") {
-      named = (piece, harm)
-    }
+    // In a tie, the one that was left first stays.
+    if harm > worst { (first, worst) = (piece, harm) }
   }
 
-  expect named?.1 == if worst == (0, 0, 0) { none } else { worst }
+  expect named == first
 
-  // The chain that's spelled out is an egg's, and runs through that hanger.
+  // Each egg has a tightest chain drawn, which runs through that hanger if it's under the egg.
+  (bodies, inked) = (site.surroundings().bodies, inked_cells(frame))
+  var drawn = List<List<Joint>>()
+  for chains in tightest.filter(each => not each.is_empty()) {
+    through = chains.filter(chain => chain.any(joint => joint.piece == named))
+    choices = if through.is_empty() { chains } else { through }
+    expect choices.any(chain => is_drawn(chain, bodies, inked))
+    drawn.append(choices.filter(chain => is_drawn(chain, bodies, inked)))
+  }
+
+  // The chain that's spelled out is one of those, and runs through that hanger.
   listed = text.lines().filter_map(line => {
     start = try (line.find_bytes("An egg ") else line.find_bytes(" └"))
     "{line[start..].trim_end()}"
   })
 
-  expect places.map(place => eggs.chain_under(site, place)).any(chain => {
-    not chain.is_empty()
-      and listed == spelled_out(spring, chain)
-      and (named is none or chain.any(joint => joint.piece == named?.0))
+  expect drawn.any(chain => {
+    listed == spelled_out(spring, chain)
+      and (named is none or chain.any(joint => joint.piece == named))
   })
 
   sentence: Text = match worst {
