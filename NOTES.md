@@ -3,7 +3,6 @@
 ## Open questions about the spec
 - Should the forecast count gusts that can't come, because the spring would be over first? Here it doesn't, so that just what it shows does fall. With no egg in the nest, that leaves out day 13's gale until one is laid, and the view says that the spring would end. So a piece can be shown as safe just before the hen lays, and then fall in that gale. The alternative is to count the gale for as long as an egg can still be laid.
 - Should a piece be braced by something that hangs only from it? Here it is. A twig on the ledge has a hold of 8, and 9 with a loose string dangling from it. The alternative is to count only joints that reach the wall another way, which would weaken nests and change how seeds play out.
-- Should the support view name a hanger that's only a backup? Here it names none if the eggs' tightest chains are all twigs and string, as in about one spring in ten. It follows one chain for each egg, so it also passes over a hanger in another that's just as tight.
 - Should the top row still announce a gale once the spring is over? Here it does, though that gale never comes. The alternative is to say that the spring is over.
 
 ## Rules that must always hold
@@ -12,7 +11,7 @@
 3. Nothing falls without a reason. A piece that still has a chain stays, unless a gust pulls harder than it's held.
 4. A crow keeps the best supported position that it tried, and drops the piece only if none holds.
 5. I can't put anything in the nest. Only a crow can.
-6. The support view tells the truth about which hanger is holding up the eggs.
+6. The support view tells the truth about which hanger is holding up the eggs. It names the first by the order below, among all that are in any tightest chain, and names none only if there's none.
 7. If nothing is added or pulled, just the pieces shown at risk, and just as many eggs as the forecast said, fall by the end of that gale.
 8. Looking at the forecast never changes the spring.
 
@@ -32,7 +31,9 @@
 - The cat likes to nap by pieces, and bolts when you come close.
 - The hen lays up to four eggs, one a day on days 6 to 12. She needs 8 of the cup's 9 parts built, and a twig under the egg. A broken egg isn't replaced.
 - Eggs hatch on day 20. The spring ends sooner if there's no egg and no more can be laid.
-- The support view chooses among the hangers in the eggs' tightest chains: the one whose loss drops the most eggs, then the one that's under the most, then the one with the loosest backup. If those chains have no hanger, it says so. While there are no eggs, it shows what would hold them.
+- A hanger is under an egg if it's in any of that egg's tightest chains. Among such hangers, the support view names the one whose loss drops the most eggs, then the one that's under the most, then the one with the loosest backup, and then the one that I left in the street first. A hanger that's only in looser chains isn't named. With no eggs, the same goes for the places where they would lie.
+- The loosest backup is the one that adds the most slack, summed over the eggs that would stay.
+- One tightest chain is drawn for each egg, and it goes through the named hanger if that's under the egg. The chain that's listed is one of those, and goes through it.
 - The forecast covers every gust from now to the end of the next gale, ordinary days' gusts included, as if no crow added a piece, no egg were laid and no peg were pulled. A piece is at risk if it would fall in that time, whether torn out or left with no chain.
 - It gives the gale's day, how many pieces would fall and, if any, how many eggs. If the named hanger would fall, it says that as well, and the hanger stays gold.
 - Where a piece at risk shares a cell with a safe one, the cell shows only the one at risk. The eggs' chains are drawn over both. But a piece at risk that would be hidden altogether is drawn over everything, even the named hanger.

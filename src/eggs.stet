@@ -6,7 +6,8 @@ import ./pieces { Pieces }
 import ./shape { middle_of }
 import ./structure { uncut }
 import ./support {
-  Cell, Joint, Link, hangs_within, is_complete, is_grounded, is_linked, linked_slack,
+  Cell, Chain, Joint, Link, goes_through, hangs_within, has_route, is_chain, is_route, slack_of,
+  is_complete, is_grounded, is_linked, linked_slack,
 }
 import ./wall
 
@@ -112,8 +113,9 @@ fn bearer(bed: [Size], links: [Link?]) -> Link? {
   bed.filter_map(piece => links[piece]).min_by(link => link.slack)
 }
 
-// Returns the tightest chain from an egg in this place to the wall.
-pub fn chain_under(site: Nest, place: Cell) -> List<Joint> {
+// Returns a tightest chain from an egg in this place to the wall. Where several are as tight, it's
+// one that goes through `favored`, if any does.
+pub fn chain_under(site: Nest, place: Cell, favored: Size? = none) -> List<Joint> {
   spec standing = site.pieces.structure()
   claim if standing.bears(place) {
     standing.is_tightest_under(place, result)
@@ -121,7 +123,10 @@ pub fn chain_under(site: Nest, place: Cell) -> List<Joint> {
     result.is_empty()
   }
 
-  first = bearer(bed(site, place), site.pieces.links) else return []
+  claim if favored is some(piece) and standing.carries(piece, place) { goes_through(result, piece) }
+
+  under = bed(site, place)
+  first = bearer(under, site.pieces.links) else return []
   proof {
     support.a_linked_piece_has_a_chain(site.pieces.joints, site.pieces.links, first.joint.piece)
     support.a_link_has_the_slack_of_its_chain(
@@ -135,10 +140,47 @@ pub fn chain_under(site: Nest, place: Cell) -> List<Joint> {
     )
   }
 
-  support.chain_from(site.pieces.links, first.joint.piece)
+  linked = support.chain_from(site.pieces.links, first.joint.piece)
+  piece = favored else return linked
+  if linked.any(joint => joint.piece == piece) { return linked }
+  tightest_through(site, piece, under, proof_only(place)) else linked
 }
 
-// A hanger that's in the tightest chains of `carries` eggs. Without it `would_fall` eggs would have
+// Returns one of the tightest chains from an egg's bed that goes through this piece, or none if
+// none does.
+fn tightest_through(
+  site: Nest,
+  piece: Size,
+  under: [Size],
+  place: ProofOnly<Cell>,
+) -> List<Joint>? {
+  spec standing = site.pieces.structure()
+  proved require under == standing.bed(place)
+  claim (result is not none) == standing.carries(piece, place)
+  claim if result is some(chain) {
+    standing.is_tightest_under(place, chain) and goes_through(chain, piece)
+  }
+
+  (joints, links) = (site.pieces.joints, site.pieces.links)
+  proof routes_show_what_is_carried(site.pieces, piece, place, bearer(under, links))
+  first = try bearer(under, links)
+  for at, start in under {
+    invariant every earlier in under[..at] {
+      linked_slack(links, :piece(earlier)) != first.slack
+        or not has_route(joints, links, earlier, piece)
+    }
+
+    if links[start]?.slack == first.slack
+        and support.chain_through(joints, links, start, piece) is some(chain) {
+      proof support.links_show_the_slack(joints, links, under, slack_of(chain) - 1)
+      return chain
+    }
+  }
+
+  none
+}
+
+// A hanger that's in a tightest chain of `carries` eggs. Without it `would_fall` eggs would have
 // no chain at all, and the chains of the rest would have `added_slack` more slack between them.
 pub data Keystone { piece: Size, carries: Int, would_fall: Int, added_slack: Int }
 
@@ -164,39 +206,35 @@ pub fn keystone(site: Nest, eggs: [Cell]) -> Keystone? {
     }
   }
 
-  chains = eggs.map(place => chain_under(site, place))
   beds = eggs.map(place => bed(site, place))
   var hangers = List<Keystone>()
-  for piece, each in site.pieces.all {
-    invariant every key in hangers { is_true_of(key, site, eggs) }
-    invariant every earlier in 0..piece {
-      if site.pieces.all[earlier].kind is :hanger {
-        (any key in hangers { key.piece == earlier }) or every chain in chains {
-          every joint in chain { joint.piece != earlier }
-        }
-      }
+  for piece in 0..site.pieces.all.size {
+    invariant every key in hangers { is_true_of(key, site, eggs) and key.piece < piece }
+    invariant every j in 0..hangers.size {
+      every i in 0..j { hangers[i].piece < hangers[j].piece }
     }
 
     invariant every earlier in 0..piece {
-      if site.pieces.all[earlier].kind is :hanger {
-        standing.eggs_dropped(earlier, eggs) == 0 or any key in hangers { key.piece == earlier }
+      if site.pieces.all[earlier].kind is :hanger and standing.eggs_carried(earlier, eggs) > 0 {
+        any key in hangers { key.piece == earlier }
       }
     }
 
-    carries = chains.count(chain => chain.any(joint => joint.piece == piece))
-    prove every at in 0..eggs.size {
-      if carries == 0 and standing.bears(eggs[at]) { not standing.drops(piece, eggs[at]) }
-    } by {
-      structure.other_pieces_drop_nothing(standing, piece, eggs[at], chains[at])
-    }
-
-    prove if carries == 0 { standing.eggs_dropped(piece, eggs) == 0 }
-    if each.kind is not :hanger or carries == 0 { continue }
+    if site.pieces.all[piece].kind is not :hanger { continue }
+    carries = eggs_over(site, piece, beds, proof_only(eggs))
+    if carries == 0 { continue }
 
     (would_fall, added_slack) = harm_without(site, piece, beds, proof_only(eggs))
     hangers.push(Keystone { piece, carries, would_fall, added_slack })
   }
 
+  prove every piece in 0..site.pieces.all.size {
+    if standing.eggs_carried(piece, eggs) == 0 { standing.eggs_dropped(piece, eggs) == 0 }
+  } by {
+    only_a_carrier_drops_eggs(site.pieces, piece, eggs)
+  }
+
+  // In a tie this is the earliest, which was left in the street first.
   hangers.max_by(hanger => (hanger.would_fall, hanger.carries, hanger.added_slack))
 }
 
@@ -220,6 +258,23 @@ spec fn comes_before(one: Keystone, other: Keystone) -> Bool {
   one.piece < other.piece
 }
 
+// Returns how many eggs have this piece in one of their tightest chains.
+fn eggs_over(site: Nest, piece: Size, beds: [List<Size>], eggs: ProofOnly<List<Cell>>) -> Int {
+  spec standing = site.pieces.structure()
+  proved require beds.size == eggs.size
+    and every at, place in eggs { beds[at] == standing.bed(place) }
+  claim result == standing.eggs_carried(piece, eggs)
+
+  var count = 0
+  for at, under in beds {
+    invariant count == standing.eggs_carried(piece, eggs[..at])
+
+    if tightest_through(site, piece, under, proof_only(eggs[at])) is not none { count += 1 }
+  }
+
+  count
+}
+
 // Returns how many eggs would have no chain without this piece, and how much more slack the chains
 // of the rest would have.
 fn harm_without(
@@ -232,31 +287,26 @@ fn harm_without(
   proved require beds.size == eggs.size
     and every at, place in eggs { beds[at] == standing.bed(place) }
   claim result.0 == standing.eggs_dropped(piece, eggs)
+  claim standing.loosens_in_all(piece, eggs, result.1)
   claim (result.0 == 0 and result.1 <= 0)
     == every place in eggs { standing.can_spare(piece, place) }
 
   left = site.pieces.joints_without([:piece(piece)])
   without = support.find_links(site.pieces.all.size, left)
-  var would_fall = 0, added_slack = 0
+  var would_fall = 0, added = List<Int>()
   for at, under in beds {
-    invariant would_fall == standing.eggs_dropped(piece, eggs[..at]) and added_slack >= 0
-    invariant (would_fall == 0 and added_slack == 0)
+    invariant would_fall == standing.eggs_dropped(piece, eggs[..at]) and added.sum() >= 0
+    invariant added.size == at and every i in 0..at { standing.loosens(piece, eggs[i], added[i]) }
+    invariant (would_fall == 0 and added.sum() == 0)
       == every place in eggs[..at] { standing.can_spare(piece, place) }
 
-    proof bearers_show_the_harm(
-      site.pieces,
-      piece,
-      without,
-      eggs[at],
-      bearer(under, site.pieces.links),
-      bearer(under, without),
+    (now, then) = (bearer(under, site.pieces.links), bearer(under, without))
+    proof bearers_show_the_harm(site.pieces, piece, without, eggs[at], now, then)
+    if now is not none and then is none { would_fall += 1 }
+    added.push(
+      if now is some(tight) and then is some(loose) { loose.slack - tight.slack } else { 0 }
     )
-    now = bearer(under, site.pieces.links) else continue
-    match bearer(under, without) {
-      some(then) => added_slack += then.slack - now.slack
-      none => would_fall += 1
-    }
   }
 
-  (would_fall, added_slack)
+  (would_fall, added.sum())
 }

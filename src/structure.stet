@@ -124,7 +124,9 @@ pub spec fn Structure.is_tightest_under(self, place: Cell, chain: [Joint]) -> Bo
 
 // Whether this piece is in any of the tightest chains under an egg's place.
 pub spec fn Structure.carries(self, piece: Size, place: Cell) -> Bool {
-  any chain: Chain { @is_tightest_under(place, chain.joints) and goes_through(chain.joints, piece) }
+  any chain: Chain {
+    @is_tightest_under(place, chain.joints) and goes_through(chain.joints, piece)
+  }
 }
 
 pub spec fn Structure.eggs_carried(self, piece: Size, eggs: [Cell]) -> Int {

@@ -183,6 +183,55 @@ pub fn chain_from(links: [Link?], piece: Size) -> List<Joint> {
   chain
 }
 
+// Whether this is one of the tightest chains from `start`, and goes through `piece`.
+pub spec fn is_route(
+  joints: [Joint],
+  links: [Link?],
+  start: Size,
+  piece: Size,
+  chain: [Joint],
+) -> Bool {
+  is_chain(joints, start, chain)
+    and slack_of(chain) <= linked_slack(links, :piece(start))
+    and goes_through(chain, piece)
+}
+
+pub spec fn has_route(joints: [Joint], links: [Link?], start: Size, piece: Size) -> Bool {
+  any chain: Chain { is_route(joints, links, start, piece, chain.joints) }
+}
+
+// Returns one of the tightest chains from `start` that goes through `piece`, or none if none does.
+pub fn chain_through(joints: [Joint], links: [Link?], start: Size, piece: Size) -> List<Joint>? {
+  proved require is_grounded(joints, links), is_complete(joints, links)
+  claim if result is some(chain) { is_route(joints, links, start, piece, chain) }
+  claim if result is none { not has_route(joints, links, start, piece) }
+
+  proof a_route_starts_with_a_tight_joint(joints, links, start, piece)
+  link = try links[start]
+  if start == piece {
+    proof a_linked_piece_has_a_chain(joints, links, piece)
+    proof a_link_has_the_slack_of_its_chain(joints, links, piece)
+    return chain_from(links, piece)
+  }
+
+  // The rest of a tightest chain is one too. Each step leaves less slack, so this can't go round.
+  for at, joint in joints {
+    invariant every earlier in joints[..at] {
+      not starts_route(joints, links, start, piece, earlier)
+    }
+
+    if joint.piece == start
+        and joint.holder is :piece(next)
+        and slack_through(links, joint.holder, joint.grip) == link.slack
+        and chain_through(joints, links, next, piece) is some(rest) {
+      proof a_tight_joint_extends_a_route(joints, links, joint, piece, rest)
+      return [joint] + rest
+    }
+  }
+
+  none
+}
+
 // Returns the strongest pull that a piece with these joints can stand, which is 0 only if none of
 // them leads to the wall. Its tightest chain counts most, and each further joint braces it a
 // little.

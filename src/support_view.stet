@@ -35,7 +35,7 @@ pub fn draw(edit painted: Picture, spring: Season, frame: Int) {
   site = spring.site
   places = egg_places(spring)
   key = eggs.keystone(site, places)
-  chains = places.map(place => eggs.chain_under(site, place))
+  chains = places.map(place => eggs.chain_under(site, place, key?.piece))
   forecast = spring.forecast()
   doomed: List<Size> = forecast?.pieces else []
 

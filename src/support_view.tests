@@ -34,7 +34,7 @@ pub fn legend_colors(spring: Season) -> List<Color> {
   places = egg_places(spring)
   key = eggs.keystone(spring.site, places)
   doomed: List<Size> = spring.forecast()?.pieces else []
-  chains = places.map(place => eggs.chain_under(spring.site, place))
+  chains = places.map(place => eggs.chain_under(spring.site, place, key?.piece))
   List.filled_by(spring.site.pieces.all.size, piece => {
     if piece == key?.piece { return key_style.color }
     if doomed.has(piece) { return Outlook.at_risk.style.color }

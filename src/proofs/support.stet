@@ -160,3 +160,60 @@ proof fn link_survives(joints: [Joint], links: [Link?], more: [Joint], later: [L
     link_survives(joints, links, more, later, next)
   }
 }
+
+// Whether this is a joint of `start` that leads on to a route, with no slack to spare.
+spec fn starts_route(
+  joints: [Joint],
+  links: [Link?],
+  start: Size,
+  piece: Size,
+  joint: Joint,
+) -> Bool {
+  joint.piece == start
+    and joint.holder is :piece(next)
+    and is_linked(links, next)
+    and slack_by(links, joint) == linked_slack(links, :piece(start))
+    and has_route(joints, links, next, piece)
+}
+
+proof fn a_route_starts_with_a_tight_joint(
+  joints: [Joint],
+  links: [Link?],
+  start: Size,
+  piece: Size,
+) {
+  require is_complete(joints, links)
+  claim if has_route(joints, links, start, piece) {
+    is_linked(links, start)
+      and (start == piece
+        or any joint in joints { starts_route(joints, links, start, piece, joint) })
+  }
+
+  prove every chain: Chain {
+    if is_route(joints, links, start, piece, chain.joints) {
+      is_linked(links, start)
+        and (start == piece or starts_route(joints, links, start, piece, chain.joints[0]))
+    }
+  } by {
+    no_chain_is_tighter(joints, links, start, chain.joints)
+    if start != piece and chain.joints[0].holder is :piece(next) {
+      rest = Chain { joints: chain.joints[1..] }
+      no_chain_is_tighter(joints, links, next, rest.joints)
+      prove is_route(joints, links, next, piece, rest.joints)
+    }
+  }
+}
+
+proof fn a_tight_joint_extends_a_route(
+  joints: [Joint],
+  links: [Link?],
+  joint: Joint,
+  piece: Size,
+  rest: [Joint],
+) {
+  require joints.has(joint), slack_by(links, joint) == linked_slack(links, :piece(joint.piece))
+  require joint.holder is :piece(next) and is_route(joints, links, next, piece, rest)
+  claim is_route(joints, links, joint.piece, piece, [joint] + rest)
+
+  prove ([joint] + rest)[1..] == rest
+}
