@@ -120,6 +120,14 @@ test "a long chain is shortened, and still ends at the wall" {
   expect lines.all(line => panel_column + line.char_count() <= picture.columns)
 }
 
+test "the named hanger isn't among the joints that a long chain leaves out" {
+  var spring = stocked(267, [(38, 2)])
+  while spring.day() < 10 { _ = spring.tick() }
+  text = frame_of(spring).text()
+  expect text.contains("The maroon hanger,") and text.contains(" more joints")
+  expect text.lines().any(line => line.contains(" └ ") and line.contains("the maroon hanger"))
+}
+
 test "the panel has room for the name of any hanger that's under an egg" {
   piece = each(0..Kind.hanger.supply)
   chain = [Joint { piece, holder: :piece(piece), grip: :resting }]
