@@ -1,8 +1,8 @@
 import colors { ColorSupport }
 import random
 import extra/tui { Color, Frame }
-import ./fixtures { bare_nest, bring, good_pegs, pose }
-import ./season { before_a_hurricane, left_alone, ticks_per_day, without }
+import ./fixtures { bare_nest, bring, build, good_pegs, pose }
+import ./season { before_a_hurricane, calm_with, left_alone, ticks_per_day, without }
 import ./shape { Dot, Kind }
 import ./nest
 
@@ -126,6 +126,32 @@ test "the named hanger isn't among the joints that a long chain leaves out" {
   text = frame_of(spring).text()
   expect text.contains("The maroon hanger,") and text.contains(" more joints")
   expect text.lines().any(line => line.contains(" └ ") and line.contains("the maroon hanger"))
+}
+
+test "wherever the hanger is in a chain, it's listed, and no joint goes uncounted" {
+  spring = calm_with(build(0, good_pegs))
+  size = each(1..9)
+  hanger: Size = each(0..size)
+  chain = List.filled_by(size, at => {
+    Joint { piece: at, holder: if at == size - 1 { :ledge } else { :piece(at + 1) }, grip: :tied }
+  })
+
+  key = Keystone { piece: hanger, carries: 1, would_fall: 1, added_slack: 0 }
+  lines = explanation(spring, key, [], chain)[5..].map(((text, _)) => text)
+  expect lines.any(line => line.contains(scene.name(spring.site.pieces, hanger)))
+  expect lines.size <= 6 and lines.last() == " └ tied to the ledge"
+
+  var next = 0
+  for line in lines[1..] {
+    if line.strip_prefix(" └ … ") is some(gap) {
+      next += (gap.cut(' ').0.to_int() else panic("it isn't a count"))
+    } else {
+      expect line == " └ tied to {words.holder(spring, chain[next].holder)}"
+      next += 1
+    }
+  }
+
+  expect next == size
 }
 
 test "the panel has room for the name of any hanger that's under an egg" {
