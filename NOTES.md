@@ -33,7 +33,7 @@
 - Eggs hatch on day 20. The spring ends sooner if there's no egg and no more can be laid.
 - A hanger is under an egg if it's in any of that egg's tightest chains. Among such hangers, the support view names the one whose loss drops the most eggs, then the one that's under the most, then the one with the loosest backup, and then the one that I left in the street first. A hanger that's only in looser chains isn't named. With no eggs, the same goes for the places where they would lie.
 - The loosest backup is the one that adds the most slack, summed over the eggs that would stay.
-- One tightest chain is drawn for each egg, and it goes through the named hanger if that's under the egg. The chain that's listed is one of those, and goes through it.
+- One tightest chain is drawn for each egg, and it goes through the named hanger if that's under the egg. The chain that's listed is one of those, and goes through it. A list of more than five joints is shortened, but never leaves that hanger out.
 - The forecast covers every gust from now to the end of the next gale, ordinary days' gusts included, as if no crow added a piece, no egg were laid and no peg were pulled. A piece is at risk if it would fall in that time, whether torn out or left with no chain.
 - It gives the gale's day, how many pieces would fall and, if any, how many eggs. If the named hanger would fall, it says that as well, and the hanger stays gold.
 - Where a piece at risk shares a cell with a safe one, the cell shows only the one at risk. The eggs' chains are drawn over both. But a piece at risk that would be hidden altogether is drawn over everything, even the named hanger.

@@ -135,18 +135,32 @@ fn explanation(
       chain_style,
     )
   )
-  for at, joint in chain {
-    if at < max_chain_rows - 2 or at == chain.size - 1 or chain.size <= max_chain_rows {
-      style = if joint.holder is :piece(piece) and piece == key?.piece {
-        key_style
-      } else {
-        chain_style
-      }
 
-      lines.push((" └ {joint.grip.phrase} {words.holder(spring, joint.holder)}", style))
-    } else if at == max_chain_rows - 2 {
-      lines.push((" └ … {chain.size - max_chain_rows + 1} more joints", chain_style))
+  lines + listing(spring, chain, key?.piece)
+}
+
+// Gives each joint a row. A long chain keeps its ends, and the joint to the named hanger.
+fn listing(spring: Season, chain: [Joint], key: Size?) -> List<(Text, Style)> {
+  last = chain.size - 1
+  to_key = chain.find_where(joint => joint.holder is :piece(piece) and piece == key)
+  shown: List<Int> = if chain.size <= max_chain_rows {
+    List.filled_by(chain.size, at => at)
+  } else if to_key is some(at) and at > 2 {
+    [0, at, last]
+  } else {
+    [0, 1, 2, last]
+  }
+
+  var lines = List<(Text, Style)>(), next = 0
+  for at in shown {
+    if at > next {
+      lines.push((" └ … {(at - next).with_noun("more joint", "more joints")}", chain_style))
     }
+
+    joint = chain[at]
+    style = if at == to_key { key_style } else { chain_style }
+    lines.push((" └ {joint.grip.phrase} {words.holder(spring, joint.holder)}", style))
+    next = at + 1
   }
 
   lines

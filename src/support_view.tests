@@ -126,6 +126,7 @@ test "the named hanger isn't among the joints that a long chain leaves out" {
   text = frame_of(spring).text()
   expect text.contains("The maroon hanger,") and text.contains(" more joints")
   expect text.lines().any(line => line.contains(" └ ") and line.contains("the maroon hanger"))
+  _ = expect_a_true_keystone(spring)
 }
 
 test "wherever the hanger is in a chain, it's listed, and no joint goes uncounted" {
@@ -324,11 +325,23 @@ fn is_drawn(chain: [Joint], bodies: [(Size, Body)], inked: Map<Cell, Style>) -> 
     .all(dot => inked.get(dot.cell())?.color != Outlook.safe.style.color)
 }
 
-fn spelled_out(spring: Season, chain: [Joint]) -> List<Text> {
+fn spelled_out(spring: Season, chain: [Joint], named: Size? = none) -> List<Text> {
   lies = if spring.clutch.lying.is_empty() { "goes" } else { "lies" }
   egg: List<Text> = ["An egg {lies} on {scene.name(spring.site.pieces, chain[0].piece)}"]
   joints = chain.map(joint => " └ {joint.grip.phrase} {words.holder(spring, joint.holder)}")
   if joints.size <= 5 { return egg + joints }
+
+  last = joints.size - 1
+  if chain.find_where(joint => joint.piece == named) is some(at) and at > 3 {
+    gap: List<Text> = if at < last {
+      [" └ … {(last - at).with_noun("more joint", "more joints")}"]
+    } else {
+      []
+    }
+
+    return egg + [joints[0], " └ … {at - 2} more joints", joints[at - 1]] + gap + [joints[last]]
+  }
+
   egg + joints[..3] + [" └ … {joints.size - 4} more joints", joints[joints.size - 1]]
 }
 
@@ -382,7 +395,7 @@ fn expect_a_true_keystone(spring: Season) -> Text {
   })
 
   expect drawn.any(chain => {
-    listed == spelled_out(spring, chain)
+    listed == spelled_out(spring, chain, named)
       and (named is none or chain.any(joint => joint.piece == named))
   })
 
