@@ -339,3 +339,40 @@ test "of three hangers that matter as much, the one that I left first is named" 
   expect screen.contains("The blue hanger,") and screen.contains("Other chains would do as well.")
   expect screen.contains(hanger_warning)
 }
+
+const needs_an_egg = "Spring ends first if no egg comes."
+
+// The cells below the legend that are marked as at risk.
+fn Game.marked(edit self) -> List<Cell> {
+  inked_cells(@frame())
+    .filter_map((cell, style) => if style.italic and cell.row > 1 { cell } else { none })
+}
+
+test "I'm warned of day 13's gale before the hen has laid" {
+  var game = opened(105)
+  screen = game.watch_until(11)
+  expect screen.contains("nest 23") and screen.contains("Eggs 0")
+  expect forecasts(screen, 13, "3 pieces") and screen.contains(needs_an_egg)
+  (at_risk, marked) = (game.app.spring.forecast()?.pieces, game.marked())
+  expect not marked.is_empty()
+
+  expect game.watch_until(11, 41).contains("Eggs 0") and game.screen().contains(needs_an_egg)
+  laid = game.watch_until(11, 42)
+  expect laid.contains("Eggs 1") and forecasts(laid, 13, "3 pieces")
+  expect not laid.contains("Spring ends") and not laid.contains("Spring would end")
+  expect game.app.spring.forecast()?.pieces == at_risk and game.marked() == marked
+}
+
+test "the forecast goes on past the loss of my only egg, while another can be laid" {
+  var game = opened(90)
+  screen = game.watch_until(11)
+  expect screen.contains("nest 25") and screen.contains("Eggs 1")
+  expect forecasts(screen, 13, "3 pieces and 1 egg") and screen.contains(needs_an_egg)
+}
+
+test "the forecast stops where the spring would, once no more eggs can be laid" {
+  var game = opened(149)
+  screen = game.watch_until(19)
+  expect screen.contains("Spring would end by day 19's gale.") and not screen.contains(needs_an_egg)
+  expect screen.contains(" 1 piece and 3 eggs would fall.")
+}
