@@ -40,6 +40,27 @@ pub fn left_alone(take season: Season, until: Int) -> Season {
   season
 }
 
+// The same, but it goes on past the end of the spring.
+pub fn kept_going(take season: Season, until: Int) -> Season {
+  while season.ticks < until {
+    season.ending = none
+    season = left_alone(season, until)
+  }
+
+  season
+}
+
+// Plays on until this tick or the end, with crows that add no piece, though the hen may lay.
+pub fn left_to_lay(take season: Season, until: Int) -> Season {
+  for edit crow in season.crows {
+    if crow.errand is not :sitting(_) { crow.errand = :resting(0) }
+  }
+
+  for piece in 0..season.site.pieces.all.size { season.shunned_until[piece] = until + 1 }
+  while season.ticks < until and season.ending is none { _ = season.tick() }
+  season
+}
+
 // A spring with this nest, and a gale on its first day that nothing can stand.
 pub fn before_a_hurricane(take site: Nest) -> Season {
   Season { ..Season(0), site, gales: [Gale { day: 1, peak: Gust { from: :west, force: 30 } }] }

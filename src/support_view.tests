@@ -2,7 +2,9 @@ import colors { ColorSupport }
 import random
 import extra/tui { Color, Frame }
 import ./fixtures { bare_nest, bring, build, good_pegs, pose }
-import ./season { before_a_hurricane, calm_with, left_alone, ticks_per_day, without }
+import ./season {
+  before_a_hurricane, calm_with, kept_going, left_alone, left_to_lay, ticks_per_day, without,
+}
 import ./shape { Dot, Kind }
 import ./nest
 
@@ -165,15 +167,27 @@ test "the panel has room for the name of any hanger that's under an egg" {
 // The day of each gale, and the tick of its last gust.
 const gale_ends = [5, 9, 13, 16, 19].map(day => (day, (day - 1) * ticks_per_day + 90))
 
+fn fallen_between(spring: Season, later: Season) -> List<Size> {
+  spring.site.surroundings().bodies
+    .map(((piece, _)) => piece)
+    .filter(piece => not later.site.pieces.is_built_in(piece))
+}
+
 // Reads the view, and then lets the spring itself show what falls.
 fn expect_a_true_forecast(spring: Season) {
   frame = frame_of(spring)
   (text, inked) = (frame.text(), inked_cells(frame))
   gale = gale_ends.first_where(((_, end)) => spring.ticks < end and spring.ending is none)
-  later = left_alone(spring, gale?.1 else spring.ticks)
+  end = gale?.1 else spring.ticks
+  later = left_alone(spring, end)
+  can_lay = spring.day() <= 12 and spring.clutch.lying.size + spring.clutch.broken < 4
   bodies = spring.site.surroundings().bodies
-  fallen =
-    bodies.map(((piece, _)) => piece).filter(piece => not later.site.pieces.is_built_in(piece))
+  fallen = fallen_between(spring, if can_lay { kept_going(later, end) } else { later })
+
+  // If the hen lays, nothing else falls.
+  brooding = left_to_lay(spring, end)
+  expect fallen_between(spring, brooding).all(piece => fallen.has(piece))
+  if brooding.ticks == end { expect fallen_between(spring, brooding) == fallen }
 
   // Pieces can share a cell, which has just one color.
   var sharing = Map<Cell, List<Size>>()
@@ -203,7 +217,8 @@ fn expect_a_true_forecast(spring: Season) {
     if fallen.has(piece) and piece != key?.piece { expect body.dots.any(dot => red.has(dot)) }
   }
 
-  (day, end) = gale else {
+  expect text.contains("Spring ends first if no egg comes.") == (can_lay and later.ticks < end)
+  (day, _) = gale else {
     expect not text.contains("gale") and not text.contains("piece")
     return
   }
@@ -212,7 +227,7 @@ fn expect_a_true_forecast(spring: Season) {
   and_eggs = if broken > 0 { " and {broken.with_noun("egg", "eggs")}" } else { "" }
   expect text.contains(" {fallen.size.with_noun("piece", "pieces")}{and_eggs} would fall.")
   expect text.contains(
-    if later.ticks == end {
+    if later.ticks == end or can_lay {
       "By the end of day {day}'s gale,"
     } else {
       "Spring would end by day {day}'s gale."
