@@ -1,7 +1,6 @@
 # Notes
 
 ## Open questions about the spec
-- Should the forecast count gusts that can't come, because the spring would be over first? Here it doesn't, so that just what it shows does fall. With no egg in the nest, that leaves out day 13's gale until one is laid, and the view says that the spring would end. So a piece can be shown as safe just before the hen lays, and then fall in that gale. The alternative is to count the gale for as long as an egg can still be laid.
 - Should a piece be braced by something that hangs only from it? Here it is. A twig on the ledge has a hold of 8, and 9 with a loose string dangling from it. The alternative is to count only joints that reach the wall another way, which would weaken nests and change how seeds play out.
 - Should the top row still announce a gale once the spring is over? Here it does, though that gale never comes. The alternative is to say that the spring is over.
 
@@ -12,8 +11,8 @@
 4. A crow keeps the best supported position that it tried, and drops the piece only if none holds.
 5. I can't put anything in the nest. Only a crow can.
 6. The support view tells the truth about which hanger is holding up the eggs. It names the first by the order below, among all that are in any tightest chain, and names none only if there's none.
-7. If nothing is added or pulled, just the pieces shown at risk, and just as many eggs as the forecast said, fall by the end of that gale.
-8. Looking at the forecast never changes the spring.
+7. If nothing is added or pulled, no piece shown as safe falls by the end of that gale, even if the hen lays. If the spring lasts until then, or no more eggs could be laid when I looked, every piece shown at risk falls. If no egg is laid either, just as many eggs fall as it said.
+8. Looking at the support view never changes the spring.
 
 ## Other rules
 - The bag has 12 hangers, 18 twigs and 6 strings. A spring starts with nothing in the street.
@@ -35,6 +34,7 @@
 - The loosest backup is the one that adds the most slack, summed over the eggs that would stay.
 - One tightest chain is drawn for each egg, and it goes through the named hanger if that's under the egg. The chain that's listed is one of those, and goes through it. A list of more than five joints is shortened, but never leaves that hanger out.
 - The forecast covers every gust from now to the end of the next gale, ordinary days' gusts included, as if no crow added a piece, no egg were laid and no peg were pulled. A piece is at risk if it would fall in that time, whether torn out or left with no chain.
+- If the spring would end before that gale does, the view says so. Up to the end of day 12, while fewer than four eggs have been laid, the forecast still counts every gust, and says that the spring ends first if no egg comes. Once no more can be laid, it counts only the gusts before the spring's end.
 - It gives the gale's day, how many pieces would fall and, if any, how many eggs. If the named hanger would fall, it says that as well, and the hanger stays gold.
 - Where a piece at risk shares a cell with a safe one, the cell shows only the one at risk. The eggs' chains are drawn over both. But a piece at risk that would be hidden altogether is drawn over everything, even the named hanger.
 - With no color, the named hanger is bold, the chains are plain, what's safe is dim and what's at risk is italic.

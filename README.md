@@ -30,7 +30,7 @@ The numbers are those of the rules in NOTES.md.
 4. A crow that finishes with a piece keeps one of the positions that it tried, with a hold that no other try beats. A try's hold follows from its joints as NOTES.md says, and the piece really gets those joints. The crow drops the piece only if none holds, and it moves no other piece.
 5. A piece enters the nest only during a tick, from the beak of a crow that had it before that tick. Walking, leaving, kicking and fixing a peg don't add, move or remove a piece in the nest. Only you fix or pull a peg, there are three at most, and none is inside the nest's outline.
 6. The hanger that's picked for the support view is the first by the order in NOTES.md, among all that are in any of the eggs' tightest chains, and none is picked only if there's none. The number of eggs that would fall without it is right, and no other hanger would drop more. If it would drop none, it's right about whether every egg would have as tight a chain without it. The chain that's found under an egg is real, none is tighter, and it goes through the hanger that's asked for if any that's as tight does.
-7. If no piece is added, no egg is laid and no peg is pulled, then just the pieces in the forecast, and just as many eggs, fall by the end of that gale, or of the spring if that comes first. That holds whatever else you, the crows and the cat do.
+7. If no piece is added and no peg is pulled, no piece that's left out of the forecast falls by the end of that gale, even if the hen lays. If the spring lasts until then, or no more eggs could be laid when you looked, every piece in it falls. If no egg is laid either, just as many eggs fall as it said. That holds whatever else you, the crows and the cat do. The forecast is also right about whether the spring would end first with no new egg.
 
 So are the gales' days and forces, the tick and the force of every gust, when a spring ends, and that just the eggs that are then in the nest hatch. The hen lays only on days 6 to 12, four eggs at most, with eight parts of the cup built and a twig under the egg.
 
@@ -39,11 +39,11 @@ The proofs stop at the geometry and at the screen. They show that a hook, a stri
 ## What's only tested
 - That geometry, on examples. Random positions have to hold just if the piece is hooked, tied or balanced. In whole springs with random moves, each joint is checked to be between things that touch.
 - That the support view shows the hanger that was picked, and lists and draws chains through it. The test reads the view, finds every tightest chain, really tears out each hanger, and compares.
-- How the forecast is shown. All through twelve springs, the test reads the view, plays on with the crows at rest, and compares. Each piece that falls has to show in red, unless it's the named hanger, and no dot of a safe one may.
+- How the forecast is shown. All through twelve springs, the test reads the view, plays on with crows that add nothing, once with the hen laying and once without, and compares. Each piece that falls has to show in red, unless it's the named hanger, and no dot of a safe one may.
 - That a day is 12 seconds, that the hen does lay, once a day, and that a dropped piece is shunned for 10 seconds.
 - That the cursor describes the piece that's drawn on top, and that the support view's layers can be told apart with no color.
 - That the advice asks only for what's in the bag, and doesn't promise chicks when there's no egg.
 - On examples: the top row, the counts and holds in the messages, the crows' searching, the cat, the keys, and that a piece is drawn wherever it is. No test looks at the scenery, or at how the crows and the cat are drawn.
 
 ## What's checked in other ways
-It's checked at run time that only a piece in the street is picked up, kicked or blown along, that a beak is empty before it picks one up, and that a new piece's joints are to things in the nest. The proofs rely on those checks. The compiler checks rule 8, that working out the forecast and drawing it can't change the spring.
+It's checked at run time that only a piece in the street is picked up, kicked or blown along, that a beak is empty before it picks one up, and that a new piece's joints are to things in the nest. The proofs rely on those checks. The compiler checks rule 8, that working out the support view and drawing it can't change the spring.

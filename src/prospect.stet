@@ -53,3 +53,22 @@ pub spec fn Prospect.until(self, end: Int) -> Prospect {
 
   if @ticks >= end or @is_over { self } else { @next().until(end) }
 }
+
+pub spec fn Prospect.can_lay(self) -> Bool { day_at(@ticks) <= 12 and @lying.size + @broken < 4 }
+
+// What's standing at this tick, if every gust until then strikes.
+pub spec fn Prospect.weathered(self, end: Int) -> Structure {
+  weather(@standing, @gales, @ticks, end)
+}
+
+spec fn weather(standing: Structure, gales: [Gale], ticks: Int, end: Int) -> Structure {
+  decreases max(end - ticks, 0)
+
+  // The wind never adds a piece.
+  claim every piece: Int {
+    if result.has(piece) { standing.has(piece) }
+  }
+
+  if ticks >= end { return standing }
+  weather(standing.after_any(gust_at(gales, ticks + 1)), gales, ticks + 1, end)
+}

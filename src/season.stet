@@ -44,9 +44,13 @@ pub type Faller = piece(Size, from: Pose) | egg(from: Cell)
 // Something that was seen to fall at tick `since`. By the rules it's in the street from then on.
 pub data Fall { what: Faller, since: Int }
 
-// The pieces and the eggs that would fall by the end of the gale on `day`. It's cut short if the
-// spring would end before that gale's last gust.
-pub data Forecast { day: Int, pieces: List<Size>, eggs: Int, is_cut_short: Bool }
+// Whether a spring would last until a gale's last gust. If it needs an egg, then it would end first
+// as things stand, but the hen could still lay.
+pub type Course = lasts | needs_an_egg | ends_first
+
+// The pieces and the eggs that would fall by the end of the gale on `day`, or by the end of the
+// spring if that `ends_first`.
+pub data Forecast { day: Int, pieces: List<Size>, eggs: Int, course: Course }
 
 pub type Season {
   pub readonly site: Nest,
@@ -150,6 +154,10 @@ pub fn Season.day(self) -> Int { @ticks / ticks_per_day + 1 }
 pub fn Season.next_gale(self) -> Gale? { @gales.first_where(gale => gale.day >= @day()) }
 
 pub fn Season.is_stormy(self) -> Bool { @next_gale()?.day == @day() }
+
+pub fn Season.is_laying_over(self) -> Bool {
+  @day() > last_laying_day or @clutch.lying.size + @clutch.broken >= eggs.places.size
+}
 
 // Returns the pieces that have come to rest in the street.
 pub fn Season.litter(self) -> List<(Size, Spot)> {
@@ -295,7 +303,7 @@ pub fn Season.tick(edit self) -> List<News> {
 
   claim @clutch.lying.size + @clutch.broken
     == was.clutch.lying.size + was.clutch.broken + if result.has(:laid) { 1 } else { 0 }
-  claim if result.has(:laid) { 6 <= day_at(@ticks) <= 12 }
+  claim if result.has(:laid) { 6 <= day_at(@ticks) <= 12 and was.prospect().can_lay() }
 
   // The spring ends just when and how it should, and then time stops.
   claim if was.ending is none { (@ending is not none) == @prospect().should_end() }
@@ -369,24 +377,42 @@ fn Season.advance_clock(edit self) {
 pub fn Season.forecast(self) -> Forecast? {
   spec coming = @gales.first_where(gale => @ticks < last_gust_on(gale.day))
   claim result?.day == if @ending is none { coming?.day } else { none }
-  claim if result is some(forecast) {
-    foresees(forecast, @prospect(), @prospect().until(last_gust_on(forecast.day)))
-  }
+  claim if result is some(forecast) { foresees(forecast, @prospect()) }
 
   if @ending is not none { return none }
   gale = try @gales.first_where(each => @ticks < last_tick_of(each))
 
   // Each gust changes what's held and sheltered for the next, and losing the eggs ends the spring.
   // So this plays a copy on as `tick` would, without the cat and the crows.
+  end = last_tick_of(gale)
   var later = copy self
-  while later.ticks < last_tick_of(gale) and later.ending is none {
+  while later.ticks < end and later.ending is none {
     // Each pass is one `Prospect.next`, so it doesn't change where the prospect ends up.
-    invariant later.prospect().until(last_gust_on(gale.day))
-      == @prospect().until(last_gust_on(gale.day))
+    invariant later.prospect().until(end) == @prospect().until(end)
+    invariant later.prospect().weathered(end) == @prospect().weathered(end)
 
     later.advance_clock()
     if later.gust_due() is some(gust) { _ = later.blow(gust) }
     later.ending = later.ending_due()
+  }
+
+  eggs = later.clutch.broken - @clutch.broken
+  course: Course = if later.ticks >= end {
+    :lasts
+  } else if @is_laying_over() {
+    :ends_first
+  } else {
+    :needs_an_egg
+  }
+
+  // A new egg would keep the spring going, and the nest would then have to stand the other gusts.
+  if course is :needs_an_egg {
+    while later.ticks < end {
+      invariant later.prospect().weathered(end) == @prospect().weathered(end)
+
+      later.advance_clock()
+      if later.gust_due() is some(gust) { _ = later.blow(gust) }
+    }
   }
 
   var pieces = List<Size>()
@@ -402,23 +428,25 @@ pub fn Season.forecast(self) -> Forecast? {
     if @site.pieces.is_built_in(at) and not later.site.pieces.is_built_in(at) { pieces.push(at) }
   }
 
-  Forecast {
-    day: gale.day,
-    pieces,
-    eggs: later.clutch.broken - @clutch.broken,
-    is_cut_short: later.ticks < last_tick_of(gale),
-  }
+  Forecast { day: gale.day, pieces, eggs, course }
 }
 
-// Whether a forecast lists just the pieces that fall between `now` and `then`, each once, and
-// counts just the eggs that do.
-spec fn foresees(forecast: Forecast, now: Prospect, then: Prospect) -> Bool {
+// Whether a forecast lists just the pieces that would fall, each once, and counts just the eggs
+// that would. While an egg can still be laid, the end of the spring spares no piece.
+spec fn foresees(forecast: Forecast, now: Prospect) -> Bool {
+  end = last_gust_on(forecast.day)
+  then = now.until(end)
+  left = if now.can_lay() { now.weathered(end) } else { then.standing }
   (every piece: Size {
-    forecast.pieces.has(piece) == (now.standing.has(piece) and not then.standing.has(piece))
+    forecast.pieces.has(piece) == (now.standing.has(piece) and not left.has(piece))
   })
     and (every at in 1..forecast.pieces.size { forecast.pieces[at - 1] < forecast.pieces[at] })
     and forecast.eggs == then.broken - now.broken
-    and forecast.is_cut_short == (then.ticks < last_gust_on(forecast.day))
+    and match forecast.course {
+      :lasts => then.ticks >= end
+      :needs_an_egg => then.ticks < end and now.can_lay()
+      :ends_first => then.ticks < end and not now.can_lay()
+    }
 }
 
 fn last_tick_of(gale: Gale) -> Int { (gale.day - 1) * ticks_per_day + last_gust }
@@ -486,6 +514,7 @@ fn Season.lay_if_ready(edit self) -> Bool {
   claim @clutch.broken == old @clutch.broken
   claim if result {
     6 <= day_at(@ticks) <= 12
+      and old @clutch.lying.size + @clutch.broken < 4
       and old @last_egg_day < @last_egg_day
       and @last_egg_day == day_at(@ticks)
   }

@@ -1,5 +1,5 @@
 // The support view, which paints over the scene to show what's holding up the eggs.
-import extra/tui { Style }
+import extra/tui { Color, Style }
 import ./eggs { Keystone }
 import ./picture { Picture }
 import ./scene
@@ -14,6 +14,7 @@ import ./words
 const panel_column = wall.columns + 1
 const max_chain_rows = 5
 
+const paper: Color = :rgb(14, 26, 52)
 const plain = ink(215, 222, 235)
 
 // The layers differ in more than color, so that they can be told apart under NO_COLOR.
@@ -39,7 +40,7 @@ pub fn draw(edit painted: Picture, spring: Season, frame: Int) {
   forecast = spring.forecast()
   doomed: List<Size> = forecast?.pieces else []
 
-  painted.fill(0, 0, picture.columns, wall.rows, :rgb(14, 26, 52))
+  painted.fill(0, 0, picture.columns, wall.rows, paper)
   bodies = site.surroundings().bodies
   (bearing, others) = (
     bodies.filter(((piece, _)) => is_in(chains, piece)),
@@ -188,7 +189,12 @@ fn legend(edit painted: Picture) {
 
 fn draw_forecast(edit painted: Picture, forecast: Forecast) {
   gale = "day {forecast.day}'s gale"
-  when = if forecast.is_cut_short { "Spring would end by {gale}." } else { "By the end of {gale}," }
+  when = if forecast.course is :ends_first {
+    "Spring would end by {gale}."
+  } else {
+    "By the end of {gale},"
+  }
+
   style = if forecast.pieces.is_empty() { plain } else { Outlook.at_risk.style }
   painted.write(panel_column, wall.rows - 2, when, style)
   painted.write(
@@ -197,4 +203,10 @@ fn draw_forecast(edit painted: Picture, forecast: Forecast) {
     "{words.losses(forecast.pieces.size, forecast.eggs)} would fall.",
     style,
   )
+
+  // The panel is full, so it grows by a row, into the sky above the van.
+  if forecast.course is :needs_an_egg {
+    painted.fill(wall.columns, wall.rows, picture.columns - wall.columns, 1, paper)
+    painted.write(panel_column, wall.rows, "Spring ends first if no egg comes.", plain)
+  }
 }

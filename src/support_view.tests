@@ -1,6 +1,6 @@
 import colors { ColorSupport }
 import random
-import extra/tui { Color, Frame }
+import extra/tui { Frame }
 import ./fixtures { bare_nest, bring, build, good_pegs, pose }
 import ./season {
   before_a_hurricane, calm_with, kept_going, left_alone, left_to_lay, ticks_per_day, without,
@@ -174,7 +174,7 @@ fn fallen_between(spring: Season, later: Season) -> List<Size> {
 }
 
 // Reads the view, and then lets the spring itself show what falls.
-fn expect_a_true_forecast(spring: Season) {
+pub fn expect_a_true_forecast(spring: Season) {
   frame = frame_of(spring)
   (text, inked) = (frame.text(), inked_cells(frame))
   gale = gale_ends.first_where(((_, end)) => spring.ticks < end and spring.ending is none)

@@ -3,7 +3,7 @@ import ./fixtures { good_pegs }
 import ./scene { color_of }
 import ./season { Season, left_alone, ticks_per_day }
 import ./shape { Kind }
-import ./support_view { inked_cells, legend_colors }
+import ./support_view { expect_a_true_forecast, inked_cells, legend_colors }
 
 const left = "\x1b[D"
 const right = "\x1b[C"
@@ -342,25 +342,21 @@ test "of three hangers that matter as much, the one that I left first is named" 
 
 const needs_an_egg = "Spring ends first if no egg comes."
 
-// The cells below the legend that are marked as at risk.
-fn Game.marked(edit self) -> List<Cell> {
-  inked_cells(@frame())
-    .filter_map((cell, style) => if style.italic and cell.row > 1 { cell } else { none })
-}
-
 test "I'm warned of day 13's gale before the hen has laid" {
   var game = opened(105)
   screen = game.watch_until(11)
   expect screen.contains("nest 23") and screen.contains("Eggs 0")
   expect forecasts(screen, 13, "3 pieces") and screen.contains(needs_an_egg)
-  (at_risk, marked) = (game.app.spring.forecast()?.pieces, game.marked())
-  expect not marked.is_empty()
+  at_risk = game.app.spring.forecast()?.pieces
+  expect game.marks_a_risk()
+  expect_a_true_forecast(game.app.spring)
 
   expect game.watch_until(11, 41).contains("Eggs 0") and game.screen().contains(needs_an_egg)
   laid = game.watch_until(11, 42)
   expect laid.contains("Eggs 1") and forecasts(laid, 13, "3 pieces")
   expect not laid.contains("Spring ends") and not laid.contains("Spring would end")
-  expect game.app.spring.forecast()?.pieces == at_risk and game.marked() == marked
+  expect game.app.spring.forecast()?.pieces == at_risk and game.marks_a_risk()
+  expect_a_true_forecast(game.app.spring)
 }
 
 test "the forecast goes on past the loss of my only egg, while another can be laid" {

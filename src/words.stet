@@ -134,8 +134,7 @@ fn keys_for(kinds: [Kind]) -> Text {
 // What the player could most usefully do now.
 pub fn advice(spring: Season) -> Text {
   site = spring.site
-  laid = spring.clutch.lying.size + spring.clutch.broken
-  is_laying_over = spring.day() > last_laying_day or laid == eggs.places.size
+  is_laying_over = spring.is_laying_over()
 
   // The spring ends only once the last egg has landed.
   if is_laying_over and spring.clutch.lying.is_empty() { return verdict(:eggs_lost) }

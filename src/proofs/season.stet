@@ -15,6 +15,8 @@ pub fn is_forecast_right(spring: Season, moves: [Move]) -> Bool {
   var later = copy spring, has_laid = false
   for move in moves {
     invariant if not has_laid { later.prospect().until(end) == spring.prospect().until(end) }
+    invariant later.prospect().weathered(end) == spring.prospect().weathered(end)
+    invariant could_lay or not (has_laid or later.prospect().can_lay())
 
     if later.ticks >= end { break }
     match move {
