@@ -372,3 +372,15 @@ test "the forecast stops where the spring would, once no more eggs can be laid" 
   expect screen.contains("Spring would end by day 19's gale.") and not screen.contains(needs_an_egg)
   expect screen.contains(" 1 piece and 3 eggs would fall.")
 }
+
+fn Game.top_row(edit self) -> Text { @screen().lines()[0] }
+
+test "the top row says that the spring is over, however it ended" {
+  (seed, day, ending): (app.Seed, Int, season.Ending) =
+    each((109, 13, :no_eggs), (77, 19, :eggs_lost), (3, 20, :hatched(4)))
+  var game = opened(seed)
+  _ = game.watch_until(21)
+  expect game.app.spring.day() == day and game.app.spring.ending == ending
+  expect game.top_row().ends_with("The spring is over")
+  expect not game.top_row().lower_ascii().contains("gale")
+}
