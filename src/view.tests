@@ -1,7 +1,7 @@
 // A Session runs the view with no terminal.
 import ./fixtures { good_pegs }
 import ./scene { color_of }
-import ./season { Season, left_alone, ticks_per_day }
+import ./season { Season, left_alone, ticks_per_day, without }
 import ./shape { Kind }
 import ./support_view { expect_a_true_forecast, inked_cells, legend_colors }
 
@@ -383,4 +383,25 @@ test "the top row says that the spring is over, however it ended" {
   expect game.app.spring.day() == day and game.app.spring.ending == ending
   expect game.top_row().ends_with("The spring is over")
   expect not game.top_row().lower_ascii().contains("gale")
+}
+
+test "a gale is announced just while time can still bring it, whenever the spring ends" {
+  set_time_limit(120s)
+  (seed, last_day) = (each(0..3), each(4, 9, 10, 12, 13, 15, 16, 19, 20))
+  var game = opened(seed)
+  game.app.shows_support = seed != 0
+  while game.app.spring.ending is none {
+    expect game.top_row().lower_ascii().contains("gale") and not game.top_row().contains("spring")
+
+    // The whole nest comes down on its last day.
+    if game.app.spring.day() == last_day {
+      for piece in 0..36 { game.app.spring = without(game.app.spring, piece) }
+    }
+
+    _ = game.watch_until(game.app.spring.day() + 1)
+  }
+
+  // Only the verdict speaks of gales now, and of those that are past.
+  expect game.top_row().ends_with("The spring is over")
+  expect not game.screen().lower_ascii().replace("stood through the gales", "").contains("gale")
 }
