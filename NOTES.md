@@ -2,7 +2,6 @@
 
 ## Open questions about the spec
 - Should a piece be braced by something that hangs only from it? Here it is. A twig on the ledge has a hold of 8, and 9 with a loose string dangling from it. The alternative is to count only joints that reach the wall another way, which would weaken nests and change how seeds play out.
-- Should the top row still announce a gale once the spring is over? Here it does, though that gale never comes. The alternative is to say that the spring is over.
 
 ## Rules that must always hold
 1. No piece is ever lost or doubled. Each is in the street, in a beak or in the nest, and a beak holds one at most.
@@ -39,6 +38,7 @@
 - Where a piece at risk shares a cell with a safe one, the cell shows only the one at risk. The eggs' chains are drawn over both. But a piece at risk that would be hidden altogether is drawn over everything, even the named hanger.
 - With no color, the named hanger is bold, the chains are plain, what's safe is dim and what's at risk is italic.
 - Once a gale's last gust has struck, the forecast is for the following gale, though the top row still shows today's. After the final gale, or once the spring is over, there's no forecast and nothing is marked at risk.
+- After any ending, the right of the top row says "The spring is over", and names no gale.
 - Where pieces share a cell, the cursor describes the one that's drawn on top in that view.
 - A hanger is "stolen from" where a crow first picked it up.
 - Time stops while the help is open or the terminal is too small. You can still act while paused. Nothing is saved.

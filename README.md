@@ -42,6 +42,7 @@ The proofs stop at the geometry and at the screen. They show that a hook, a stri
 - How the forecast is shown. All through twelve springs, the test reads the view, plays on with crows that add nothing, once with the hen laying and once without, and compares. Each piece that falls has to show in red, unless it's the named hanger, and no dot of a safe one may.
 - That a day is 12 seconds, that the hen does lay, once a day, and that a dropped piece is shunned for 10 seconds.
 - That the cursor describes the piece that's drawn on top, and that the support view's layers can be told apart with no color.
+- That no gale is announced once the spring is over.
 - That the advice asks only for what's in the bag, and doesn't promise chicks when there's no egg.
 - On examples: the top row, the counts and holds in the messages, the crows' searching, the cat, the keys, and that a piece is drawn wherever it is. No test looks at the scenery, or at how the crows and the cat are drawn.
 

@@ -62,6 +62,7 @@ pub fn calendar(spring: Season) -> Text {
 }
 
 pub fn forecast(spring: Season) -> Text {
+  if spring.ending is not none { return "The spring is over" }
   gale = spring.next_gale() else return "The gales are over"
   when = match gale.day - spring.day() {
     0 => "GALE TODAY"
