@@ -1,7 +1,7 @@
 # Notes
 
 ## Open questions about the spec
-- Should a piece be braced by something that hangs only from it? Here it is. A twig on the ledge has a hold of 8, and 9 with a loose string dangling from it. The alternative is to count only joints that reach the wall another way, which would weaken nests and change how seeds play out.
+- Should the forecast still hope for an egg late on day 12, once that day's has been laid? Here it does, since the rule goes by the end of day 12 and by four eggs. So for those few seconds it can mark a piece that the end of the spring would spare. The alternative is to stop as soon as she lays that day.
 
 ## Rules that must always hold
 1. No piece is ever lost or doubled. Each is in the street, in a beak or in the nest, and a beak holds one at most.
@@ -20,6 +20,7 @@
 - A gale is three gusts that rise to its force, and that nudge twigs and string along the street. Any other day has one gust, 5 weaker than the next gale.
 - A gust pulls 3 less on a piece that's behind others.
 - A hold is 13 less the slack of the piece's tightest chain, and at least 1, plus 1 for each further joint, up to 3.
+- A piece may be braced by something that hangs only from it. A twig on the ledge has a hold of 8, and 9 with a string dangling from it.
 - A hook or a knot has 1 slack, a balanced rest 2 and a lean 3. The ledge adds 3.
 - A position holds if there's room, and the piece is hooked, tied or balanced there. In a tie, the crow keeps the earlier try.
 - Tries are judged as the nest is when the crow decides. One crow tries positions at a time.

@@ -40,3 +40,13 @@ test "a peg goes only on bare wall, and there are three" {
   for column in 0..2 { site.fix_peg(Cell { column, row: 0 }) }
   expect site.fix_peg(Cell { column: 2, row: 0 }) fails :none_left
 }
+
+test "a piece is braced by something that hangs only from it" {
+  var site = bare_nest()
+  bring(edit site, :twig, [pose(24, 39, 46, 39)])
+  expect site.pieces.hold(0) == 8
+  bring(edit site, :string, [pose(46, 40, 46, 52)])
+  expect site.pieces.joints.filter(joint => joint.piece == 1).map(joint => joint.holder)
+    == [:piece(0)]
+  expect site.pieces.hold(0) == 9
+}
