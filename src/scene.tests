@@ -1,13 +1,16 @@
 import extra/tui { Frame }
 import ./fixtures { good_pegs, hanging_nest, peg }
-import ./season { calm_with }
+import ./season { calm_with, left_alone, with_street }
+import ./street { Cat, Street }
 import ./support { Cell }
 
-fn text_of(spring: Season) -> Text {
+fn frame_of(spring: Season, beats: Int) -> Frame {
   var frame = Frame.new((picture.columns, picture.rows))
-  draw(spring, spring.ticks).put_on(edit frame, 0, 0)
-  frame.text()
+  draw(spring, beats).put_on(edit frame, 0, 0)
+  frame
 }
+
+fn text_of(spring: Season) -> Text { frame_of(spring, spring.ticks).text() }
 
 pub fn color_of(pieces: Pieces, piece: Size) -> Color { style(pieces, piece).color }
 
@@ -86,4 +89,90 @@ test "a whole spring can be drawn, and ends with chicks in place of eggs" {
   }
 
   expect spring.ending is some(:hatched(_)) and has_shown_eggs and not text_of(spring).contains("●")
+}
+
+// The things in the street are told apart by their colors.
+pub const my_color: Color = :rgb(20, 60, 160)
+pub const cat_color: Color = :rgb(255, 190, 110)
+pub const crow_color: Color = :rgb(18, 18, 26)
+pub const van_color: Color = :rgb(232, 178, 50)
+pub const awning_colors: List<Color> = [:rgb(200, 60, 60), :rgb(255, 255, 255)]
+const shade_color: Color = :rgb(176, 172, 168)
+
+pub data Glyph { cell: Cell, letter: Char, style: Style }
+
+pub fn glyphs(frame: Frame) -> List<Glyph> {
+  var found = List<Glyph>()
+  for row, runs in frame.runs() {
+    var column = 0
+    for run in runs {
+      for letter in run.text.chars {
+        found.push(Glyph { cell: Cell { column, row }, letter, style: run.style })
+        column += 1
+      }
+    }
+  }
+
+  found
+}
+
+// Returns the cells that have this letter in this color.
+pub fn cells_with(frame: Frame, letter: Char, color: Color) -> List<Cell> {
+  glyphs(frame)
+    .filter(each => each.letter == letter and each.style.color == color)
+    .map(each => each.cell)
+}
+
+// Returns the columns below the wall in which one of these colors is drawn.
+pub fn columns_in(frame: Frame, colors: [Color]) -> Set<Int> {
+  drawn = glyphs(frame).filter(each => each.cell.row > wall.rows and colors.has(each.style.color))
+  Set.of(drawn.map(each => each.cell.column))
+}
+
+test "the cat and I are drawn where we are, wherever that is and whichever way we're going" {
+  (facing, beats) = (each(-1, 1), each(0, 6))
+  for player in 0..80 {
+    at = (player * 7 + 3) % 80
+    cat = Cat { at, goal: if facing < 0 { 0 } else { 79 } }
+    frame = frame_of(with_street(Season(0), Street { player, facing, cat }), beats)
+    expect cells_with(frame, 'O', my_color) == [Cell { column: player, row: 16 }]
+    expect cells_with(frame, '█', my_color) == [Cell { column: player, row: 17 }]
+    expect columns_in(frame, [my_color]).keys().all(column => (column - player).abs() <= 1)
+    expect cells_with(frame, '.', cat_color) == [Cell { column: at, row: 19 }]
+    expect columns_in(frame, [cat_color]).keys().all(column => -2 <= column - at <= 5)
+  }
+}
+
+test "a piece is drawn just where it lies, wherever that is" {
+  (kind, letter) = each((Kind.hanger, '∆'), (Kind.twig, '/'), (Kind.string, '~'))
+  for spot in 0..80 {
+    var spring = Season(0)
+    spring.walk(spot - 40)
+    _ = spring.leave(kind)
+    spring.walk(if spot < 40 { 5 } else { -5 })
+    expect cells_with(frame_of(spring, 0), letter, color_of(spring.site.pieces, 0))
+      == [Cell { column: spot, row: 18 }]
+  }
+}
+
+fn hidden_by(cover: street.Cover) -> Set<Int> {
+  Set.of(
+    List.filled_by(80, spot => spot).filter(spot => Street {}.obstacle(spot) == :hidden(cover))
+  )
+}
+
+test "the van and the awning are drawn over just what they hide, in any weather" {
+  spring = left_alone(Season(0), each(0, 4 * 120 + 30))
+  frame = frame_of(spring, each(0, 3, 50))
+  (van, awning) = (hidden_by(:van), hidden_by(:awning))
+  expect columns_in(frame, [van_color]) == van and columns_in(frame, awning_colors) == awning
+
+  // So is their shade on the ground, and the van's wheels and lettering go with it.
+  ground = glyphs(frame).filter(each => each.cell.row == ground_row)
+  shade = ground.filter(each => each.style.background == shade_color).map(each => each.cell.column)
+  expect Set.of(shade) == van.union(awning)
+  wheels = ground.filter(each => each.letter == '▀').map(each => each.cell.column)
+  lettering =
+    glyphs(frame).filter(each => each.style.background == van_color).map(each => each.cell.column)
+  expect wheels.size == 4 and lettering.size == 4 and van.has_all(Set.of(wheels + lettering))
 }

@@ -69,6 +69,9 @@ pub fn before_a_hurricane(take site: Nest) -> Season {
 // A spring with this nest, and no wind.
 pub fn calm_with(take site: Nest) -> Season { Season { ..Season(0), site, gales: [] } }
 
+// A spring with the player and the cat where this has them.
+pub fn with_street(take season: Season, street: Street) -> Season { Season { ..season, street } }
+
 // Tears a piece out of the nest, as a gust would.
 pub fn without(take season: Season, piece: Size) -> Season {
   season.site.tear_out([:piece(piece)], 0)

@@ -1,6 +1,9 @@
 // A Session runs the view with no terminal.
 import ./fixtures { good_pegs }
-import ./scene { color_of }
+import ./scene {
+  awning_colors, cat_color, cells_with, color_of, columns_in, crow_color, glyphs, my_color,
+  van_color,
+}
 import ./season { Season, left_alone, ticks_per_day, without }
 import ./shape { Kind }
 import ./support_view { expect_a_true_forecast, inked_cells, legend_colors }
@@ -404,4 +407,39 @@ test "a gale is announced just while time can still bring it, whenever the sprin
   // Only the verdict speaks of gales now, and of those that are past.
   expect game.top_row().ends_with("The spring is over")
   expect not game.screen().lower_ascii().replace("stood through the gales", "").contains("gale")
+}
+
+fn columns(first: Int, last: Int) -> Set<Int> {
+  Set.of(List.filled_by(last - first + 1, at => first + at))
+}
+
+test "the street shows me, the cat, the van and the awning where we are" {
+  var game = opened(66)
+  _ = game.press("v")
+  _ = game.watch_until(13)
+  frame = game.frame()
+  expect cells_with(frame, 'O', my_color).map(cell => cell.column) == [46]
+  expect cells_with(frame, '.', cat_color).map(cell => cell.column) == [30]
+  expect columns_in(frame, [van_color]) == columns(49, 59)
+  expect columns_in(frame, awning_colors) == columns(3, 13)
+}
+
+test "all spring, either view shows the same street, with me and the cat where we are" {
+  var game = opened(105)
+  for day in 1..=19 {
+    _ = game.press((if day % 6 < 3 { left } else { right }).repeat(7))
+    _ = game.watch_until(day, 50)
+    (street, frame) = (copy game.app.spring.street, game.frame())
+
+    // A crow can fly in front of me, and so can a piece that's carried or falling.
+    head = glyphs(frame)[17 * 80 + street.player]
+    is_hidden = head.style.color == crow_color or head.letter is '⠁'..='⣿'
+    heads: List<Cell> = if is_hidden { [] } else { [head.cell] }
+    expect cells_with(frame, 'O', my_color) == heads
+    expect cells_with(frame, '.', cat_color).map(cell => cell.column) == [street.cat.at]
+
+    // The street is on rows 16 to 20 of the screen.
+    _ = game.press("v")
+    expect glyphs(game.frame())[16 * 80..21 * 80] == glyphs(frame)[16 * 80..21 * 80]
+  }
 }
