@@ -44,7 +44,8 @@ The proofs stop at the geometry and at the screen. They show that a hook, a stri
 - That the cursor describes the piece that's drawn on top, and that the support view's layers can be told apart with no color.
 - That no gale is announced once the spring is over.
 - That the advice asks only for what's in the bag, and doesn't promise chicks when there's no egg.
-- On examples: the top row, the counts and holds in the messages, the crows' searching, the cat, the keys, and that a piece is drawn wherever it is. No test looks at the scenery, or at how the crows and the cat are drawn.
+- That the street shows things where they are: you, the cat and a piece at every spot, the van and the awning over just what they hide, and the crows all through two springs.
+- On examples: the top row, the counts and holds in the messages, the crows' searching, the cat, the keys, and that a piece is drawn wherever it is. No test looks at the rest of the scenery.
 
 ## What's checked in other ways
 It's checked at run time that only a piece in the street is picked up, kicked or blown along, that a beak is empty before it picks one up, and that a new piece's joints are to things in the nest. The proofs rely on those checks. The compiler checks rule 8, that working out the support view and drawing it can't change the spring.

@@ -1,6 +1,7 @@
 import extra/tui { Frame }
-import ./fixtures { good_pegs, hanging_nest, peg }
-import ./season { calm_with, left_alone, with_street }
+import ./fixtures { bare_nest, good_pegs, hanging_nest, peg }
+import ./pieces { Bird }
+import ./season { calm_with, left_alone, with_crows, with_street }
 import ./street { Cat, Street }
 import ./support { Cell }
 
@@ -175,4 +176,79 @@ test "the van and the awning are drawn over just what they hide, in any weather"
   lettering =
     glyphs(frame).filter(each => each.style.background == van_color).map(each => each.cell.column)
   expect wheels.size == 4 and lettering.size == 4 and van.has_all(Set.of(wheels + lettering))
+}
+
+// Returns the top dot of each block pixel that's in the crows' color.
+pub fn crow_pixels(frame: Frame) -> List<Dot> {
+  quadrants = " ▘▝▀▖▌▞▛▗▚▐▜▄▙▟█".char_list()
+  var pixels = List<Dot>()
+  for each in glyphs(frame).filter(glyph => glyph.style.color == crow_color) {
+    bits = quadrants.find(each.letter) else panic("a crow is made of blocks")
+    for bit in 0..4 {
+      if (bits >> bit) % 2 == 1 {
+        pixels.push(Dot { x: 2 * each.cell.column + bit % 2, y: 4 * each.cell.row + bit / 2 * 2 })
+      }
+    }
+  }
+
+  pixels
+}
+
+// A crow reaches 11 dots back from the tip of its beak, and two pixels above and below it.
+fn is_part_of(bird: Crow, pixel: Dot) -> Bool {
+  0 <= (bird.at.x - pixel.x) * bird.facing <= 11 and (pixel.y - bird.at.y / 2 * 2).abs() <= 4
+}
+
+// Each crow's beak is drawn just where it is, and there's no crow anywhere else.
+fn expect_true_crows(frame: Frame, crows: [Crow]) {
+  pixels = crow_pixels(frame)
+  expect pixels.all(pixel => crows.any(bird => is_part_of(bird, pixel)))
+  for bird in crows {
+    expect pixels.any(pixel => is_part_of(bird, pixel))
+
+    // Only its mate's load, or something that's falling, can be in front of it.
+    tip = Dot { x: bird.at.x, y: bird.at.y / 2 * 2 }
+    front = glyphs(frame).first_where(each => each.cell == tip.cell())?.letter
+    expect pixels.has(tip) or front is some('⠁'..='⣿' | '●' | '*')
+  }
+}
+
+test "each crow is drawn where it is, all spring, and on its perch once that's over" {
+  set_time_limit(120s)
+  var spring = Season(each(0, 1)), errands = Set<Text>()
+  for (column, row) in good_pegs { spring.fix_peg(Cell { column, row }) }
+  for kind in Kind.all {
+    while spring.leave(kind) {}
+    spring.walk(-10)
+  }
+
+  spring.walk(36)
+  while spring.ending is none {
+    if spring.ticks % 7 == 0 {
+      expect_true_crows(frame_of(spring, spring.ticks), spring.crows)
+      for bird in spring.crows { errands.add("{bird.errand}".cut('(').0) }
+    }
+
+    _ = spring.tick()
+  }
+
+  expect errands.size == 6
+  expect_true_crows(frame_of(spring, 0), Bird.all.map(bird => Crow(bird)))
+}
+
+test "a crow and its load are drawn together, wherever it flies" {
+  (bird, kind, facing) = (each(Bird.all), each(Kind.all), each(-1, 1))
+  var site = bare_nest()
+  _ = site.leave(kind, 20)
+  site.pick_up(0, bird)
+  for step in 0..23 {
+    var crows = Bird.all.map(each => Crow(each))
+    beak = Dot { x: 7 * step, y: 6 + step * 29 % 67 }
+    crows[Int(bird)] = Crow { bird, at: beak, facing, errand: :carrying }
+    spring = with_crows(calm_with(site), crows)
+    expect_true_crows(frame_of(spring, step), crows)
+
+    load = dotted_cells(spring).map(cell => shape.middle_of(cell).distance(beak))
+    expect load.any(distance => distance <= 7) and load.all(distance => distance <= 15)
+  }
 }

@@ -72,6 +72,11 @@ pub fn calm_with(take site: Nest) -> Season { Season { ..Season(0), site, gales:
 // A spring with the player and the cat where this has them.
 pub fn with_street(take season: Season, street: Street) -> Season { Season { ..season, street } }
 
+// A spring with its crows where these are.
+pub fn with_crows(take season: Season, take crows: List<Crow>) -> Season {
+  Season { ..season, crows }
+}
+
 // Tears a piece out of the nest, as a gust would.
 pub fn without(take season: Season, piece: Size) -> Season {
   season.site.tear_out([:piece(piece)], 0)

@@ -1,8 +1,9 @@
 // A Session runs the view with no terminal.
+import ./crow
 import ./fixtures { good_pegs }
 import ./scene {
-  awning_colors, cat_color, cells_with, color_of, columns_in, crow_color, glyphs, my_color,
-  van_color,
+  awning_colors, cat_color, cells_with, color_of, columns_in, crow_color, crow_pixels, glyphs,
+  my_color, van_color,
 }
 import ./season { Season, left_alone, ticks_per_day, without }
 import ./shape { Kind }
@@ -442,4 +443,16 @@ test "all spring, either view shows the same street, with me and the cat where w
     _ = game.press("v")
     expect glyphs(game.frame())[16 * 80..21 * 80] == glyphs(frame)[16 * 80..21 * 80]
   }
+}
+
+test "a crow is seen to leave its perch, and to pick the hanger up" {
+  var game = Game()
+  _ = game.press("h" + left.repeat(10))
+  while not game.screen().contains("beaks 1") { _ = game.wait(1) }
+
+  // The scene is one row down the screen.
+  cells = crow_pixels(game.frame()).map(pixel => pixel.moved(0, -4).cell())
+  expect cells.has(Cell { column: 40, row: 18 })
+  :beak(bird) = game.app.spring.site.pieces.all[0].place else panic("no crow has it")
+  expect not cells.has(crow.perch(bird).cell())
 }
