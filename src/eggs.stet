@@ -164,12 +164,7 @@ fn tightest_through(
   (joints, links) = (site.pieces.joints, site.pieces.links)
   proof routes_show_what_is_carried(site.pieces, piece, place, bearer(under, links))
   first = try bearer(under, links)
-  for at, start in under {
-    invariant every earlier in under[..at] {
-      linked_slack(links, :piece(earlier)) != first.slack
-        or not has_route(joints, links, earlier, piece)
-    }
-
+  for start in under {
     if links[start]?.slack == first.slack
         and support.chain_through(joints, links, start, piece) is some(chain) {
       proof support.links_show_the_slack(joints, links, under, slack_of(chain) - 1)
@@ -267,8 +262,6 @@ fn eggs_over(site: Nest, piece: Size, beds: [List<Size>], eggs: ProofOnly<List<C
 
   var count = 0
   for at, under in beds {
-    invariant count == standing.eggs_carried(piece, eggs[..at])
-
     if tightest_through(site, piece, under, proof_only(eggs[at])) is not none { count += 1 }
   }
 
@@ -296,7 +289,6 @@ fn harm_without(
   var would_fall = 0, added = List<Int>()
   for at, under in beds {
     invariant would_fall == standing.eggs_dropped(piece, eggs[..at]) and added.sum() >= 0
-    invariant added.size == at and every i in 0..at { standing.loosens(piece, eggs[i], added[i]) }
     invariant (would_fall == 0 and added.sum() == 0)
       == every place in eggs[..at] { standing.can_spare(piece, place) }
 

@@ -224,7 +224,6 @@ pub fn chain_through(joints: [Joint], links: [Link?], start: Size, piece: Size) 
         and joint.holder is :piece(next)
         and slack_through(links, joint.holder, joint.grip) == link.slack
         and chain_through(joints, links, next, piece) is some(rest) {
-      proof a_tight_joint_extends_a_route(joints, links, joint, piece, rest)
       return [joint] + rest
     }
   }

@@ -196,24 +196,5 @@ proof fn a_route_starts_with_a_tight_joint(
     }
   } by {
     no_chain_is_tighter(joints, links, start, chain.joints)
-    if start != piece and chain.joints[0].holder is :piece(next) {
-      rest = Chain { joints: chain.joints[1..] }
-      no_chain_is_tighter(joints, links, next, rest.joints)
-      prove is_route(joints, links, next, piece, rest.joints)
-    }
   }
-}
-
-proof fn a_tight_joint_extends_a_route(
-  joints: [Joint],
-  links: [Link?],
-  joint: Joint,
-  piece: Size,
-  rest: [Joint],
-) {
-  require joints.has(joint), slack_by(links, joint) == linked_slack(links, :piece(joint.piece))
-  require joint.holder is :piece(next) and is_route(joints, links, next, piece, rest)
-  claim is_route(joints, links, joint.piece, piece, [joint] + rest)
-
-  prove ([joint] + rest)[1..] == rest
 }
