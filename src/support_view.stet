@@ -195,14 +195,14 @@ fn draw_forecast(edit painted: Picture, forecast: Forecast) {
     "By the end of {gale},"
   }
 
-  style = if forecast.pieces.is_empty() { plain } else { Outlook.at_risk.style }
+  (what, style): (Text, Style) = if forecast.pieces.is_empty() {
+    ("Nothing", plain)
+  } else {
+    (words.losses(forecast.pieces.size, forecast.eggs), Outlook.at_risk.style)
+  }
+
   painted.write(panel_column, wall.rows - 2, when, style)
-  painted.write(
-    panel_column,
-    wall.rows - 1,
-    "{words.losses(forecast.pieces.size, forecast.eggs)} would fall.",
-    style,
-  )
+  painted.write(panel_column, wall.rows - 1, "{what} would fall.", style)
 
   // The panel is full, so it grows by a row, into the sky above the van.
   if forecast.course is :needs_an_egg {

@@ -220,12 +220,14 @@ pub fn expect_a_true_forecast(spring: Season) {
   expect text.contains("Spring ends first if no egg comes.") == (can_lay and later.ticks < end)
   (day, _) = gale else {
     expect not text.contains("gale") and not text.contains("piece")
+    expect not text.contains("Nothing would fall.")
     return
   }
 
   broken = later.clutch.broken - spring.clutch.broken
   and_eggs = if broken > 0 { " and {broken.with_noun("egg", "eggs")}" } else { "" }
-  expect text.contains(" {fallen.size.with_noun("piece", "pieces")}{and_eggs} would fall.")
+  counts = "{fallen.size.with_noun("piece", "pieces")}{and_eggs}"
+  expect text.contains(" {if counts == "0 pieces" { "Nothing" } else { counts }} would fall.")
   expect text.contains(
     if later.ticks == end or can_lay {
       "By the end of day {day}'s gale,"

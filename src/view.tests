@@ -235,7 +235,7 @@ test "a spring plays out the same whether or not the forecast is watched" {
 
 test "the forecast moves on to the next gale once the last gust has struck" {
   var game = opened(0)
-  expect forecasts(game.watch_until(13), 13, "0 pieces") and not game.marks_a_risk()
+  expect forecasts(game.watch_until(13), 13, "Nothing") and not game.marks_a_risk()
   screen = game.watch_until(13, 90)
   expect forecasts(screen, 16, "2 pieces") and game.marks_a_risk()
   expect screen.contains("GALE TODAY: force 13")
