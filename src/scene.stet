@@ -165,15 +165,20 @@ fn draw_crow(edit scene: Picture, spring: Season, bird: Crow, frame: Int) {
   is_over = spring.ending is not none
   beak = if is_over { crow.perch(bird.bird) } else { bird.at }
   facing = if is_over { -1 } else { bird.facing }
+  is_perched = beak == crow.perch(bird.bird)
   if spring.site.pieces.carried_by(bird.bird) is some(piece) {
     kind = spring.site.pieces.all[piece].kind
     trying = if is_over { none } else { bird.tried().last() }
-    scene.plot(Body(kind, trying else carried(kind, beak)).dots, style(spring.site.pieces, piece))
+    in_sight = Body(kind, trying else carried(kind, beak)).dots.filter(dot => {
+      is_behind_peg = trying is not none and spring.site.pegs.has(dot.cell())
+      is_behind_lamp = is_perched and scenery.has_lamp_in(dot.cell())
+      not is_behind_peg and not is_behind_lamp
+    })
+
+    scene.plot(in_sight, style(spring.site.pieces, piece))
   }
 
-  is_standing = is_over
-    or beak == crow.perch(bird.bird)
-    or bird.errand is :sitting(_) and beak.distance(wall.heart) <= 6
+  is_standing = is_perched or bird.errand is :sitting(_) and beak.distance(wall.heart) <= 6
   sprite = if is_standing {
     standing
   } else if (frame / 2 + Int(bird.bird)) % 2 == 0 {

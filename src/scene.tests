@@ -1,5 +1,5 @@
 import extra/tui { Frame }
-import ./fixtures { bare_nest, good_pegs, hanging_nest, peg }
+import ./fixtures { bare_nest, good_pegs, hanging_nest, peg, pose }
 import ./pieces { Bird }
 import ./season { calm_with, left_alone, with_crows, with_street }
 import ./street { Cat, Street }
@@ -251,4 +251,33 @@ test "a crow and its load are drawn together, wherever it flies" {
     load = dotted_cells(spring).map(cell => shape.middle_of(cell).distance(beak))
     expect load.any(distance => distance <= 7) and load.all(distance => distance <= 15)
   }
+}
+
+test "a piece that's being tried doesn't hide a peg" {
+  (bird, kind) = (each(Bird.all), each(Kind.all))
+  var site = bare_nest(), crows = Bird.all.map(each => Crow(each))
+  site.fix_peg(peg)
+  _ = site.leave(kind, 20)
+  site.pick_up(0, bird)
+  on_the_peg = pose(70, 25, 70, 35)
+  crows[Int(bird)].errand = :trying([on_the_peg], 0)
+  spring = with_crows(calm_with(site), crows)
+  expect text_of(spring).lines()[peg.row].char_list()[peg.column] == '◉'
+  expect Set.of(dotted_cells(spring) + [peg])
+    == Set.of(Body(kind, on_the_peg).dots.map(dot => dot.cell()))
+}
+
+fn lamp_in(spring: Season) -> List<(Cell, Char)> {
+  glyphs(frame_of(spring, 0))
+    .filter(each => each.style.color == :rgb(70, 76, 88))
+    .map(each => (each.cell, each.letter))
+}
+
+test "a piece in a perched crow's beak doesn't hide the lamp" {
+  var site = bare_nest()
+  _ = site.leave(each(Kind.all), 20)
+  site.pick_up(0, each(Bird.all))
+  spring = left_alone(calm_with(site), each(0, 20 * 120))
+  expect lamp_in(spring).size == 12 and lamp_in(spring) == lamp_in(Season(0))
+  expect not dotted_cells(spring).is_empty()
 }

@@ -2,6 +2,7 @@
 import extra/tui { Color, Style }
 import ./picture { Picture }
 import ./street { Cover, ground_row }
+import ./support { Cell }
 import ./wall
 
 pub fn ink(red: u8, green: u8, blue: u8) -> Style { Style { color: :rgb(red, green, blue) } }
@@ -83,9 +84,17 @@ fn shop(edit scene: Picture, column: Int, width: Int, name: Str, sign: Color) {
   scene.fill(column, wall.rows + 1, width, ground_row - wall.rows, :rgb(226, 220, 210))
 }
 
+// The top of the street lamp's post. Its arm reaches three columns to the west.
+const lamp = Cell { column: 62, row: 10 }
+
+pub fn has_lamp_in(cell: Cell) -> Bool {
+  is_arm = cell.row == lamp.row and lamp.column - 3 <= cell.column <= lamp.column
+  is_arm or (cell.column == lamp.column and lamp.row < cell.row <= ground_row)
+}
+
 fn park(edit scene: Picture, is_swaying: Bool) {
-  scene.stamp(59, 10, ["▛▀▀▌", "   ▌"], ink(70, 76, 88))
-  for row in 12..=ground_row { scene.write(62, row, "▌", ink(70, 76, 88)) }
+  scene.write(lamp.column - 3, lamp.row, "▛▀▀", ink(70, 76, 88))
+  for row in lamp.row..=ground_row { scene.write(lamp.column, row, "▌", ink(70, 76, 88)) }
 
   for row in 11..=ground_row { scene.write(72, row, "▐▌", ink(116, 84, 58)) }
   sway = if is_swaying { 1 } else { 0 }
