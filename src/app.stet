@@ -28,11 +28,15 @@ pub data App {
   message: Message? = none,
 }
 
-pub fn App.new(seed: Seed) -> App { App { seed, spring: Season(seed) } }
+pub fn App.new(seed: Seed, is_hard: Bool = false) -> App {
+  App { seed, spring: Season(seed, is_hard) }
+}
 
-pub fn App.restart(edit self) { self = App(@seed) }
+pub fn App.restart(edit self) { self = App(@seed, @spring.is_hard) }
 
-pub fn App.next_spring(edit self) { self = App(Seed.of(@seed + 1) else 0) }
+pub fn App.is_next_hard(self) -> Bool { @spring.is_hard or @spring.ending is some(:hatched(_)) }
+
+pub fn App.next_spring(edit self) { self = App(Seed.of(@seed + 1) else 0, @is_next_hard()) }
 
 fn App.say(edit self, take text: Text, is_urgent: Bool) {
   if not is_urgent and @message?.is_urgent == true { return }

@@ -3,7 +3,10 @@
 import ./wind { Gale, Gust }
 
 // Each gale's day and force.
-pub spec fn all_gales() -> [(Int, Int)] { [(5, 8), (9, 11), (13, 13), (16, 14), (19, 15)] }
+pub spec fn all_gales(is_hard: Bool) -> [(Int, Int)] {
+  if is_hard { return [(5, 9), (9, 12), (13, 14), (16, 15), (19, 16)] }
+  [(5, 8), (9, 11), (13, 13), (16, 14), (19, 15)]
+}
 
 pub spec fn day_at(ticks: Int) -> Int { ticks / 120 + 1 }
 

@@ -12,6 +12,7 @@ import ./view
 // Help two crows to build a nest that survives the spring gales.
 data Options {
   seed: Seed?,  // replay the ledge and the weather of one spring
+  hard: Bool,   // make every gust 1 stronger
 }
 
 Options is cli.Cli
@@ -36,7 +37,7 @@ fn run_on_screen(edit app: App) -> ui.Ending {
 
 fn main() -> u8 {
   options = cli.read<Options>("nest") catch e { return cli.report(e) }
-  var app = App { ..App(options.seed else Random.below(100_000)), shows_help: true }
+  var app = App { ..App(options.seed else Random.below(100_000), options.hard), shows_help: true }
   ending = run_on_screen(edit app) catch e {
     return io.report(1, "nest: can't use the terminal: {e}")
   }

@@ -36,3 +36,12 @@ test "it says so if there's no terminal" {
   Terminal.attached = false
   expect main() == 1 and Log.lines.any(line => line.contains("can't use the terminal"))
 }
+
+test "--hard starts a hard spring" {
+  run_as_written()
+  is_hard = each(false, true)
+  if is_hard { Env.arguments = ["--hard"] }
+  Stdin.after(1s, "q")
+  expect main() == 0 and Stdout.out.contains("Hard") == is_hard
+  expect Stdout.out.contains(if is_hard { "force 9" } else { "force 8" })
+}

@@ -54,6 +54,7 @@ pub data Forecast { day: Int, pieces: List<Size>, eggs: Int, course: Course }
 
 pub type Season {
   pub readonly site: Nest,
+  pub readonly is_hard: Bool,
   pub readonly gales: List<Gale>,
   pub readonly street: Street = Street {},
   pub readonly crows: List<Crow>,
@@ -71,7 +72,7 @@ pub type Season {
   claim every place in @clutch.lying { @site.pieces.structure().bears(place) }
   // Each crow has a beak of its own.
   claim every at, crow in @crows { Int(crow.bird) == at }
-  claim every method { @gales == old @gales }
+  claim every method { @is_hard == old @is_hard and @gales == old @gales }
   // No piece vanishes, or turns into something else.
   claim every method {
     @site.pieces.all.size >= old @site.pieces.all.size
@@ -139,13 +140,15 @@ spec fn is_earned(ending: Ending, clutch: Clutch) -> Bool {
   }
 }
 
-pub fn Season.new(seed: Int) -> Season {
-  claim result.gales.map(gale => (gale.day, gale.peak.force)) == calendar.all_gales()
+pub fn Season.new(seed: Int, is_hard: Bool = false) -> Season {
+  claim result.gales.map(gale => (gale.day, gale.peak.force)) == calendar.all_gales(is_hard)
+  claim result.is_hard == is_hard
 
   var rng = random.new(seed)
   site = Nest(wall.awkward_ledge(edit rng))
-  gales = wind.forecast(edit rng)
-  Season { site, gales, crows: Bird.all.map(bird => Crow(bird)), clutch: Clutch.new(), rng }
+  gales = wind.forecast(is_hard, edit rng)
+  crows = Bird.all.map(bird => Crow(bird))
+  Season { site, is_hard, gales, crows, clutch: Clutch.new(), rng }
 }
 
 pub fn Season.day(self) -> Int { @ticks / ticks_per_day + 1 }

@@ -30,6 +30,8 @@ const help = """
     p       go to the wall  k       kick what's at your feet
     v       support view    f       fast forward
     Space   pause           ?       show this again
+  Once the spring is over:
+    r       try it again    n       next spring, a hard one after a win
 
   Press Enter to play, or q to quit.
   """
@@ -89,7 +91,8 @@ fn keys(edit app: App) {
 
 fn key_line(app: App) -> Text {
   if app.spring.ending is not none {
-    "n next spring  r try this one again (seed {app.seed})  v support  q quit"
+    kind = if app.is_next_hard() { " (hard)" } else { "" }
+    "n next spring{kind}  r try this one again (seed {app.seed})  v support  q quit"
   } else if app.is_at_wall {
     "←↑↓→ move  Enter fix or pull a peg  p back to the street  v support  ? help"
   } else {

@@ -157,8 +157,8 @@ test "whatever is said in a spring fits on its row" {
 }
 
 // Fixes three pegs and leaves the whole bag before any time has passed, and opens the support view.
-fn opened(seed: app.Seed) -> Game {
-  var game = Game { ..Game(), app: App(seed) }
+fn opened(seed: app.Seed, is_hard: Bool = false) -> Game {
+  var game = Game { ..Game(), app: App(seed, is_hard) }
   _ = game.press(" p\r" + left.repeat(26) + "\r" + right.repeat(19) + down.repeat(6) + "\rp")
   _ = game.press(left.repeat(5) + "h".repeat(12) + "t".repeat(18) + "s".repeat(6))
   _ = game.press(right.repeat(8) + " v")
@@ -455,4 +455,44 @@ test "a crow is seen to leave its perch, and to pick the hanger up" {
   expect cells.has(Cell { column: 40, row: 18 })
   :beak(bird) = game.app.spring.site.pieces.all[0].place else panic("no crow has it")
   expect not cells.has(crow.perch(bird).cell())
+}
+
+test "a spring that I win by watching is lost when it's hard" {
+  var ordinary = opened(12), hard = opened(12, is_hard: true)
+  expect not ordinary.top_row().contains("Hard") and ordinary.top_row().contains("day 5: force 8")
+  expect hard.top_row().contains("Hard") and hard.top_row().contains("Gale on day 5: force 9")
+
+  _ = hard.watch_until(17)
+  expect hard.top_row().contains("Hard  ") and hard.top_row().contains("day 19: force 16")
+  expect hard.top_row().char_count() == 79
+
+  _ = ordinary.watch_until(21)
+  _ = hard.watch_until(21)
+  expect ordinary.app.spring.ending == :hatched(4)
+  expect hard.app.spring.ending == :eggs_lost and hard.app.spring.day() <= 19
+}
+
+test "n starts a hard spring after a win, and says so, and otherwise the kind is kept" {
+  (seed, is_hard, is_next_hard): (app.Seed, Bool, Bool) =
+    each((12, true, true), (12, false, true), (6, false, false))
+  var game = opened(seed, is_hard)
+  expect game.watch_until(21).contains("n next spring (hard)") == is_next_hard
+
+  (key, new_seed, is_now_hard) = each(("r", seed, is_hard), ("n", seed + 1, is_next_hard))
+  expect game.press(key).contains("Day 1/20") and game.app.seed == new_seed
+  expect game.top_row().contains("Hard") == is_now_hard
+  expect game.top_row().contains(if is_now_hard { "force 9" } else { "force 8" })
+}
+
+test "the keys fit after a hard spring with the longest seed" {
+  var game = Game { ..Game(), app: App(999_999_999, is_hard: true) }
+  expect game.watch_until(21).lines()[23]
+    == " n next spring (hard)  r try this one again (seed 999999999)  v support  q quit"
+}
+
+test "all of the help fits, and it gives the keys" {
+  var game = Game()
+  screen = game.press("?")
+  expect help.lines().all(line => screen.contains(line)) and screen.contains("─".repeat(73) + "╯")
+  expect screen.contains("  {each("n", "r")}  ")
 }

@@ -23,14 +23,15 @@ const shelter = 3
 // A piece is exposed if it's the first that the wind meets on this many rows of dots.
 const exposed_rows = 2
 
-// The gales come on the same days each spring, and get worse.
-pub fn forecast(edit rng: Rng) -> List<Gale> {
-  claim result.map(gale => (gale.day, gale.peak.force)) == calendar.all_gales()
+// The gales come on the same days each spring, and get worse. Every gust is reckoned from a gale's
+// peak, so a hard spring only has to raise those.
+pub fn forecast(is_hard: Bool, edit rng: Rng) -> List<Gale> {
+  claim result.map(gale => (gale.day, gale.peak.force)) == calendar.all_gales(is_hard)
 
   var gales = List<Gale>()
   for (day, force) in [(5, 8), (9, 11), (13, 13), (16, 14), (19, 15)] {
     from: Side = if rng.chance(0.5) { :west } else { :east }
-    gales.push(Gale { day, peak: Gust { from, force } })
+    gales.push(Gale { day, peak: Gust { from, force: if is_hard { force + 1 } else { force } } })
   }
 
   gales

@@ -27,9 +27,9 @@ test "what's stripped lands downwind" {
   expect site.pieces.all[2].place is :street(spot) and (spot - 22) * from.heading > 0
 }
 
-test "each gale is worse than the last" (seed: u32) {
+test "each gale is worse than the last" (seed: u32, is_hard: Bool) {
   var rng = random.new(seed)
-  gales = forecast(edit rng)
+  gales = forecast(is_hard, edit rng)
   for at in 1..gales.size {
     expect gales[at].day > gales[at - 1].day and gales[at].peak.force > gales[at - 1].peak.force
   }

@@ -58,7 +58,8 @@ pub fn holder(spring: Season, held_by: support.Holder) -> Text {
 
 pub fn calendar(spring: Season) -> Text {
   progress = "Day {spring.day()}/{hatching_day}   Cup {spring.site.built_marks()}/{wall.marks.size}"
-  "{progress}   {if spring.ending is some(:hatched(_)) { "Chicks" } else { "Eggs" }} {spring.clutch.lying.size}"
+  brood = if spring.ending is some(:hatched(_)) { "Chicks" } else { "Eggs" }
+  "{progress}   {brood} {spring.clutch.lying.size}{if spring.is_hard { "   Hard" } else { "" }}"
 }
 
 pub fn forecast(spring: Season) -> Text {

@@ -1,8 +1,9 @@
 #!/bin/sh
-# The built program explains its one option, refuses a bad seed, and needs a terminal.
+# The built program explains its options, refuses a bad seed, and needs a terminal.
 set -e
 
 "$PROGRAM" --help | grep -q -- --seed
+"$PROGRAM" --help | grep -q -- --hard
 
 status=0
 "$PROGRAM" --seed=-1 2>error || status=$?
