@@ -179,5 +179,5 @@ pub fn Nest.keep_best(edit self, piece: Size, tried: [Pose], landing: Spot) {
   over = @surroundings().joints_over(piece, Body(@pieces.all[piece].kind, pose))
 
   // allow(slow-guard): a piece has only a few joints, and they're checked once for each trip.
-  @pieces.weave(piece, pose, @joints_at(piece, pose), over)
+  @pieces.build_in(piece, pose, @joints_at(piece, pose), over)
 }

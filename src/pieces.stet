@@ -129,7 +129,7 @@ pub fn Pieces.can_hold(self, holder: Holder) -> Bool {
 
 // Moves a piece from a beak to the nest, which is the only way in. `under` has the joints that hold
 // it, and `over` those by which it holds others.
-pub fn Pieces.weave(edit self, piece: Size, pose: Pose, under: [Joint], over: [Joint]) {
+pub fn Pieces.build_in(edit self, piece: Size, pose: Pose, under: [Joint], over: [Joint]) {
   require piece < @all.size and @all[piece].place is :beak(_)
   require under.size > 0 and under.all(joint => joint.piece == piece and @can_hold(joint.holder))
   require over.all(joint => joint.holder == :piece(piece) and @is_built_in(joint.piece))

@@ -10,7 +10,7 @@ fn Pieces.hang(edit self, holders: [Holder], held: [Size]) {
   @pick_up(piece, :hen)
   under = holders.map(holder => Joint { piece, holder, grip: :hooked })
   over = held.map(other => Joint { piece: other, holder: :piece(piece), grip: :hooked })
-  @weave(piece, anywhere, under, over)
+  @build_in(piece, anywhere, under, over)
 }
 
 fn Pieces.lose(edit self, gone: Holder) -> List<Bool> {
