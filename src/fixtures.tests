@@ -35,6 +35,18 @@ pub fn hanging_nest() -> Nest {
   site
 }
 
+pub const hooked_hanger = pose(70, 25, 80, 25)
+pub const resting_twig = pose(73, 15, 87, 15)
+
+// A hanger that's hooked on the peg, and a twig that rests on it, with no other joints.
+pub fn twig_on_a_hanger() -> Nest {
+  var site = bare_nest()
+  site.fix_peg(peg) catch _ { panic("the peg was refused") }
+  bring(edit site, :hanger, [hooked_hanger])
+  bring(edit site, :twig, [resting_twig])
+  site
+}
+
 // Has a crow bring every piece once, hangers first. Each has to end up held just as well as its
 // best try promised.
 pub fn build(seed: Int, pegs: [(Int, Int)]) -> Nest {

@@ -46,6 +46,8 @@ pub fn Nest.pick_up(edit self, piece: Size, bird: Bird) {
   @pieces.pick_up(piece, bird)
 }
 
+pub fn Nest.weave(edit self, piece: Size) { @pieces.weave(piece) }
+
 pub fn Nest.surroundings(self) -> Surroundings {
   claim result.bodies == bodies_of(@pieces.all)
 

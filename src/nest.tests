@@ -1,4 +1,7 @@
-import ./fixtures { bare_nest, bring, hanging_nest, peg, pose }
+import ./fixtures {
+  bare_nest, bring, build, good_pegs, hanging_nest, hooked_hanger, peg, pose, resting_twig,
+  twig_on_a_hanger,
+}
 
 test "a crow keeps the best supported position, wherever that came among its tries" {
   (in_the_air, on_the_ledge, on_the_peg) =
@@ -49,4 +52,58 @@ test "a piece is braced by something that hangs only from it" {
   expect site.pieces.joints.filter(joint => joint.piece == 1).map(joint => joint.holder)
     == [:piece(0)]
   expect site.pieces.hold(0) == 9
+}
+
+test "a twig that rests on a hanger has a hold of 10, and 11 once it's woven" {
+  var site = twig_on_a_hanger()
+  expect site.pieces.joints.map(joint => joint.grip) == [:hooked, :resting]
+  expect site.pieces.hold(1) == 10 and site.pieces.can_weave(1) and not site.pieces.can_weave(0)
+  site.weave(1)
+  expect site.pieces.joints.map(joint => joint.grip) == [:hooked, :woven]
+  expect site.pieces.hold(1) == 11 and not site.pieces.can_weave(1)
+}
+
+test "a twig that rests only on the ledge has nothing to weave" {
+  var site = bare_nest()
+  bring(edit site, :twig, [pose(26, 39, 42, 39)])
+  expect site.pieces.is_built_in(0) and not site.pieces.can_weave(0)
+}
+
+test "a crow's tries go by the woven slack" {
+  var site = twig_on_a_hanger()
+  _ = site.leave(:string, 20)
+  from_the_twig = pose(87, 16, 87, 30)
+  expect site.hold_at(2, from_the_twig) == 9
+  site.weave(1)
+  expect site.hold_at(2, from_the_twig) == 10
+}
+
+test "a piece that falls loses its weaving" {
+  var site = twig_on_a_hanger()
+  site.weave(1)
+  site.pull_peg(peg)
+  site.fix_peg(peg)
+  for piece, where_it_was in [hooked_hanger, resting_twig] {
+    site.pick_up(piece, :hen)
+    site.keep_best(piece, [where_it_was], 20)
+  }
+
+  expect site.pieces.joints.map(joint => joint.grip) == [:hooked, :resting]
+}
+
+test "weaving a whole nest, a piece at a time, changes only grips and lowers no hold" {
+  var site = build(each(0..6), good_pegs)
+  for piece in 0..site.pieces.all.size {
+    before = copy site.pieces
+    site.weave(piece)
+    after = site.pieces
+    expect after.all == before.all and after.joints.size == before.joints.size
+    expect before.can_weave(piece) == (after.joints != before.joints)
+    for at, joint in before.joints {
+      is_kept = joint.piece != piece or joint.holder is :ledge or joint.grip is :hooked | :tied
+      expect after.joints[at] == if is_kept { joint } else { Joint { ..joint, grip: :woven } }
+    }
+
+    for other in 0..after.all.size { expect after.hold(other) >= before.hold(other) }
+  }
 }

@@ -1,6 +1,6 @@
 // Where every piece is, and what holds up those in the nest. Only this module can move a piece.
 import ./shape { Kind, Pose }
-import ./structure { Structure, bodies_of }
+import ./structure { Structure, bodies_of, woven_joint }
 import ./support {
   Cell, Holder, Joint, Link, is_chain, is_complete, is_firm, is_grounded, is_linked,
 }
@@ -146,6 +146,35 @@ pub fn Pieces.build_in(edit self, piece: Size, pose: Pose, under: [Joint], over:
   @links = support.find_links(@all.size, @joints)
   proof support.links_survive(old_joints, old_links, @joints, @links)
   prove @joints.has(under[0])
+}
+
+// Whether a piece has something to weave, which it can only have in the nest.
+pub fn Pieces.can_weave(self, piece: Size) -> Bool {
+  claim result == any joint in @joints { woven_joint(joint, piece) != joint }
+  claim if result { @is_built_in(piece) }
+
+  @joints.any(joint => joint.piece == piece and joint.can_be_woven())
+}
+
+// Tightens each of a piece's own rests and leans, on a peg or another piece.
+pub fn Pieces.weave(edit self, piece: Size) {
+  claim @structure() == (old self).structure().woven(piece)
+
+  // It moves no piece, and adds or breaks no joint.
+  claim @all == old @all
+  claim @joints.size == old @joints.size and every at, joint in old @joints {
+    @joints[at].piece == joint.piece and @joints[at].holder == joint.holder
+  }
+
+  @joints = @joints.map(joint => {
+    if joint.piece == piece and joint.can_be_woven() {
+      Joint { ..joint, grip: :woven }
+    } else {
+      joint
+    }
+  })
+
+  @links = support.find_links(@all.size, @joints)
 }
 
 // What comes away: the pieces that a gust tears out, or a peg that's pulled.

@@ -51,3 +51,30 @@ test "a piece stays until its last chain goes, even one that was added after it"
   expect pieces.lose(:piece(0)) == [false, true, true]
   expect pieces.lose(:piece(2)) == [false, false, false]
 }
+
+// A hanger on the peg, and a twig that leans on it.
+fn leaning_twig() -> Pieces {
+  var pieces = Pieces.new()
+  pieces.hang([peg], [])
+  _ = pieces.leave(:twig, 5)
+  pieces.pick_up(1, :hen)
+  pieces.build_in(1, anywhere, [Joint { piece: 1, holder: :piece(0), grip: :leaning }], [])
+  pieces
+}
+
+test "a twig that leans on a hanger has a hold of 9, and 11 once it's woven" {
+  var pieces = leaning_twig()
+  expect pieces.hold(1) == 9
+  pieces.weave(1)
+  expect pieces.hold(1) == 11
+}
+
+test "a joint that's made after the weave is ordinary, and can be woven in its turn" {
+  var pieces = leaning_twig()
+  pieces.weave(1)
+  _ = pieces.leave(:twig, 5)
+  pieces.pick_up(2, :hen)
+  later = Joint { piece: 1, holder: :piece(2), grip: :resting }
+  pieces.build_in(2, anywhere, [Joint { piece: 2, holder: :ledge, grip: :resting }], [later])
+  expect pieces.joints.has(later) and pieces.can_weave(1)
+}

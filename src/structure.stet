@@ -59,6 +59,16 @@ pub spec fn Structure.without(self, gone: [Holder]) -> Structure {
   }
 }
 
+// What becomes of a joint when this piece is woven.
+pub spec fn woven_joint(joint: Joint, piece: Size) -> Joint {
+  is_loose = joint.grip is :resting | :leaning and joint.holder is :peg(_) | :piece(_)
+  if joint.piece == piece and is_loose { Joint { ..joint, grip: :woven } } else { joint }
+}
+
+pub spec fn Structure.woven(self, piece: Size) -> Structure {
+  Structure { bodies: @bodies, joints: @joints.map(joint => woven_joint(joint, piece)) }
+}
+
 // Whether no dot in its row is upwind of this one.
 pub spec fn is_in_front(bodies: [(Size, Body)], dot: Dot, from: Side) -> Bool {
   every (_, body) in bodies {

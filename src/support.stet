@@ -13,9 +13,13 @@ pub table Grip | slack: Int | phrase: Str {
   tied         | 1          | "tied to"
   resting      | 2          | "resting on"
   leaning      | 3          | "leaning on"
+  woven        | 1          | "woven around"
 }
 
 pub data Joint { piece: Size, holder: Holder, grip: Grip }
+
+// There's no weaving around the ledge.
+pub fn Joint.can_be_woven(self) -> Bool { @grip is :resting | :leaning and @holder is not :ledge }
 
 // The first joint of a piece's tightest chain, and the slack of that whole chain.
 pub data Link { joint: Joint, slack: Int }
@@ -49,7 +53,7 @@ pub spec fn goes_through(chain: [Joint], piece: Int) -> Bool {
 // These specs write their numbers out, as NOTES.md gives them, so that they check the constants.
 pub spec fn give_of(joint: Joint) -> Int {
   grip = match joint.grip {
-    :hooked | :tied => 1
+    :hooked | :tied | :woven => 1
     :resting => 2
     :leaning => 3
   }
