@@ -84,6 +84,9 @@ pub fn App.kick(edit self) {
 // Fixes a peg at the cursor, or pulls out the one that's there.
 pub fn App.use_peg(edit self) {
   @message = none
-  if @spring.site.pegs.has(@cursor) { return @report(@spring.pull_peg(@cursor)) }
-  @spring.fix_peg(@cursor) catch refusal { @say(refusal.message, true) }
+  if @spring.site.pegs.has(@cursor) {
+    for news in @spring.pull_peg(@cursor) { @report(news) }
+  } else {
+    @spring.fix_peg(@cursor) catch refusal { @say(refusal.message, true) }
+  }
 }

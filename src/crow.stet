@@ -1,10 +1,10 @@
 // One crow's round: look for a piece, fetch it, try it in several positions, and keep it or drop
-// it.
+// it. For a peanut, it breaks off to weave.
 import random { Rng }
 import ./instinct
 import ./nest { Nest, within_street }
 import ./pieces { Bird, Spot, street_length }
-import ./shape { Dot, Pose }
+import ./shape { Body, Dot, Pose }
 import ./street { ground_row }
 import ./wall
 
@@ -14,9 +14,12 @@ const sight = 44
 const search_height = 52
 const ticks_per_try = 5
 const ticks_to_lay = 12
+const ticks_to_weave = 20
 const waiting_place = Dot { x: 84, y: 28 }
 const seat = wall.heart.moved(-6, 6)
 
+// A crow that's `hired` to weave is on its way, or is waiting for its mate. `worked` is how many
+// ticks of that job it has done.
 pub type Errand =
   | resting(ticks: Int)
   | searching(goal: Dot)
@@ -24,6 +27,8 @@ pub type Errand =
   | carrying
   | trying(poses: List<Pose>, ticks: Int)
   | sitting(ticks: Int)
+  | hired(worked: Int)
+  | weaving(worked: Int)
 
 // `at` is where its beak is, and `facing` is 1 for east and -1 for west.
 pub data Crow { bird: Bird, at: Dot, facing: Int = -1, errand: Errand }
@@ -49,11 +54,21 @@ pub fn Crow.tried(self) -> List<Pose> {
 
 pub fn Crow.is_idle(self) -> Bool { @errand is :resting(_) | :searching(_) }
 
-pub fn Crow.is_at_nest(self) -> Bool { @errand is :trying(_, _) | :sitting(_) }
+pub fn Crow.is_at_nest(self) -> Bool { @errand is :trying(_, _) | :sitting(_) | :weaving(_) }
 
 pub fn Crow.go_and_sit(edit self) { @errand = :sitting(ticks_to_lay) }
 
 pub fn Crow.has_sat(self) -> Bool { @errand == :sitting(0) }
+
+// Whether its beak is empty, and it isn't laying or already hired.
+pub fn Crow.is_for_hire(self) -> Bool { @is_idle() or @errand is :fetching(_) }
+
+pub fn Crow.is_hired(self) -> Bool { @errand is :hired(_) | :weaving(_) }
+
+// If it already has the job, its work starts again.
+pub fn Crow.hire(edit self) { @errand = :hired(0) }
+
+pub fn Crow.dismiss(edit self) { @start_search() }
 
 // Returns true once it's there.
 fn Crow.fly_to(edit self, goal: Dot) -> Bool {
@@ -137,6 +152,7 @@ pub fn Crow.act(
     :sitting(ticks) => if @fly_to(seat) {
       if ticks > 0 { @errand = :sitting(ticks - 1) } else { @start_search() }
     }
+    :hired(_) | :weaving(_) => {}  // It has had its turn, in `weave_at`.
   }
 
   none
@@ -168,4 +184,32 @@ fn Crow.work(edit self, edit site: Nest, poses: [Pose], ticks: Int) -> Outcome? 
   site.keep_best(piece, poses, within_street(pose.middle().cell().column))
   @start_search()
   Outcome { bird: @bird, piece, last_pose: pose }
+}
+
+// Takes a hired crow's turn at the piece that has this body. Returns true as it finishes.
+pub fn Crow.weave_at(edit self, body: Body, mate: Crow) -> Bool {
+  claim @bird == old @bird
+  claim if result { old @errand is :weaving(worked) and worked + 1 >= 20 }
+
+  // It works from the cup's side, so that it doesn't hide the piece.
+  spot = body.dots.min_by(dot => dot.distance(wall.heart)) else panic("a piece has dots")
+  above = spot.moved(0, -3)
+  match copy @errand {
+    :hired(worked) => if mate.is_at_nest() {
+      _ = @fly_to(waiting_place)
+    } else if @fly_to(above) {
+      @errand = :weaving(worked)
+    }
+    // The hen doesn't wait to lay, so he makes way when she gets there.
+    :weaving(worked) if mate.is_at_nest() and mate.at == seat => @errand = :hired(worked)
+    :weaving(worked) if worked + 1 >= ticks_to_weave => return true
+    :weaving(worked) => {
+      @at = if worked % 4 < 2 { spot } else { above }
+      @facing = if spot.x < wall.heart.x { -1 } else { 1 }
+      @errand = :weaving(worked + 1)
+    }
+    else => panic("only a hired crow weaves")
+  }
+
+  false
 }

@@ -1,5 +1,5 @@
 // Where every piece is, and what holds up those in the nest. Only this module can move a piece.
-import ./shape { Kind, Pose }
+import ./shape { Body, Kind, Pose }
 import ./structure { Structure, bodies_of, woven_joint }
 import ./support {
   Cell, Holder, Joint, Link, is_chain, is_complete, is_firm, is_grounded, is_linked,
@@ -121,6 +121,12 @@ pub fn Pieces.drop(edit self, piece: Size, spot: Spot) {
 // Whether a piece is in the nest.
 pub fn Pieces.is_built_in(self, piece: Size) -> Bool {
   piece < @all.size and @all[piece].place is :nest(_)
+}
+
+// Returns the shape of a piece that's in the nest.
+pub fn Pieces.body(self, piece: Size) -> Body {
+  :nest(pose) = @all[piece].place else panic("it isn't in the nest")
+  Body(@all[piece].kind, pose)
 }
 
 pub fn Pieces.can_hold(self, holder: Holder) -> Bool {

@@ -30,6 +30,8 @@ const last_gust = 90
 
 const kick_distance = 6
 
+const peanut_supply = 3
+
 pub type Ending = hatched(chicks: Size) | no_eggs | eggs_lost
 
 pub type News =
@@ -38,6 +40,13 @@ pub type News =
   | gusted(Gust, pieces: Int, eggs: Int)
   | unpegged(pieces: Int, eggs: Int)
   | laid
+  | woven(Bird, piece: Size, hold: Int)
+  | lapsed(piece: Size)
+
+pub table OfferRefusal | message: Str {
+  nothing_to_weave     | "That has nothing to weave. It has to rest or lean on a peg or a piece."
+  no_peanut            | "You have no peanuts left."
+}
 
 pub type Faller = piece(Size, from: Pose) | egg(from: Cell)
 
@@ -64,12 +73,17 @@ pub type Season {
   // The latest gust, and the tick at which it struck.
   pub readonly gust: (Gust, Int)? = none,
   pub readonly ending: Ending? = none,
+  pub readonly peanuts: Int = peanut_supply,
+  // The piece that a peanut is offered for. That peanut stays in the bag until it's been earned.
+  pub readonly offer: Size? = none,
   last_egg_day: Int = 0,
   shunned_until: Map<Size, Int> = Map(),
   rng: Rng,
 }
   // No egg is ever left in mid-air.
   claim every place in @clutch.lying { @site.pieces.structure().bears(place) }
+  // There's a peanut to pay for any offer.
+  claim 0 <= @peanuts <= 3 and (@offer is none or @peanuts > 0)
   // Each crow has a beak of its own.
   claim every at, crow in @crows { Int(crow.bird) == at }
   claim every method { @is_hard == old @is_hard and @gales == old @gales }
@@ -142,7 +156,7 @@ spec fn is_earned(ending: Ending, clutch: Clutch) -> Bool {
 
 pub fn Season.new(seed: Int, is_hard: Bool = false) -> Season {
   claim result.gales.map(gale => (gale.day, gale.peak.force)) == calendar.all_gales(is_hard)
-  claim result.is_hard == is_hard
+  claim result.is_hard == is_hard and result.peanuts == 3 and result.offer is none
 
   var rng = random.new(seed)
   site = Nest(wall.awkward_ledge(edit rng))
@@ -228,7 +242,7 @@ pub fn Season.fix_peg(edit self, cell: Cell) {
   @site.fix_peg(cell)
 }
 
-pub fn Season.pull_peg(edit self, cell: Cell) -> News {
+pub fn Season.pull_peg(edit self, cell: Cell) -> List<News> {
   // Just what's left with no chain falls, and then just the eggs that have nothing under them.
   claim @structure() == (old self).structure().without([:peg(cell)])
   claim @clutch.lying == (old @clutch.lying).filter(place => @structure().bears(place))
@@ -236,7 +250,45 @@ pub fn Season.pull_peg(edit self, cell: Cell) -> News {
   before = copy @site.pieces.all
   @site.pull_peg(cell)
   (pieces, eggs) = follow_falls(before, @site, edit @clutch, edit @falls, @ticks)
-  :unpegged(pieces, eggs)
+  var news: List<News> = [:unpegged(pieces, eggs)]
+  if @let_offer_lapse() is some(piece) { news.push(:lapsed(piece)) }
+  news
+}
+
+// Offers a peanut for weaving this piece, in place of any other, or withdraws the offer if it's
+// already for this one.
+pub fn Season.toggle_offer(edit self, piece: Size) {
+  spec is_withdrawn = old @offer == piece
+  claim succeeds == (is_withdrawn or ((old @site.pieces).can_weave(piece) and old @peanuts > 0))
+  claim if succeeds {
+    if is_withdrawn { @offer is none } else { @offer == piece }
+  }
+
+  claim if fails { identical(self, old self) }
+  claim @site.pieces.all == old @site.pieces.all
+  claim @prospect() == (old self).prospect()
+
+  if @offer == piece { return @end_offer() }
+  if not @site.pieces.can_weave(piece) { fail OfferRefusal.nothing_to_weave }
+  if @peanuts == 0 { fail OfferRefusal.no_peanut }
+  @offer = piece
+  if @weaver() is some(at) { @crows[at].hire() }
+}
+
+// Returns the position of the crow that has taken the offer.
+fn Season.weaver(self) -> Size? { @crows.find_where(crow => crow.is_hired()) }
+
+fn Season.end_offer(edit self) {
+  @offer = none
+  if @weaver() is some(at) { @crows[at].dismiss() }
+}
+
+// Ends the offer if its piece has fallen or has nothing left to weave, and returns that piece.
+fn Season.let_offer_lapse(edit self) -> Size? {
+  piece = try @offer
+  if @site.pieces.can_weave(piece) { return none }
+  @end_offer()
+  piece
 }
 
 // Lets the eggs follow the pieces that have left the nest since `before`, and returns how many of
@@ -317,7 +369,9 @@ pub fn Season.tick(edit self) -> List<News> {
 
   @advance_clock()
   @street.prowl(@litter().map(((_, spot)) => spot), edit @rng)
+  weave = @let_crow_weave()
   var news = @let_crows_act()
+  if weave is some(done) { news.push(done) }
   spec built = @structure()
   if @gust_due() is some(gust) {
     proof structure.a_gust_spares_firm_chains(was.structure(), built, gust)
@@ -327,12 +381,28 @@ pub fn Season.tick(edit self) -> List<News> {
   // A gust only takes pieces away, and its news is of no crow.
   prove had_what_they_kept(was.site.pieces.all, news) and not news.has(:laid)
   prove is_built_by_crows(was.site.pieces.all, @site.pieces.all, news)
+  if @let_offer_lapse() is some(piece) { news.push(:lapsed(piece)) }
   if @lay_if_ready() { news.push(:laid) }
   @ending = @ending_due()
 
   // Time stops at the end, and mustn't leave a piece in mid-air.
   if @ending is not none { @falls.clear() }
   news
+}
+
+// Gives the crow that has taken the offer its turn, or else the first that can take it. Returns the
+// news if it finishes.
+fn Season.let_crow_weave(edit self) -> News? {
+  piece = try @offer
+  at = try (@weaver() else @crows.find_where(crow => crow.is_for_hire()))
+  if not @crows[at].is_hired() { @crows[at].hire() }
+  mate = @crows[1 - at]
+  if not @crows[at].weave_at(@site.pieces.body(piece), mate) { return none }
+
+  @end_offer()
+  @site.weave(piece)
+  @peanuts -= 1
+  :woven(@crows[at].bird, piece, @site.pieces.hold(piece))
 }
 
 fn Season.let_crows_act(edit self) -> List<News> {

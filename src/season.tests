@@ -1,4 +1,4 @@
-import ./fixtures { build, good_pegs }
+import ./fixtures { build, good_pegs, hanging_nest, twig_on_a_hanger }
 import ./nest { peg_supply }
 
 // Hangers for a frame first, and then twigs and string.
@@ -81,6 +81,7 @@ pub fn with_crows(take season: Season, take crows: List<Crow>) -> Season {
 pub fn without(take season: Season, piece: Size) -> Season {
   season.site.tear_out([:piece(piece)], 0)
   _ = season.clutch.settle(season.site)
+  _ = season.let_offer_lapse()
   season
 }
 
@@ -203,7 +204,7 @@ test "a broken egg isn't replaced, and the spring ends once no more can be laid"
   season.site.tear_out([:ledge], 0)
   var reported = 0
   for peg in copy season.site.pegs {
-    if season.pull_peg(peg) is :unpegged(_, eggs) { reported += eggs }
+    if season.pull_peg(peg) is [:unpegged(_, eggs)] { reported += eggs }
   }
 
   expect season.clutch.lying.is_empty() and season.clutch.broken == laid and reported == laid
@@ -353,4 +354,165 @@ test "a slanted hanger isn't hooked on one that it doesn't touch" {
   while season.ticks < 1176 { _ = season.tick() }
   expect season.site.pieces.is_built_in(6) and season.site.pieces.is_built_in(11)
   expect_real_joints(season.site)
+}
+
+// A calm spring in which a peanut is offered for a twig that rests on a hanger.
+fn with_an_offer() -> Season {
+  var season = calm_with(twig_on_a_hanger())
+  season.toggle_offer(1)
+  season
+}
+
+// Ticks until the offer has ended, and returns the news of that last tick.
+fn Season.see_offer_out(edit self) -> List<News> {
+  for _ in 0..240 {
+    news = @tick()
+    if @offer is none { return news }
+  }
+
+  panic("the offer still stands")
+}
+
+fn Season.tick_until_weaving(edit self, worked: Int) {
+  while not @crows.any(crow => crow.errand == :weaving(worked)) { _ = @tick() }
+}
+
+fn weavable_in(season: Season) -> List<Size> {
+  season.site.surroundings().bodies
+    .map(((piece, _)) => piece)
+    .filter(piece => season.site.pieces.can_weave(piece))
+}
+
+test "a crow works at the piece for 2 seconds, and only then is it woven and the peanut eaten" {
+  var season = with_an_offer(), worked = 0, news = List<News>()
+  while news.is_empty() {
+    expect season.peanuts == 3 and season.site.pieces.hold(1) == 10
+    if season.crows[0].errand is :weaving(_) {
+      expect season.site.pieces.body(1).is_near(season.crows[0].at, 3)
+      worked += 1
+    }
+
+    news = season.tick()
+  }
+
+  expect news == [:woven(:hen, 1, 11)] and worked == 20
+  expect season.peanuts == 2 and season.site.pieces.hold(1) == 11 and season.offer is none
+  expect season.crows.all(crow => crow.is_idle())
+}
+
+// Puts a new string in a crow's beak, with this many ticks until it gives up and drops it.
+fn Season.keep_busy(edit self, bird: Bird, ticks: Int) {
+  _ = @site.leave(:string, 5)
+  @site.pick_up(@site.pieces.all.size - 1, bird)
+  @crows[Int(bird)].errand = :trying(List.filled(ticks / 5, fixtures.pose(2, 2, 12, 2)), 0)
+}
+
+test "the first crow that has an empty beak and isn't laying takes the job, the hen in a tie" {
+  (errand, taker): (crow.Errand, Bird) = each(
+    (:resting(30), :hen),
+    (:searching(wall.heart), :hen),
+    (:fetching(2), :hen),
+    (:carrying, :cock),
+    (:sitting(12), :cock),
+  )
+
+  var season = with_an_offer()
+  _ = season.site.leave(:twig, 30)
+  if errand is :carrying { season.site.pick_up(2, :hen) }
+  season.crows[0].errand = errand
+  _ = season.tick()
+  expect season.crows.filter(each => each.is_hired()).map(each => each.bird) == [taker]
+}
+
+test "while both beaks are full, the offer waits for the first to be empty" {
+  (first, second) = each((Bird.hen, Bird.cock), (Bird.cock, Bird.hen))
+  var season = with_an_offer()
+  season.keep_busy(first, 10)
+  season.keep_busy(second, 100)
+
+  // Then it waits for as long as its mate is at work.
+  for tick in 1..=100 {
+    _ = season.tick()
+    expect season.crows[Int(first)].is_hired() == (tick > 10)
+    expect season.crows.all(crow => crow.errand is not :weaving(_))
+  }
+
+  expect season.see_offer_out() == [:woven(first, 1, 11)]
+}
+
+test "a weaver makes way for the hen to lay, and then finishes" {
+  var season = ready_on(6), worked = 0
+  season.toggle_offer(weavable_in(season)[0])
+  season.crows[1] = Crow { bird: :cock, at: wall.heart, errand: :weaving(0) }
+  season.crows[0].at = wall.heart.moved(20, 0)
+  while season.offer is not none {
+    before = copy season.crows[1].errand
+    if season.tick().has(:laid) { expect 0 < worked < 20 and before == :hired(worked) }
+    if before is :weaving(_) and season.crows[1].errand is not :hired(_) { worked += 1 }
+  }
+
+  expect worked == 20 and season.peanuts == 2 and season.clutch.lying.size == 1
+}
+
+test "moving the offer restarts the work, and only the new piece is woven" {
+  var season = ready_on(1)
+  (first, second) = (weavable_in(season)[0], weavable_in(season)[1])
+  season.toggle_offer(first)
+  season.tick_until_weaving(19)
+  season.toggle_offer(second)
+  season.tick_until_weaving(0)
+  start = season.ticks
+  expect season.see_offer_out() is [:woven(:hen, piece, _)] and piece == second
+  expect season.ticks == start + 20 and season.peanuts == 2 and season.site.pieces.can_weave(first)
+}
+
+test "an offer that's withdrawn at the last moment costs nothing" {
+  var season = with_an_offer()
+  season.tick_until_weaving(19)
+  season.toggle_offer(1)
+  expect season.offer is none and season.crows.all(crow => crow.is_idle())
+  for _ in 0..100 { expect season.tick().is_empty() }
+  expect season.peanuts == 3 and season.site.pieces.hold(1) == 10
+}
+
+test "after three weaves, an offer for any piece is refused" {
+  var season = ready_on(1)
+  for piece in weavable_in(season)[..3] {
+    season.toggle_offer(piece)
+    _ = season.see_offer_out()
+    expect season.toggle_offer(piece) fails :nothing_to_weave
+  }
+
+  expect season.peanuts == 0 and not weavable_in(season).is_empty()
+  for piece in weavable_in(season) { expect season.toggle_offer(piece) fails :no_peanut }
+  expect season.offer is none
+}
+
+test "the offer lapses at once if I pull the peg while the crow is at work" {
+  var season = with_an_offer()
+  season.tick_until_weaving(each(0, 19))
+  expect season.pull_peg(fixtures.peg) == [:unpegged(2, 0), :lapsed(1)]
+  expect season.offer is none and season.peanuts == 3 and season.crows.all(crow => crow.is_idle())
+}
+
+test "a weave comes before a gust of the same tick, and one tick later is too late" {
+  var season = with_an_offer()
+  gust = Gust { from: :east, force: 11 }
+  is_in_time = each(true, false)
+  season.tick_until_weaving(if is_in_time { 19 } else { 18 })
+  (season.gales, season.ticks) = ([Gale { day: 1, peak: gust }], 89)
+  if is_in_time {
+    expect season.tick() == [:woven(:hen, 1, 11), :gusted(gust, 0, 0)] and season.peanuts == 2
+  } else {
+    expect season.tick() == [:gusted(gust, 1, 0), :lapsed(1)] and season.peanuts == 3
+  }
+}
+
+test "the offer lapses if its piece stays, but loses all that it leaned on" {
+  var season = calm_with(hanging_nest())
+  gust = Gust { from: :east, force: 13 }
+  season.toggle_offer(0)
+  (season.gales, season.ticks) = ([Gale { day: 1, peak: gust }], 89)
+  expect season.tick() == [:gusted(gust, 2, 0), :lapsed(0)]
+  expect season.site.pieces.is_built_in(0) and season.offer is none and season.peanuts == 3
 }

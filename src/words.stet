@@ -45,6 +45,9 @@ pub fn news(spring: Season, event: News) -> Text? {
     :unpegged(0, _) => "You pull the peg out, and nothing falls."
     :unpegged(fallen, broken) => "You pull the peg out, which {brings_down(fallen, broken)}"
     :laid => "The hen has laid an egg!"
+    :woven(bird, piece, hold) => "{subject(bird)} wove {scene.name(pieces, piece)}: hold {hold}."
+    :lapsed(piece) if pieces.is_built_in(piece) => "Offer lapsed: nothing is left to weave."
+    :lapsed(piece) => "Offer lapsed: {scene.name(pieces, piece)} fell."
   }
 }
 

@@ -44,8 +44,9 @@ test "the news of a gust counts the pieces that fell" {
 
 test "the news of a pulled peg counts the pieces that fell" {
   var spring = before_a_hurricane(hanging_nest())
-  event = spring.pull_peg(peg)
-  expect news(spring, event) == "You pull the peg out, which brings down 3 pieces."
+  events = spring.pull_peg(peg)
+  expect events.filter_map(event => news(spring, event))
+    == ["You pull the peg out, which brings down 3 pieces."]
 }
 
 // Returns the kinds whose keys are named in this advice.
@@ -140,4 +141,12 @@ test "the top row gives the day, the force and the side of the next gale" {
   side = if spring.gales[at].peak.from is :west { "west" } else { "east" }
   expect forecast(spring) == "{warning} from the {side}"
   expect calendar(spring) == "Day {day}/20   Cup 0/9   Eggs 0"
+}
+
+test "the news of a weave gives the new hold, and that of a lapse says why" {
+  var spring = before_a_hurricane(hanging_nest())
+  expect news(spring, :woven(:cock, 2, 10)) == "Her mate wove a twig: hold 10."
+  expect news(spring, :lapsed(0)) == "Offer lapsed: nothing is left to weave."
+  _ = spring.pull_peg(peg)
+  expect news(spring, :lapsed(0)) == "Offer lapsed: the red hanger fell."
 }
