@@ -26,6 +26,8 @@ pub data App {
   shows_support: Bool = false,
   shows_help: Bool = false,
   message: Message? = none,
+  // How the last offer ended. It has a place of its own, since a gust's news may come with it.
+  offer_news: Message? = none,
 }
 
 pub fn App.new(seed: Seed, is_hard: Bool = false) -> App {
@@ -45,7 +47,11 @@ fn App.say(edit self, take text: Text, is_urgent: Bool) {
 
 fn App.report(edit self, news: News) {
   text = words.news(@spring, news) else return
-  @say(text, news is not :kept(_, _) | :dropped(_, _))
+  if news is :woven(_, _, _) | :lapsed(_) {
+    @offer_news = Message { text, is_urgent: true, until: @beats + beats_to_read }
+  } else {
+    @say(text, news is not :kept(_, _) | :dropped(_, _))
+  }
 }
 
 // Moves time on by a tenth of a second.
@@ -53,6 +59,7 @@ pub fn App.beat(edit self) {
   if @is_paused or @shows_help { return }
   @beats += 1
   if @message is some(message) and message.until <= @beats { @message = none }
+  if @offer_news is some(message) and message.until <= @beats { @offer_news = none }
   for _ in 0..if @is_fast { fast_ticks_per_beat } else { 1 } {
     for news in @spring.tick() { @report(news) }
   }
@@ -89,4 +96,14 @@ pub fn App.use_peg(edit self) {
   } else {
     @spring.fix_peg(@cursor) catch refusal { @say(refusal.message, true) }
   }
+}
+
+// Offers a peanut for the piece that the cursor describes, or withdraws it. `shown` is the piece
+// that's on top in the cursor's cell.
+pub fn App.use_peanut(edit self, shown: Size?) {
+  @message = none
+  described = if @spring.site.pegs.has(@cursor) { none } else { shown }
+  piece = described else return @say("There's no piece here to weave.", true)
+  @spring.toggle_offer(piece) catch refusal { return @say(refusal.message, true) }
+  @offer_news = none
 }

@@ -74,6 +74,13 @@ pub fn Picture.plot_alone(edit self, dots: [Dot], style: Style) {
   @plot(dots, style)
 }
 
+// Underlines the cells that these dots are in, whatever they show.
+pub fn Picture.underline(edit self, dots: [Dot]) {
+  for dot in dots {
+    if index(dot.cell().column, dot.cell().row) is some(at) { @tiles[at].style.underline = true }
+  }
+}
+
 // Whether this dot has been plotted, and can still be seen in this color.
 pub fn Picture.shows(self, dot: Dot, color: Color) -> Bool {
   tile = @tiles[index(dot.cell().column, dot.cell().row) else return false]

@@ -179,18 +179,28 @@ fn draw_crow(edit scene: Picture, spring: Season, bird: Crow, frame: Int) {
   }
 
   is_standing = is_perched or bird.errand is :sitting(_) and beak.distance(wall.heart) <= 6
-  sprite = if is_standing {
-    standing
-  } else if (frame / 2 + Int(bird.bird)) % 2 == 0 {
-    wings_up
-  } else {
-    wings_down
-  }
+  sprite = if is_standing { standing } else { flapping(bird, frame) }
+  draw_sprite(edit scene, sprite, beak, facing, ink(18, 18, 26))
+}
 
+// The support view paints over the crows, but one that's weaving has to be seen there too.
+pub fn draw_weaver(edit scene: Picture, spring: Season, frame: Int, feathers: Style) {
+  for bird in spring.crows {
+    if bird.errand is :weaving(_) and spring.ending is none {
+      draw_sprite(edit scene, flapping(bird, frame), bird.at, bird.facing, feathers)
+    }
+  }
+}
+
+fn flapping(bird: Crow, frame: Int) -> Sprite {
+  if (frame / 2 + Int(bird.bird)) % 2 == 0 { wings_up } else { wings_down }
+}
+
+fn draw_sprite(edit scene: Picture, sprite: Sprite, beak: Dot, facing: Int, feathers: Style) {
   for row, line in sprite {
     for column, pixel in line.bytes {
       if pixel == '#' {
-        scene.pixel(beak.moved((column - 11) * facing, 2 * (row - 2)), ink(18, 18, 26))
+        scene.pixel(beak.moved((column - 11) * facing, 2 * (row - 2)), feathers)
       }
     }
   }

@@ -58,6 +58,7 @@ pub fn draw(edit painted: Picture, spring: Season, frame: Int) {
   })
 
   draw_layer(edit painted, bearing.filter(((piece, _)) => piece == key?.piece), key_style)
+  scene.draw_weaver(edit painted, spring, frame, ink(140, 150, 180))
   scene.draw_fixtures(edit painted, spring, ink(170, 185, 215))
   for place in places {
     painted.write(place.column, place.row, "○", ink(0, 170, 170))

@@ -24,12 +24,15 @@ const help = """
 
   Hangers hook on pegs and each other. Twigs line the cup for the eggs.
   String lashes it all together. A gust strips what's held less firmly
-  than it pulls, and whatever loses its last support falls.
+  than it pulls, and whatever loses its last support falls. For a
+  peanut, a crow will weave a piece that only rests or leans.
 
     ← →     walk            h t s   leave a hanger, a twig or string
     p       go to the wall  k       kick what's at your feet
     v       support view    f       fast forward
     Space   pause           ?       show this again
+  At the wall:
+    Enter   fix/pull a peg  w       offer a peanut, or withdraw it
   Once the spring is over:
     r       try it again    n       next spring, a hard one after a win
 
@@ -85,6 +88,10 @@ fn keys(edit app: App) {
   if ui.is_pressed(:char('k')) { app.kick() }
   if ui.is_pressed(:char('p')) or (app.is_at_wall and ui.is_pressed(:escape)) { app.toggle_wall() }
   if app.is_at_wall and ui.is_pressed(:enter) { app.use_peg() }
+  if app.is_at_wall and ui.is_pressed(:char('w')) {
+    app.use_peanut(paint(app).piece_at(app.cursor))
+  }
+
   if ui.is_pressed(:char(' ')) { app.is_paused = not app.is_paused }
   if ui.is_pressed(:char('f')) { app.is_fast = not app.is_fast }
 }
@@ -94,7 +101,7 @@ fn key_line(app: App) -> Text {
     kind = if app.is_next_hard() { " (hard)" } else { "" }
     "n next spring{kind}  r try this one again (seed {app.seed})  v support  q quit"
   } else if app.is_at_wall {
-    "←↑↓→ move  Enter fix or pull a peg  p back to the street  v support  ? help"
+    "←↑↓→ move  Enter peg  w offer a peanut  p back  v support  ? help"
   } else {
     "←→ walk  h hanger  t twig  s string  k kick  p pegs  v support  ? help"
   }
@@ -113,9 +120,8 @@ fn status(app: App, under_cursor: Size?) -> Text {
   }
 }
 
-// The game is in the middle of a larger terminal.
-fn draw(edit frame: Frame, app: App) {
-  (left, top) = ((frame.columns - picture.columns) / 2, (frame.rows - rows) / 2)
+// Returns all that goes between the top row and the bottom three.
+fn paint(app: App) -> Picture {
   spring = app.spring
   var painted = scene.draw(spring, app.beats)
   if app.shows_support {
@@ -125,10 +131,19 @@ fn draw(edit frame: Frame, app: App) {
   }
 
   if app.is_at_wall and spring.ending is none { draw_cursor(edit painted, app) }
+  draw_offer(edit painted, app)
   if app.is_paused or (app.is_fast and spring.ending is none) {
     painted.write(70, 0, if app.is_paused { " PAUSED " } else { " FAST " }, caption)
   }
 
+  painted
+}
+
+// The game is in the middle of a larger terminal.
+fn draw(edit frame: Frame, app: App) {
+  (left, top) = ((frame.columns - picture.columns) / 2, (frame.rows - rows) / 2)
+  spring = app.spring
+  painted = paint(app)
   frame.put(left, top, spread(words.calendar(spring), words.forecast(spring)), Style {
     ..bar,
     bold: true,
@@ -176,4 +191,18 @@ fn draw_cursor(edit painted: Picture, app: App) {
   bracket = Style { ..ink(230, 0, 90), bold: true }
   painted.write(app.cursor.column - 1, app.cursor.row, "[", bracket)
   painted.write(app.cursor.column + 1, app.cursor.row, "]", bracket)
+}
+
+// The caption goes over the shops' signs, where it hides nothing that matters in either view.
+fn draw_offer(edit painted: Picture, app: App) {
+  spring = app.spring
+  if spring.offer is some(piece) and spring.ending is none {
+    painted.underline(spring.site.pieces.body(piece).dots)
+    painted.write(0, wall.rows, " {words.offer(spring, piece)}".pad_end(wall.columns), caption)
+  } else if app.offer_news is some(news) {
+    painted.write(0, wall.rows, " {news.text}".pad_end(wall.columns), Style {
+      ..caption,
+      bold: true,
+    })
+  }
 }

@@ -1,11 +1,13 @@
 // A Session runs the view with no terminal.
+import random
 import ./crow
-import ./fixtures { good_pegs }
+import ./fixtures { good_pegs, peg, twig_on_a_hanger }
+import ./instinct
 import ./scene {
   awning_colors, cat_color, cells_with, color_of, columns_in, crow_color, crow_pixels, glyphs,
   my_color, van_color,
 }
-import ./season { Season, left_alone, ticks_per_day, without }
+import ./season { Season, before_a_hurricane, calm_with, left_alone, ticks_per_day, without }
 import ./shape { Kind }
 import ./support_view { expect_a_true_forecast, inked_cells, legend_colors }
 
@@ -46,13 +48,13 @@ test "leaving things takes them from the bag, until it's empty" {
   expect game.screen().contains("12 hangers, 18 twigs, 6 strings, 3 pegs")
   screen = game.press("htt" + "s".repeat(7))
   expect screen.contains("11 hangers, 16 twigs, 0 strings") and screen.contains("no strings left")
-  expect screen.contains("Street 9 + beaks 0 + nest 0 = 9")
+  expect screen.contains("Street 9+beaks 0+nest 0=9")
 }
 
 test "a crow comes only once the player has stepped away, and shows its tries" {
   var game = Game()
   _ = game.press("p\rph")
-  expect game.wait(80).contains("Street 1 + beaks 0") and game.screen().contains("Step away")
+  expect game.wait(80).contains("Street 1+beaks 0") and game.screen().contains("Step away")
   _ = game.press(left.repeat(3))
   screens = List.filled_by(140, _ => game.wait(1))
   expect screens.any(screen => screen.contains("beaks 1") and screen.contains(" tries "))
@@ -494,5 +496,127 @@ test "all of the help fits, and it gives the keys" {
   var game = Game()
   screen = game.press("?")
   expect help.lines().all(line => screen.contains(line)) and screen.contains("─".repeat(73) + "╯")
-  expect screen.contains("  {each("n", "r")}  ")
+  expect screen.contains("  {each("w", "n", "r")}  ")
+}
+
+test "the bag and the ledger fit on their row, wherever the pieces are" {
+  var site = fixtures.build(0, good_pegs), game = Game()
+  expect game.screen().contains(" 12 hangers, 18 twigs, 6 strings, 3 pegs, 3 peanuts ")
+  game.app.spring = calm_with(site)
+  expect game.screen().contains(" 0 hangers, 0 twigs, 0 strings, 0 pegs, 3 peanuts ")
+
+  // The row is longest with ten pieces in the street, ten in the nest and ten twigs in the bag.
+  site = fixtures.bare_nest()
+  var rng = random.new(0)
+  for piece in 0..20 {
+    _ = site.leave(if piece < 8 { :twig } else if piece < 16 { :hanger } else { :string }, 30)
+    while piece < 10 and not site.pieces.is_built_in(piece) {
+      site.pick_up(piece, :hen)
+      site.keep_best(piece, instinct.positions_to_try(site, piece, edit rng), 30)
+    }
+  }
+
+  game.app.spring = calm_with(site)
+  expect game.screen().lines()[22]
+    == " 4 hangers, 10 twigs, 2 strings, 3 pegs, 3 peanuts Street 10+beaks 0+nest 10=20"
+}
+
+const on_the_twig = Cell { column: 42, row: 3 }
+const on_the_hanger = Cell { column: 40, row: 7 }
+
+// A peanut has been offered for a twig that rests on a hanger.
+fn with_an_offer(take spring: Season = calm_with(twig_on_a_hanger())) -> Game {
+  var game = Game()
+  game.app.spring = spring
+  _ = game.point_at(on_the_twig)
+  _ = game.press("w")
+  game
+}
+
+fn Game.wait_for(edit self, text: Str) -> Text {
+  for _ in 0..ticks_per_day {
+    if not @screen().contains(text) { @app.beat() }
+  }
+
+  expect @screen().contains(text)
+  @screen()
+}
+
+// Returns the cells of the scene whose style passes this test.
+fn Game.cells_where(edit self, is_wanted: fn(Style) -> Bool) -> Set<Cell> {
+  found = glyphs(@frame()).filter(each => is_wanted(each.style))
+  Set.of(found.map(each => Cell { ..each.cell, row: each.cell.row - 1 }))
+}
+
+fn Game.cells_of(self, piece: Size) -> Set<Cell> {
+  Set.of(@app.spring.site.pieces.body(piece).dots.map(dot => dot.cell()))
+}
+
+test "w offers a peanut for the piece at the cursor, and again withdraws it" {
+  var game = with_an_offer()
+  game.app.shows_support = each(false, true)
+  screen = game.screen()
+  expect screen.contains("Peanut offered for the underlined twig.") and screen.contains("3 peanuts")
+
+  // It's still shown from the street, where w does nothing.
+  expect game.press("pw").contains("Peanut offered")
+  expect game.cells_where(style => style.underline) == game.cells_of(1)
+
+  expect not game.press("pw").contains("Peanut offered") and game.screen().contains("3 peanuts")
+  expect game.cells_where(style => style.underline).is_empty()
+}
+
+test "w says why it's refused, and leaves the offer as it was" {
+  (cell, reason) = each(
+    (Cell { column: 3, row: 3 }, "There's no piece here"),
+    (peg, "There's no piece here"),
+    (on_the_hanger, "That has nothing to weave."),
+  )
+
+  var game = with_an_offer()
+  _ = game.point_at(cell)
+  expect game.press("w").contains(reason) and game.app.spring.offer == 1
+}
+
+test "in either view, a crow is seen to work at the piece, and then I'm told its new hold" {
+  var game = with_an_offer()
+  game.app.shows_support = each(false, true)
+  feathers = if game.app.shows_support { ink(140, 150, 180).color } else { crow_color }
+  _ = game.wait_for("The hen is weaving the underlined twig.")
+  for _ in 0..20 {
+    expect game.screen().contains("is weaving") and game.screen().contains("3 peanuts")
+    expect game
+      .cells_where(style => style.color == feathers)
+      .has(game.app.spring.crows[0].at.cell())
+    _ = game.wait(1)
+  }
+
+  screen = game.screen()
+  expect screen.contains("The hen wove a twig: hold 11.") and screen.contains("2 peanuts")
+  expect screen.contains("A twig, woven around the red hanger, with a hold of 11.")
+  expect not game.wait(35).contains("wove a twig")
+}
+
+test "if I pull the peg while the crow is at work, I'm told what fell and that the offer lapsed" {
+  var game = with_an_offer()
+  _ = game.wait_for("is weaving")
+  _ = game.point_at(peg)
+  screen = game.press(" \r")
+  expect screen.contains("brings down 2 pieces") and screen.contains("Offer lapsed: a twig fell.")
+  expect screen.contains("3 peanuts")
+}
+
+test "if I pull the peg after the weave, the peanut is gone" {
+  var game = with_an_offer()
+  _ = game.wait_for("wove a twig")
+  _ = game.point_at(peg)
+  screen = game.press("\r")
+  expect screen.contains("brings down 2 pieces") and not screen.contains("lapsed")
+  expect screen.contains("2 peanuts")
+}
+
+test "a gust's news doesn't push out the lapse that it causes" {
+  var game = with_an_offer(before_a_hurricane(twig_on_a_hanger()))
+  game.app.is_fast = each(false, true)
+  expect game.wait_for("brings down 2 pieces").contains("Offer lapsed: a twig fell.")
 }

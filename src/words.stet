@@ -77,18 +77,36 @@ pub fn forecast(spring: Season) -> Text {
   "{when}: force {gale.peak.force} from the {gale.peak.from.name}"
 }
 
+// This shares a row with the bag, which leaves no room for spaces.
 pub fn ledger(spring: Season) -> Text {
   all = spring.site.pieces.all
   in_street = all.count(piece => piece.place is :street(_))
   in_beaks = all.count(piece => piece.place is :beak(_))
   in_nest = all.count(piece => piece.place is :nest(_))
-  "Street {in_street} + beaks {in_beaks} + nest {in_nest} = {all.size}"
+  "Street {in_street}+beaks {in_beaks}+nest {in_nest}={all.size}"
 }
 
 pub fn bag(spring: Season) -> Text {
   counts =
     Kind.all.map(kind => spring.site.pieces.in_bag(kind).with_noun(kind.name, "{kind.name}s"))
-  "{counts.join(", ")}, {(peg_supply - spring.site.pegs.size).with_noun("peg", "pegs")}"
+  pegs = (peg_supply - spring.site.pegs.size).with_noun("peg", "pegs")
+  "{counts.join(", ")}, {pegs}, {spring.peanuts.with_noun("peanut", "peanuts")}"
+}
+
+// Says which piece a peanut is offered for. Only a hanger has a name of its own.
+pub fn offer(spring: Season, piece: Size) -> Text {
+  kind = spring.site.pieces.all[piece].kind
+  name = if kind is :hanger {
+    scene.name(spring.site.pieces, piece)
+  } else {
+    "the underlined {kind.name}"
+  }
+
+  if spring.crows.first_where(crow => crow.errand is :weaving(_)) is some(crow) {
+    "{subject(crow.bird)} is weaving {name}."
+  } else {
+    "Peanut offered for {name}."
+  }
 }
 
 // Says what each crow at the nest has found so far, with the hold of each position.

@@ -7,7 +7,7 @@ test "the ledger accounts for every piece, whichever crow has it" {
   for _ in 0..6 { _ = site.leave(:twig, 30) }
   site.pick_up(3, :hen)
   site.pick_up(4, :cock)
-  expect ledger(before_a_hurricane(site)) == "Street 4 + beaks 2 + nest 3 = 9"
+  expect ledger(before_a_hurricane(site)) == "Street 4+beaks 2+nest 3=9"
 }
 
 test "the cursor gives a piece's joint and its hold" {

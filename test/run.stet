@@ -32,7 +32,7 @@ fn main() {
 
   // Leave a hanger, step away, and speed time up until a crow has it.
   terminal.add("\rh\x1b[D\x1b[D\x1b[Df".bytes)
-  wait_for(terminal, edit screen, "Street 0 + beaks 1 + nest 0 = 1")
+  wait_for(terminal, edit screen, "Street 0+beaks 1+nest 0=1")
   terminal.add("q".bytes)
 
   // Read to the end, since it can't end while the terminal's buffer is full.
