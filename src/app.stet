@@ -21,6 +21,8 @@ pub data App {
   beats: Int = 0,
   cursor: Cell = Cell { column: 35, row: 5 },
   is_at_wall: Bool = false,
+  // The piece of the nest that Tab went to. The cursor is on it.
+  selected: Size? = none,
   is_paused: Bool = false,
   is_fast: Bool = false,
   shows_support: Bool = false,
@@ -46,6 +48,9 @@ fn App.say(edit self, take text: Text, is_urgent: Bool) {
 }
 
 fn App.report(edit self, news: News) {
+  // Nothing falls without news of it.
+  if @selected is some(piece) and not @spring.site.pieces.is_built_in(piece) { @selected = none }
+
   text = words.news(@spring, news) else return
   if news is :woven(_, _, _) | :lapsed(_) {
     @offer_news = Message { text, is_urgent: true, until: @beats + beats_to_read }
@@ -67,7 +72,7 @@ pub fn App.beat(edit self) {
 
 // Moves the player, or the cursor while they're at the wall.
 pub fn App.step(edit self, right: Int, down: Int) {
-  @message = none
+  (@message, @selected) = (none, none)
   if @is_at_wall {
     moved = Cell { column: @cursor.column + right, row: @cursor.row + down }
     if wall.is_on_wall(moved) { @cursor = moved }
@@ -76,7 +81,33 @@ pub fn App.step(edit self, right: Int, down: Int) {
   }
 }
 
-pub fn App.toggle_wall(edit self) { (@is_at_wall, @message) = (not @is_at_wall, none) }
+pub fn App.toggle_wall(edit self) {
+  (@is_at_wall, @message, @selected) = (not @is_at_wall, none, none)
+}
+
+// Selects the next piece that has something to weave, or the previous one if `step` is -1.
+pub fn App.select(edit self, step: Int) {
+  @message = none
+  var order = @spring.site.pieces.weavable()
+  if order.is_empty() { return @say("No piece has anything to weave.", true) }
+
+  // Once the selected piece is woven it has no place in the order, but it's still where to go from.
+  if @selected is some(piece) { _ = order.push_unique(piece) }
+  at_risk: List<Size> = @spring.forecast()?.pieces else []
+  order.sort_by(piece => (not at_risk.has(piece), piece))
+  if step < 0 { order.reverse() }
+  at = order.find_where(piece => piece == @selected)
+  next = order[if at is some(last) { (last + 1) % order.size } else { 0 }]
+  (@selected, @cursor) = (next, @cell_on(next))
+}
+
+// Returns a cell near the middle of a piece. On a peg, the cursor would describe that instead.
+fn App.cell_on(self, piece: Size) -> Cell {
+  body = @spring.site.pieces.body(piece)
+  clear = body.dots.filter(dot => not @spring.site.pegs.has(dot.cell()))
+  nearest = clear.min_by(dot => dot.distance(body.pose.middle()))
+  (nearest else panic("a piece is in more cells than there are pegs")).cell()
+}
 
 pub fn App.leave(edit self, kind: Kind) {
   @message = none
@@ -99,7 +130,7 @@ pub fn App.use_peg(edit self) {
 }
 
 // Offers a peanut for the piece that the cursor describes, or withdraws it. `shown` is the piece
-// that's on top in the cursor's cell.
+// that's on top in the cursor's cell, which is the selected one if there is one.
 pub fn App.use_peanut(edit self, shown: Size?) {
   @message = none
   described = if @spring.site.pegs.has(@cursor) { none } else { shown }

@@ -74,6 +74,12 @@ pub fn Picture.plot_alone(edit self, dots: [Dot], style: Style) {
   @plot(dots, style)
 }
 
+// Draws a piece of the nest whole and on top, in reverse so that it stands out even with no color.
+pub fn Picture.highlight(edit self, dots: [Dot], piece: Size, style: Style) {
+  @plot_alone(dots, Style { ..style, reverse: true })
+  @label(dots, piece)
+}
+
 // Underlines the cells that these dots are in, whatever they show.
 pub fn Picture.underline(edit self, dots: [Dot]) {
   for dot in dots {

@@ -162,6 +162,12 @@ pub fn Pieces.can_weave(self, piece: Size) -> Bool {
   @joints.any(joint => joint.piece == piece and joint.can_be_woven())
 }
 
+// Returns the pieces that have something to weave, in the order that they were left.
+pub fn Pieces.weavable(self) -> List<Size> {
+  all: List<Size> = List.filled_by(@all.size, piece => piece)
+  all.filter(piece => @can_weave(piece))
+}
+
 // Tightens each of a piece's own rests and leans, on a peg or another piece.
 pub fn Pieces.weave(edit self, piece: Size) {
   claim @structure() == (old self).structure().woven(piece)

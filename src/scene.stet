@@ -99,6 +99,10 @@ fn draw_nest(edit scene: Picture, spring: Season, force: Int) {
   }
 }
 
+pub fn draw_selected(edit scene: Picture, pieces: Pieces, piece: Size) {
+  scene.highlight(pieces.body(piece).dots, piece, style(pieces, piece))
+}
+
 pub fn draw_fixtures(edit scene: Picture, spring: Season, stone: Style) {
   ledge = spring.site.ledge
   scene.write(

@@ -377,12 +377,6 @@ fn Season.tick_until_weaving(edit self, worked: Int) {
   while not @crows.any(crow => crow.errand == :weaving(worked)) { _ = @tick() }
 }
 
-fn weavable_in(season: Season) -> List<Size> {
-  season.site.surroundings().bodies
-    .map(((piece, _)) => piece)
-    .filter(piece => season.site.pieces.can_weave(piece))
-}
-
 test "a crow works at the piece for 2 seconds, and only then is it woven and the peanut eaten" {
   var season = with_an_offer(), worked = 0, news = List<News>()
   while news.is_empty() {
@@ -442,7 +436,7 @@ test "while both beaks are full, the offer waits for the first to be empty" {
 
 test "a weaver makes way for the hen to lay, and then finishes" {
   var season = ready_on(6), worked = 0
-  season.toggle_offer(weavable_in(season)[0])
+  season.toggle_offer(season.site.pieces.weavable()[0])
   season.crows[1] = Crow { bird: :cock, at: wall.heart, errand: :weaving(0) }
   season.crows[0].at = wall.heart.moved(20, 0)
   while season.offer is not none {
@@ -456,7 +450,7 @@ test "a weaver makes way for the hen to lay, and then finishes" {
 
 test "moving the offer restarts the work, and only the new piece is woven" {
   var season = ready_on(1)
-  (first, second) = (weavable_in(season)[0], weavable_in(season)[1])
+  (first, second) = (season.site.pieces.weavable()[0], season.site.pieces.weavable()[1])
   season.toggle_offer(first)
   season.tick_until_weaving(19)
   season.toggle_offer(second)
@@ -477,14 +471,14 @@ test "an offer that's withdrawn at the last moment costs nothing" {
 
 test "after three weaves, an offer for any piece is refused" {
   var season = ready_on(1)
-  for piece in weavable_in(season)[..3] {
+  for piece in season.site.pieces.weavable()[..3] {
     season.toggle_offer(piece)
     _ = season.see_offer_out()
     expect season.toggle_offer(piece) fails :nothing_to_weave
   }
 
-  expect season.peanuts == 0 and not weavable_in(season).is_empty()
-  for piece in weavable_in(season) { expect season.toggle_offer(piece) fails :no_peanut }
+  expect season.peanuts == 0 and not season.site.pieces.weavable().is_empty()
+  for piece in season.site.pieces.weavable() { expect season.toggle_offer(piece) fails :no_peanut }
   expect season.offer is none
 }
 

@@ -27,12 +27,19 @@ table Outlook | style: Style {
   at_risk     | Style { ..ink(255, 80, 80), italic: true }
 }
 
+table style_of(is_key: Bool, is_at_risk: Bool, is_in_a_chain: Bool) -> Style {
+  true | _    | _    => key_style
+  _    | true | _    => Outlook.at_risk.style
+  _    | _    | true => chain_style
+  _    | _    | _    => Outlook.safe.style
+}
+
 // Until there are eggs, this shows what would hold them.
 fn egg_places(spring: Season) -> List<Cell> {
   if spring.clutch.lying.is_empty() { copy eggs.places[..] } else { spring.clutch.lying }
 }
 
-pub fn draw(edit painted: Picture, spring: Season, frame: Int) {
+pub fn draw(edit painted: Picture, spring: Season, frame: Int, selected: Size? = none) {
   site = spring.site
   places = egg_places(spring)
   key = eggs.keystone(site, places)
@@ -80,8 +87,13 @@ pub fn draw(edit painted: Picture, spring: Season, frame: Int) {
   legend(edit painted)
   if forecast is some(coming) { draw_forecast(edit painted, coming) }
 
-  // This has to come last. The keystone stays gold, since the panel says if it would fall.
+  // Only the selected piece may come after this. The keystone stays gold, since the panel says if
+  // it would fall.
   uncover(edit painted, bodies.filter(((piece, _)) => doomed.has(piece) and piece != key?.piece))
+  if selected is some(piece) {
+    style = style_of(piece == key?.piece, doomed.has(piece), is_in(chains, piece))
+    painted.highlight(site.pieces.body(piece).dots, piece, style)
+  }
 }
 
 fn dots_of(bodies: [(Size, Body)]) -> List<Dot> { bodies.flat_map(((_, body)) => body.dots) }

@@ -33,6 +33,7 @@ const help = """
     Space   pause           ?       show this again
   At the wall:
     Enter   fix/pull a peg  w       offer a peanut, or withdraw it
+    Tab     select the next piece to weave, or Shift-Tab the previous
   Once the spring is over:
     r       try it again    n       next spring, a hard one after a win
 
@@ -87,9 +88,11 @@ fn keys(edit app: App) {
   if ui.is_pressed(:char('s')) { app.leave(:string) }
   if ui.is_pressed(:char('k')) { app.kick() }
   if ui.is_pressed(:char('p')) or (app.is_at_wall and ui.is_pressed(:escape)) { app.toggle_wall() }
-  if app.is_at_wall and ui.is_pressed(:enter) { app.use_peg() }
-  if app.is_at_wall and ui.is_pressed(:char('w')) {
-    app.use_peanut(paint(app).piece_at(app.cursor))
+  if app.is_at_wall {
+    if ui.is_pressed(:enter) { app.use_peg() }
+    if ui.is_pressed(:tab) { app.select(1) }
+    if ui.is_pressed(:tab, mods: :shift) { app.select(-1) }
+    if ui.is_pressed(:char('w')) { app.use_peanut(paint(app).piece_at(app.cursor)) }
   }
 
   if ui.is_pressed(:char(' ')) { app.is_paused = not app.is_paused }
@@ -101,7 +104,7 @@ fn key_line(app: App) -> Text {
     kind = if app.is_next_hard() { " (hard)" } else { "" }
     "n next spring{kind}  r try this one again (seed {app.seed})  v support  q quit"
   } else if app.is_at_wall {
-    "←↑↓→ move  Enter peg  w offer a peanut  p back  v support  ? help"
+    "←↑↓→ move  Enter peg  Tab select  w offer a peanut  p back  v support  ? help"
   } else {
     "←→ walk  h hanger  t twig  s string  k kick  p pegs  v support  ? help"
   }
@@ -123,11 +126,13 @@ fn status(app: App, under_cursor: Size?) -> Text {
 // Returns all that goes between the top row and the bottom three.
 fn paint(app: App) -> Picture {
   spring = app.spring
+  selected = if spring.ending is none { app.selected } else { none }
   var painted = scene.draw(spring, app.beats)
   if app.shows_support {
-    support_view.draw(edit painted, spring, app.beats)
+    support_view.draw(edit painted, spring, app.beats, selected)
   } else {
     for row, line in words.tries(spring) { painted.write(7, 1 + row, " {line} ", caption) }
+    if selected is some(piece) { scene.draw_selected(edit painted, spring.site.pieces, piece) }
   }
 
   if app.is_at_wall and spring.ending is none { draw_cursor(edit painted, app) }
@@ -188,9 +193,12 @@ fn draw_cursor(edit painted: Picture, app: App) {
     }
   }
 
-  bracket = Style { ..ink(230, 0, 90), bold: true }
-  painted.write(app.cursor.column - 1, app.cursor.row, "[", bracket)
-  painted.write(app.cursor.column + 1, app.cursor.row, "]", bracket)
+  // The brackets stand clear of the selected piece, which has to be whole.
+  for (bracket, step) in [("[", -1), ("]", 1)] {
+    var cell = Cell { ..app.cursor, column: app.cursor.column + step }
+    while app.selected is some(piece) and painted.piece_at(cell) == piece { cell.column += step }
+    painted.write(cell.column, cell.row, bracket, Style { ..ink(230, 0, 90), bold: true })
+  }
 }
 
 // The caption goes over the shops' signs, where it hides nothing that matters in either view.

@@ -14,6 +14,8 @@ import ./support_view { expect_a_true_forecast, inked_cells, legend_colors }
 const left = "\x1b[D"
 const right = "\x1b[C"
 const down = "\x1b[B"
+const up = "\x1b[A"
+const back_tab = "\x1b[Z"
 
 type Game { app: App, session: ui.Session }
 
@@ -496,7 +498,7 @@ test "all of the help fits, and it gives the keys" {
   var game = Game()
   screen = game.press("?")
   expect help.lines().all(line => screen.contains(line)) and screen.contains("─".repeat(73) + "╯")
-  expect screen.contains("  {each("w", "n", "r")}  ")
+  expect screen.contains("  {each("Tab", "w", "n", "r")}  ") and screen.contains("Shift-Tab")
 }
 
 test "the bag and the ledger fit on their row, wherever the pieces are" {
@@ -619,4 +621,102 @@ test "a gust's news doesn't push out the lapse that it causes" {
   var game = with_an_offer(before_a_hurricane(twig_on_a_hanger()))
   game.app.is_fast = each(false, true)
   expect game.wait_for("brings down 2 pieces").contains("Offer lapsed: a twig fell.")
+}
+
+// After the opening, this watches until a day begins, pauses and goes to the wall.
+fn at_the_wall(seed: app.Seed, day: Int) -> Game {
+  var game = opened(seed)
+  _ = game.watch_until(day)
+  _ = game.press(" p")
+  game
+}
+
+fn Game.status(edit self) -> Text { @screen().lines()[rows - 3].trim() }
+
+// Presses Tab or Shift-Tab, and returns the piece that's then selected.
+fn Game.select(edit self, key: Str) -> Size {
+  _ = @press(key)
+  @app.selected else panic("nothing is selected")
+}
+
+test "Tab goes round the pieces at risk and then the rest, and Shift-Tab goes back" {
+  var game = at_the_wall(75, 19)
+  before = game.app.spring.forecast() else panic("a gale is coming")
+  order = List.filled_by(23, _ => game.select("\t"))
+  expect order[..11].is_sorted() and order[..11].all(piece => before.pieces.has(piece))
+  expect order[11..].is_sorted() and not order[11..].any(piece => before.pieces.has(piece))
+  expect Set.of(order).size == 23 and game.select("\t") == order[0]
+  expect List.filled_by(23, _ => game.select(back_tab)) == order.reversed()
+
+  // With nothing selected, Shift-Tab starts at the last.
+  expect game.select(left + back_tab) == order[22]
+  expect game.screen().contains("3 peanuts") and game.app.spring.forecast() == before
+}
+
+test "in either view, just the selected piece is in reverse, whole, and the cursor describes it" {
+  set_time_limit(120s)
+  (seed, day) = each((75, 19), (1658, 18), (1, 7))
+  var game = at_the_wall(seed, day)
+  game.app.shows_support = each(false, true)
+  spring = copy game.app.spring
+  pieces = spring.site.pieces
+  for _ in pieces.weavable() {
+    piece = game.select("\t")
+    var alone = Picture.new(), frame = Frame.new((80, 24))
+    alone.plot(pieces.body(piece).dots, Style { reverse: true })
+    alone.put_on(edit frame, 0, 1)
+    (shown, whole) = (
+      glyphs(game.frame()).filter(each => each.style.reverse),
+      glyphs(frame).filter(each => each.style.reverse),
+    )
+    expect shown.map(each => (each.cell, each.letter))
+      == whole.map(each => (each.cell, each.letter))
+
+    color = if game.app.shows_support {
+      legend_colors(spring)[piece]
+    } else {
+      color_of(pieces, piece)
+    }
+
+    expect shown.all(each => each.style.color == color)
+    expect game.cells_of(piece).has(game.app.cursor) and game.status() == description(spring, piece)
+    row = game.screen().lines()[game.app.cursor.row + 1]
+    expect row.contains("[") and row.contains("]")
+
+    _ = game.press("w")
+    expect game.app.spring.offer == piece
+  }
+}
+
+test "an arrow or leaving the wall ends the selection" {
+  var game = at_the_wall(1, 7)
+  _ = game.select("\tv")
+  _ = game.press(each(left, right, up, down, "p", "pp", "\x1b", "p\t"))
+  expect game.app.selected is none and game.cells_where(style => style.reverse).is_empty()
+}
+
+test "the selection lasts until its piece falls" {
+  var game = at_the_wall(75, 19)
+  piece = game.select("\t ")
+  while game.app.spring.site.pieces.is_built_in(piece) {
+    expect game.app.selected == piece
+    game.app.beat()
+  }
+
+  expect game.app.selected is none and game.cells_where(style => style.reverse).is_empty()
+}
+
+test "Tab goes on from the place of a piece that has just been woven" {
+  var game = Game()
+  game.app.spring = calm_with(fixtures.build(0, good_pegs))
+  order = game.app.spring.site.pieces.weavable()
+  expect game.select("p\t\t\tw") == order[2]
+  _ = game.wait_for(" wove ")
+  (key, at) = each(("", 2), ("\t", 3), (back_tab, 1), ("\t" + back_tab, 1))
+  expect game.select(key) == order[at]
+}
+
+test "Tab says so if there's nothing to select" {
+  var game = Game()
+  expect game.press("p\t").contains("No piece has anything to weave.") and game.app.selected is none
 }
