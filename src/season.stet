@@ -61,6 +61,9 @@ pub type Course = lasts | needs_an_egg | ends_first
 // spring if that `ends_first`.
 pub data Forecast { day: Int, pieces: List<Size>, eggs: Int, course: Course }
 
+// A piece's hold and the forecast, as they would be if it were woven now.
+pub data Preview { hold: Int, forecast: Forecast? }
+
 pub type Season {
   pub readonly site: Nest,
   pub readonly is_hard: Bool,
@@ -520,6 +523,12 @@ spec fn foresees(forecast: Forecast, now: Prospect) -> Bool {
       :needs_an_egg => then.ticks < end and now.can_lay()
       :ends_first => then.ticks < end and not now.can_lay()
     }
+}
+
+pub fn Season.preview(self, piece: Size) -> Preview {
+  var woven = copy self
+  woven.site.weave(piece)
+  Preview { hold: woven.site.pieces.hold(piece), forecast: woven.forecast() }
 }
 
 fn last_tick_of(gale: Gale) -> Int { (gale.day - 1) * ticks_per_day + last_gust }

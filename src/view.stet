@@ -137,6 +137,10 @@ fn paint(app: App) -> Picture {
 
   if app.is_at_wall and spring.ending is none { draw_cursor(edit painted, app) }
   draw_offer(edit painted, app)
+  if selected is some(piece) and spring.site.pieces.can_weave(piece) {
+    painted.write(0, wall.rows + 1, " {words.preview(spring, piece)} ", caption)
+  }
+
   if app.is_paused or (app.is_fast and spring.ending is none) {
     painted.write(70, 0, if app.is_paused { " PAUSED " } else { " FAST " }, caption)
   }

@@ -720,3 +720,73 @@ test "Tab says so if there's nothing to select" {
   var game = Game()
   expect game.press("p\t").contains("No piece has anything to weave.") and game.app.selected is none
 }
+
+fn previews(screen: Str, now: Int, woven: Int, losses: Str) -> Bool {
+  screen.contains(" Hold {now}, or {woven} if woven, and then {losses} would fall.")
+}
+
+test "each piece that I select shows what weaving it would do" {
+  var game = at_the_wall(75, 19)
+  game.app.shows_support = each(false, true)
+  expect previews(game.press("\t"), 13, 14, "7 pieces and no egg")
+  expect game.status().starts_with("The blue hanger,")
+  expect previews(game.press("\t"), 14, 14, "12 pieces and 4 eggs")
+  expect game.status().starts_with("The black hanger,")
+  expect previews(game.press("\t".repeat(9)), 11, 12, "11 pieces and 1 egg")
+  expect game.status().starts_with("A twig,")
+  _ = game.press("\t")
+  expect game.status().starts_with("The orange hanger,")
+  _ = game.press("\t".repeat(12))
+  expect game.status().starts_with("The blue hanger,")
+
+  game.app.shows_support = true
+  expect forecasts(game.screen(), 19, "12 pieces and 4 eggs")
+    and game.screen().contains("3 peanuts")
+}
+
+test "with no forecast the preview gives just the holds, and it can say that nothing would fall" {
+  var game = Game()
+  game.app.spring = calm_with(twig_on_a_hanger())
+  expect game.press("p\t").contains(" Hold 10, or 11 if woven. ")
+  game = at_the_wall(0, 13)
+  expect game.press("\t").contains("if woven, and then nothing would fall.")
+}
+
+fn offered_for_the_maroon_hanger() -> Game {
+  var game = at_the_wall(1658, 18)
+  screen = game.screen()
+  expect screen.contains("nest 34") and screen.contains("Eggs 2")
+  expect forecasts(screen, 19, "11 pieces and 2 eggs")
+  expect previews(game.press("\t".repeat(4)), 14, 15, "8 pieces and no egg")
+  expect game.press("w").contains("Peanut offered for the maroon hanger.")
+  expect game.status().ends_with("with a hold of 14.") and game.screen().contains("3 peanuts")
+  game
+}
+
+fn Game.woven_pieces(self) -> Set<Size> {
+  woven = @app.spring.site.pieces.joints.filter(joint => joint.grip is :woven)
+  Set.of(woven.map(joint => joint.piece))
+}
+
+test "a peanut for the maroon hanger saves both eggs" {
+  var game = offered_for_the_maroon_hanger()
+  _ = game.press(" ")
+  screen = game.wait_for("The hen wove the maroon hanger: hold 15.")
+  expect screen.contains("Day 18/20") and screen.contains("2 peanuts")
+  expect game.status() == "The maroon hanger, woven around a peg, with a hold of 15."
+  expect listed_chain(screen).contains("the maroon hanger")
+  expect listed_chain(screen).ends_with("└ woven around a peg")
+  expect forecasts(screen, 19, "8 pieces") and not screen.contains("if woven")
+  expect game.watch_until(20).contains("2 chicks have hatched")
+  expect game.cells_where(style => style.reverse).is_empty()
+}
+
+test "if I move the offer to the green hanger, only that is woven" {
+  var game = offered_for_the_maroon_hanger()
+  expect previews(game.press("\t".repeat(8)), 14, 15, "9 pieces and no egg")
+  green = game.select("w ")
+  expect game.screen().contains("Peanut offered for the green hanger.")
+  expect game.watch_until(19).contains("2 peanuts") and game.woven_pieces() == Set.of([green])
+  expect game.press("w").contains("That has nothing to weave.")
+  expect game.app.spring.offer is none and game.watch_until(20).contains("2 peanuts")
+}

@@ -140,6 +140,16 @@ pub fn at_cursor(spring: Season, cell: Cell, shown: Size?) -> Text {
   "Enter fixes a peg here. Hangers hook on pegs at the sides, close to the nest."
 }
 
+// Says what weaving this piece would do.
+pub fn preview(spring: Season, piece: Size) -> Text {
+  woven = spring.preview(piece)
+  holds = "Hold {spring.site.pieces.hold(piece)}, or {woven.hold} if woven"
+  then = woven.forecast else return "{holds}."
+  if then.pieces.is_empty() { return "{holds}, and then nothing would fall." }
+  spared = if then.eggs == 0 { " and no egg" } else { "" }
+  "{holds}, and then {losses(then.pieces.size, then.eggs)}{spared} would fall."
+}
+
 table trouble(obstacle: Obstacle) -> Str {
   :hidden(:awning) => "Crows can't see what's under the awning. Kick it out with k."
   :hidden(:van)    => "Crows can't see what's under the van. Kick it out with k."
