@@ -531,6 +531,15 @@ pub fn Season.preview(self, piece: Size) -> Preview {
   Preview { hold: woven.site.pieces.hold(piece), forecast: woven.forecast() }
 }
 
+// Whether some one weave would leave fewer eggs to fall.
+pub fn Season.can_a_weave_save_an_egg(self) -> Bool {
+  if @clutch.lying.is_empty() { return false }
+  now = @forecast() else return false
+  now.eggs > 0 and @site.pieces.weavable().any(piece => {
+    @preview(piece).forecast is some(then) and then.eggs < now.eggs
+  })
+}
+
 fn last_tick_of(gale: Gale) -> Int { (gale.day - 1) * ticks_per_day + last_gust }
 
 fn Season.findable_by(self, bird: Bird) -> List<(Size, Spot)> {

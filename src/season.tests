@@ -85,6 +85,12 @@ pub fn without(take season: Season, piece: Size) -> Season {
   season
 }
 
+// Weaves a piece at once, with no crow and no peanut.
+pub fn with_woven(take season: Season, piece: Size) -> Season {
+  season.site.weave(piece)
+  season
+}
+
 fn chicks(season: Season) -> Int {
   if season.ending is some(:hatched(count)) { count } else { 0 }
 }

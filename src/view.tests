@@ -790,3 +790,35 @@ test "if I move the offer to the green hanger, only that is woven" {
   expect game.press("w").contains("That has nothing to weave.")
   expect game.app.spring.offer is none and game.watch_until(20).contains("2 peanuts")
 }
+
+const weaving_advice = "Weaving could save an egg."
+
+test "if I withdraw the offer, I'm advised to weave, and the eggs fall as they would have" {
+  var game = offered_for_the_maroon_hanger(), watched = opened(1658)
+  _ = game.press("w p")
+  expect game.app.message is none and game.status().starts_with(weaving_advice)
+  _ = game.watch_until(18, 119)
+  expect game.status().starts_with(weaving_advice)
+
+  expect game.watch_until(20).contains("3 peanuts") and game.woven_pieces().is_empty()
+  expect game.app.spring.ending == :eggs_lost and game.app.spring.day() == 19
+  expect game.screen() == watched.watch_until(20)
+}
+
+test "I'm not advised to weave while an offer stands, or with no peanut" {
+  var game = at_the_wall(1658, 17)
+  _ = game.press("p ")
+  for _ in 0..3 {
+    expect words.advice(game.app.spring).starts_with(weaving_advice)
+    spring = copy game.app.spring
+    useless = spring.site.pieces.weavable()
+      .first_where(piece => spring.preview(piece).forecast == spring.forecast())
+    game.app.spring.toggle_offer(useless else panic("every weave would help"))
+    expect not words.advice(game.app.spring).starts_with(weaving_advice)
+    while game.app.spring.offer is not none { game.app.beat() }
+  }
+
+  expect game.screen().contains("0 peanuts") and game.app.spring.can_a_weave_save_an_egg()
+  expect not words.advice(game.app.spring).starts_with(weaving_advice)
+  expect game.press("p\tw").contains("You have no peanuts left.")
+}

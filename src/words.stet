@@ -166,6 +166,10 @@ fn keys_for(kinds: [Kind]) -> Text {
 
 // What the player could most usefully do now.
 pub fn advice(spring: Season) -> Text {
+  if spring.offer is none and spring.peanuts > 0 and spring.can_a_weave_save_an_egg() {
+    return "Weaving could save an egg. Press p, then Tab to find the piece, and then w."
+  }
+
   site = spring.site
   is_laying_over = spring.is_laying_over()
 

@@ -1,6 +1,6 @@
 import random
 import ./fixtures { bare_nest, bring, good_pegs, hanging_nest, peg, pose }
-import ./season { before_a_hurricane, left_alone }
+import ./season { before_a_hurricane, left_alone, with_woven }
 
 test "the ledger accounts for every piece, whichever crow has it" {
   var site = hanging_nest()
@@ -149,4 +149,33 @@ test "the news of a weave gives the new hold, and that of a lapse says why" {
   expect news(spring, :lapsed(0)) == "Offer lapsed: nothing is left to weave."
   _ = spring.pull_peg(peg)
   expect news(spring, :lapsed(0)) == "Offer lapsed: the red hanger fell."
+}
+
+test "the advice points to weaving just when one weave would really save an egg" {
+  set_time_limit(120s)
+  var seen = Set<(Bool, Bool)>()
+  for seed in 0..12 {
+    var spring = Season(seed, is_hard: true)
+    for (column, row) in good_pegs { spring.fix_peg(Cell { column, row }) }
+    for kind in Kind.all {
+      while spring.leave(kind) {}
+    }
+
+    spring.walk(20)
+    for day in [9, 13, 16, 19] {
+      while spring.day() < day - 1 and spring.ending is none { _ = spring.tick() }
+      end = day * 120
+      broken = left_alone(spring, end).clutch.broken
+      can_save = spring.site.surroundings().bodies.any(((piece, _)) => {
+        left_alone(with_woven(spring, piece), end).clutch.broken < broken
+      })
+
+      expect advice(spring).contains("Weaving") == can_save
+      expect advice(spring).char_count() <= 78
+      seen.add((broken > spring.clutch.broken, can_save))
+    }
+  }
+
+  // These springs have eggs that are safe, eggs that can be saved and eggs that can't.
+  expect seen.size == 3
 }
