@@ -3,7 +3,7 @@ part proofs/eggs
 
 import ./nest { Nest }
 import ./pieces { Pieces }
-import ./shape { middle_of }
+import ./shape { Body, middle_of }
 import ./structure { uncut }
 import ./support {
   Cell, Chain, Joint, Link, goes_through, hangs_within, has_route, is_chain, is_route, slack_of,
@@ -40,11 +40,14 @@ pub fn bed(site: Nest, place: Cell) -> List<Size> {
     }
   }
 
-  middle = middle_of(place).x
   site.surroundings().bodies.filter_map(((piece, body)) => {
-    is_close = body.dots.any(dot => dot.y <= wall.cup_floor + 4 and (dot.x - middle).abs() <= 2)
-    if is_close { piece } else { none }
+    if is_close_under(body, place) { piece } else { none }
   })
+}
+
+fn is_close_under(body: Body, place: Cell) -> Bool {
+  middle = middle_of(place).x
+  body.dots.any(dot => dot.y <= wall.cup_floor + 4 and (dot.x - middle).abs() <= 2)
 }
 
 spec fn has_twig_under(site: Nest, place: Cell) -> Bool {
@@ -93,8 +96,9 @@ pub fn Clutch.settle(edit self, site: Nest) -> List<Cell> {
   claim result == (old @lying).filter(place => not site.pieces.structure().bears(place))
   claim result.size == @broken - old @broken
 
-  fallen = @lying.filter(place => not (bed(site, place).size > 0))
-  @lying.retain(place => bed(site, place).size > 0)
+  bodies = site.surroundings().bodies
+  fallen = @lying.filter(place => not bodies.any(((_, body)) => is_close_under(body, place)))
+  @lying.retain(place => bodies.any(((_, body)) => is_close_under(body, place)))
   @broken += fallen.size
   fallen
 }

@@ -66,8 +66,11 @@ pub fn Gust.strips(self, site: Nest) -> List<Holder> {
         .filter(((each, shape)) => standing.gives_way(each, shape, self))
         .map(((each, _)) => Holder.piece(each))
 
+    // Shelter is slow to work out, and most pieces don't need it.
+    hold = site.pieces.hold(piece)
+    if hold >= @force { continue }
     pull = if is_exposed(body, bodies, @from) { @force } else { @force - shelter }
-    if pull > site.pieces.hold(piece) { stripped.push(:piece(piece)) }
+    if pull > hold { stripped.push(:piece(piece)) }
   }
 
   stripped
