@@ -516,3 +516,67 @@ test "the offer lapses if its piece stays, but loses all that it leaned on" {
   expect season.tick() == [:gusted(gust, 2, 0), :lapsed(0)]
   expect season.site.pieces.is_built_in(0) and season.offer is none and season.peanuts == 3
 }
+
+// Ticks, and checks that just a finished weave changes a grip or costs a peanut, and that it does
+// what the preview said. Returns the news.
+fn Season.tick_with_checks(edit self) -> List<News> {
+  before = copy self
+  news = @tick()
+  (was, now) = (before.site.pieces, @site.pieces)
+  fresh = now.joints.filter(joint => joint.grip is :woven and not was.joints.has(joint))
+  weaves = news.filter(each => each is :woven(_, _, _))
+  expect @peanuts == before.peanuts - weaves.size
+  if weaves is [:woven(bird, piece, hold)] {
+    (weaver, mate) = (before.crows[Int(bird)], before.crows[1 - Int(bird)])
+    expect before.offer == piece and weaver.errand == :weaving(19) and mate.tried().is_empty()
+    expect was.body(piece).is_near(weaver.at, 3) and fresh.all(joint => joint.piece == piece)
+    expect hold == before.preview(piece).hold
+    if news.size == 1 {
+      expect before.preview(piece) == Preview { hold: now.hold(piece), forecast: @forecast() }
+      expect not fresh.is_empty() and not now.can_weave(piece)
+    }
+  } else {
+    expect fresh.is_empty()
+    if before.offer is some(piece) {
+      expect (@offer == piece) == now.can_weave(piece)
+      expect news.has(:lapsed(piece)) == (@offer is none)
+    }
+  }
+
+  expect @crows.count(crow => crow.is_hired()) <= if @offer is none { 0 } else { 1 }
+  expect @crows.count(crow => crow.errand is :trying(_, _) | :weaving(_)) <= 1
+  news
+}
+
+test "the rules hold all spring, while I offer, move and withdraw peanuts at random" {
+  set_time_limit(120s)
+  var weavers = Set<Bird>(), lapses = 0
+  for seed in 0..16 {
+    var season = Season(seed, is_hard: seed % 2 == 0), rng = random.new(seed)
+    for (column, row) in good_pegs { season.fix_peg(Cell { column, row }) }
+    left_out = Kind.all.flat_map(kind => List.filled(kind.supply, kind))
+    for kind in left_out { season.leave_at(kind, 30) }
+    while season.ending is none {
+      // The peanuts soon run out, so each spring's offers start on a different day.
+      if season.day() > 3 + seed and rng.below(25) == 0 {
+        piece: Size = if rng.below(8) == 0 { season.offer else 0 } else { rng.below(36) }
+        _ = season.toggle_offer(piece) catch _ {}
+      }
+
+      // An offer seldom lapses by chance, so some are for a piece at risk, as a gale's gust nears.
+      if season.is_stormy() and season.ticks % 30 == 20 and season.forecast() is some(forecast) {
+        if rng.choice(forecast.pieces) is some(piece) {
+          _ = season.toggle_offer(piece) catch _ {}
+        }
+      }
+
+      for news in season.tick_with_checks() {
+        if news is :woven(bird, _, _) { weavers.add(bird) }
+        if news is :lapsed(_) { lapses += 1 }
+        expect_the_rules(season, left_out)
+      }
+    }
+  }
+
+  expect weavers.size == 2 and lapses > 0
+}
