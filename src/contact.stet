@@ -54,6 +54,7 @@ pub fn Surroundings.is_touched_by(self, body: Body) -> Bool {
 // Returns the joints that would hold this piece up, or no joints if it would tip off them.
 pub fn Surroundings.joints_under(self, piece: Size, body: Body) -> List<Joint> {
   claim every joint in result { joint.piece == piece and @has(joint.holder) }
+  claim every joint in result { joint.grip is not :woven }
 
   var joints = List<Joint>(), props = List<Int>()
   for (holder, dots) in @holders() {
@@ -68,6 +69,8 @@ pub fn Surroundings.joints_under(self, piece: Size, body: Body) -> List<Joint> {
 
 // Returns the joints by which this piece would help to hold up those that are already there.
 pub fn Surroundings.joints_over(self, piece: Size, body: Body) -> List<Joint> {
+  claim every joint in result { joint.grip is not :woven }
+
   @bodies.filter_map(((number, other)) => {
     is_lashed = body.kind is :string and body.dots.any(dot => other.is_near(dot, 1))
     grip: Grip = if is_lashed { :tied } else { try grip_on(other, :piece(piece), body.dots) }

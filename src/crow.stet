@@ -6,6 +6,7 @@ import ./nest { Nest, within_street }
 import ./pieces { Bird, Spot, street_length }
 import ./shape { Body, Dot, Pose }
 import ./street { ground_row }
+import ./support
 import ./wall
 
 // These are in dots, and in ticks of the season's clock.
@@ -105,6 +106,7 @@ pub fn Crow.act(
   spec before = old site.pieces
   claim @bird == old @bird and site.pieces.all.size == before.all.size
   claim before.structure().is_part_of(site.pieces.structure())
+  claim support.weaves_nothing_new(before.joints, site.pieces.joints)
 
   // It moves a piece only from the street to its beak, or from there as it finishes with it.
   claim every at, piece in before.all {

@@ -131,6 +131,7 @@ pub fn Nest.hold_at(self, piece: Size, pose: Pose) -> Int {
 fn Nest.joints_at(self, piece: Size, pose: Pose) -> List<Joint> {
   claim every joint in result {
     joint.piece == piece
+      and joint.grip is not :woven
       and @pieces.can_hold(joint.holder)
       and if joint.holder is :peg(cell) { @pegs.has(cell) }
   }
@@ -170,6 +171,9 @@ pub fn Nest.keep_best(edit self, piece: Size, tried: [Pose], landing: Spot) {
   claim if @pieces.all[piece].place is :nest(kept) {
     (old @pieces.joints + (old self).joints_at(piece, kept)).is_prefix_of(@pieces.joints)
   }
+
+  // New joints are ordinary, even on a piece that's been woven.
+  claim support.weaves_nothing_new(old @pieces.joints, @pieces.joints)
 
   // Building never knocks another piece out of its place.
   claim every at, other in old @pieces.all { at == piece or @pieces.all[at] == other }

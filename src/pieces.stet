@@ -1,6 +1,6 @@
 // Where every piece is, and what holds up those in the nest. Only this module can move a piece.
 import ./shape { Body, Kind, Pose }
-import ./structure { Structure, bodies_of, woven_joint }
+import ./structure { Structure, bodies_of }
 import ./support {
   Cell, Holder, Joint, Link, is_chain, is_complete, is_firm, is_grounded, is_linked,
 }
@@ -156,7 +156,7 @@ pub fn Pieces.build_in(edit self, piece: Size, pose: Pose, under: [Joint], over:
 
 // Whether a piece has something to weave, which it can only have in the nest.
 pub fn Pieces.can_weave(self, piece: Size) -> Bool {
-  claim result == any joint in @joints { woven_joint(joint, piece) != joint }
+  claim result == @structure().can_weave(piece)
   claim if result { @is_built_in(piece) }
 
   @joints.any(joint => joint.piece == piece and joint.can_be_woven())
@@ -178,6 +178,11 @@ pub fn Pieces.weave(edit self, piece: Size) {
     @joints[at].piece == joint.piece and @joints[at].holder == joint.holder
   }
 
+  // It lowers no hold.
+  claim support.holds_as_well(old @joints, @joints)
+
+  spec (old_joints, old_links) = (@joints, @links)
+  proof structure.weaving_lowers_no_hold(@structure(), piece)
   @joints = @joints.map(joint => {
     if joint.piece == piece and joint.can_be_woven() {
       Joint { ..joint, grip: :woven }
@@ -187,6 +192,7 @@ pub fn Pieces.weave(edit self, piece: Size) {
   })
 
   @links = support.find_links(@all.size, @joints)
+  proof support.links_survive(old_joints, old_links, @joints, @links)
 }
 
 // What comes away: the pieces that a gust tears out, or a peg that's pulled.

@@ -1,6 +1,6 @@
 // What becomes of a nest that's left alone, as specs for claims to use. The forecast and the real
 // spring are each proved to follow this, which is why they agree.
-import ./calendar { day_at, gust_at }
+import ./calendar { day_at, gust_at, last_gust_on }
 import ./structure { Structure }
 import ./support { Cell }
 import ./wind { Gale, Gust }
@@ -39,7 +39,7 @@ pub spec fn Prospect.should_end(self) -> Bool {
   @falling.is_empty() and if @lying.is_empty() { day > 12 or @broken >= 4 } else { day >= 20 }
 }
 
-// One tick later, with nothing added or pulled.
+// One tick later, with nothing added, woven or pulled.
 pub spec fn Prospect.next(self) -> Prospect {
   if @is_over { return self }
   aged = @aged()
@@ -52,6 +52,11 @@ pub spec fn Prospect.until(self, end: Int) -> Prospect {
   decreases max(end - @ticks, 0)
 
   if @ticks >= end or @is_over { self } else { @next().until(end) }
+}
+
+// The first gale that has a gust still to come.
+pub spec fn Prospect.coming_gale(self) -> Gale? {
+  if @is_over { none } else { @gales.first_where(gale => @ticks < last_gust_on(gale.day)) }
 }
 
 pub spec fn Prospect.can_lay(self) -> Bool { day_at(@ticks) <= 12 and @lying.size + @broken < 4 }

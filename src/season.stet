@@ -11,7 +11,7 @@ import ./prospect { Prospect }
 import ./shape { Kind, Pose }
 import ./street { Street }
 import ./structure { Structure }
-import ./support { Cell }
+import ./support { Cell, is_hold_of, weaves_nothing_new }
 import ./wall
 import ./wind { Gale, Gust }
 
@@ -109,6 +109,10 @@ pub type Season {
       if piece.place is :nest(_) { (old @site.pieces.all).get(at) == piece }
     }
   }
+  // Only a crow's work weaves a joint, or costs a peanut.
+  claim every method except [tick, let_crow_weave] {
+    @peanuts == old @peanuts and weaves_nothing_new(old @site.pieces.joints, @site.pieces.joints)
+  }
 
 spec fn Season.structure(self) -> Structure { @site.pieces.structure() }
 
@@ -146,6 +150,33 @@ spec fn had_what_they_kept(before: [Piece], news: [News]) -> Bool {
 
 spec fn has_kept(news: [News]) -> Bool {
   any each in news { each is :kept(_, _) }
+}
+
+spec fn has_woven(news: [News]) -> Bool {
+  any each in news { each is :woven(_, _, _) }
+}
+
+spec fn Season.structure_if(self, is_offer_met: Bool) -> Structure {
+  if is_offer_met and @offer is some(piece) { @structure().woven(piece) } else { @structure() }
+}
+
+// Whether this crow has one tick of work left on the offered piece, which weaving gives this hold.
+spec fn Season.is_about_to_weave(self, bird: Bird, piece: Size, hold: Int) -> Bool {
+  @offer == piece
+    and (any crow in @crows {
+      crow.bird == bird and crow.errand is :weaving(worked) and worked >= 19
+    })
+    and if @structure().has(piece) { is_hold_of(@structure().woven(piece).joints, piece, hold) }
+}
+
+// Whether an earlier offer still stands if there's something to weave, and has lapsed if not.
+spec fn Season.follows_offer(self, earlier: Size?, news: [News]) -> Bool {
+  piece = earlier else return @offer is none
+  if @structure().can_weave(piece) {
+    @offer == piece
+  } else {
+    @offer is none and news.has(:lapsed(piece))
+  }
 }
 
 // A spring is won just if it ends with an egg in the nest, and then each of those hatches.
@@ -249,6 +280,7 @@ pub fn Season.pull_peg(edit self, cell: Cell) -> List<News> {
   // Just what's left with no chain falls, and then just the eggs that have nothing under them.
   claim @structure() == (old self).structure().without([:peg(cell)])
   claim @clutch.lying == (old @clutch.lying).filter(place => @structure().bears(place))
+  claim @follows_offer(old @offer, result)
 
   before = copy @site.pieces.all
   @site.pull_peg(cell)
@@ -333,14 +365,26 @@ pub fn Season.tick(edit self) -> List<News> {
   spec was = old self
   claim is_built_by_crows(was.site.pieces.all, @site.pieces.all, result)
 
-  // The crows may add to the nest, and then any gust that's due does what a gust does. Nothing else
-  // happens to it.
+  // The crows may weave the offered piece and add to the nest, and then any gust that's due does
+  // what a gust does. Nothing else happens to it.
   claim if was.ending is none {
     @ticks == was.ticks + 1 and any built: Structure {
-      was.structure().is_part_of(built)
-        and (has_kept(result) or built == was.structure())
+      was.structure_if(has_woven(result)).is_part_of(built)
+        and (has_kept(result) or built == was.structure_if(has_woven(result)))
         and @structure() == built.after_any(gust_at(@gales, @ticks))
     }
+  }
+
+  // Only a crow that finishes its work weaves, and just that costs a peanut.
+  claim weaves_nothing_new(was.structure_if(has_woven(result)).joints, @site.pieces.joints)
+  claim @peanuts == was.peanuts - if has_woven(result) { 1 } else { 0 }
+  claim every each in result {
+    if each is :woven(bird, piece, hold) { was.is_about_to_weave(bird, piece, hold) }
+  }
+
+  // An offer stands until it's met, or there's news that it has lapsed.
+  claim if was.ending is none {
+    if has_woven(result) { @offer is none } else { @follows_offer(was.offer, result) }
   }
 
   // Whatever the crows do, a piece stays unless a gust pulls harder than part of its chain is held.
@@ -353,8 +397,12 @@ pub fn Season.tick(edit self) -> List<News> {
   // An egg stays for as long as there's a piece under it.
   claim every place in was.clutch.lying { @clutch.lying.has(place) == @structure().bears(place) }
 
-  // Unless a piece is kept or an egg is laid, the spring goes just as the forecast expects.
-  claim has_kept(result) or result.has(:laid) or @prospect() == was.prospect().next()
+  // Unless a piece is kept or an egg is laid, the spring goes just as the forecast expects, or
+  // after a weave, as the preview does.
+  claim has_kept(result)
+    or result.has(:laid)
+    or @prospect()
+      == Prospect { ..was.prospect(), standing: was.structure_if(has_woven(result)) }.next()
 
   // The news of those is true.
   claim had_what_they_kept(was.site.pieces.all, result)
@@ -373,11 +421,19 @@ pub fn Season.tick(edit self) -> List<News> {
   @advance_clock()
   @street.prowl(@litter().map(((_, spot)) => spot), edit @rng)
   weave = @let_crow_weave()
+  spec woven = @structure()
   var news = @let_crows_act()
   if weave is some(done) { news.push(done) }
   spec built = @structure()
   if @gust_due() is some(gust) {
-    proof structure.a_gust_spares_firm_chains(was.structure(), built, gust)
+    proof {
+      if was.offer is some(piece) {
+        structure.weaving_keeps_chains_firm(was.structure(), piece, gust.force)
+      }
+
+      structure.a_gust_spares_firm_chains(woven, built, gust)
+    }
+
     news.push(@blow(gust))
   }
 
@@ -396,6 +452,18 @@ pub fn Season.tick(edit self) -> List<News> {
 // Gives the crow that has taken the offer its turn, or else the first that can take it. Returns the
 // news if it finishes.
 fn Season.let_crow_weave(edit self) -> News? {
+  spec was = old self
+  claim @site.pieces.all == was.site.pieces.all
+  claim @prospect() == Prospect { ..was.prospect(), standing: was.structure_if(result is not none) }
+  claim if result is some(news) {
+    news is :woven(bird, piece, hold)
+      and was.is_about_to_weave(bird, piece, hold)
+      and @offer is none
+      and @peanuts == was.peanuts - 1
+  } else {
+    @offer == was.offer and @peanuts == was.peanuts
+  }
+
   piece = try @offer
   at = try (@weaver() else @crows.find_where(crow => crow.is_for_hire()))
   if not @crows[at].is_hired() { @crows[at].hire() }
@@ -414,6 +482,7 @@ fn Season.let_crows_act(edit self) -> List<News> {
   claim was.structure().is_part_of(@structure())
   claim @prospect() == Prospect { ..was.prospect(), standing: @structure() }
   claim has_kept(result) or @structure() == was.structure()
+  claim not has_woven(result)
   claim not result.has(:laid) and had_what_they_kept(was.site.pieces.all, result)
 
   var news = List<News>()
@@ -423,6 +492,8 @@ fn Season.let_crows_act(edit self) -> List<News> {
     invariant was.structure().is_part_of(@structure())
     invariant @prospect() == Prospect { ..was.prospect(), standing: @structure() }
     invariant has_kept(news) or @structure() == was.structure()
+    invariant weaves_nothing_new(was.site.pieces.joints, @site.pieces.joints)
+      and not has_woven(news)
 
     // A crow that hasn't had its turn still has what it had, so it can't build with a new piece.
     invariant every piece, each in @site.pieces.all {
@@ -448,11 +519,10 @@ fn Season.advance_clock(edit self) {
   @falls.retain(fall => now < fall.since + ticks_to_fall)
 }
 
-// Returns what would fall by the end of the next gale, if nothing were added to the nest or pulled
-// from the wall, or none if no gust is to come.
+// Returns what would fall by the end of the next gale, if nothing were added, woven or
+// pulled, or none if no gust is to come.
 pub fn Season.forecast(self) -> Forecast? {
-  spec coming = @gales.first_where(gale => @ticks < last_gust_on(gale.day))
-  claim result?.day == if @ending is none { coming?.day } else { none }
+  claim result?.day == @prospect().coming_gale()?.day
   claim if result is some(forecast) { foresees(forecast, @prospect()) }
 
   if @ending is not none { return none }
@@ -526,6 +596,13 @@ spec fn foresees(forecast: Forecast, now: Prospect) -> Bool {
 }
 
 pub fn Season.preview(self, piece: Size) -> Preview {
+  spec standing = @structure().woven(piece)
+  claim if standing.has(piece) { is_hold_of(standing.joints, piece, result.hold) }
+  claim result.forecast?.day == @prospect().coming_gale()?.day
+  claim if result.forecast is some(forecast) {
+    foresees(forecast, Prospect { ..@prospect(), standing })
+  }
+
   var woven = copy self
   woven.site.weave(piece)
   Preview { hold: woven.site.pieces.hold(piece), forecast: woven.forecast() }

@@ -65,6 +65,10 @@ pub spec fn woven_joint(joint: Joint, piece: Size) -> Joint {
   if joint.piece == piece and is_loose { Joint { ..joint, grip: :woven } } else { joint }
 }
 
+pub spec fn Structure.can_weave(self, piece: Size) -> Bool {
+  any joint in @joints { woven_joint(joint, piece) != joint }
+}
+
 pub spec fn Structure.woven(self, piece: Size) -> Structure {
   Structure { bodies: @bodies, joints: @joints.map(joint => woven_joint(joint, piece)) }
 }
@@ -208,5 +212,39 @@ pub proof fn a_gust_spares_firm_chains(standing: Structure, built: Structure, gu
     }
   } by {
     a_firm_chain_is_uncut(standing, built, gust, piece, chain.joints)
+  }
+}
+
+pub proof fn weaving_lowers_no_hold(standing: Structure, woven: Size) {
+  claim every piece: Size {
+    every pull: Int {
+      if withstands(standing.joints, piece, pull) {
+        withstands(standing.woven(woven).joints, piece, pull)
+      }
+    }
+  } by {
+    a_woven_nest_withstands(standing, woven, piece, pull)
+  }
+}
+
+pub proof fn weaving_keeps_chains_firm(standing: Structure, woven: Size, pull: Int) {
+  claim every piece: Size {
+    if standing.has_firm_chain(piece, pull) { standing.woven(woven).has_firm_chain(piece, pull) }
+  }
+
+  prove every piece: Size {
+    every chain: Chain {
+      if is_firm_chain(standing.joints, piece, chain.joints, pull) {
+        is_firm_chain(
+          standing.woven(woven).joints,
+          piece,
+          woven_chain(chain.joints, woven).joints,
+          pull,
+        )
+      }
+    }
+  } by {
+    weaving_lowers_no_hold(standing, woven)
+    a_woven_chain_is_no_looser(standing, woven, piece, chain.joints)
   }
 }

@@ -74,6 +74,22 @@ pub spec fn withstands(joints: [Joint], piece: Int, pull: Int) -> Bool {
   }
 }
 
+pub spec fn is_hold_of(joints: [Joint], piece: Int, hold: Int) -> Bool {
+  every pull: Int { (pull <= hold) == withstands(joints, piece, pull) }
+}
+
+pub spec fn holds_as_well(before: [Joint], after: [Joint]) -> Bool {
+  every piece: Size {
+    every pull: Int {
+      if withstands(before, piece, pull) { withstands(after, piece, pull) }
+    }
+  }
+}
+
+pub spec fn weaves_nothing_new(before: [Joint], after: [Joint]) -> Bool {
+  every joint in after { joint.grip is not :woven or before.has(joint) }
+}
+
 // Whether one of these pieces has a chain with no more than this slack.
 pub spec fn hangs_within(joints: [Joint], pieces: [Size], slack: Int) -> Bool {
   any piece in pieces {

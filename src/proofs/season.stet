@@ -1,7 +1,7 @@
 // The proof that the forecast comes true. The game never calls this.
 part of season
 
-pub type Move = wait | walk(i8) | leave(Kind) | kick | fix_peg(Cell)
+pub type Move = wait | walk(i8) | leave(Kind) | kick | fix_peg(Cell) | offer(Size)
 
 // Reads the forecast, and then plays the real spring with the crows and the cat at work, while the
 // player does anything but pull a peg. The hen may lay. It returns false only if the forecast was
@@ -22,13 +22,14 @@ pub fn is_forecast_right(spring: Season, moves: [Move]) -> Bool {
     match move {
       :wait => {
         news = later.tick()
-        if news.any(each => each is :kept(_, _)) { return true }
+        if news.any(each => each is :kept(_, _) | :woven(_, _, _)) { return true }
         if news.has(:laid) { has_laid = true }
       }
       :walk(steps) => later.walk(steps)
       :leave(kind) => _ = later.leave(kind)
       :kick => _ = later.kick()
       :fix_peg(cell) => _ = later.fix_peg(cell) catch _ {}
+      :offer(piece) => _ = later.toggle_offer(piece) catch _ {}
     }
   }
 

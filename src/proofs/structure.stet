@@ -82,3 +82,36 @@ pub proof fn fallen_bodies_go(before: [Piece], after: [Piece], left: [Joint]) {
     fallen_bodies_go(before[..before.size - 1], after[..after.size - 1], left)
   }
 }
+
+spec fn woven_chain(chain: [Joint], woven: Size) -> Chain {
+  Chain { joints: chain.map(joint => woven_joint(joint, woven)) }
+}
+
+proof fn a_woven_chain_is_no_looser(standing: Structure, woven: Size, piece: Size, chain: [Joint]) {
+  require is_chain(standing.joints, piece, chain)
+  claim is_chain(standing.woven(woven).joints, piece, woven_chain(chain, woven).joints)
+  claim slack_of(woven_chain(chain, woven).joints) <= slack_of(chain)
+
+  if chain[0].holder is :piece(next) {
+    a_woven_chain_is_no_looser(standing, woven, next, chain[1..])
+  }
+}
+
+proof fn a_woven_nest_withstands(standing: Structure, woven: Size, piece: Size, pull: Int) {
+  after = standing.woven(woven).joints
+
+  require withstands(standing.joints, piece, pull)
+
+  claim withstands(after, piece, pull)
+
+  prove after.count(joint => joint.piece == piece)
+    == standing.joints.count(joint => joint.piece == piece)
+  prove every chain: Chain {
+    if is_chain(standing.joints, piece, chain.joints) {
+      is_chain(after, piece, woven_chain(chain.joints, woven).joints)
+        and slack_of(woven_chain(chain.joints, woven).joints) <= slack_of(chain.joints)
+    }
+  } by {
+    a_woven_chain_is_no_looser(standing, woven, piece, chain.joints)
+  }
+}

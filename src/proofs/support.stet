@@ -135,10 +135,17 @@ pub proof fn more_joints_hang_as_well(joints: [Joint], more: [Joint], pieces: [S
   }
 }
 
-// Adding joints takes no piece's support away.
+// Whether `more` joins all that these joints do, by any grip.
+pub spec fn joins_as_much(joints: [Joint], more: [Joint]) -> Bool {
+  every joint in joints {
+    any other in more { other.piece == joint.piece and other.holder == joint.holder }
+  }
+}
+
+// Adding joints or weaving them takes no piece's support away.
 pub proof fn links_survive(joints: [Joint], links: [Link?], more: [Joint], later: [Link?]) {
   require is_grounded(joints, links), is_complete(more, later)
-  require every joint in joints { more.has(joint) }
+  require joins_as_much(joints, more)
   claim every piece in 0..links.size {
     if is_linked(links, piece) { is_linked(later, piece) }
   }
@@ -152,7 +159,7 @@ pub proof fn links_survive(joints: [Joint], links: [Link?], more: [Joint], later
 
 proof fn link_survives(joints: [Joint], links: [Link?], more: [Joint], later: [Link?], piece: Int) {
   require is_grounded(joints, links), is_complete(more, later), is_linked(links, piece)
-  require every joint in joints { more.has(joint) }
+  require joins_as_much(joints, more)
   claim is_linked(later, piece)
   decreases if links[piece] is some(link) { link.slack } else { 0 }
 
