@@ -1,4 +1,4 @@
-// The proof that the forecast comes true. The game never calls this.
+// The proofs that the forecast and the preview come true. The game never calls these.
 part of season
 
 pub type Move = wait | walk(i8) | leave(Kind) | kick | fix_peg(Cell) | offer(Size)
@@ -42,6 +42,52 @@ pub fn is_forecast_right(spring: Season, moves: [Move]) -> Bool {
   }
 
   has_laid or later.clutch.broken == spring.clutch.broken + forecast.eggs
+}
+
+// Reads the offered piece's preview, and then plays the real spring until a crow has woven it. It
+// returns false only if nothing else has changed, and the preview was wrong.
+pub fn is_preview_right(spring: Season) -> Bool {
+  claim result
+
+  piece = spring.offer else return true
+  if not spring.site.pieces.can_weave(piece) { return true }
+  preview = spring.preview(piece)
+  end = ((preview.forecast?.day else 0) - 1) * ticks_per_day + last_gust
+  spec standing = spring.structure().woven(piece)
+  spec shown = Prospect { ..spring.prospect(), standing }
+  var later = copy spring
+  while later.offer is not none {
+    invariant later.offer is none or later.offer == piece
+    invariant later.structure() == spring.structure_if(later.offer is none)
+    invariant later.prospect().coming_gale() == spring.prospect().coming_gale()
+    invariant later.clutch.broken == spring.clutch.broken
+    invariant preview.forecast is none
+      or have_one_end(Prospect { ..later.prospect(), standing }, shown, end)
+
+    news = later.tick()
+    if news.any(each => each is :kept(_, _) | :laid) or later.ending is not none { return true }
+    if later.gust_due() is not none or later.ticks == end { return true }
+  }
+
+  hold = later.site.pieces.hold(piece)
+  prove support.withstands(standing.joints, piece, hold)
+  prove support.withstands(standing.joints, piece, preview.hold)
+  if hold != preview.hold { return false }
+
+  // The forecast counts differently once day 12 is over.
+  if later.is_laying_over() != spring.is_laying_over() { return true }
+  forecast = later.forecast()
+  proof {
+    if forecast is some(real) and preview.forecast is some(expected) {
+      same_members_sorted(real.pieces, expected.pieces, (one, other) => one < other)
+    }
+  }
+
+  forecast == preview.forecast
+}
+
+spec fn have_one_end(one: Prospect, other: Prospect, end: Int) -> Bool {
+  one.until(end) == other.until(end) and one.weathered(end) == other.weathered(end)
 }
 
 proof fn eggs_land_in_time(falls: [Fall], now: Int) {
