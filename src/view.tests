@@ -822,3 +822,27 @@ test "I'm not advised to weave while an offer stands, or with no peanut" {
   expect not words.advice(game.app.spring).starts_with(weaving_advice)
   expect game.press("p\tw").contains("You have no peanuts left.")
 }
+
+test "with no color, the selected piece looks like nothing else on the screen" {
+  var game = at_the_wall(75, 19)
+  game.app.shows_support = each(false, true)
+  own = game.cells_of(game.select("\t".repeat(each(1, 2, 12))))
+  var selected = Set<Text>(), others = Set<Text>()
+  for glyph in glyphs(game.frame()) {
+    look = tui.format_runs([tui.Run { text: "⣿", style: glyph.style }], :no_color)
+    is_own = own.has(Cell { ..glyph.cell, row: glyph.cell.row - 1 })
+    if is_own { selected.add(look) } else { others.add(look) }
+  }
+
+  expect selected.size == 1 and not others.has_any(selected)
+}
+
+test "an offer that still stands at the end of the spring isn't shown, or carried over" {
+  var game = opened(3)
+  _ = game.watch_until(19, 115)
+  expect game.press("p\tw").contains("Peanut offered")
+  screen = game.watch_until(20)
+  expect not screen.contains("Peanut offered") and not screen.contains("if woven")
+  expect game.cells_where(style => style.underline or style.reverse).is_empty()
+  expect game.press(each("n", "r")).contains("3 peanuts") and game.app.spring.offer is none
+}
