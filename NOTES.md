@@ -54,10 +54,10 @@
 - Weaving a piece turns each of its own rests and leans, on a peg or another piece, into a woven joint. Joints to the ledge stay as they are. Joints made later are ordinary, and a piece that falls loses its weaving.
 - At the wall, Tab and Shift-Tab go round the pieces that have something to weave: those at risk and then the rest, each in the order that I left them. They go on from the selected piece's place in that order as it is now, even once it's woven. An arrow, leaving the wall or its fall ends the selection.
 - The selected piece is drawn in reverse, in its own color for that view, over everything else, even a peg or a crow. The cursor goes to a cell of it that has no peg, and its brackets stand clear of the piece.
-- While the selected piece has something to weave, a caption below the wall gives its hold now and if woven, and what any forecast would then give.
+- While the selected piece has something to weave, a caption below the wall gives its hold now and if woven, and what any forecast would then give. It covers the street's top row.
 - At the wall, w offers a peanut for the selected piece, or else the one that the cursor describes, which is none on a peg. On another piece it moves the one offer, and restarts the work for the same crow. On the same piece it withdraws it. With no piece, nothing to weave or no peanut, it gives the first of those reasons and changes nothing.
 - The first crow that has an empty beak and isn't laying takes the job, the hen in a tie, even on its way to a piece. The hen counts as laying from when she sets off for the nest, and she doesn't set off while she has the job.
 - That crow flies to the nest, waits while its mate works or lays there, and works for 2 seconds, in sight in both views. Then the piece is woven, as the nest is then, before any gust of that tick, and the peanut is eaten.
-- The offer lapses as soon as its piece falls or has nothing left to weave.
+- The offer lapses as soon as its piece falls or has nothing left to weave. Once the spring is over, neither an offer nor a selection is shown.
 - The offered piece is underlined, and named in a caption below the wall. The news of a weave or a lapse shows there too, so that a gust's or a peg's news can't push it out.
 - When eggs would fall, no offer stands and I have a peanut, the advice points to weaving before anything else, if one weave would leave fewer eggs to fall.
