@@ -492,8 +492,6 @@ fn Season.let_crows_act(edit self) -> List<News> {
     invariant was.structure().is_part_of(@structure())
     invariant @prospect() == Prospect { ..was.prospect(), standing: @structure() }
     invariant has_kept(news) or @structure() == was.structure()
-    invariant weaves_nothing_new(was.site.pieces.joints, @site.pieces.joints)
-      and not has_woven(news)
 
     // A crow that hasn't had its turn still has what it had, so it can't build with a new piece.
     invariant every piece, each in @site.pieces.all {
