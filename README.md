@@ -37,7 +37,7 @@ The numbers are those of the rules in NOTES.md.
 8. That looking changes nothing needs no proof, since the compiler checks it, as below.
 9. A joint is woven only in a tick in which a crow finishes its work on the offered piece. Each such tick costs one peanut, and nothing else does. A spring starts with three, and an offer is accepted just if you have one and the piece has something to weave. After a tick or a pulled peg, an offer that wasn't met has lapsed just if its piece has nothing left to weave, as when it has fallen.
 10. Weaving changes just that piece's own rests and leans, on a peg or another piece, to woven joints. It moves no piece, adds or breaks no joint, and lowers no hold.
-11. The preview's hold and forecast are those of the nest with that piece woven. Once a crow has really woven it, they're just what you get, unless a piece was added, a peg was pulled, an egg was laid, a gust struck or the spring ended in the meantime. The forecast may also differ if day 12 has ended since, because it then stops hoping for an egg.
+11. The preview's hold and forecast are those of the nest with that piece woven. If you only watch until a crow has really woven it, they're just what you get, unless a piece was added, an egg was laid, a gust struck or the spring ended in the meantime. The forecast may also differ if day 12 has ended since, because it then stops hoping for an egg.
 
 So are the gales' days and forces, ordinary and hard, the tick and the force of every gust, when a spring ends, and that just the eggs that are then in the nest hatch. The hen lays only on days 6 to 12, four eggs at most, with eight parts of the cup built and a twig under the egg.
 
