@@ -552,10 +552,8 @@ test "the rules hold all spring, while I offer, move and withdraw peanuts at ran
   set_time_limit(120s)
   var weavers = Set<Bird>(), lapses = 0
   for seed in 0..16 {
-    var season = Season(seed, is_hard: seed % 2 == 0), rng = random.new(seed)
-    for (column, row) in good_pegs { season.fix_peg(Cell { column, row }) }
+    var season = with_everything(seed, is_hard: seed % 2 == 0), rng = random.new(seed)
     left_out = Kind.all.flat_map(kind => List.filled(kind.supply, kind))
-    for kind in left_out { season.leave_at(kind, 30) }
     while season.ending is none {
       // The peanuts soon run out, so each spring's offers start on a different day.
       if season.day() > 3 + seed and rng.below(25) == 0 {
@@ -579,4 +577,35 @@ test "the rules hold all spring, while I offer, move and withdraw peanuts at ran
   }
 
   expect weavers.size == 2 and lapses > 0
+}
+
+// Fixes good pegs, and leaves the whole bag in one place.
+fn with_everything(seed: Int, is_hard: Bool) -> Season {
+  var season = Season(seed, is_hard)
+  for (column, row) in good_pegs { season.fix_peg(Cell { column, row }) }
+  for kind in Kind.all {
+    for _ in 0..kind.supply { season.leave_at(kind, 30) }
+  }
+
+  season
+}
+
+// Plays a spring out, and sums up its news and where the crows and the pieces are at every tick.
+fn fingerprint(take season: Season) -> Int {
+  var sum = 0
+  while season.ending is none {
+    news = season.tick()
+    places = season.site.pieces.all.map(piece => piece.place)
+    for byte in "{news} {season.crows} {places}".bytes { sum = (sum * 257 + byte) % 1_000_000_007 }
+  }
+
+  sum
+}
+
+// These sums come from the game as it was before crows could let go.
+test "a spring with no offer plays out just as it did" {
+  set_time_limit(120s)
+  seed = each(0..6)
+  sums = [670171635, 852931706, 329884116, 65626265, 843149737, 267148187]
+  expect fingerprint(with_everything(seed, is_hard: seed % 2 == 0)) == sums[seed]
 }
