@@ -4,7 +4,7 @@ import random { Rng }
 import ./instinct
 import ./nest { Nest, within_street }
 import ./pieces { Bird, Spot, street_length }
-import ./shape { Body, Dot, Pose }
+import ./shape { Body, Dot, Kind, Pose }
 import ./street { ground_row }
 import ./support
 import ./wall
@@ -47,6 +47,15 @@ pub fn Crow.new(bird: Bird) -> Crow { Crow { bird, at: perch(bird), errand: :res
 
 pub fn on_the_ground(spot: Spot) -> Dot { Dot { x: spot * 2, y: ground_row * 4 } }
 
+// How a piece hangs from a beak.
+pub fn carried(kind: Kind, beak: Dot) -> Pose {
+  match kind {
+    :hanger => Pose { from: beak, to: beak.moved(0, 10) }
+    :twig => Pose { from: beak.moved(-4, 7), to: beak.moved(4, -6) }
+    :string => Pose { from: beak, to: beak.moved(-3, 13) }
+  }
+}
+
 // Returns the positions that it has tried so far, ending with the one that it's trying now.
 pub fn Crow.tried(self) -> List<Pose> {
   :trying(poses, ticks) = @errand else return []
@@ -61,8 +70,7 @@ pub fn Crow.go_and_sit(edit self) { @errand = :sitting(ticks_to_lay) }
 
 pub fn Crow.has_sat(self) -> Bool { @errand == :sitting(0) }
 
-// Whether its beak is empty, and it isn't laying or already hired.
-pub fn Crow.is_for_hire(self) -> Bool { @is_idle() or @errand is :fetching(_) }
+pub fn Crow.is_laying(self) -> Bool { @errand is :sitting(_) }
 
 pub fn Crow.is_hired(self) -> Bool { @errand is :hired(_) | :weaving(_) }
 
@@ -186,6 +194,15 @@ fn Crow.work(edit self, edit site: Nest, poses: [Pose], ticks: Int) -> Outcome? 
   site.keep_best(piece, poses, within_street(pose.middle().cell().column))
   @start_search()
   Outcome { bird: @bird, piece, last_pose: pose }
+}
+
+// Is done with any piece that's in its beak, at once. It never throws away a position that holds,
+// so it keeps the best that it has tried so far. With none, the piece falls straight down.
+pub fn Crow.empty_beak(self, edit site: Nest) -> Outcome? {
+  piece = try site.pieces.carried_by(@bird)
+  last_pose = @tried().last() else carried(site.pieces.all[piece].kind, @at)
+  site.keep_best(piece, @tried(), within_street(@at.cell().column))
+  Outcome { bird: @bird, piece, last_pose }
 }
 
 // Takes a hired crow's turn at the piece that has this body. Returns true as it finishes.

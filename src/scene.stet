@@ -5,7 +5,7 @@ import ./picture { Picture }
 import ./pieces { Pieces }
 import ./scenery { ink }
 import ./season { Season, ticks_to_fall }
-import ./shape { Body, Dot, Kind, Pose }
+import ./shape { Body, Dot, Kind }
 import ./street { ground_row }
 import ./wall
 
@@ -173,7 +173,7 @@ fn draw_crow(edit scene: Picture, spring: Season, bird: Crow, frame: Int) {
   if spring.site.pieces.carried_by(bird.bird) is some(piece) {
     kind = spring.site.pieces.all[piece].kind
     trying = if is_over { none } else { bird.tried().last() }
-    in_sight = Body(kind, trying else carried(kind, beak)).dots.filter(dot => {
+    in_sight = Body(kind, trying else crow.carried(kind, beak)).dots.filter(dot => {
       is_behind_peg = trying is not none and spring.site.pegs.has(dot.cell())
       is_behind_lamp = is_perched and scenery.has_lamp_in(dot.cell())
       not is_behind_peg and not is_behind_lamp
@@ -207,14 +207,6 @@ fn draw_sprite(edit scene: Picture, sprite: Sprite, beak: Dot, facing: Int, feat
         scene.pixel(beak.moved((column - 11) * facing, 2 * (row - 2)), feathers)
       }
     }
-  }
-}
-
-fn carried(kind: Kind, beak: Dot) -> Pose {
-  match kind {
-    :hanger => Pose { from: beak, to: beak.moved(0, 10) }
-    :twig => Pose { from: beak.moved(-4, 7), to: beak.moved(4, -6) }
-    :string => Pose { from: beak, to: beak.moved(-3, 13) }
   }
 }
 

@@ -37,6 +37,7 @@ pub type Ending = hatched(chicks: Size) | no_eggs | eggs_lost
 pub type News =
   | kept(Bird, piece: Size)
   | dropped(Bird, piece: Size)
+  | let_go(Bird, piece: Size)
   | gusted(Gust, pieces: Int, eggs: Int)
   | unpegged(pieces: Int, eggs: Int)
   | laid
@@ -420,9 +421,11 @@ pub fn Season.tick(edit self) -> List<News> {
 
   @advance_clock()
   @street.prowl(@litter().map(((_, spot)) => spot), edit @rng)
+  emptied = @let_crow_take_job()
   weave = @let_crow_weave()
   spec woven = @structure()
   var news = @let_crows_act()
+  if emptied is some(how) { news.push(how) }
   if weave is some(done) { news.push(done) }
   spec built = @structure()
   if @gust_due() is some(gust) {
@@ -449,8 +452,30 @@ pub fn Season.tick(edit self) -> List<News> {
   news
 }
 
-// Gives the crow that has taken the offer its turn, or else the first that can take it. Returns the
-// news if it finishes.
+// Returns the crow that would take an offer now.
+fn Season.taker(self) -> Bird? {
+  (hen, mate) = (@crows[Int(Bird.hen)], @crows[Int(Bird.cock)])
+  if hen.is_laying() {
+    return if @site.pieces.carried_by(:cock) is none { :cock } else { none }
+  }
+
+  if hen.at.distance(wall.heart) <= mate.at.distance(wall.heart) { :hen } else { :cock }
+}
+
+// Hires a crow, if an offer is waiting for one. Returns the news of any piece that was in its beak.
+fn Season.let_crow_take_job(edit self) -> News? {
+  if @offer is none or @weaver() is not none { return none }
+  bird = try @taker()
+  emptied = @crows[Int(bird)].empty_beak(edit @site)
+  @crows[Int(bird)].hire()
+
+  outcome = try emptied
+  if @site.pieces.is_built_in(outcome.piece) { return :kept(bird, outcome.piece) }
+  @falls.push(Fall { what: :piece(outcome.piece, outcome.last_pose), since: @ticks })
+  :let_go(bird, outcome.piece)
+}
+
+// Gives the crow that has taken the offer its turn. Returns the news if it finishes.
 fn Season.let_crow_weave(edit self) -> News? {
   spec was = old self
   claim @site.pieces.all == was.site.pieces.all
@@ -465,8 +490,7 @@ fn Season.let_crow_weave(edit self) -> News? {
   }
 
   piece = try @offer
-  at = try (@weaver() else @crows.find_where(crow => crow.is_for_hire()))
-  if not @crows[at].is_hired() { @crows[at].hire() }
+  at = try @weaver()
   mate = @crows[1 - at]
   if not @crows[at].weave_at(@site.pieces.body(piece), mate) { return none }
 

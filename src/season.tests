@@ -400,44 +400,134 @@ test "a crow works at the piece for 2 seconds, and only then is it woven and the
   expect season.crows.all(crow => crow.is_idle())
 }
 
-// Puts a new string in a crow's beak, with this many ticks until it gives up and drops it.
-fn Season.keep_busy(edit self, bird: Bird, ticks: Int) {
-  _ = @site.leave(:string, 5)
-  @site.pick_up(@site.pieces.all.size - 1, bird)
-  @crows[Int(bird)].errand = :trying(List.filled(ticks / 5, fixtures.pose(2, 2, 12, 2)), 0)
+// Puts a crow this far east of the middle of the cup, with a new piece in its beak.
+fn Season.fly_in(edit self, bird: Bird, kind: Kind, east: Int) -> Size {
+  piece = @site.pieces.all.size
+  _ = @site.leave(kind, 5)
+  @site.pick_up(piece, bird)
+  @crows[Int(bird)] = Crow { bird, at: wall.heart.moved(east, 0), errand: :carrying }
+  piece
 }
 
-test "the first crow that has an empty beak and isn't laying takes the job, the hen in a tie" {
-  (errand, taker): (crow.Errand, Bird) = each(
-    (:resting(30), :hen),
-    (:searching(wall.heart), :hen),
-    (:fetching(2), :hen),
-    (:carrying, :cock),
-    (:sitting(12), :cock),
-  )
+fn Season.hired(self) -> List<Bird> {
+  @crows.filter(crow => crow.is_hired()).map(crow => crow.bird)
+}
 
+test "the crow with the shorter flight to the cup takes the job in the first tick, the hen in a tie" {
+  (right, down, taker): (Int, Int, Bird) =
+    each((19, 0, :cock), (-19, 19, :cock), (20, 0, :hen), (0, 20, :hen), (-21, 0, :hen))
+  errand: crow.Errand = each(:resting(30), :searching(wall.heart), :fetching(2))
   var season = with_an_offer()
   _ = season.site.leave(:twig, 30)
-  if errand is :carrying { season.site.pick_up(2, :hen) }
-  season.crows[0].errand = errand
-  _ = season.tick()
-  expect season.crows.filter(each => each.is_hired()).map(each => each.bird) == [taker]
+  season.crows = [
+    Crow { bird: :hen, at: wall.heart.moved(20, 0), errand },
+    Crow { bird: :cock, at: wall.heart.moved(right, down), errand },
+  ]
+  expect season.tick().is_empty() and season.hired() == [taker]
 }
 
-test "while both beaks are full, the offer waits for the first to be empty" {
+test "the nearer crow lets go of its piece, which lands below its beak, and its mate keeps its own" {
+  (near, far) = each((Bird.hen, Bird.cock), (Bird.cock, Bird.hen))
+  (east, column) = each((-30, 7), (1, 22), (41, 42))
+  var season = with_an_offer()
+  (piece, other) = (season.fly_in(near, each(Kind.all), east), season.fly_in(far, :twig, 90))
+  expect season.tick() == [:let_go(near, piece)] and season.hired() == [near]
+  expect season.site.pieces.all[piece].place == :street(column) and season.peanuts == 3
+  expect season.site.pieces.all[other].place == :beak(far)
+}
+
+test "of two crows in one place the hen lets go, and neither does if the offer is refused" {
+  var season = calm_with(twig_on_a_hanger())
+  (hers, his) = (season.fly_in(:hen, :twig, 30), season.fly_in(:cock, :twig, 30))
+  if each(true, false) {
+    season.toggle_offer(1)
+    expect season.tick() == [:let_go(:hen, hers)] and season.hired() == [:hen]
+  } else {
+    season.peanuts = 0
+    expect season.toggle_offer(1) fails :no_peanut
+    expect season.tick().is_empty() and season.site.pieces.carried_by(:hen) == hers
+  }
+
+  expect season.site.pieces.carried_by(:cock) == his
+}
+
+test "either crow may fetch a piece that was let go as soon as it lands, even if the offer has ended" {
+  var season = with_an_offer()
+  piece = season.fly_in(each(Bird.all), :twig, 10)
+  _ = season.tick()
+  season.toggle_offer(1)
+  for _ in 0..12 {
+    expect season.litter().is_empty()
+    season = left_alone(season, season.ticks + 1)
+  }
+
+  expect Bird.all.all(bird => season.findable_by(bird) == [(piece, 27)]) and season.peanuts == 3
+  for _ in 0..200 {
+    if season.site.pieces.all[piece].place is :street(_) { _ = season.tick() }
+  }
+
+  expect season.site.pieces.all[piece].place is :beak(_)
+}
+
+test "a crow that's trying its piece comes at once, but keeps the best so far if any of those holds" {
+  (in_the_air, on_the_ledge) = (fixtures.pose(2, 2, 12, 2), fixtures.pose(26, 39, 40, 39))
+  on_the_hanger = fixtures.pose(59, 31, 54, 40)
+  bird = each(Bird.all)
+  var season = calm_with(hanging_nest())
+  season.toggle_offer(2)
+  piece = season.fly_in(bird, :twig, 4)
+  poses = [in_the_air, on_the_ledge, in_the_air, on_the_hanger, in_the_air]
+  holds = poses.map(pose => season.site.hold_at(piece, pose))
+  expect holds[0] == 0 and 0 < holds[1] < holds[3]
+
+  (ticks, place): (Int, pieces.Place) = each(
+    (4, :street(24)),
+    (5, :nest(on_the_ledge)),
+    (14, :nest(on_the_ledge)),
+    (24, :nest(on_the_hanger)),
+  )
+  season.crows[Int(bird)].errand = :trying(poses, ticks)
+  news: News = if place is :nest(_) { :kept(bird, piece) } else { :let_go(bird, piece) }
+  expect season.tick() == [news] and season.hired() == [bird]
+  expect season.site.pieces.all[piece].place == place
+}
+
+test "while the hen is laying, her mate takes the job however far off he is, if his beak is empty" {
+  var season = with_an_offer()
+  season.crows[0] = Crow { bird: :hen, at: wall.heart, errand: :sitting(12) }
+  expect season.tick().is_empty() and season.hired() == [:cock]
+}
+
+test "while the hen is laying her mate keeps his piece, and once she's done the nearer crow comes" {
+  var season = with_an_offer()
+  season.crows[0] = Crow { bird: :hen, at: wall.heart.moved(60, 0), errand: :sitting(12) }
+  piece = season.fly_in(:cock, :twig, 10)
+  while season.crows[0].is_laying() { expect season.tick().is_empty() and season.hired() == [] }
+  expect season.tick().is_empty() and season.hired() == [:hen]
+  expect season.site.pieces.carried_by(:cock) == piece
+}
+
+test "the crow that has the job waits for as long as its mate is at work" {
   (first, second) = each((Bird.hen, Bird.cock), (Bird.cock, Bird.hen))
   var season = with_an_offer()
-  season.keep_busy(first, 10)
-  season.keep_busy(second, 100)
-
-  // Then it waits for as long as its mate is at work.
-  for tick in 1..=100 {
+  season.crows[Int(first)].at = wall.heart
+  _ = season.fly_in(second, :string, 10)
+  season.crows[Int(second)].errand = :trying(List.filled(20, fixtures.pose(2, 2, 12, 2)), 0)
+  for _ in 0..100 {
     _ = season.tick()
-    expect season.crows[Int(first)].is_hired() == (tick > 10)
-    expect season.crows.all(crow => crow.errand is not :weaving(_))
+    expect season.hired() == [first] and season.crows.all(crow => crow.errand is not :weaving(_))
   }
 
   expect season.see_offer_out() == [:woven(first, 1, 11)]
+}
+
+test "a crow keeps the job if I move the offer, though its mate is nearer by then" {
+  var season = ready_on(1)
+  season.toggle_offer(season.site.pieces.weavable()[0])
+  _ = season.tick()
+  season.crows[1].at = wall.heart
+  season.toggle_offer(season.site.pieces.weavable()[1])
+  expect season.see_offer_out() is [:woven(:hen, _, _)]
 }
 
 test "a weaver makes way for the hen to lay, and then finishes" {
@@ -517,8 +607,8 @@ test "the offer lapses if its piece stays, but loses all that it leaned on" {
   expect season.site.pieces.is_built_in(0) and season.offer is none and season.peanuts == 3
 }
 
-// Ticks, and checks that just a finished weave changes a grip or costs a peanut, and that it does
-// what the preview said. Returns the news.
+// Ticks, and checks that just a finished weave changes a grip or costs a peanut, that it does what
+// the preview said, and that a piece is let go only as it should be. Returns the news.
 fn Season.tick_with_checks(edit self) -> List<News> {
   before = copy self
   news = @tick()
@@ -543,6 +633,18 @@ fn Season.tick_with_checks(edit self) -> List<News> {
     }
   }
 
+  for each in news {
+    if each is :let_go(bird, piece) {
+      taker = before.crows[Int(bird)]
+      expect before.offer is not none
+        and before.hired().is_empty()
+        and was.carried_by(bird) == piece
+      expect before.crows.all(crow => crow.at.distance(wall.heart) >= taker.at.distance(wall.heart))
+      expect taker.tried().all(pose => before.site.hold_at(piece, pose) == 0)
+      expect now.all[piece].place is :street(spot) and spot == taker.at.x / 2
+    }
+  }
+
   expect @crows.count(crow => crow.is_hired()) <= if @offer is none { 0 } else { 1 }
   expect @crows.count(crow => crow.errand is :trying(_, _) | :weaving(_)) <= 1
   news
@@ -550,8 +652,8 @@ fn Season.tick_with_checks(edit self) -> List<News> {
 
 test "the rules hold all spring, while I offer, move and withdraw peanuts at random" {
   set_time_limit(120s)
-  var weavers = Set<Bird>(), lapses = 0
-  for seed in 0..16 {
+  var weavers = Set<Bird>(), lapses = 0, let_go = Set<Bird>()
+  for seed in 0..24 {
     var season = with_everything(seed, is_hard: seed % 2 == 0), rng = random.new(seed)
     left_out = Kind.all.flat_map(kind => List.filled(kind.supply, kind))
     while season.ending is none {
@@ -562,7 +664,9 @@ test "the rules hold all spring, while I offer, move and withdraw peanuts at ran
       }
 
       // An offer seldom lapses by chance, so some are for a piece at risk, as a gale's gust nears.
-      if season.is_stormy() and season.ticks % 30 == 20 and season.forecast() is some(forecast) {
+      // A crow mostly gets there in time, so the last springs wait until the last gust is near.
+      is_gust_near = if seed < 16 { season.ticks % 30 == 20 } else { season.ticks % 120 == 80 }
+      if season.is_stormy() and is_gust_near and season.forecast() is some(forecast) {
         if rng.choice(forecast.pieces) is some(piece) {
           _ = season.toggle_offer(piece) catch _ {}
         }
@@ -571,12 +675,13 @@ test "the rules hold all spring, while I offer, move and withdraw peanuts at ran
       for news in season.tick_with_checks() {
         if news is :woven(bird, _, _) { weavers.add(bird) }
         if news is :lapsed(_) { lapses += 1 }
+        if news is :let_go(bird, _) { let_go.add(bird) }
         expect_the_rules(season, left_out)
       }
     }
   }
 
-  expect weavers.size == 2 and lapses > 0
+  expect weavers.size == 2 and lapses > 0 and let_go.size == 2
 }
 
 // Fixes good pegs, and leaves the whole bag in one place.

@@ -36,6 +36,8 @@ pub fn news(spring: Season, event: News) -> Text? {
     }
     :dropped(bird, piece) =>
       "{subject(bird)} finds nowhere that holds {scene.name(pieces, piece)}, and drops it."
+    :let_go(bird, piece) =>
+      "{subject(bird)} lets go of {scene.name(pieces, piece)}, to come and weave."
     :gusted(gust, 0, _) => if spring.is_stormy() {
       "A gust of force {gust.force}, and everything holds."
     } else {
