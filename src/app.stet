@@ -30,6 +30,8 @@ pub data App {
   message: Message? = none,
   // How the last offer ended. It has a place of its own, since a gust's news may come with it.
   offer_news: Message? = none,
+  // The message that a crow has let go of its piece, which is kept in case another replaces it.
+  let_go_news: Message? = none,
 }
 
 pub fn App.new(seed: Seed, is_hard: Bool = false) -> App {
@@ -56,7 +58,13 @@ fn App.report(edit self, news: News) {
     @offer_news = Message { text, is_urgent: true, until: @beats + beats_to_read }
   } else {
     @say(text, news is not :kept(_, _) | :dropped(_, _))
+    if news is :let_go(_, _) { @let_go_news = @message }
   }
+}
+
+// Returns the message that a crow has let go, if an urgent one has taken its place too soon.
+pub fn App.pushed_out(self) -> Message? {
+  if @message?.is_urgent == true and @message != @let_go_news { @let_go_news } else { none }
 }
 
 // Moves time on by a tenth of a second.
@@ -65,6 +73,7 @@ pub fn App.beat(edit self) {
   @beats += 1
   if @message is some(message) and message.until <= @beats { @message = none }
   if @offer_news is some(message) and message.until <= @beats { @offer_news = none }
+  if @let_go_news is some(message) and message.until <= @beats { @let_go_news = none }
   for _ in 0..if @is_fast { fast_ticks_per_beat } else { 1 } {
     for news in @spring.tick() { @report(news) }
   }

@@ -409,6 +409,12 @@ fn Season.fly_in(edit self, bird: Bird, kind: Kind, east: Int) -> Size {
   piece
 }
 
+// A spring in which the hen has a twig, this far east of the middle of the cup.
+pub fn with_hen_flying_in(take season: Season, east: Int) -> Season {
+  _ = season.fly_in(:hen, :twig, east)
+  season
+}
+
 fn Season.hired(self) -> List<Bird> {
   @crows.filter(crow => crow.is_hired()).map(crow => crow.bird)
 }

@@ -137,7 +137,9 @@ fn paint(app: App) -> Picture {
 
   if app.is_at_wall and spring.ending is none { draw_cursor(edit painted, app) }
   draw_offer(edit painted, app)
-  if selected is some(piece) and spring.site.pieces.can_weave(piece) {
+  if app.pushed_out() is some(news) {
+    painted.write(0, wall.rows + 1, " {news.text} ", Style { ..caption, bold: true })
+  } else if selected is some(piece) and spring.site.pieces.can_weave(piece) {
     painted.write(0, wall.rows + 1, " {words.preview(spring, piece)} ", caption)
   }
 

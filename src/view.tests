@@ -7,7 +7,9 @@ import ./scene {
   awning_colors, cat_color, cells_with, color_of, columns_in, crow_color, crow_pixels, glyphs,
   my_color, van_color,
 }
-import ./season { Season, before_a_hurricane, calm_with, left_alone, ticks_per_day, without }
+import ./season {
+  Season, before_a_hurricane, calm_with, left_alone, ticks_per_day, with_hen_flying_in, without,
+}
 import ./shape { Kind }
 import ./support_view { expect_a_true_forecast, inked_cells, legend_colors }
 
@@ -845,4 +847,24 @@ test "an offer that still stands at the end of the spring isn't shown, or carrie
   expect not screen.contains("Peanut offered") and not screen.contains("if woven")
   expect game.cells_where(style => style.underline or style.reverse).is_empty()
   expect game.press(each("n", "r")).contains("3 peanuts") and game.app.spring.offer is none
+}
+
+const hen_lets_go = "The hen lets go of a twig, to come and weave."
+
+test "I'm told who let go of what, in the street or at the wall, in either view" {
+  var game = with_an_offer(with_hen_flying_in(calm_with(twig_on_a_hanger()), 60))
+  _ = game.press(each("", "p", "v", "pv"))
+  expect game.wait(1).count(hen_lets_go) == 1 and game.status() == hen_lets_go
+  expect game.screen().contains("Peanut offered") and game.wait(34).contains(hen_lets_go)
+  expect not game.wait(1).contains("lets go")
+}
+
+test "a gust's news doesn't push out a crow's letting go, even in the same tick" {
+  (early, is_fast) = each((1, false), (3, false), (3, true))
+  spring = left_alone(before_a_hurricane(twig_on_a_hanger()), 30 - early)
+  var game = with_an_offer(with_hen_flying_in(spring, 30))
+  (game.app.is_fast, game.app.shows_support) = (is_fast, each(false, true))
+  screen = game.wait_for("brings down 2 pieces")
+  expect screen.contains(hen_lets_go) and screen.contains("Offer lapsed: a twig fell.")
+  expect not game.wait(35).contains("lets go")
 }
