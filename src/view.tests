@@ -3,6 +3,7 @@ import random
 import ./crow
 import ./fixtures { good_pegs, peg, twig_on_a_hanger }
 import ./instinct
+import ./pieces { Bird, Spot }
 import ./scene {
   awning_colors, cat_color, cells_with, color_of, columns_in, crow_color, crow_pixels, glyphs,
   my_color, van_color,
@@ -626,8 +627,8 @@ test "a gust's news doesn't push out the lapse that it causes" {
 }
 
 // After the opening, this watches until a day begins, pauses and goes to the wall.
-fn at_the_wall(seed: app.Seed, day: Int) -> Game {
-  var game = opened(seed)
+fn at_the_wall(seed: app.Seed, day: Int, is_hard: Bool = false) -> Game {
+  var game = opened(seed, is_hard)
   _ = game.watch_until(day)
   _ = game.press(" p")
   game
@@ -867,4 +868,93 @@ test "a gust's news doesn't push out a crow's letting go, even in the same tick"
   screen = game.wait_for("brings down 2 pieces")
   expect screen.contains(hen_lets_go) and screen.contains("Offer lapsed: a twig fell.")
   expect not game.wait(35).contains("lets go")
+}
+
+fn Game.load_of(self, bird: Bird) -> Size {
+  @app.spring.site.pieces.carried_by(bird) else panic("its beak is empty")
+}
+
+// Whether this piece has landed in this column, and is drawn there.
+fn Game.has_landed(edit self, piece: Size, column: Int) -> Bool {
+  color = color_of(@app.spring.site.pieces, piece)
+  @app.spring.litter().has((piece, Spot(column)))
+    and @cells_where(style => style.color == color)
+      .any(cell => cell.column == column and cell.row > wall.rows)
+}
+
+test "the hen lets go of a twig to weave the pink hanger in time, and three chicks hatch" {
+  var game = at_the_wall(425, 19, is_hard: true)
+  (twig, crows) = (game.load_of(:hen), copy game.app.spring.crows)
+  expect game.press("\t\tw").contains("Peanut offered for the pink hanger.")
+  expect game.wait(5).contains("Street 7+beaks 1+nest 28=36") and game.app.spring.crows == crows
+
+  _ = game.press(" ")
+  expect game.wait(1).contains("Street 8+beaks 0+nest 28=36") and game.status() == hen_lets_go
+  _ = game.wait(12)
+  expect game.has_landed(twig, 23)
+  expect game.wait(17).contains("The hen wove the pink hanger: hold 15.")
+  expect game.screen().contains("2 peanuts")
+    and game.watch_until(20).contains("3 chicks have hatched")
+}
+
+test "the hen lets go of the blue hanger, and her mate keeps his twig" {
+  var game = at_the_wall(30, 19)
+  (hanger, twig) = (game.load_of(:hen), game.load_of(:cock))
+  expect game.press("\tw ").contains("Street 3+beaks 2+nest 31=36")
+  expect game.wait(1).contains("Street 4+beaks 1+nest 31=36") and game.load_of(:cock) == twig
+  expect game.status() == "The hen lets go of the blue hanger, to come and weave."
+  _ = game.wait(12)
+  expect game.has_landed(hanger, 24) and game.wait(17).contains("The hen wove the teal hanger")
+}
+
+// Her mate is flying in with the navy hanger, and a peanut is offered for a twig.
+fn offered_while_he_has_the_navy_hanger() -> Game {
+  var game = at_the_wall(351, 16, is_hard: true)
+  expect game.press("\t".repeat(5) + "w").contains("Peanut offered for the underlined twig.")
+  expect game.status().ends_with("with a hold of 12.")
+  game
+}
+
+test "her mate lets go of the navy hanger, since the hen is further off with an empty beak" {
+  var game = offered_while_he_has_the_navy_hanger()
+  hanger = game.load_of(:cock)
+  _ = game.press(" ")
+  expect game.wait(1).contains("Her mate lets go of the navy hanger, to come and weave.")
+  _ = game.wait(12)
+  expect game.has_landed(hanger, 26) and game.wait(17).contains("Her mate wove a twig: hold 13.")
+}
+
+test "if I withdraw the offer before I unpause, nothing is let go" {
+  var game = offered_while_he_has_the_navy_hanger()
+  hanger = game.load_of(:cock)
+  _ = game.press("w ")
+  expect game.wait(1).contains("Street 11+beaks 1+nest 24=36") and game.load_of(:cock) == hanger
+}
+
+test "if I withdraw the offer a second later, the navy hanger still lands, and it costs nothing" {
+  var game = offered_while_he_has_the_navy_hanger()
+  hanger = game.load_of(:cock)
+  _ = game.press(" ")
+  _ = game.wait(10)
+  _ = game.press("w")
+  _ = game.wait(3)
+  expect game.has_landed(hanger, 26)
+  expect game.watch_until(17).contains("3 peanuts") and game.woven_pieces().is_empty()
+}
+
+test "with both beaks empty, her mate takes the job if he's the nearer" {
+  var game = at_the_wall(2, 18)
+  _ = game.press("\tw ")
+  screens = List.filled_by(40, _ => game.wait(1))
+  expect screens[39].contains("Her mate wove the red hanger: hold 15.")
+  expect not screens.any(screen => screen.contains("lets go"))
+}
+
+test "while the hen is on her way to lay her mate keeps his twig, and she weaves afterward" {
+  var game = at_the_wall(0, 8)
+  twig = game.load_of(:cock)
+  _ = game.press("\tw ")
+  while not game.wait(1).contains("Eggs 3") { expect game.load_of(:cock) == twig }
+  while game.app.spring.offer is not none { expect not game.wait(1).contains("lets go") }
+  expect game.screen().contains("The hen wove the green hanger: hold 15.")
 }
