@@ -219,7 +219,9 @@ fn draw_falls(edit scene: Picture, spring: Season) {
       :piece(piece, from) => if pieces.all[piece].place is :street(spot) {
         (start, end) = (from.middle(), crow.on_the_ground(spot))
         right = start.toward(end, age, ticks_to_fall).x - start.x
-        down = start.toward(end, age * age, ticks_to_fall * ticks_to_fall).y - start.y
+
+        // A piece that hung from a low beak is as far down as it can go, and mustn't rise.
+        down = max(start.toward(end, age * age, ticks_to_fall * ticks_to_fall).y - start.y, 0)
         scene.plot(Body(pieces.all[piece].kind, from.moved(right, down)).dots, style(pieces, piece))
       }
       :egg(from) => {

@@ -1,5 +1,5 @@
 import extra/tui { Frame }
-import ./fixtures { bare_nest, good_pegs, hanging_nest, peg, pose }
+import ./fixtures { bare_nest, good_pegs, hanging_nest, peg, pose, twig_on_a_hanger }
 import ./pieces { Bird }
 import ./season { calm_with, left_alone, with_crows, with_street }
 import ./street { Cat, Street }
@@ -280,4 +280,33 @@ test "a piece in a perched crow's beak doesn't hide the lamp" {
   spring = left_alone(calm_with(site), each(0, 20 * 120))
   expect lamp_in(spring).size == 12 and lamp_in(spring) == lamp_in(Season(0))
   expect not dotted_cells(spring).is_empty()
+}
+
+test "a piece that's let go is seen to fall from the beak, however low that is, and lands below it" {
+  (kind, letter) = each((Kind.hanger, '∆'), (Kind.twig, '/'), (Kind.string, '~'))
+  beak = Dot { x: 130, y: each(10, 50, 66, 72) }
+  var site = twig_on_a_hanger()
+  _ = site.leave(kind, 65)
+  site.pick_up(2, :hen)
+  var spring =
+    with_crows(calm_with(site), [Crow { bird: :hen, at: beak, errand: :carrying }, Crow(:cock)])
+
+  // It starts just where it hung, though the crow hid some of it then.
+  hanging = dotted_cells(spring)
+  spring.toggle_offer(1)
+  _ = spring.tick()
+  expect Set.of(dotted_cells(spring)).has_all(Set.of(hanging))
+
+  var tops = List<Int>(), has_reached_street = false
+  while spring.litter().is_empty() {
+    cells = dotted_cells(spring).filter(cell => cell.column >= wall.columns)
+    expect cells.all(cell => (cell.column - 65).abs() <= 5)
+    has_reached_street = cells.any(cell => cell.row >= ground_row - 1)
+    tops.push(cells.map(cell => cell.row).min() else panic("nothing is drawn"))
+    _ = spring.tick()
+  }
+
+  expect tops.is_sorted() and has_reached_street
+  expect cells_with(frame_of(spring, 0), letter, color_of(site.pieces, 2))
+    == [Cell { column: 65, row: 18 }]
 }
