@@ -199,6 +199,28 @@ fn Crow.work(edit self, edit site: Nest, poses: [Pose], ticks: Int) -> Outcome? 
 // Is done with any piece that's in its beak, at once. It never throws away a position that holds,
 // so it keeps the best that it has tried so far. With none, the piece falls straight down.
 pub fn Crow.empty_beak(self, edit site: Nest) -> Outcome? {
+  spec before = old site.pieces
+  claim result?.piece == before.carried_by(@bird)
+  claim if result is none { identical(site, old site) }
+  claim site.pegs == old site.pegs and site.pieces.all.size == before.all.size
+  claim before.structure().is_part_of(site.pieces.structure())
+  claim support.weaves_nothing_new(before.joints, site.pieces.joints)
+  claim every at, piece in before.all {
+    site.pieces.all[at].kind == piece.kind and (result?.piece == at or site.pieces.all[at] == piece)
+  }
+
+  claim if result is some(outcome) {
+    match site.pieces.all[outcome.piece].place {
+      :nest(kept) => @tried().has(kept) and every pose in @tried() {
+        (old site).hold_at(outcome.piece, pose) <= (old site).hold_at(outcome.piece, kept)
+      }
+      :street(spot) => spot == @at.x.floor_div(2).clamp(0, 79)
+        and site.pieces.structure() == before.structure()
+        and every pose in @tried() { (old site).hold_at(outcome.piece, pose) <= 0 }
+      :beak(_) => false
+    }
+  }
+
   piece = try site.pieces.carried_by(@bird)
   last_pose = @tried().last() else carried(site.pieces.all[piece].kind, @at)
   site.keep_best(piece, @tried(), within_street(@at.cell().column))

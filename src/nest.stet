@@ -163,7 +163,8 @@ pub fn Nest.keep_best(edit self, piece: Size, tried: [Pose], landing: Spot) {
     :nest(kept) => tried.has(kept) and (old self).hold_at(piece, kept) > 0 and every pose in tried {
       (old self).hold_at(piece, pose) <= (old self).hold_at(piece, kept)
     }
-    :street(_) => every pose in tried { (old self).hold_at(piece, pose) <= 0 }
+    :street(spot) => spot == landing
+      and every pose in tried { (old self).hold_at(piece, pose) <= 0 }
     :beak(_) => false
   }
 

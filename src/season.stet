@@ -105,7 +105,7 @@ pub type Season {
   // Only the player moves a peg.
   claim every method except [fix_peg, pull_peg] { @site.pegs == old @site.pegs }
   // Only the crows' turn puts a piece in the nest, or moves one within it.
-  claim every method except [tick, let_crows_act] {
+  claim every method except [tick, let_crow_take_job, let_crows_act] {
     every at, piece in @site.pieces.all {
       if piece.place is :nest(_) { (old @site.pieces.all).get(at) == piece }
     }
@@ -155,6 +155,24 @@ spec fn has_kept(news: [News]) -> Bool {
 
 spec fn has_woven(news: [News]) -> Bool {
   any each in news { each is :woven(_, _, _) }
+}
+
+spec fn has_let_go(news: [News]) -> Bool {
+  any each in news { each is :let_go(_, _) }
+}
+
+// The middle of the cup is at dot (44, 20), and a crow flies diagonally as fast as it does
+// straight.
+spec fn flight_of(crow: Crow) -> Int { max((crow.at.x - 44).abs(), (crow.at.y - 20).abs()) }
+
+// Whether an offer that's waiting for a crow should go to this one.
+spec fn Season.should_hire(self, bird: Bird) -> Bool {
+  (hen, mate) = (@crows[0], @crows[1])
+  if hen.errand is :sitting(_) {
+    bird == :cock and every piece in @site.pieces.all { piece.place != :beak(:cock) }
+  } else {
+    (bird == :hen) == (flight_of(hen) <= flight_of(mate))
+  }
 }
 
 spec fn Season.structure_if(self, is_offer_met: Bool) -> Structure {
@@ -383,6 +401,15 @@ pub fn Season.tick(edit self) -> List<News> {
     if each is :woven(bird, piece, hold) { was.is_about_to_weave(bird, piece, hold) }
   }
 
+  // A crow lets go only of what it had, and only for an offer, and that costs no peanut.
+  claim every each in result {
+    if each is :let_go(bird, piece) {
+      was.offer is not none
+        and was.site.pieces.all.get(piece)?.place == :beak(bird)
+        and @peanuts == was.peanuts
+    }
+  }
+
   // An offer stands until it's met, or there's news that it has lapsed.
   claim if was.ending is none {
     if has_woven(result) { @offer is none } else { @follows_offer(was.offer, result) }
@@ -423,7 +450,7 @@ pub fn Season.tick(edit self) -> List<News> {
   @street.prowl(@litter().map(((_, spot)) => spot), edit @rng)
   emptied = @let_crow_take_job()
   weave = @let_crow_weave()
-  spec woven = @structure()
+  spec woven = was.structure_if(weave is not none)
   var news = @let_crows_act()
   if emptied is some(how) { news.push(how) }
   if weave is some(done) { news.push(done) }
@@ -443,6 +470,7 @@ pub fn Season.tick(edit self) -> List<News> {
   // A gust only takes pieces away, and its news is of no crow.
   prove had_what_they_kept(was.site.pieces.all, news) and not news.has(:laid)
   prove is_built_by_crows(was.site.pieces.all, @site.pieces.all, news)
+  prove every place in was.clutch.lying { @clutch.lying.has(place) == @structure().bears(place) }
   if @let_offer_lapse() is some(piece) { news.push(:lapsed(piece)) }
   if @lay_if_ready() { news.push(:laid) }
   @ending = @ending_due()
@@ -454,6 +482,8 @@ pub fn Season.tick(edit self) -> List<News> {
 
 // Returns the crow that would take an offer now.
 fn Season.taker(self) -> Bird? {
+  claim every bird: Bird { (result == bird) == @should_hire(bird) }
+
   (hen, mate) = (@crows[Int(Bird.hen)], @crows[Int(Bird.cock)])
   if hen.is_laying() {
     return if @site.pieces.carried_by(:cock) is none { :cock } else { none }
@@ -464,6 +494,43 @@ fn Season.taker(self) -> Bird? {
 
 // Hires a crow, if an offer is waiting for one. Returns the news of any piece that was in its beak.
 fn Season.let_crow_take_job(edit self) -> News? {
+  spec was = old self
+  spec is_waiting = was.offer is not none and every crow in was.crows { not crow.is_hired() }
+  claim @offer == was.offer and @shunned_until == was.shunned_until
+  claim @prospect() == Prospect { ..was.prospect(), standing: @structure() }
+  claim was.structure().is_part_of(@structure())
+  claim result is some(:kept(_, _)) or @structure() == was.structure()
+
+  // Just the right crow is hired, with its beak empty, and its mate carries on.
+  claim if not is_waiting { identical(self, was) and result is none }
+  claim @crows.size == was.crows.size and every at, crow in was.crows {
+    if is_waiting and was.should_hire(crow.bird) {
+      @crows[at] == Crow { ..crow, errand: :hired(0) }
+        and every piece in @site.pieces.all { piece.place != :beak(crow.bird) }
+    } else {
+      @crows[at] == crow
+    }
+  }
+
+  // Only that crow's piece moves. It falls, straight down, only if no try has held.
+  claim every at, piece in was.site.pieces.all {
+    @site.pieces.all[at] == piece
+      or result is some(:kept(_, moved) | :let_go(_, moved)) and moved == at
+  }
+
+  claim if result is some(news) {
+    news is :kept(bird, piece) | :let_go(bird, piece)
+      and was.should_hire(bird)
+      and was.site.pieces.all.get(piece)?.place == :beak(bird)
+      and @site.pieces.is_built_in(piece) == (news is :kept(_, _))
+  }
+
+  claim if result is some(:let_go(bird, piece)) {
+    @site.pieces.all[piece].place is :street(spot)
+      and spot == was.crows[Int(bird)].at.x.floor_div(2).clamp(0, 79)
+      and every pose in was.crows[Int(bird)].tried() { was.site.hold_at(piece, pose) <= 0 }
+  }
+
   if @offer is none or @weaver() is not none { return none }
   bird = try @taker()
   emptied = @crows[Int(bird)].empty_beak(edit @site)
@@ -506,7 +573,7 @@ fn Season.let_crows_act(edit self) -> List<News> {
   claim was.structure().is_part_of(@structure())
   claim @prospect() == Prospect { ..was.prospect(), standing: @structure() }
   claim has_kept(result) or @structure() == was.structure()
-  claim not has_woven(result)
+  claim not has_woven(result) and not has_let_go(result)
   claim not result.has(:laid) and had_what_they_kept(was.site.pieces.all, result)
 
   var news = List<News>()
