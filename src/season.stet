@@ -455,6 +455,10 @@ pub fn Season.tick(edit self) -> List<News> {
   if emptied is some(how) { news.push(how) }
   if weave is some(done) { news.push(done) }
   spec built = @structure()
+
+  // A crow that has only just taken the job can't finish it, so a weave comes before any new piece.
+  prove woven.is_part_of(built) and (has_kept(news) or built == woven)
+  prove has_woven(news) == (weave is not none)
   if @gust_due() is some(gust) {
     proof {
       if was.offer is some(piece) {
