@@ -958,3 +958,30 @@ test "while the hen is on her way to lay her mate keeps his twig, and she weaves
   while game.app.spring.offer is not none { expect not game.wait(1).contains("lets go") }
   expect game.screen().contains("The hen wove the green hanger: hold 15.")
 }
+
+// After the opening, this watches until a tick, and offers a peanut for the first piece in Tab's
+// order.
+fn offered_at(seed: app.Seed, tick: Int) -> Game {
+  var game = opened(seed)
+  _ = game.watch_until(1, tick)
+  _ = game.press(" p\tw ")
+  game
+}
+
+test "the hen lays the day's egg within 3 seconds of weaving" {
+  (seed, offered, woven, hanger, eggs): (app.Seed, Int, Int, Str, Int) =
+    each((685, 1330, 1356, "red", 1), (296, 1320, 1348, "red", 3), (202, 720, 745, "orange", 2))
+  var game = offered_at(seed, offered)
+  expect game.wait_for("The hen wove the {hanger} hanger").contains("Eggs {eggs - 1}")
+  expect game.app.spring.ticks == woven and game.wait(30).contains("Eggs {eggs}")
+
+  tomorrow = game.app.spring.day() + 1
+  expect game.watch_until(tomorrow).contains("Eggs {eggs}") and game.app.spring.ending is none
+}
+
+test "the hen lays the day's egg within 3 seconds of my withdrawing the offer" {
+  var game = offered_at(296, 1320)
+  _ = game.wait(20)
+  expect game.press("w").contains("Eggs 2") and game.wait(30).contains("Eggs 3")
+  expect game.screen().contains("3 peanuts") and game.woven_pieces().is_empty()
+}
