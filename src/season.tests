@@ -690,6 +690,64 @@ test "the rules hold all spring, while I offer, move and withdraw peanuts at ran
   expect weavers.size == 2 and lapses > 0 and let_go.size == 2
 }
 
+type JobEnd = woven | withdrawn | lapsed
+
+// Offers a peanut for this piece, and ends the job in this way if it lasts for this many ticks.
+// Returns false if the hen didn't have the job.
+fn Season.see_hens_job_out(edit self, piece: Size, end: JobEnd, ticks: Int) -> Bool {
+  @toggle_offer(piece) catch _ { panic("the offer was refused") }
+  _ = @tick()
+  if @hired() != [:hen] { return false }
+  for _ in 0..ticks {
+    if @offer is not none { _ = @tick() }
+  }
+
+  if @offer is none or @ending is not none { return true }
+  match end {
+    :woven => while @offer is not none and @ending is none { _ = @tick() }
+    :withdrawn => @toggle_offer(piece) catch _ { panic("it can always be withdrawn") }
+    :lapsed => self = without(self, piece)
+  }
+
+  true
+}
+
+// Whether the hen could go and lay at this tick, with the nest as it is.
+fn Season.could_lay_at(self, ticks: Int) -> Bool {
+  day = ticks / 120 + 1
+  6 <= day <= 12 and @last_egg_day != day and @clutch.next_place(@site) is not none
+}
+
+test "however and whenever her job ends, the hen doesn't fetch a piece while she could lay" {
+  set_time_limit(120s)
+  seed = each(0..4)
+  var season = with_everything(seed, is_hard: seed % 2 == 0), rng = random.new(seed)
+  var laid_after = Set<JobEnd>(), has_fetched = false
+  while season.day() <= 12 {
+    _ = season.tick()
+    if season.day() < 5 or rng.below(4) != 0 { continue }
+
+    // Each job is done in a copy, which is watched until she has her next piece.
+    var later = copy season
+    piece = rng.choice(later.site.pieces.weavable()) else continue
+    end = JobEnd.all[rng.below(3)]
+    if not later.see_hens_job_out(piece, end, rng.below(25)) { continue }
+
+    var could_lay = later.could_lay_at(later.ticks)
+    for _ in 0..120 {
+      is_fetching = later.crows[0].errand is :fetching(_) | :carrying
+      expect not (is_fetching and could_lay)
+      if is_fetching { has_fetched = true }
+      if later.crows[0].errand is :carrying { break }
+
+      could_lay = later.could_lay_at(later.ticks + 1)
+      if later.tick().has(:laid) { laid_after.add(end) }
+    }
+  }
+
+  expect laid_after.size == 3 and has_fetched
+}
+
 // Fixes good pegs, and leaves the whole bag in one place.
 fn with_everything(seed: Int, is_hard: Bool) -> Season {
   var season = Season(seed, is_hard)
