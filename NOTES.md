@@ -18,6 +18,7 @@
 11. The preview is true: if nothing else changed, the hold and the forecast after the weave are just those shown.
 12. A piece that's let go is never lost, and costs me no peanut.
 13. A spring with no offer plays out just as it did before crows could let go.
+14. After a job, the hen never fetches a piece while she could go and lay.
 
 ## Other rules
 - The bag has 12 hangers, 18 twigs and 6 strings, and 3 peanuts, which aren't pieces. A spring starts with nothing in the street.
@@ -65,6 +66,7 @@
 - A message says who let go of what, at the wall too. If other news takes its row, as a gust's may, it spends the rest of its time below the wall, in the preview's place.
 - The crow that has the job flies to the nest, waits while its mate works or lays there, and works for 2 seconds, in sight in both views. Then the piece is woven, as the nest is then, before any gust of that tick, and the peanut is eaten.
 - If the hen comes to lay while her mate is weaving, she isn't held up. He makes way once she's on the nest, and then does what's left of his 2 seconds.
+- However the hen's job ends, she goes to lay if that day's egg is due and has a place. Until she has picked up her next piece, she also turns back for an egg that comes due. If I withdraw an offer and make one again before the next tick, she hasn't set off yet.
 - The offer lapses as soon as its piece falls or has nothing left to weave. Once the spring is over, neither an offer nor a selection is shown.
 - The offered piece is underlined, and named in a caption below the wall. The news of a weave or a lapse shows there too, so that a gust's or a peg's news can't push it out.
 - When eggs would fall, no offer stands and I have a peanut, the advice points to weaving before anything else, if one weave would leave fewer eggs to fall.

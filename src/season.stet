@@ -81,6 +81,8 @@ pub type Season {
   // The piece that a peanut is offered for. That peanut stays in the bag until it's been earned.
   pub readonly offer: Size? = none,
   last_egg_day: Int = 0,
+  // This lasts from the end of the hen's job until she has her next piece.
+  is_hen_back_from_job: Bool = false,
   shunned_until: Map<Size, Int> = Map(),
   rng: Rng,
 }
@@ -334,7 +336,9 @@ fn Season.weaver(self) -> Size? { @crows.find_where(crow => crow.is_hired()) }
 
 fn Season.end_offer(edit self) {
   @offer = none
-  if @weaver() is some(at) { @crows[at].dismiss() }
+  at = @weaver() else return
+  @crows[at].dismiss()
+  if @crows[at].bird is :hen { @is_hen_back_from_job = true }
 }
 
 // Ends the offer if its piece has fallen or has nothing left to weave, and returns that piece.
@@ -580,6 +584,7 @@ fn Season.let_crows_act(edit self) -> List<News> {
   claim not has_woven(result) and not has_let_go(result)
   claim not result.has(:laid) and had_what_they_kept(was.site.pieces.all, result)
 
+  @put_egg_first()
   var news = List<News>()
   for at in 0..@crows.size {
     // The claims hold after each crow's turn.
@@ -769,6 +774,22 @@ fn Season.blow(edit self, gust: Gust) -> News {
   :gusted(gust, pieces, eggs)
 }
 
+fn Season.is_egg_due(self) -> Bool {
+  first_laying_day <= @day() <= last_laying_day and @last_egg_day < @day()
+}
+
+// After a job, the hen goes to lay if she can, before her turn could take her off for a piece.
+fn Season.put_egg_first(edit self) {
+  errand = @crows[Int(Bird.hen)].errand
+  if errand is :carrying { @is_hen_back_from_job = false }
+  if @is_hen_back_from_job
+      and errand is :resting(_) | :searching(_) | :fetching(_)
+      and @is_egg_due()
+      and @clutch.next_place(@site) is not none {
+    @crows[Int(Bird.hen)].go_and_sit()
+  }
+}
+
 // The hen lays one egg a day at most, between her trips. Returns true as she does.
 fn Season.lay_if_ready(edit self) -> Bool {
   claim @clutch.lying.size == old @clutch.lying.size + if result { 1 } else { 0 }
@@ -780,13 +801,12 @@ fn Season.lay_if_ready(edit self) -> Bool {
       and @last_egg_day == day_at(@ticks)
   }
 
-  day = @day()
-  if not (first_laying_day <= day <= last_laying_day and @last_egg_day < day) { return false }
+  if not @is_egg_due() { return false }
 
   edit hen = @crows[Int(Bird.hen)]
   if hen.is_idle() and @clutch.next_place(@site) is not none { hen.go_and_sit() }
   if not (hen.has_sat() and @clutch.lay(@site)) { return false }
-  @last_egg_day = day
+  @last_egg_day = @day()
   true
 }
 

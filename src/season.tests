@@ -742,6 +742,7 @@ test "however and whenever her job ends, the hen doesn't fetch a piece while she
 
       could_lay = later.could_lay_at(later.ticks + 1)
       if later.tick().has(:laid) { laid_after.add(end) }
+      if could_lay { expect later.crows[0].errand is :sitting(_) }
     }
   }
 
