@@ -2,6 +2,8 @@
 import sockets { FakeSignals }
 import system { FakeEnv, FakeLog, FakeStdin, FakeStdout }
 import unix { FakeTerminal }
+import extra/tui
+import ./scene { glyphs, hue }
 
 with Env = FakeEnv.new(),
   Log = FakeLog.new(),
@@ -44,4 +46,25 @@ test "--hard starts a hard spring" {
   Stdin.after(1s, "q")
   expect main() == 0 and Stdout.out.contains("Hard") == is_hard
   expect Stdout.out.contains(if is_hard { "force 9" } else { "force 8" })
+}
+
+test "with 16 colors, the navy and silver hangers and I can be seen on a gale's day" {
+  run_as_written()
+  (Env.arguments, Env.vars["TERM"]) = (["--seed", "0"], "xterm")
+  keys = " >>>>>>>>>>hhhhhhhhh>>>h>>hh>>".replace(">", "\x1b[C") + each("", "v")
+  Stdin.after(1s, "\r")
+  Stdin.after(49050ms, keys)
+  Stdin.after(50s, "q")
+  expect main() == 0
+
+  // This is the screen as it was before the terminal was put back.
+  var screen = tui.Pane.new(80, 24, 0)
+  _ = screen.push(Stdout.out.cut_bytes("\x1b[?1049l").0)
+  expect screen.frame(0).text().contains("Day 5/20")
+
+  street = glyphs(screen.frame(0)).filter(each => 17 <= each.cell.row <= 19 and each.letter != ' ')
+  me = street.filter(each => 73 <= each.cell.column <= 75 and each.style.bold)
+  hangers = street.filter(each => each.letter == '∆' and each.cell.column is 66 | 70)
+  expect me.size == 6 and hangers.size == 3
+  for each in me + hangers { expect hue(each.style.color) != hue(each.style.background) }
 }

@@ -1,3 +1,4 @@
+import colors { ColorSupport }
 import extra/tui { Frame }
 import ./fixtures { bare_nest, good_pegs, hanging_nest, peg, pose, twig_on_a_hanger }
 import ./pieces { Bird }
@@ -115,6 +116,19 @@ pub fn glyphs(frame: Frame) -> List<Glyph> {
   }
 
   found
+}
+
+// Returns the style that a terminal with this palette is sent.
+pub fn as_sent(style: Style, palette: ColorSupport) -> Style {
+  sent = tui.format_runs([tui.Run { text: "x", style }], palette)
+  Style {}.after_codes(sent.cut('m').0[2..])
+}
+
+// Returns a number that's the same for the dark and the bright shade of one of the 16 colors.
+pub fn hue(color: Color) -> Int {
+  dark: [Color; 8] = [:black, :red, :green, :yellow, :blue, :magenta, :cyan, :white]
+  if color is :numbered(number) and number < 16 { return number % 8 }
+  dark.find(color) else panic("{color} isn't one of the 16")
 }
 
 // Returns the cells that have this letter in this color.

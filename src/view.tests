@@ -5,8 +5,8 @@ import ./fixtures { good_pegs, peg, twig_on_a_hanger }
 import ./instinct
 import ./pieces { Bird, Spot }
 import ./scene {
-  awning_colors, cat_color, cells_with, color_of, columns_in, crow_color, crow_pixels, glyphs,
-  my_color, van_color,
+  as_sent, hue, Glyph, awning_colors, cat_color, cells_with, color_of, columns_in, crow_color,
+  crow_pixels, glyphs, my_color, van_color,
 }
 import ./season {
   Season, before_a_hurricane, calm_with, left_alone, ticks_per_day, with_hen_flying_in, without,
@@ -984,4 +984,29 @@ test "the hen lays the day's egg within 3 seconds of my withdrawing the offer" {
   _ = game.wait(20)
   expect game.press("w").contains("Eggs 2") and game.wait(30).contains("Eggs 3")
   expect game.screen().contains("3 peanuts") and game.woven_pieces().is_empty()
+}
+
+// Returns what a terminal with 16 colors shows.
+fn Game.in_16_colors(edit self) -> List<Glyph> {
+  glyphs(@frame()).map(each => Glyph { ..each, style: as_sent(each.style, :ansi16) })
+}
+
+test "with 16 colors, no piece of the nest is a shade of the wall's color" {
+  var game = opened(75)
+  _ = game.press("v")
+  _ = game.watch_until(12)
+  shown = game.in_16_colors()
+  wall_color = shown[2 * 80].style.background
+  pieces = shown.filter(each => each.cell.column < wall.columns and each.letter is '⠁'..='⣿')
+  expect pieces.size > 50 and pieces.all(each => hue(each.style.color) != hue(wall_color))
+}
+
+test "with 16 colors, I can be seen east of the shops on a gale's day, in either view" {
+  var game = opened(75)
+  game.app.shows_support = each(false, true)
+  _ = game.watch_until(13)
+  me = game.in_16_colors()
+    .filter(each => 45 <= each.cell.column <= 47 and 17 <= each.cell.row <= 19)
+  expect me.map(each => "{each.letter}").join("") == " O /█─/ \\"
+  expect me.all(each => each.letter == ' ' or hue(each.style.color) != hue(each.style.background))
 }
