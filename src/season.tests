@@ -72,6 +72,9 @@ pub fn calm_with(take site: Nest) -> Season { Season { ..Season(0), site, gales:
 // A spring with the player and the cat where this has them.
 pub fn with_street(take season: Season, street: Street) -> Season { Season { ..season, street } }
 
+// A spring with this nest in place of its own.
+pub fn with_site(take season: Season, take site: Nest) -> Season { Season { ..season, site } }
+
 // A spring with its crows where these are.
 pub fn with_crows(take season: Season, take crows: List<Crow>) -> Season {
   Season { ..season, crows }
