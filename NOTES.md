@@ -36,6 +36,7 @@
 - A new peg holds nothing until a crow uses it, and can't go on a piece or the ledge. When one is pulled out, whatever hung only from it falls.
 - Crows prefer near pieces. They don't take one that's under cover, within 4 columns of you or the cat, or that they dropped in the last 10 seconds.
 - The street shows things where they really are, since I steer by it: me, the cat, the crows, the pieces, and the van and the awning over just what they hide. Crows and falling pieces pass in front of the rest. Once the spring is over, the crows are shown on their perches.
+- The cat, the crows, the pieces, the eggs, the pegs and I are never drawn in the color of what's behind. With 16 colors, the wall and a gale's sky are white, the support view is black, twigs are red and string is green. Anything that would still be lost, as a red hanger is over the bakery's sign, gets a white background.
 - A piece that's being tried passes behind the pegs, and one in a perched crow's beak hangs behind the lamp.
 - The cat likes to nap by pieces, and bolts when you come close.
 - The hen lays up to four eggs, one a day on days 6 to 12. She needs 8 of the cup's 9 parts built, and a twig under the egg. A broken egg isn't replaced.

@@ -1,4 +1,5 @@
 // A grid of cells that can be painted in layers, with text, braille dots and block pixels.
+import colors { ColorSupport }
 import extra/tui { Color, Frame, Style }
 import ./shape { Dot }
 import ./support { Cell }
@@ -11,12 +12,21 @@ type Mark = letter(Char) | dots(u8) | pixels(u8)
 
 type Tile { mark: Mark = :letter(' '), style: Style = Style {}, piece: Size? = none }
 
-pub type Picture { tiles: List<Tile> }
+pub type Picture { tiles: List<Tile>, pub readonly palette: ColorSupport }
 
 const braille_bits: [[u8; 2]; 4] = [[0x01, 0x08], [0x02, 0x10], [0x04, 0x20], [0x40, 0x80]]
 const quadrants = " ▘▝▀▖▌▞▛▗▚▐▜▄▙▟█".char_list()
 
-pub fn Picture.new() -> Picture { Picture { tiles: List.filled(columns * rows, Tile {}) } }
+// `palette` has the colors of the terminal that it's for.
+pub fn Picture.new(palette: ColorSupport = :true_color) -> Picture {
+  Picture { tiles: List.filled(columns * rows, Tile {}), palette }
+}
+
+// A terminal shows the nearest color that it has. Where that's a poor one of 16, this names
+// another.
+pub fn Picture.pick(self, color: Color, of_16: Color) -> Color {
+  if @palette is :ansi16 { of_16 } else { color }
+}
 
 // Whatever is painted outside the picture is clipped.
 fn index(column: Int, row: Int) -> Size? {
@@ -113,6 +123,29 @@ pub fn Picture.pixel(edit self, dot: Dot, style: Style) {
   tile.ink(:pixels(had | (u8(1) << (dot.y % 4 / 2 * 2 + dot.x % 2))), style)
 }
 
+// Returns the number of the nearest of the 16 colors, in which 8 to 15 are the bright shades.
+fn nearest_of_16(color: Color) -> Int {
+  sent = tui.format_runs([tui.Run { text: " ", style: Style { color } }], :ansi16)
+  match sent.cut('m').0.cut_last(';').1?.to_int() {
+    some(code) if 30 <= code <= 37 => code - 30
+    some(code) if 90 <= code <= 97 => code - 90 + 8
+    else => panic("each tile that's inked has a color and a background")
+  }
+}
+
+// Many terminals show what's bold in the bright shade of its color.
+fn is_lost_in_16(style: Style) -> Bool {
+  (front, back) = (nearest_of_16(style.color), nearest_of_16(style.background))
+  if style.bold { front % 8 == back % 8 } else { front == back }
+}
+
+// With 16 colors, no background suits all that can pass in front of it, so a cell may need its own.
+fn legible_in_16(style: Style) -> Style {
+  if not is_lost_in_16(style) { return style }
+  on_white = Style { ..style, background: :white }
+  if is_lost_in_16(on_white) { Style { ..style, background: :black } } else { on_white }
+}
+
 pub fn Picture.put_on(self, edit frame: Frame, left: Int, top: Int) {
   for at, tile in @tiles {
     letter = match tile.mark {
@@ -121,7 +154,13 @@ pub fn Picture.put_on(self, edit frame: Frame, left: Int, top: Int) {
       :pixels(bits) => quadrants[bits]
     }
 
-    frame.put(left + at % columns, top + at / columns, "{letter}", tile.style)
+    style = if @palette is :ansi16 and letter != ' ' {
+      legible_in_16(tile.style)
+    } else {
+      tile.style
+    }
+
+    frame.put(left + at % columns, top + at / columns, "{letter}", style)
   }
 }
 
@@ -137,4 +176,15 @@ test "dots and pixels add up within a cell, and are clipped at the edges" {
   picture.stamp(2, 0, ["x z"], Style {})
   picture.put_on(edit frame, 0, 0)
   expect frame.text().trim() == "⢁▚xbz"
+}
+
+test "with 16 colors, no color is lost against any other" (
+  front: [u8; 3],
+  back: [u8; 3],
+  bold: Bool,
+) {
+  color: Color = :rgb(front[0], front[1], front[2])
+  background: Color = each(color, :rgb(back[0], back[1], back[2]))
+  shown = legible_in_16(Style { color, background, bold })
+  expect shown.color == color and nearest_of_16(shown.background) != nearest_of_16(color)
 }

@@ -1,4 +1,5 @@
 // Paints a season: the nest, the crows, and whatever is in the street or on its way down there.
+import colors { ColorSupport }
 import extra/tui { Color, Style }
 import ./crow { Crow }
 import ./picture { Picture }
@@ -46,11 +47,13 @@ pub fn name(pieces: Pieces, piece: Size) -> Text {
   }
 }
 
-fn style(pieces: Pieces, piece: Size) -> Style {
+// With 16 colors, twigs and string would be yellow, which hardly shows on a pale wall.
+fn style(scene: Picture, pieces: Pieces, piece: Size) -> Style {
   color: Color = match pieces.all[piece].kind {
     :hanger => paint(pieces, piece).color
-    :twig => if piece % 2 == 0 { :rgb(104, 62, 26) } else { :rgb(128, 84, 36) }
-    :string => :rgb(96, 112, 40)
+    :twig =>
+      scene.pick(if piece % 2 == 0 { :rgb(104, 62, 26) } else { :rgb(128, 84, 36) }, of_16: :red)
+    :string => scene.pick(:rgb(96, 112, 40), of_16: :green)
   }
 
   Style { color, bold: true }
@@ -63,8 +66,8 @@ table symbol(kind: Kind) -> Str {
 }
 
 // `frame` counts up for as long as the program runs.
-pub fn draw(spring: Season, frame: Int) -> Picture {
-  var scene = Picture.new()
+pub fn draw(spring: Season, frame: Int, palette: ColorSupport = :true_color) -> Picture {
+  var scene = Picture.new(palette)
   scenery.draw(edit scene, spring.is_stormy(), frame)
   gust = if spring.gust is some((gust, since)) and spring.ticks < since + ticks_per_gust {
     gust
@@ -92,7 +95,7 @@ fn draw_nest(edit scene: Picture, spring: Season, force: Int) {
   for (piece, body) in spring.site.surroundings().bodies
       .sorted_by(((_, body)) => body.kind is :hanger) {
     shake = if pieces.hold(piece) <= force { (spring.ticks + piece) % 2 } else { 0 }
-    scene.plot(body.dots.map(dot => dot.moved(shake, 0)), style(pieces, piece))
+    scene.plot(body.dots.map(dot => dot.moved(shake, 0)), style(scene, pieces, piece))
 
     // Its label stays still, so that what the cursor says doesn't flicker.
     scene.label(body.dots, piece)
@@ -100,7 +103,7 @@ fn draw_nest(edit scene: Picture, spring: Season, force: Int) {
 }
 
 pub fn draw_selected(edit scene: Picture, pieces: Pieces, piece: Size) {
-  scene.highlight(pieces.body(piece).dots, piece, style(pieces, piece))
+  scene.highlight(pieces.body(piece).dots, piece, style(scene, pieces, piece))
 }
 
 pub fn draw_fixtures(edit scene: Picture, spring: Season, stone: Style) {
@@ -139,7 +142,7 @@ fn draw_street(edit scene: Picture, spring: Season, frame: Int) {
         spot,
         ground_row + 1 - heights[spot],
         symbol(pieces.all[piece].kind),
-        style(pieces, piece),
+        style(scene, pieces, piece),
       )
     } else {
       scene.write(spot, ground_row - 3, "+", ink(40, 40, 44))
@@ -179,7 +182,7 @@ fn draw_crow(edit scene: Picture, spring: Season, bird: Crow, frame: Int) {
       not is_behind_peg and not is_behind_lamp
     })
 
-    scene.plot(in_sight, style(spring.site.pieces, piece))
+    scene.plot(in_sight, style(scene, spring.site.pieces, piece))
   }
 
   is_standing = is_perched or bird.errand is :sitting(_) and beak.distance(wall.heart) <= 6
@@ -222,7 +225,10 @@ fn draw_falls(edit scene: Picture, spring: Season) {
 
         // A piece that hung from a low beak is as far down as it can go, and mustn't rise.
         down = max(start.toward(end, age * age, ticks_to_fall * ticks_to_fall).y - start.y, 0)
-        scene.plot(Body(pieces.all[piece].kind, from.moved(right, down)).dots, style(pieces, piece))
+        scene.plot(
+          Body(pieces.all[piece].kind, from.moved(right, down)).dots,
+          style(scene, pieces, piece),
+        )
       }
       :egg(from) => {
         row = from.row + (ground_row - from.row) * age * age / (ticks_to_fall - 1).pow(2)

@@ -1,4 +1,3 @@
-import colors { ColorSupport }
 import extra/tui { Frame }
 import ./fixtures { bare_nest, good_pegs, hanging_nest, peg, pose, twig_on_a_hanger }
 import ./pieces { Bird }
@@ -14,7 +13,7 @@ fn frame_of(spring: Season, beats: Int) -> Frame {
 
 fn text_of(spring: Season) -> Text { frame_of(spring, spring.ticks).text() }
 
-pub fn color_of(pieces: Pieces, piece: Size) -> Color { style(pieces, piece).color }
+pub fn color_of(pieces: Pieces, piece: Size) -> Color { style(Picture.new(), pieces, piece).color }
 
 test "what's left in the street is drawn there" {
   var spring = Season(1)

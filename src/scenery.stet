@@ -5,6 +5,8 @@ import ./street { Cover, ground_row }
 import ./support { Cell }
 import ./wall
 
+const bright_white: Color = :numbered(15)
+
 pub fn ink(red: u8, green: u8, blue: u8) -> Style { Style { color: :rgb(red, green, blue) } }
 
 // `frame` counts up for as long as the program runs.
@@ -13,14 +15,16 @@ pub fn draw(edit scene: Picture, is_stormy: Bool, frame: Int) {
   building(edit scene, is_stormy)
   park(edit scene, is_stormy and frame / 3 % 2 == 0)
   scene.fill(0, ground_row + 1, picture.columns, 1, :rgb(110, 110, 116))
-  scene.write(0, ground_row + 1, "▔".repeat(picture.columns), ink(70, 70, 76))
+  scene.write(0, ground_row + 1, "▔".repeat(picture.columns), Style {
+    color: scene.pick(:rgb(70, 70, 76), of_16: :black),
+  })
 }
 
 fn sky(edit scene: Picture, is_stormy: Bool, frame: Int) {
   for row in 0..picture.rows {
     haze = u8(row * 2)
     paper: Color = if is_stormy {
-      :rgb(140 + haze, 150 + haze, 168 + haze)
+      scene.pick(:rgb(140 + haze, 150 + haze, 168 + haze), of_16: :white)
     } else {
       :rgb(170 + haze, 208 + haze, 245)
     }
@@ -34,13 +38,8 @@ fn sky(edit scene: Picture, is_stormy: Bool, frame: Int) {
 }
 
 fn building(edit scene: Picture, is_stormy: Bool) {
-  scene.fill(
-    0,
-    0,
-    wall.columns,
-    wall.rows,
-    if is_stormy { :rgb(208, 202, 192) } else { :rgb(244, 234, 214) },
-  )
+  plaster: Color = if is_stormy { :rgb(208, 202, 192) } else { :rgb(244, 234, 214) }
+  scene.fill(0, 0, wall.columns, wall.rows, scene.pick(plaster, of_16: bright_white))
   scene.write(0, 0, "▀█".repeat(23).first_bytes(3 * wall.columns), ink(176, 96, 72))
   for (column, row) in [(1, 2), (37, 1), (2, 11), (38, 12)] {
     scene.stamp(

@@ -14,7 +14,6 @@ import ./words
 const panel_column = wall.columns + 1
 const max_chain_rows = 5
 
-const paper: Color = :rgb(14, 26, 52)
 const plain = ink(215, 222, 235)
 
 // The layers differ in more than color, so that they can be told apart under NO_COLOR.
@@ -34,6 +33,8 @@ table style_of(is_key: Bool, is_at_risk: Bool, is_in_a_chain: Bool) -> Style {
   _    | _    | _    => Outlook.safe.style
 }
 
+fn paper(painted: Picture) -> Color { painted.pick(:rgb(14, 26, 52), of_16: :black) }
+
 // Until there are eggs, this shows what would hold them.
 fn egg_places(spring: Season) -> List<Cell> {
   if spring.clutch.lying.is_empty() { copy eggs.places[..] } else { spring.clutch.lying }
@@ -47,7 +48,7 @@ pub fn draw(edit painted: Picture, spring: Season, frame: Int, selected: Size? =
   forecast = spring.forecast()
   doomed: List<Size> = forecast?.pieces else []
 
-  painted.fill(0, 0, picture.columns, wall.rows, paper)
+  painted.fill(0, 0, picture.columns, wall.rows, paper(painted))
   bodies = site.surroundings().bodies
   (bearing, others) = (
     bodies.filter(((piece, _)) => is_in(chains, piece)),
@@ -65,7 +66,8 @@ pub fn draw(edit painted: Picture, spring: Season, frame: Int, selected: Size? =
   })
 
   draw_layer(edit painted, bearing.filter(((piece, _)) => piece == key?.piece), key_style)
-  scene.draw_weaver(edit painted, spring, frame, ink(140, 150, 180))
+  feathers = Style { color: painted.pick(:rgb(140, 150, 180), of_16: :white) }
+  scene.draw_weaver(edit painted, spring, frame, feathers)
   scene.draw_fixtures(edit painted, spring, ink(170, 185, 215))
   for place in places {
     painted.write(place.column, place.row, "○", ink(0, 170, 170))
@@ -219,7 +221,7 @@ fn draw_forecast(edit painted: Picture, forecast: Forecast) {
 
   // The panel is full, so it grows by a row, into the sky above the van.
   if forecast.course is :needs_an_egg {
-    painted.fill(wall.columns, wall.rows, picture.columns - wall.columns, 1, paper)
+    painted.fill(wall.columns, wall.rows, picture.columns - wall.columns, 1, paper(painted))
     painted.write(panel_column, wall.rows, "Spring ends first if no egg comes.", plain)
   }
 }

@@ -1,4 +1,5 @@
 // What the screen shows, and what each key does.
+import colors { ColorSupport }
 import extra/term_ui as ui
 import extra/tui { Frame, Style }
 import ./app { App }
@@ -40,7 +41,7 @@ const help = """
   Press Enter to play, or q to quit.
   """
 
-pub fn show(edit app: App) {
+pub fn show(edit app: App, palette: ColorSupport) {
   ui.with_size((width, height) => {
     if width < picture.columns or height < rows {
       return ui.text(
@@ -49,7 +50,7 @@ pub fn show(edit app: App) {
     }
 
     if ui.every("beat", beat) { app.beat() }
-    ui.canvas((edit frame) => draw(edit frame, app))
+    ui.canvas((edit frame) => draw(edit frame, app, palette))
     if app.shows_help { help_dialog(edit app) } else { keys(edit app) }
   })
 
@@ -124,10 +125,10 @@ fn status(app: App, under_cursor: Size?) -> Text {
 }
 
 // Returns all that goes between the top row and the bottom three.
-fn paint(app: App) -> Picture {
+fn paint(app: App, palette: ColorSupport = :true_color) -> Picture {
   spring = app.spring
   selected = if spring.ending is none { app.selected } else { none }
-  var painted = scene.draw(spring, app.beats)
+  var painted = scene.draw(spring, app.beats, palette)
   if app.shows_support {
     support_view.draw(edit painted, spring, app.beats, selected)
   } else {
@@ -151,10 +152,10 @@ fn paint(app: App) -> Picture {
 }
 
 // The game is in the middle of a larger terminal.
-fn draw(edit frame: Frame, app: App) {
+fn draw(edit frame: Frame, app: App, palette: ColorSupport) {
   (left, top) = ((frame.columns - picture.columns) / 2, (frame.rows - rows) / 2)
   spring = app.spring
-  painted = paint(app)
+  painted = paint(app, palette)
   frame.put(left, top, spread(words.calendar(spring), words.forecast(spring)), Style {
     ..bar,
     bold: true,

@@ -28,9 +28,9 @@ fn Game.new(size: (Int, Int) = (80, 24)) -> Game {
   Game { app: App(0), session: ui.Session.new(size) }
 }
 
-fn Game.frame(edit self) -> Frame {
+fn Game.frame(edit self, palette: ColorSupport = :true_color) -> Frame {
   edit state = @app
-  @session.render((edit provider) => with ui.View = edit provider { show(edit state) })
+  @session.render((edit provider) => with ui.View = edit provider { show(edit state, palette) })
 }
 
 fn Game.screen(edit self) -> Text { @frame().text() }
@@ -990,7 +990,7 @@ test "the hen lays the day's egg within 3 seconds of my withdrawing the offer" {
 
 // Returns what a terminal with 16 colors shows.
 fn Game.in_16_colors(edit self) -> List<Glyph> {
-  glyphs(@frame()).map(each => Glyph { ..each, style: as_sent(each.style, :ansi16) })
+  glyphs(@frame(:ansi16)).map(each => Glyph { ..each, style: as_sent(each.style, :ansi16) })
 }
 
 test "with 16 colors, no piece of the nest is a shade of the wall's color" {
@@ -1034,7 +1034,7 @@ fn Game.expect_all_in_sight(edit self) -> List<Glyph> {
   pieces = copy @app.spring.site.pieces
   piece_colors = List.filled_by(pieces.all.size, piece => color_of(pieces, piece))
   things = glyphs(@frame()).filter(each => is_a_thing(each, piece_colors))
-  few = glyphs(@frame())
+  few = glyphs(@frame(:ansi16))
   wall_color = as_sent(few[2 * 80].style, :ansi16).background
   for thing in things {
     many = as_sent(thing.style, :ansi256)
@@ -1057,7 +1057,9 @@ fn Game.expect_all_in_sight(edit self) -> List<Glyph> {
 test "each piece and each crow can be seen against every background, in any weather" {
   set_time_limit(120s)
   weather = left_alone(Season(0), each(0, 4 * ticks_per_day))
-  var game = Game { ..Game(), app: App { ..App(0), spring: weather } }
+
+  // At this beat the hen's wings are down, and so can reach the pavement.
+  var game = Game { ..Game(), app: App { ..App(0), spring: weather, beats: 2 } }
   backgrounds = Set.of(glyphs(game.frame())[80..21 * 80].map(each => each.style.background))
 
   // The pieces after the hangers are the two shades of twig, and string.
@@ -1067,8 +1069,8 @@ test "each piece and each crow can be seen against every background, in any weat
   site.pick_up(piece, :hen)
 
   var behind_piece = Set<tui.Color>(), behind_crow = Set<tui.Color>()
-  for x in [10, 60, 104, 106, 108, 136, 138, 148] {
-    for y in 0..=72 by 6 {
+  for x in [10, 60, 104, 108, 112, 136, 138, 148] {
+    for y in -6..=72 by 6 {
       hen = crow.Crow { bird: :hen, at: shape.Dot { x, y }, errand: :carrying }
       game.app.spring = with_crows(with_site(weather, site), [hen, crow.Crow(:cock)])
       for thing in game.expect_all_in_sight() {
