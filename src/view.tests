@@ -1113,3 +1113,41 @@ test "all can be seen in either view, as crows weave and as eggs fall or hatch" 
   _ = game.expect_all_in_sight()
   expect (game.app.spring.ending is some(:hatched(_))) == has_chicks
 }
+
+const peg_warning = "This peg holds 5 pieces, and may not go back. Enter again pulls it out."
+
+// The cursor is on the last peg that I fixed, and I've pressed Enter once.
+fn warned_of_a_peg() -> Game {
+  var game = at_the_wall(4, 14)
+  expect game.status() == "This peg holds 5 pieces. Enter twice pulls it out."
+  expect game.press("\r").contains("0 pegs") and game.status() == peg_warning
+  game
+}
+
+test "a stray Enter on a peg that holds pieces only warns me, and four chicks still hatch" {
+  var game = warned_of_a_peg()
+  expect game.press(left + right + "\r").contains("0 pegs") and game.status() == peg_warning
+  _ = game.press("p ")
+  expect game.watch_until(20).contains("4 chicks have hatched")
+}
+
+test "Enter again pulls the peg out" {
+  var game = warned_of_a_peg()
+  expect game.press(each("", left + right + "\r") + "\r").contains("1 peg,")
+  expect game.status() == "You pull the peg out, and nothing falls."
+}
+
+test "the warning lasts for 3.5 seconds of play, and then Enter only warns me again" {
+  var game = warned_of_a_peg()
+  _ = game.wait(50)
+  _ = game.press(" ")
+  (beats, is_shown) = each((34, true), (35, false))
+  expect game.wait(beats).contains("may not go back") == is_shown
+  expect game.press("\r").contains(if is_shown { "1 peg," } else { "may not go back" })
+}
+
+test "a peg that holds nothing comes out at once" {
+  var game = opened(4)
+  expect game.press("p").contains("This peg holds 0 pieces. Enter pulls it out.")
+  expect game.press("\r").contains("1 peg,")
+}
