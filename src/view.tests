@@ -1151,3 +1151,50 @@ test "a peg that holds nothing comes out at once" {
   expect game.press("p").contains("This peg holds 0 pieces. Enter pulls it out.")
   expect game.press("\r").contains("1 peg,")
 }
+
+fn Game.is_loaded(self, cell: Cell) -> Bool {
+  @app.spring.site.pieces.joints.any(joint => joint.holder == :peg(cell))
+}
+
+// Returns the arrows that take the cursor to this cell.
+fn Game.arrows_to(self, cell: Cell) -> Text {
+  (east, south) = (cell.column - @app.cursor.column, cell.row - @app.cursor.row)
+  (if east < 0 { left } else { right }).repeat(east.abs())
+    + (if south < 0 { up } else { down }).repeat(south.abs())
+}
+
+test "whatever I press, a peg that holds a piece comes out just at an Enter under its warning" {
+  set_time_limit(120s)
+  var start = at_the_wall(4, each(2, 5, 13)), rng = random.new(0)
+  var has_pulled = false, has_lost_warning = false
+  others = [left, up, "p", "pp", "\t", "w", "h", "k", "v", "f", " ", "?", "?\r", "n", "r"]
+  for _ in 0..40 {
+    var game = Game { ..Game(), app: App { ..start.app, is_paused: false } }
+    pegs = copy game.app.spring.site.pegs
+    _ = game.press(game.arrows_to(pegs[rng.below(3)]))
+    for _ in 0..12 {
+      (cursor, loaded) = (game.app.cursor, pegs.filter(cell => game.is_loaded(cell)))
+      is_warned = game.status().contains("may not go back") and not game.app.shows_help
+      is_enter = rng.below(3) == 0
+      if is_enter {
+        _ = game.press("\r")
+      } else if rng.chance(0.5) {
+        _ = game.press(others[rng.below(others.size)])
+      } else {
+        for _ in 0..rng.below(40) { game.app.beat() }
+      }
+
+      for cell in loaded {
+        is_pulled = not game.app.spring.site.pegs.has(cell)
+        expect is_pulled == (is_enter and is_warned and cell == cursor)
+        if is_pulled { has_pulled = true }
+      }
+
+      if is_warned and not is_enter and not game.status().contains("may not go back") {
+        has_lost_warning = true
+      }
+    }
+  }
+
+  expect has_pulled and has_lost_warning
+}
