@@ -19,6 +19,7 @@
 12. A piece that's let go is never lost, and costs me no peanut.
 13. A spring with no offer plays out just as it did before crows could let go.
 14. After a job, the hen never fetches a piece while she could go and lay.
+15. A peg that holds a piece never comes out without a warning.
 
 ## Other rules
 - The bag has 12 hangers, 18 twigs and 6 strings, and 3 peanuts, which aren't pieces. A spring starts with nothing in the street.
@@ -34,6 +35,7 @@
 - Tries are judged as the nest is when the crow decides. One crow tries positions or weaves at a time.
 - String has to be tied to a peg or a piece, and lashes the pieces that it crosses. Nothing hooks or ties to the ledge.
 - A new peg holds nothing until a crow uses it, and can't go on a piece or the ledge. When one is pulled out, whatever hung only from it falls.
+- Enter pulls a peg that holds nothing at once. On one that holds any piece it gives a warning, and pulls it only while that's on the screen. The warning goes after 3.5 seconds of play, when I move or act, or when news replaces it. News of a piece that's kept or dropped doesn't, even if the peg then holds more than it said.
 - Crows prefer near pieces. They don't take one that's under cover, within 4 columns of you or the cat, or that they dropped in the last 10 seconds.
 - The street shows things where they really are, since I steer by it: me, the cat, the crows, the pieces, and the van and the awning over just what they hide. Crows and falling pieces pass in front of the rest. Once the spring is over, the crows are shown on their perches.
 - The cat, the crows, the pieces, the eggs, the pegs and I are never drawn in the color of what's behind. With 16 colors, the wall and a gale's sky are white, the support view is black, twigs are red and string is green. Anything that would still be lost, as a red hanger is over the bakery's sign, gets a white background.

@@ -14,7 +14,7 @@ It needs a terminal of at least 80 by 24, with a font that has braille dots.
 | ← → | Walk along the street |
 | h, t, s | Leave a hanger, a twig or string. Step away, or the crows won't land |
 | k | Kick what's at your feet, as when it's hidden under the van or the awning |
-| p | Go to the wall, or back. There the arrows move a cursor, which describes the piece under it, and Enter fixes or pulls a peg |
+| p | Go to the wall, or back. There the arrows move a cursor, which describes the piece under it, and Enter fixes or pulls a peg. If the peg holds a piece, the first Enter only warns you |
 | Tab, Shift-Tab | At the wall, select the next or previous piece that has something to weave, those at risk first, and see its hold and the forecast if it were woven |
 | w | At the wall, offer a peanut for weaving the piece at the cursor, or withdraw the offer |
 | v | The support view: the chains under the eggs, the stolen hanger that matters most, and the pieces and eggs that would fall by the end of the next gale |

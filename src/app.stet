@@ -12,7 +12,8 @@ const fast_ticks_per_beat = 4
 
 pub type Seed = Int where 0 <= it <= 999_999_999
 
-pub data Message { text: Text, is_urgent: Bool, until: Int }
+// `peg` is the one that it warns against pulling, if it's such a warning.
+pub data Message { text: Text, is_urgent: Bool, until: Int, peg: Cell? = none }
 
 pub data App {
   seed: Seed,
@@ -44,9 +45,9 @@ pub fn App.is_next_hard(self) -> Bool { @spring.is_hard or @spring.ending is som
 
 pub fn App.next_spring(edit self) { self = App(Seed.of(@seed + 1) else 0, @is_next_hard()) }
 
-fn App.say(edit self, take text: Text, is_urgent: Bool) {
+fn App.say(edit self, take text: Text, is_urgent: Bool, peg: Cell? = none) {
   if not is_urgent and @message?.is_urgent == true { return }
-  @message = Message { text, is_urgent, until: @beats + beats_to_read }
+  @message = Message { text, is_urgent, until: @beats + beats_to_read, peg }
 }
 
 fn App.report(edit self, news: News) {
@@ -128,13 +129,17 @@ pub fn App.kick(edit self) {
   if not @spring.kick() { @say("There's nothing here to kick.", true) }
 }
 
-// Fixes a peg at the cursor, or pulls out the one that's there.
+// Fixes a peg at the cursor, or pulls out the one that's there. One that holds a piece comes out
+// only while its warning is the message.
 pub fn App.use_peg(edit self) {
+  is_warned = @message?.peg == @cursor
   @message = none
-  if @spring.site.pegs.has(@cursor) {
+  if not @spring.site.pegs.has(@cursor) {
+    @spring.fix_peg(@cursor) catch refusal { @say(refusal.message, true) }
+  } else if is_warned or @spring.site.pieces.on_peg(@cursor) == 0 {
     for news in @spring.pull_peg(@cursor) { @report(news) }
   } else {
-    @spring.fix_peg(@cursor) catch refusal { @say(refusal.message, true) }
+    @say(words.peg_warning(@spring, @cursor), true, peg: @cursor)
   }
 }
 

@@ -63,6 +63,9 @@ pub fn Pieces.carried_by(self, bird: Bird) -> Size? {
   @all.find_where(piece => piece.place == :beak(bird))
 }
 
+// Returns how many pieces have a joint to this peg.
+pub fn Pieces.on_peg(self, peg: Cell) -> Int { @joints.count(joint => joint.holder == :peg(peg)) }
+
 pub fn Pieces.hold(self, piece: Size) -> Int {
   // A hold is the strongest pull that any of the piece's chains can stand.
   claim every pull: Int {

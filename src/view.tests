@@ -608,7 +608,7 @@ test "if I pull the peg while the crow is at work, I'm told what fell and that t
   var game = with_an_offer()
   _ = game.wait_for("is weaving")
   _ = game.point_at(peg)
-  screen = game.press(" \r")
+  screen = game.press(" \r\r")
   expect screen.contains("brings down 2 pieces") and screen.contains("Offer lapsed: a twig fell.")
   expect screen.contains("3 peanuts")
 }
@@ -617,7 +617,7 @@ test "if I pull the peg after the weave, the peanut is gone" {
   var game = with_an_offer()
   _ = game.wait_for("wove a twig")
   _ = game.point_at(peg)
-  screen = game.press("\r")
+  screen = game.press("\r\r")
   expect screen.contains("brings down 2 pieces") and not screen.contains("lapsed")
   expect screen.contains("2 peanuts")
 }
@@ -1197,4 +1197,22 @@ test "whatever I press, a peg that holds a piece comes out just at an Enter unde
   }
 
   expect has_pulled and has_lost_warning
+}
+
+test "a gust's news ends the warning, but a crow's adding to the peg doesn't" {
+  var game = Game()
+  game.app.spring = left_alone(before_a_hurricane(twig_on_a_hanger()), 29)
+  _ = game.point_at(peg)
+  expect game.press("\r").contains("This peg holds 1 piece, and may not go back.")
+  expect not game.wait(1).contains("may not go back") and game.app.message?.peg is none
+
+  var site = fixtures.bare_nest()
+  site.fix_peg(peg)
+  fixtures.bring(edit site, :hanger, [fixtures.hooked_hanger])
+  _ = site.leave(:hanger, 20)
+  site.pick_up(1, :hen)
+  hen = crow.Crow { ..crow.Crow(:hen), errand: :trying([fixtures.pose(70, 25, 66, 34)], 4) }
+  game.app.spring = with_crows(calm_with(site), [hen, crow.Crow(:cock)])
+  expect game.press("\r").contains("2 pegs") and game.wait(1).contains("holds 1 piece, and may not")
+  expect game.app.spring.site.pieces.on_peg(peg) == 2 and game.press("\r").contains("3 pegs")
 }

@@ -122,12 +122,20 @@ pub fn tries(spring: Season) -> List<Text> {
   })
 }
 
+fn peg_load(spring: Season, peg: Cell) -> Text {
+  "This peg holds {spring.site.pieces.on_peg(peg).with_noun("piece", "pieces")}"
+}
+
+pub fn peg_warning(spring: Season, peg: Cell) -> Text {
+  "{peg_load(spring, peg)}, and may not go back. Enter again pulls it out."
+}
+
 // Describes what's at the cursor. Pieces can share a cell, and `shown` is the one that's on top.
 pub fn at_cursor(spring: Season, cell: Cell, shown: Size?) -> Text {
   site = spring.site
   if site.pegs.has(cell) {
-    held = site.pieces.joints.count(joint => joint.holder == :peg(cell))
-    return "This peg holds {held.with_noun("piece", "pieces")}. Enter pulls it out."
+    keys = if site.pieces.on_peg(cell) == 0 { "Enter" } else { "Enter twice" }
+    return "{peg_load(spring, cell)}. {keys} pulls it out."
   }
 
   if shown is some(piece) {

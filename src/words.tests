@@ -125,7 +125,7 @@ test "the cursor counts the pieces on its own peg" {
   spare = Cell { column: 0, row: 0 }
   var spring = before_a_hurricane(hanging_nest())
   spring.fix_peg(spare)
-  expect at_cursor(spring, peg, none) == "This peg holds 1 piece. Enter pulls it out."
+  expect at_cursor(spring, peg, none) == "This peg holds 1 piece. Enter twice pulls it out."
   expect at_cursor(spring, spare, none) == "This peg holds 0 pieces. Enter pulls it out."
 }
 
