@@ -1216,3 +1216,17 @@ test "a gust's news ends the warning, but a crow's adding to the peg doesn't" {
   expect game.press("\r").contains("2 pegs") and game.wait(1).contains("holds 1 piece, and may not")
   expect game.app.spring.site.pieces.on_peg(peg) == 2 and game.press("\r").contains("3 pegs")
 }
+
+test "the crows' routine news doesn't hide that weaving could save an egg" {
+  set_time_limit(120s)
+  var game = opened(55, is_hard: true)
+  _ = game.watch_until(1, 1954)
+  expect game.status() == "Her mate leaves the red hanger resting on a peg: hold 13."
+  for tick in 2026..2190 {
+    _ = game.watch_until(1, tick)
+    expect game.status() == "{weaving_advice} Press p, then Tab to find the piece, and then w."
+  }
+
+  _ = game.watch_until(1, 2190)
+  expect game.status() == "A gust of force 14 brings down 3 pieces."
+}
