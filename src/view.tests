@@ -1230,3 +1230,28 @@ test "the crows' routine news doesn't hide that weaving could save an egg" {
   _ = game.watch_until(1, 2190)
   expect game.status() == "A gust of force 14 brings down 3 pieces."
 }
+
+test "the street's row has urgent news, or else advice to weave, routine news or other advice" {
+  set_time_limit(120s)
+  var shown = Set<(Bool, Bool, Bool)>()
+  for seed in [55, 75, 77] {
+    var game = opened(seed, is_hard: true)
+    _ = game.watch_until(15)
+    while game.app.spring.ending is none {
+      app = game.app
+      if app.beats % 5 == 0 {
+        (advice, news) = (words.advice(app.spring), app.message?.text)
+        should_weave = advice.starts_with(weaving_advice)
+        is_routine = news is some(text) and (text.contains(" leaves ") or text.contains("drops it"))
+        expected = if should_weave and is_routine { advice } else { news else advice }
+        expect status(app, none) == expected
+        shown.add((should_weave, news is not none, is_routine))
+      }
+
+      game.app.beat()
+    }
+  }
+
+  // Each kind of advice has met urgent news, routine news and none.
+  expect shown.size == 6
+}
