@@ -72,4 +72,4 @@
 - However the hen's job ends, she goes to lay if that day's egg is due and has a place. Until she has picked up her next piece, she also turns back for an egg that comes due. If I withdraw an offer and make one again before the next tick, she hasn't set off yet.
 - The offer lapses as soon as its piece falls or has nothing left to weave. Once the spring is over, neither an offer nor a selection is shown.
 - The offered piece is underlined, and named in a caption below the wall. The news of a weave or a lapse shows there too, so that a gust's or a peg's news can't push it out.
-- When eggs would fall, no offer stands and I have a peanut, the advice points to weaving before anything else, if one weave would leave fewer eggs to fall.
+- When eggs would fall, no offer stands and I have a peanut, the advice points to weaving before anything else, if one weave would leave fewer eggs to fall. In the street it shows instead of news of a piece that's kept or dropped. Every other message comes before it, and other advice waits for all of them.

@@ -113,14 +113,11 @@ fn key_line(app: App) -> Text {
 
 fn status(app: App, under_cursor: Size?) -> Text {
   if app.spring.ending is some(ending) { return words.verdict(ending) }
-  if app.message is some(message) and (message.is_urgent or not app.is_at_wall) {
-    return message.text
-  }
-
+  if app.message is some(message) and message.is_urgent { return message.text }
   if app.is_at_wall {
     words.at_cursor(app.spring, app.cursor, under_cursor)
   } else {
-    words.advice(app.spring)
+    words.advice(app.spring, routine_news: app.message?.text)
   }
 }
 

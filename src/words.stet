@@ -174,11 +174,14 @@ fn keys_for(kinds: [Kind]) -> Text {
   if last == 0 { keys[0] } else { "{keys[..last].join(", ")} or {keys[last]}" }
 }
 
-// What the player could most usefully do now.
-pub fn advice(spring: Season) -> Text {
+// What the player could most usefully do now. Only the advice to weave comes before any
+// `routine_news`.
+pub fn advice(spring: Season, routine_news: Text? = none) -> Text {
   if spring.offer is none and spring.peanuts > 0 and spring.can_a_weave_save_an_egg() {
     return "Weaving could save an egg. Press p, then Tab to find the piece, and then w."
   }
+
+  if routine_news is some(text) { return text }
 
   site = spring.site
   is_laying_over = spring.is_laying_over()
