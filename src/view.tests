@@ -1255,3 +1255,14 @@ test "the street's row has urgent news, or else advice to weave, routine news or
   // Each kind of advice has met urgent news, routine news and none.
   expect shown.size == 6
 }
+
+test "the hen takes the job if I offer it just as she has laid" {
+  (seed, tick, piece): (app.Seed, Int, Str) =
+    each((273, 818, "a twig"), (161, 868, "the purple hanger"))
+  var game = opened(seed)
+  expect not game.watch_until(1, tick - 1).contains("has laid")
+  expect game.watch_until(1, tick).contains("The hen has laid an egg!")
+  _ = game.press(" p\tw ")
+  _ = game.wait(1)
+  expect game.app.spring.crows[0].is_hired() and game.wait(29).contains("The hen wove {piece}:")
+}
