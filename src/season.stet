@@ -167,10 +167,15 @@ spec fn has_let_go(news: [News]) -> Bool {
 // straight.
 spec fn flight_of(crow: Crow) -> Int { max((crow.at.x - 44).abs(), (crow.at.y - 20).abs()) }
 
+// She's laying from when she sets off for the nest, until she has no more time to sit.
+spec fn Season.is_hen_laying(self) -> Bool {
+  @crows.get(0)?.errand is some(:sitting(ticks)) and ticks > 0
+}
+
 // Whether an offer that's waiting for a crow should go to this one.
 spec fn Season.should_hire(self, bird: Bird) -> Bool {
   (hen, mate) = (@crows[0], @crows[1])
-  if hen.errand is :sitting(_) {
+  if @is_hen_laying() {
     bird == :cock and every piece in @site.pieces.all { piece.place != :beak(:cock) }
   } else {
     (bird == :hen) == (flight_of(hen) <= flight_of(mate))
@@ -800,6 +805,9 @@ fn Season.lay_if_ready(edit self) -> Bool {
       and old @last_egg_day < @last_egg_day
       and @last_egg_day == day_at(@ticks)
   }
+
+  // Once her egg is in the nest, she can take a job.
+  claim if result { not @is_hen_laying() }
 
   if not @is_egg_due() { return false }
 

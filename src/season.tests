@@ -752,6 +752,32 @@ test "however and whenever her job ends, the hen doesn't fetch a piece while she
   expect laid_after.size == 3 and has_fetched
 }
 
+test "the hen is passed over for a job only from when she sets off until her egg is in the nest" {
+  set_time_limit(120s)
+  var season = with_everything(each(0..4), is_hard: false), eggs = 0
+  while season.day() <= 12 {
+    has_laid = season.tick().has(:laid)
+    (hen, mate) = (season.crows[0], season.crows[1])
+    if hen.errand is not :sitting(_) { continue }
+
+    var later = copy season
+    later.toggle_offer(later.site.pieces.weavable()[0])
+    _ = later.tick()
+    expected: List<Bird> = if has_laid {
+      [if hen.at.distance(wall.heart) <= mate.at.distance(wall.heart) { :hen } else { :cock }]
+    } else if season.site.pieces.carried_by(:cock) is none {
+      [:cock]
+    } else {
+      []
+    }
+
+    expect later.hired() == expected
+    if has_laid { eggs += 1 }
+  }
+
+  expect eggs > 0
+}
+
 // Fixes good pegs, and leaves the whole bag in one place.
 fn with_everything(seed: Int, is_hard: Bool) -> Season {
   var season = Season(seed, is_hard)
