@@ -64,7 +64,7 @@
 - While the selected piece has something to weave, a caption below the wall gives its hold now and if woven, and what any forecast would then give. It covers the street's top row.
 - At the wall, w offers a peanut for the selected piece, or else the one that the cursor describes, which is none on a peg. On another piece it moves the one offer, and restarts the work for the same crow. On the same piece it withdraws it. With no piece, nothing to weave or no peanut, it gives the first of those reasons and changes nothing.
 - In the first tick after an offer, the crow with the shorter flight to the middle of the cup takes the job, the hen in a tie. A flight is measured in dots from the beak, and a diagonal step counts as one, as crows fly it.
-- While the hen is laying, only her mate can take the job, and only with an empty beak. If he hasn't by the time that she's done, the nearer crow takes it then. She counts as laying from when she sets off for the nest, and she doesn't set off while she has the job.
+- While the hen is laying, only her mate can take the job, and only with an empty beak. If he hasn't by the time that she's done, the nearer crow takes it then. She counts as laying from when she sets off for the nest until her egg is in it, or she finds that she can't lay. She doesn't set off while she has the job.
 - A crow that takes the job lets go of any piece in its beak, unless it has tried a position that holds, and then it keeps the best so far. The piece is seen to fall, and lands straight below the beak. It isn't shunned, so either crow may fetch it once it has landed, and it stays in the street if the offer ends.
 - A message says who let go of what, at the wall too. If other news takes its row, as a gust's may, it spends the rest of its time below the wall, in the preview's place.
 - The crow that has the job flies to the nest, waits while its mate works or lays there, and works for 2 seconds, in sight in both views. Then the piece is woven, as the nest is then, before any gust of that tick, and the peanut is eaten.

@@ -70,7 +70,8 @@ pub fn Crow.go_and_sit(edit self) { @errand = :sitting(ticks_to_lay) }
 
 pub fn Crow.has_sat(self) -> Bool { @errand == :sitting(0) }
 
-pub fn Crow.is_laying(self) -> Bool { @errand is :sitting(_) }
+// Her egg comes in the tick that she has sat, though she doesn't get up until the next.
+pub fn Crow.is_laying(self) -> Bool { @errand is :sitting(ticks) and ticks > 0 }
 
 pub fn Crow.is_hired(self) -> Bool { @errand is :hired(_) | :weaving(_) }
 
