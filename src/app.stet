@@ -132,6 +132,23 @@ pub fn App.kick(edit self) {
 // Fixes a peg at the cursor, or pulls out the one that's there. One that holds a piece comes out
 // only while its warning is the message.
 pub fn App.use_peg(edit self) {
+  spec was = old self
+  spec peg = old @cursor
+  spec is_loaded = any joint in was.spring.site.pieces.joints { joint.holder == :peg(peg) }
+  spec must_warn = is_loaded and was.message?.peg != peg
+
+  // The peg at the cursor comes out unless it has to warn me first, and no other peg does.
+  claim every cell in was.spring.site.pegs {
+    @spring.site.pegs.has(cell) == (cell != peg or must_warn)
+  }
+
+  claim if must_warn {
+    identical(@spring, was.spring)
+      and @message is some(message)
+      and message.is_urgent
+      and message.peg == peg
+  }
+
   is_warned = @message?.peg == @cursor
   @message = none
   if not @spring.site.pegs.has(@cursor) {

@@ -116,6 +116,19 @@ pub type Season {
   claim every method except [tick, let_crow_weave] {
     @peanuts == old @peanuts and weaves_nothing_new(old @site.pieces.joints, @site.pieces.joints)
   }
+  // However the hen's job ends, she's back from it until she has a piece.
+  claim every method {
+    if (old self).has_hen_had_job() { @has_hen_had_job() or (old self).hens_errand() == :carrying }
+  }
+  claim every method except [tick, let_crows_act, put_egg_first] {
+    @has_hen_had_job() or not (old self).has_hen_had_job()
+  }
+  // Only her own turn sends her for a piece.
+  claim every method except [tick, let_crows_act] {
+    if @hens_errand() is some(:fetching(_) | :carrying) {
+      @hens_errand() == (old self).hens_errand()
+    }
+  }
 
 spec fn Season.structure(self) -> Structure { @site.pieces.structure() }
 
@@ -167,10 +180,21 @@ spec fn has_let_go(news: [News]) -> Bool {
 // straight.
 spec fn flight_of(crow: Crow) -> Int { max((crow.at.x - 44).abs(), (crow.at.y - 20).abs()) }
 
-// She's laying from when she sets off for the nest, until she has no more time to sit.
-spec fn Season.is_hen_laying(self) -> Bool {
-  @crows.get(0)?.errand is some(:sitting(ticks)) and ticks > 0
+spec fn Season.hens_errand(self) -> crow.Errand? { @crows.get(0)?.errand }
+
+// Whether she has a job, or is back from one.
+spec fn Season.has_hen_had_job(self) -> Bool {
+  @is_hen_back_from_job or @hens_errand() is some(:hired(_) | :weaving(_))
 }
+
+spec fn Season.could_hen_lay(self) -> Bool {
+  6 <= day_at(@ticks) <= 12
+    and @last_egg_day < day_at(@ticks)
+    and @clutch.next_place(@site) is not none
+}
+
+// She's laying from when she sets off for the nest, until she has no more time to sit.
+spec fn Season.is_hen_laying(self) -> Bool { @hens_errand() is some(:sitting(ticks)) and ticks > 0 }
 
 // Whether an offer that's waiting for a crow should go to this one.
 spec fn Season.should_hire(self, bird: Bird) -> Bool {
@@ -588,6 +612,10 @@ fn Season.let_crows_act(edit self) -> List<News> {
   claim has_kept(result) or @structure() == was.structure()
   claim not has_woven(result) and not has_let_go(result)
   claim not result.has(:laid) and had_what_they_kept(was.site.pieces.all, result)
+
+  // After a job, the hen doesn't go for a piece or pick one up while she could lay.
+  spec must_lay = was.has_hen_had_job() and was.hens_errand() != :carrying and was.could_hen_lay()
+  claim if must_lay { @hens_errand() is not some(:fetching(_) | :carrying) }
 
   @put_egg_first()
   var news = List<News>()
