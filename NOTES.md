@@ -1,8 +1,7 @@
 # Notes
 
 ## Open questions about the spec
-- What if the nearer crow is already trying its piece, and one of its tries holds? The ticket has it let go, but rule 4 says that it drops a piece only if none holds, and the ticket doesn't lift that. Here it leaves the piece in the best position that it has tried so far, and still comes at once. The alternatives are that it finishes all five tries first, which takes up to 2.5 seconds, or that rule 4 gets an exception.
-- What if a piece is let go over the van or the awning, or near me or the cat? Here it lands straight below the beak all the same, and the crows leave it as they would any piece there, so it may need a kick.
+None.
 
 ## Rules that must always hold
 1. No piece is ever lost or doubled. Each is in the street, in a beak or in the nest, and a beak holds one at most.
@@ -65,7 +64,7 @@
 - At the wall, w offers a peanut for the selected piece, or else the one that the cursor describes, which is none on a peg. On another piece it moves the one offer, and restarts the work for the same crow. On the same piece it withdraws it. With no piece, nothing to weave or no peanut, it gives the first of those reasons and changes nothing.
 - In the first tick after an offer, the crow with the shorter flight to the middle of the cup takes the job, the hen in a tie. A flight is measured in dots from the beak, and a diagonal step counts as one, as crows fly it.
 - While the hen is laying, only her mate can take the job, and only with an empty beak. If he hasn't by the time that she's done, the nearer crow takes it then. She counts as laying from when she sets off for the nest until her egg is in it, or she finds that she can't lay. She doesn't set off while she has the job.
-- A crow that takes the job lets go of any piece in its beak, unless it has tried a position that holds, and then it keeps the best so far. The piece is seen to fall, and lands straight below the beak. It isn't shunned, so either crow may fetch it once it has landed, and it stays in the street if the offer ends.
+- A crow that takes the job lets go of any piece in its beak, unless it has tried a position that holds, and then it keeps the best so far and still comes at once. The piece is seen to fall, and lands straight below the beak, even over cover, so it may need a kick. It isn't shunned, so either crow may fetch it once it has landed, and it stays in the street if the offer ends.
 - A message says who let go of what, at the wall too. If other news takes its row, as a gust's may, it spends the rest of its time below the wall, in the preview's place.
 - The crow that has the job flies to the nest, waits while its mate works or lays there, and works for 2 seconds, in sight in both views. Then the piece is woven, as the nest is then, before any gust of that tick, and the peanut is eaten.
 - If the hen comes to lay while her mate is weaving, she isn't held up. He makes way once she's on the nest, and then does what's left of his 2 seconds.

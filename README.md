@@ -24,6 +24,11 @@ It needs a terminal of at least 80 by 24, with a font that has braille dots.
 
 Each piece has a *hold*, which is the strongest gust that it can stand in the open. Try a peg close to each side of the nest and one below. Leave hangers first for a frame, then twigs to line the cup, and string to lash it together. Weaving makes a piece's rests and leans as tight as a hook, except on the ledge. The nearer crow takes the job, and lets go of what it's carrying, unless it has already tried a position that holds. It still has to get there and work for 2 seconds, so ask before the gale.
 
+## Limits
+- An offer late in a laying day can cost that day's egg, since the hen doesn't lay while she has the job.
+- A weave can take 9 seconds or more, which the preview doesn't allow for.
+- q quits at once, with nothing saved.
+
 ## What's proved
 The numbers are those of the rules in NOTES.md.
 
@@ -38,10 +43,12 @@ The numbers are those of the rules in NOTES.md.
 9. A joint is woven only in a tick in which a crow finishes its work on the offered piece. Each such tick costs one peanut, and nothing else does. A spring starts with three, and an offer is accepted just if you have a peanut and the piece has something to weave. After a tick or a pulled peg, an offer that wasn't met has lapsed just if its piece has nothing left to weave, as when it has fallen.
 10. Weaving changes just that piece's own rests and leans, on a peg or another piece, to woven joints. It moves no piece, adds or breaks no joint, and lowers no hold.
 11. The preview's hold and forecast are those of the nest with that piece woven. If you only watch until a crow has really woven it, they're just what you get, unless a piece was added, an egg was laid, a gust struck or the spring ended in the meantime. The forecast may also differ if day 12 has ended since, because it then stops hoping for an egg.
-12. When a crow lets go of a piece to come and weave, the piece goes to the street straight below its beak. It's never lost, and costs no peanut. The crow that's picked for the job has the shorter flight to the middle of the cup, or is the hen in a tie. While she's laying, only her mate can be picked, and only with an empty beak.
+12. When a crow lets go of a piece to come and weave, the piece goes to the street straight below its beak. It's never lost, and costs no peanut. The crow that's picked for the job has the shorter flight to the middle of the cup, or is the hen in a tie. While she's laying, only her mate can be picked, and only with an empty beak. She isn't laying once her egg is in the nest.
 13. With no offer, no crow lets go of a piece to come and weave. That such a spring plays out just as it did before crows could let go is only tested.
+14. From the end of the hen's job until she has her next piece, she doesn't go for one or pick one up in a turn when the day's egg is due and has a place. That she then goes and lays it is only tested.
+15. Using a peg that holds a piece pulls it out just if the message is that peg's warning. Otherwise it gives the warning, and the spring is unchanged. A peg that holds nothing comes out at once. That the warning is then on the screen, and that no other key pulls a peg, is only tested.
 
-The calendar is proved too: the gales' days and forces, ordinary and hard, the tick and the force of every gust, when a spring ends, and that just the eggs that are then in the nest hatch. The hen lays only on days 6 to 12, four eggs at most, with eight parts of the cup built and a twig under the egg. It isn't proved that she lays whenever she could, and after weaving she can miss a day's egg (see REVIEWS.md).
+The calendar is proved too: the gales' days and forces, ordinary and hard, the tick and the force of every gust, when a spring ends, and that just the eggs that are then in the nest hatch. The hen lays only on days 6 to 12, four eggs at most, with eight parts of the cup built and a twig under the egg. It isn't proved that she lays whenever she could.
 
 The proofs stop at the geometry and at the screen. They show that a hook, a string's end, a rest or a lean needs two dots that touch. Beyond that, they take as given a piece's shape, which joints it makes, whether a position has room and holds, and which parts of the cup are built. They don't cover what each key does, or the words and colors that show their results, and they don't say that the game can't panic.
 
@@ -50,12 +57,15 @@ The proofs stop at the geometry and at the screen. They show that a hook, a stri
 - That the support view shows the hanger that was picked, and lists and draws chains through it. The test reads the view, finds every tightest chain, really tears out each hanger, and compares.
 - How the forecast is shown. All through twelve springs, the test reads the view, plays on with crows that add nothing, once with the hen laying and once without, and compares. Each piece that falls has to show in red, unless it's the named hanger, and no dot of a safe one may.
 - That a day is 12 seconds, that the hen does lay, once a day, if no peanut is offered, and that a dropped piece is shunned for 10 seconds.
+- That the hen goes to lay after a weave, a withdrawal or a lapse. There are examples, and jobs all through the laying days of four springs.
+- That a peg's warning shows, and when it goes. There are examples, and random keys at the wall.
+- That you, the cat, the crows, the pieces, the eggs and the pegs aren't drawn in the color of what's behind, with 16 colors, 256 or more. Each piece and a crow are flown over every background, and two springs are watched in both views.
 - That the cursor describes the piece that's drawn on top, and that the support view's layers can be told apart with no color.
 - That a spring with no offer plays out as it did before crows could let go. Six are compared with a record of their news, crows and pieces at every tick.
 - That a piece that's let go is seen to fall and can be fetched once it lands, and that its message shows, even with a gust's.
 - The crows' side of weaving: that one takes the job in the first tick and keeps it, that it waits for its mate, that it does finish, that it's seen to work for 2 seconds, and that moving the offer restarts the work. There are examples, and 24 springs with random offers.
 - Tab's order, how the selected piece is drawn, and the words for the preview, the offer and how it ends.
-- That the advice points to weaving just when one weave would save an egg. The test really weaves each piece, and plays the gale out.
+- That the advice points to weaving just when one weave would save an egg. The test really weaves each piece, and plays the gale out. Another checks that it shows instead of news of a piece that's kept or dropped, and after all other messages.
 - Which kind of spring `--hard`, n and r start, and that a crow's piece doesn't hide a peg while it's tried, or the lamp from a perch.
 - That no gale is announced once the spring is over.
 - That the advice asks only for what's in the bag, and doesn't promise chicks when there's no egg.

@@ -1,4 +1,5 @@
 # Reviews
+The three bugs below have since been fixed, and the owner has answered the questions. NOTES.md and README.md say what holds today.
 
 ## 2027-01-08, at 68614f3: one bug
 I played the built program in a terminal, with the ticket's first case, a resize, the next spring and bad options. Through a `Session` I played 3,000 whole springs with random keys: offers made, moved and withdrawn, kicks, pulled pegs, random places for pegs, and the largest seeds. None panicked. In 2,000 of them I also checked which crow took each job, where its piece landed and that I was told, and found nothing wrong. Then I tried offers on each day, and against the hen's laying.
