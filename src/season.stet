@@ -631,6 +631,12 @@ fn Season.let_crows_act(edit self) -> List<News> {
       if each.place is :beak(bird) and Int(bird) >= at { each == was.site.pieces.all[piece] }
     }
 
+    // A hen that must lay has been sent to, unless she's at work, and her turn comes first.
+    invariant if must_lay {
+      @hens_errand() is not some(:fetching(_) | :carrying)
+        and (at > 0 or @hens_errand() is not some(:searching(_)))
+    }
+
     findable = @findable_by(@crows[at].bird)
     is_nest_busy = @crows.any(crow => crow.is_at_nest())
     if @crows[at].act(edit @site, findable, is_nest_busy, edit @rng) is some(outcome) {
