@@ -1,6 +1,10 @@
 import extra/tui { Frame }
 import ./fixtures { bare_nest, good_pegs, hanging_nest, peg, pose, twig_on_a_hanger }
 import ./pieces { Bird }
+import ./readback {
+  awning_colors, cat_color, cells_with, columns_in, crow_pixels, dotted, glyphs, my_color,
+  shade_color, van_color,
+}
 import ./season { calm_with, left_alone, with_crows, with_street }
 import ./street { Cat, Street }
 import ./support { Cell }
@@ -23,16 +27,8 @@ test "what's left in the street is drawn there" {
   expect text_of(spring).lines()[ground_row].char_list()[40] == '∆'
 }
 
-// Returns the cells that have braille dots, in which only pieces are drawn.
 fn dotted_cells(spring: Season) -> List<Cell> {
-  var cells = List<Cell>()
-  for row, line in text_of(spring).lines() {
-    for column, letter in line.char_list() {
-      if letter is '⠁'..='⣿' { cells.push(Cell { column, row }) }
-    }
-  }
-
-  cells
+  dotted(frame_of(spring, spring.ticks)).map(each => each.cell)
 }
 
 test "every dot of the nest is drawn, in the color of a piece that's in its cell" {
@@ -92,57 +88,6 @@ test "a whole spring can be drawn, and ends with chicks in place of eggs" {
   expect spring.ending is some(:hatched(_)) and has_shown_eggs and not text_of(spring).contains("●")
 }
 
-// The things in the street are told apart by their colors.
-pub const my_color: Color = :rgb(20, 60, 160)
-pub const cat_color: Color = :rgb(255, 190, 110)
-pub const crow_color: Color = :rgb(18, 18, 26)
-pub const van_color: Color = :rgb(232, 178, 50)
-pub const awning_colors: List<Color> = [:rgb(200, 60, 60), :rgb(255, 255, 255)]
-const shade_color: Color = :rgb(176, 172, 168)
-
-pub data Glyph { cell: Cell, letter: Char, style: Style }
-
-pub fn glyphs(frame: Frame) -> List<Glyph> {
-  var found = List<Glyph>()
-  for row, runs in frame.runs() {
-    var column = 0
-    for run in runs {
-      for letter in run.text.chars {
-        found.push(Glyph { cell: Cell { column, row }, letter, style: run.style })
-        column += 1
-      }
-    }
-  }
-
-  found
-}
-
-// Returns the style that a terminal with this palette is sent.
-pub fn as_sent(style: Style, palette: ColorSupport) -> Style {
-  sent = tui.format_runs([tui.Run { text: "x", style }], palette)
-  Style {}.after_codes(sent.cut('m').0[2..])
-}
-
-// Returns a number that's the same for the dark and the bright shade of one of the 16 colors.
-pub fn hue(color: Color) -> Int {
-  dark: [Color; 8] = [:black, :red, :green, :yellow, :blue, :magenta, :cyan, :white]
-  if color is :numbered(number) and number < 16 { return number % 8 }
-  dark.find(color) else panic("{color} isn't one of the 16")
-}
-
-// Returns the cells that have this letter in this color.
-pub fn cells_with(frame: Frame, letter: Char, color: Color) -> List<Cell> {
-  glyphs(frame)
-    .filter(each => each.letter == letter and each.style.color == color)
-    .map(each => each.cell)
-}
-
-// Returns the columns below the wall in which one of these colors is drawn.
-pub fn columns_in(frame: Frame, colors: [Color]) -> Set<Int> {
-  drawn = glyphs(frame).filter(each => each.cell.row > wall.rows and colors.has(each.style.color))
-  Set.of(drawn.map(each => each.cell.column))
-}
-
 test "the cat and I are drawn where we are, wherever that is and whichever way we're going" {
   (facing, beats) = (each(-1, 1), each(0, 6))
   for player in 0..80 {
@@ -189,22 +134,6 @@ test "the van and the awning are drawn over just what they hide, in any weather"
   lettering =
     glyphs(frame).filter(each => each.style.background == van_color).map(each => each.cell.column)
   expect wheels.size == 4 and lettering.size == 4 and van.has_all(Set.of(wheels + lettering))
-}
-
-// Returns the top dot of each block pixel that's in the crows' color.
-pub fn crow_pixels(frame: Frame) -> List<Dot> {
-  quadrants = " ▘▝▀▖▌▞▛▗▚▐▜▄▙▟█".char_list()
-  var pixels = List<Dot>()
-  for each in glyphs(frame).filter(glyph => glyph.style.color == crow_color) {
-    bits = quadrants.find(each.letter) else panic("a crow is made of blocks")
-    for bit in 0..4 {
-      if (bits >> bit) % 2 == 1 {
-        pixels.push(Dot { x: 2 * each.cell.column + bit % 2, y: 4 * each.cell.row + bit / 2 * 2 })
-      }
-    }
-  }
-
-  pixels
 }
 
 // A crow reaches 11 dots back from the tip of its beak, and two pixels above and below it.

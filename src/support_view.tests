@@ -2,6 +2,7 @@ import colors { ColorSupport }
 import random
 import extra/tui { Frame }
 import ./fixtures { bare_nest, bring, build, good_pegs, pose }
+import ./readback { dotted, inked_cells }
 import ./season {
   before_a_hurricane, calm_with, kept_going, left_alone, left_to_lay, ticks_per_day, without,
 }
@@ -13,22 +14,6 @@ fn frame_of(spring: Season) -> Frame {
   draw(edit painted, spring, 0)
   painted.put_on(edit frame, 0, 0)
   frame
-}
-
-// Returns the style of each cell below the legend that shows part of a piece.
-pub fn inked_cells(frame: Frame) -> Map<Cell, Style> {
-  var inked = Map<Cell, Style>()
-  for row, runs in frame.runs() {
-    var column = 0
-    for run in runs {
-      for letter in run.text.chars {
-        if row > 0 and letter is '⠁'..='⣿' { inked[Cell { column, row }] = run.style }
-        column += 1
-      }
-    }
-  }
-
-  inked
 }
 
 // Returns the color that the legend gives each piece.
@@ -47,19 +32,13 @@ pub fn legend_colors(spring: Season) -> List<Color> {
 // Returns the dots that are drawn as at risk, apart from the legend's.
 fn dots_at_risk(frame: Frame) -> Set<Dot> {
   braille = [(0, 0), (0, 1), (0, 2), (1, 0), (1, 1), (1, 2), (0, 3), (1, 3)]
+  in_legend = Cell { column: 33, row: 0 }
   var dots = Set<Dot>()
-  for row, runs in frame.runs() {
-    var column = 0
-    for run in runs {
-      for letter in run.text.chars {
-        is_red = run.style.color == Outlook.at_risk.style.color and letter is '⠁'..='⣿'
-        for bit, (right, down) in braille {
-          if is_red and (row, column) != (0, 33) and (Int(letter) >> bit) % 2 == 1 {
-            dots.add(Dot { x: 2 * column + right, y: 4 * row + down })
-          }
-        }
-
-        column += 1
+  for glyph in dotted(frame) {
+    if glyph.style.color != Outlook.at_risk.style.color or glyph.cell == in_legend { continue }
+    for bit, (right, down) in braille {
+      if (Int(glyph.letter) >> bit) % 2 == 1 {
+        dots.add(Dot { x: 2 * glyph.cell.column + right, y: 4 * glyph.cell.row + down })
       }
     }
   }

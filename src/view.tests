@@ -4,8 +4,9 @@ import ./crow
 import ./fixtures { good_pegs, peg, twig_on_a_hanger }
 import ./instinct
 import ./pieces { Bird, Spot }
-import ./scene {
-  as_sent, hue, Glyph, awning_colors, cat_color, cells_with, color_of, columns_in, crow_color,
+import ./scene { color_of }
+import ./readback {
+  as_sent, hue, Glyph, awning_colors, cat_color, cells_with, inked_cells, columns_in, crow_color,
   crow_pixels, glyphs, my_color, van_color,
 }
 import ./season {
@@ -14,7 +15,7 @@ import ./season {
 }
 import ./shape { Kind }
 import ./street
-import ./support_view { expect_a_true_forecast, inked_cells, legend_colors }
+import ./support_view { expect_a_true_forecast, legend_colors }
 
 const left = "\x1b[D"
 const right = "\x1b[C"
