@@ -1,11 +1,11 @@
 import extra/tui { Frame }
-import ./fixtures { bare_nest, good_pegs, hanging_nest, peg, pose, twig_on_a_hanger }
+import ./fixtures { bare_nest, hanging_nest, peg, pose, twig_on_a_hanger }
 import ./pieces { Bird }
 import ./readback {
   awning_colors, cat_color, cells_with, columns_in, crow_pixels, dotted, glyphs, my_color,
   shade_color, van_color,
 }
-import ./season { calm_with, left_alone, with_crows, with_street }
+import ./season { calm_with, left_alone, stocked, with_crows, with_street }
 import ./street { Cat, Street }
 import ./support { Cell }
 
@@ -70,16 +70,11 @@ test "every hanger has a name of its own" {
   expect names.size == Kind.hanger.supply + 1
 }
 
+const three_piles: List<(Kind, Int)> = [(:hanger, 40), (:twig, 30), (:string, 20)]
+
 test "a whole spring can be drawn, and ends with chicks in place of eggs" {
   set_time_limit(120s)
-  var spring = Season(0), has_shown_eggs = false
-  for (column, row) in good_pegs { spring.fix_peg(Cell { column, row }) }
-  for kind in Kind.all {
-    while spring.leave(kind) {}
-    spring.walk(-10)
-  }
-
-  spring.walk(36)
+  var spring = stocked(0, piles: three_piles), has_shown_eggs = false
   while spring.ending is none {
     _ = spring.tick()
     if spring.ticks % 7 == 0 and text_of(spring).contains("●") { has_shown_eggs = true }
@@ -157,14 +152,7 @@ fn expect_true_crows(frame: Frame, crows: [Crow]) {
 
 test "each crow is drawn where it is, all spring, and on its perch once that's over" {
   set_time_limit(120s)
-  var spring = Season(each(0, 1)), errands = Set<Text>()
-  for (column, row) in good_pegs { spring.fix_peg(Cell { column, row }) }
-  for kind in Kind.all {
-    while spring.leave(kind) {}
-    spring.walk(-10)
-  }
-
-  spring.walk(36)
+  var spring = stocked(each(0, 1), piles: three_piles), errands = Set<Text>()
   while spring.ending is none {
     if spring.ticks % 7 == 0 {
       expect_true_crows(frame_of(spring, spring.ticks), spring.crows)

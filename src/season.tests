@@ -4,9 +4,30 @@ import ./nest { peg_supply }
 // Hangers for a frame first, and then twigs and string.
 const sensible_order = "hhhhththththtshtshtshtstttstttsttttt"
 
-fn with_pegs(seed: Int, pegs: [(Int, Int)]) -> Season {
-  var season = Season(seed)
+pub fn with_pegs(seed: Int, pegs: [(Int, Int)] = good_pegs, is_hard: Bool = false) -> Season {
+  var season = Season(seed, is_hard)
   for (column, row) in pegs { season.fix_peg(Cell { column, row }) }
+  season
+}
+
+const one_pile: List<(Kind, Int)> = [(:hanger, 30), (:twig, 30), (:string, 30)]
+
+// A new spring in which I've fixed these pegs, left all that I have of each kind in `piles` at its
+// spot, and then walked off to `watch_from`.
+pub fn stocked(
+  seed: Int,
+  pegs: [(Int, Int)] = good_pegs,
+  is_hard: Bool = false,
+  piles: [(Kind, Int)] = one_pile,
+  watch_from: Int = 46,
+) -> Season {
+  var season = with_pegs(seed, pegs, is_hard)
+  for (kind, spot) in piles {
+    season.walk(spot - season.street.player)
+    while season.leave(kind) {}
+  }
+
+  season.walk(watch_from - season.street.player)
   season
 }
 
@@ -117,7 +138,7 @@ test "a seed repeats a spring" {
 }
 
 test "a piece under the awning is never found, until it's kicked out" {
-  var season = with_pegs(1, good_pegs)
+  var season = with_pegs(1)
   season.leave_at(:hanger, 12)
   for _ in 0..400 { _ = season.tick() }
   expect season.site.pieces.all[0].source is none
@@ -132,7 +153,7 @@ test "a piece under the awning is never found, until it's kicked out" {
 }
 
 test "two crows don't both get one piece" {
-  var season = with_pegs(each(0..8), good_pegs)
+  var season = with_pegs(each(0..8))
   season.leave_at(:hanger, 64)
   for _ in 0..150 {
     _ = season.tick()
@@ -355,18 +376,14 @@ test "the rules hold all spring, with both crows, the wind and a meddling player
 }
 
 test "a slanted hanger isn't hooked on one that it doesn't touch" {
-  var season = with_pegs(167, good_pegs)
-  for kind in Kind.all {
-    for _ in 0..kind.supply { season.leave_at(kind, 30) }
-  }
-
+  var season = stocked(167)
   while season.ticks < 1176 { _ = season.tick() }
   expect season.site.pieces.is_built_in(6) and season.site.pieces.is_built_in(11)
   expect_real_joints(season.site)
 }
 
 // A calm spring in which a peanut is offered for a twig that rests on a hanger.
-fn with_an_offer() -> Season {
+fn calm_with_an_offer() -> Season {
   var season = calm_with(twig_on_a_hanger())
   season.toggle_offer(1)
   season
@@ -387,7 +404,7 @@ fn Season.tick_until_weaving(edit self, worked: Int) {
 }
 
 test "a crow works at the piece for 2 seconds, and only then is it woven and the peanut eaten" {
-  var season = with_an_offer(), worked = 0, news = List<News>()
+  var season = calm_with_an_offer(), worked = 0, news = List<News>()
   while news.is_empty() {
     expect season.peanuts == 3 and season.site.pieces.hold(1) == 10
     if season.crows[0].errand is :weaving(_) {
@@ -426,7 +443,7 @@ test "the crow with the shorter flight to the cup takes the job in the first tic
   (right, down, taker): (Int, Int, Bird) =
     each((19, 0, :cock), (-19, 19, :cock), (20, 0, :hen), (0, 20, :hen), (-21, 0, :hen))
   errand: crow.Errand = each(:resting(30), :searching(wall.heart), :fetching(2))
-  var season = with_an_offer()
+  var season = calm_with_an_offer()
   _ = season.site.leave(:twig, 30)
   season.crows = [
     Crow { bird: :hen, at: wall.heart.moved(20, 0), errand },
@@ -438,7 +455,7 @@ test "the crow with the shorter flight to the cup takes the job in the first tic
 test "the nearer crow lets go of its piece, which lands below its beak, and its mate keeps its own" {
   (near, far) = each((Bird.hen, Bird.cock), (Bird.cock, Bird.hen))
   (east, column) = each((-30, 7), (1, 22), (41, 42))
-  var season = with_an_offer()
+  var season = calm_with_an_offer()
   (piece, other) = (season.fly_in(near, each(Kind.all), east), season.fly_in(far, :twig, 90))
   expect season.tick() == [:let_go(near, piece)] and season.hired() == [near]
   expect season.site.pieces.all[piece].place == :street(column) and season.peanuts == 3
@@ -461,7 +478,7 @@ test "of two crows in one place the hen lets go, and neither does if the offer i
 }
 
 test "either crow may fetch a piece that was let go as soon as it lands, even if the offer has ended" {
-  var season = with_an_offer()
+  var season = calm_with_an_offer()
   piece = season.fly_in(each(Bird.all), :twig, 10)
   _ = season.tick()
   season.toggle_offer(1)
@@ -502,13 +519,13 @@ test "a crow that's trying its piece comes at once, but keeps the best so far if
 }
 
 test "while the hen is laying, her mate takes the job however far off he is, if his beak is empty" {
-  var season = with_an_offer()
+  var season = calm_with_an_offer()
   season.crows[0] = Crow { bird: :hen, at: wall.heart, errand: :sitting(12) }
   expect season.tick().is_empty() and season.hired() == [:cock]
 }
 
 test "while the hen is laying her mate keeps his piece, and once she's done the nearer crow comes" {
-  var season = with_an_offer()
+  var season = calm_with_an_offer()
   season.crows[0] = Crow { bird: :hen, at: wall.heart.moved(60, 0), errand: :sitting(12) }
   piece = season.fly_in(:cock, :twig, 10)
   while season.crows[0].is_laying() { expect season.tick().is_empty() and season.hired() == [] }
@@ -518,7 +535,7 @@ test "while the hen is laying her mate keeps his piece, and once she's done the 
 
 test "the crow that has the job waits for as long as its mate is at work" {
   (first, second) = each((Bird.hen, Bird.cock), (Bird.cock, Bird.hen))
-  var season = with_an_offer()
+  var season = calm_with_an_offer()
   season.crows[Int(first)].at = wall.heart
   _ = season.fly_in(second, :string, 10)
   season.crows[Int(second)].errand = :trying(List.filled(20, fixtures.pose(2, 2, 12, 2)), 0)
@@ -566,7 +583,7 @@ test "moving the offer restarts the work, and only the new piece is woven" {
 }
 
 test "an offer that's withdrawn at the last moment costs nothing" {
-  var season = with_an_offer()
+  var season = calm_with_an_offer()
   season.tick_until_weaving(19)
   season.toggle_offer(1)
   expect season.offer is none and season.crows.all(crow => crow.is_idle())
@@ -588,14 +605,14 @@ test "after three weaves, an offer for any piece is refused" {
 }
 
 test "the offer lapses at once if I pull the peg while the crow is at work" {
-  var season = with_an_offer()
+  var season = calm_with_an_offer()
   season.tick_until_weaving(each(0, 19))
   expect season.pull_peg(fixtures.peg) == [:unpegged(2, 0), :lapsed(1)]
   expect season.offer is none and season.peanuts == 3 and season.crows.all(crow => crow.is_idle())
 }
 
 test "a weave comes before a gust of the same tick, and one tick later is too late" {
-  var season = with_an_offer()
+  var season = calm_with_an_offer()
   gust = Gust { from: :east, force: 11 }
   is_in_time = each(true, false)
   season.tick_until_weaving(if is_in_time { 19 } else { 18 })
@@ -663,7 +680,7 @@ test "the rules hold all spring, while I offer, move and withdraw peanuts at ran
   set_time_limit(120s)
   var weavers = Set<Bird>(), lapses = 0, let_go = Set<Bird>()
   for seed in 0..24 {
-    var season = with_everything(seed, is_hard: seed % 2 == 0), rng = random.new(seed)
+    var season = stocked(seed, is_hard: seed % 2 == 0), rng = random.new(seed)
     left_out = Kind.all.flat_map(kind => List.filled(kind.supply, kind))
     while season.ending is none {
       // The peanuts soon run out, so each spring's offers start on a different day.
@@ -724,7 +741,7 @@ fn Season.could_lay_at(self, ticks: Int) -> Bool {
 test "however and whenever her job ends, the hen doesn't fetch a piece while she could lay" {
   set_time_limit(120s)
   seed = each(0..4)
-  var season = with_everything(seed, is_hard: seed % 2 == 0), rng = random.new(seed)
+  var season = stocked(seed, is_hard: seed % 2 == 0), rng = random.new(seed)
   var laid_after = Set<JobEnd>(), has_fetched = false
   while season.day() <= 12 {
     _ = season.tick()
@@ -754,7 +771,7 @@ test "however and whenever her job ends, the hen doesn't fetch a piece while she
 
 test "the hen is passed over for a job only from when she sets off until her egg is in the nest" {
   set_time_limit(120s)
-  var season = with_everything(each(0..4), is_hard: false), eggs = 0
+  var season = stocked(each(0..4)), eggs = 0
   while season.day() <= 12 {
     has_laid = season.tick().has(:laid)
     (hen, mate) = (season.crows[0], season.crows[1])
@@ -778,17 +795,6 @@ test "the hen is passed over for a job only from when she sets off until her egg
   expect eggs > 0
 }
 
-// Fixes good pegs, and leaves the whole bag in one place.
-fn with_everything(seed: Int, is_hard: Bool) -> Season {
-  var season = Season(seed, is_hard)
-  for (column, row) in good_pegs { season.fix_peg(Cell { column, row }) }
-  for kind in Kind.all {
-    for _ in 0..kind.supply { season.leave_at(kind, 30) }
-  }
-
-  season
-}
-
 // Plays a spring out, and sums up its news and where the crows and the pieces are at every tick.
 fn fingerprint(take season: Season) -> Int {
   var sum = 0
@@ -806,5 +812,5 @@ test "a spring with no offer plays out just as it did" {
   set_time_limit(120s)
   seed = each(0..6)
   sums = [670171635, 852931706, 329884116, 65626265, 843149737, 267148187]
-  expect fingerprint(with_everything(seed, is_hard: seed % 2 == 0)) == sums[seed]
+  expect fingerprint(stocked(seed, is_hard: seed % 2 == 0)) == sums[seed]
 }

@@ -4,7 +4,8 @@ import extra/tui { Frame }
 import ./fixtures { bare_nest, bring, build, good_pegs, pose }
 import ./readback { dotted, inked_cells }
 import ./season {
-  before_a_hurricane, calm_with, kept_going, left_alone, left_to_lay, ticks_per_day, without,
+  before_a_hurricane, calm_with, kept_going, left_alone, left_to_lay, stocked, ticks_per_day,
+  without,
 }
 import ./shape { Dot, Kind }
 import ./nest
@@ -48,14 +49,7 @@ fn dots_at_risk(frame: Frame) -> Set<Dot> {
 
 // The hangers are left outside the laundry, and the rest outside the bakery.
 fn spring_with_eggs(seed: Int) -> Season {
-  var spring = Season(seed)
-  for (column, row) in good_pegs { spring.fix_peg(Cell { column, row }) }
-  for kind in Kind.all {
-    spring.walk((if kind is :hanger { 20 } else { 26 }) - spring.street.player)
-    while spring.leave(kind) {}
-  }
-
-  spring.walk(20)
+  var spring = stocked(seed, piles: [(:hanger, 20), (:twig, 26), (:string, 26)])
   while spring.clutch.lying.is_empty() and spring.ending is none { _ = spring.tick() }
   spring
 }
@@ -216,19 +210,6 @@ pub fn expect_a_true_forecast(spring: Season) {
   )
 }
 
-// Leaves the whole bag at once.
-fn stocked(seed: Int, pegs: [(Int, Int)]) -> Season {
-  var spring = Season(seed)
-  for (column, row) in pegs { spring.fix_peg(Cell { column, row }) }
-  spring.walk(-10)
-  for kind in Kind.all {
-    while spring.leave(kind) {}
-  }
-
-  spring.walk(16)
-  spring
-}
-
 // With fewer pegs the eggs fall early, or none is laid, and the spring ends before its gales do.
 test "just what the view forecasts falls, at any time in any spring" {
   set_time_limit(120s)
@@ -247,7 +228,7 @@ test "just what the view forecasts falls, at any time in any spring" {
 }
 
 test "a twig that's at risk isn't painted over by safe pieces" {
-  var spring = stocked(20, good_pegs)
+  var spring = stocked(20)
   while spring.day() < 17 { _ = spring.tick() }
   expect not left_alone(spring, 19 * ticks_per_day).site.pieces.is_built_in(20)
 
@@ -257,14 +238,14 @@ test "a twig that's at risk isn't painted over by safe pieces" {
 }
 
 test "a twig that's at risk isn't hidden by the eggs' chains" {
-  var spring = stocked(36, good_pegs)
+  var spring = stocked(36)
   while spring.day() < 17 { _ = spring.tick() }
   expect not left_alone(spring, 19 * ticks_per_day).site.pieces.is_built_in(20)
   expect_a_true_forecast(spring)
 }
 
 test "a safe piece isn't drawn as at risk because its neighbors are" {
-  var spring = stocked(27, good_pegs)
+  var spring = stocked(27)
   while spring.day() < 17 { _ = spring.tick() }
   expect left_alone(spring, 19 * ticks_per_day).site.pieces.is_built_in(26)
   expect_a_true_forecast(spring)
@@ -416,7 +397,7 @@ test "the panel names the hanger whose loss is worst, and says just what that lo
   set_time_limit(120s)
   var said = Set<Text>()
   for seed in 0..8 {
-    var spring = stocked(seed, good_pegs)
+    var spring = stocked(seed)
     while spring.day() < 10 {
       _ = spring.tick()
       if spring.ticks % 150 == 0 { said.add(expect_a_true_keystone(spring)) }
@@ -446,7 +427,7 @@ test "with no color, the legend's key hanger doesn't look like its chain" {
 
 test "every layer can be told from the others, on any terminal that has styles" {
   palette: ColorSupport = each(:no_color, :ansi16, :ansi256)
-  var spring = stocked(77, good_pegs)
+  var spring = stocked(77)
   while spring.day() < 17 { _ = spring.tick() }
 
   var styles = List<Style>()

@@ -11,7 +11,7 @@ import ./readback {
 }
 import ./season {
   Season, before_a_hurricane, calm_with, left_alone, ticks_per_day, with_crows, with_hen_flying_in,
-  with_site, with_street, without,
+  with_pegs, with_site, with_street, without,
 }
 import ./shape { Kind }
 import ./street
@@ -145,8 +145,8 @@ test "v shows the support view, and hides it again" {
 
 test "whatever is said in a spring fits on its row" {
   set_time_limit(120s)
-  var app = App(each(0..3)), said = Set<Text>()
-  for (column, row) in good_pegs { app.spring.fix_peg(Cell { column, row }) }
+  seed: app.Seed = each(0..3)
+  var app = App { seed, spring: with_pegs(seed) }, said = Set<Text>()
   while app.spring.ending is none {
     if app.beats % 25 == 0 { app.leave(Kind.all[app.beats / 25 % 3]) }
     if app.beats % 25 == 1 {
@@ -533,7 +533,7 @@ const on_the_twig = Cell { column: 42, row: 3 }
 const on_the_hanger = Cell { column: 40, row: 7 }
 
 // A peanut has been offered for a twig that rests on a hanger.
-fn with_an_offer(take spring: Season = calm_with(twig_on_a_hanger())) -> Game {
+fn offered_for_the_twig(take spring: Season = calm_with(twig_on_a_hanger())) -> Game {
   var game = Game()
   game.app.spring = spring
   _ = game.point_at(on_the_twig)
@@ -561,7 +561,7 @@ fn Game.cells_of(self, piece: Size) -> Set<Cell> {
 }
 
 test "w offers a peanut for the piece at the cursor, and again withdraws it" {
-  var game = with_an_offer()
+  var game = offered_for_the_twig()
   game.app.shows_support = each(false, true)
   screen = game.screen()
   expect screen.contains("Peanut offered for the underlined twig.") and screen.contains("3 peanuts")
@@ -581,13 +581,13 @@ test "w says why it's refused, and leaves the offer as it was" {
     (on_the_hanger, "That has nothing to weave."),
   )
 
-  var game = with_an_offer()
+  var game = offered_for_the_twig()
   _ = game.point_at(cell)
   expect game.press("w").contains(reason) and game.app.spring.offer == 1
 }
 
 test "in either view, a crow is seen to work at the piece, and then I'm told its new hold" {
-  var game = with_an_offer()
+  var game = offered_for_the_twig()
   game.app.shows_support = each(false, true)
   feathers = if game.app.shows_support { ink(140, 150, 180).color } else { crow_color }
   _ = game.wait_for("The hen is weaving the underlined twig.")
@@ -606,7 +606,7 @@ test "in either view, a crow is seen to work at the piece, and then I'm told its
 }
 
 test "if I pull the peg while the crow is at work, I'm told what fell and that the offer lapsed" {
-  var game = with_an_offer()
+  var game = offered_for_the_twig()
   _ = game.wait_for("is weaving")
   _ = game.point_at(peg)
   screen = game.press(" \r\r")
@@ -615,7 +615,7 @@ test "if I pull the peg while the crow is at work, I'm told what fell and that t
 }
 
 test "if I pull the peg after the weave, the peanut is gone" {
-  var game = with_an_offer()
+  var game = offered_for_the_twig()
   _ = game.wait_for("wove a twig")
   _ = game.point_at(peg)
   screen = game.press("\r\r")
@@ -624,7 +624,7 @@ test "if I pull the peg after the weave, the peanut is gone" {
 }
 
 test "a gust's news doesn't push out the lapse that it causes" {
-  var game = with_an_offer(before_a_hurricane(twig_on_a_hanger()))
+  var game = offered_for_the_twig(before_a_hurricane(twig_on_a_hanger()))
   game.app.is_fast = each(false, true)
   expect game.wait_for("brings down 2 pieces").contains("Offer lapsed: a twig fell.")
 }
@@ -856,7 +856,7 @@ test "an offer that still stands at the end of the spring isn't shown, or carrie
 const hen_lets_go = "The hen lets go of a twig, to come and weave."
 
 test "I'm told who let go of what, in the street or at the wall, in either view" {
-  var game = with_an_offer(with_hen_flying_in(calm_with(twig_on_a_hanger()), 60))
+  var game = offered_for_the_twig(with_hen_flying_in(calm_with(twig_on_a_hanger()), 60))
   _ = game.press(each("", "p", "v", "pv"))
   expect game.wait(1).count(hen_lets_go) == 1 and game.status() == hen_lets_go
   expect game.screen().contains("Peanut offered") and game.wait(34).contains(hen_lets_go)
@@ -866,7 +866,7 @@ test "I'm told who let go of what, in the street or at the wall, in either view"
 test "a gust's news doesn't push out a crow's letting go, even in the same tick" {
   (early, is_fast) = each((1, false), (3, false), (3, true))
   spring = left_alone(before_a_hurricane(twig_on_a_hanger()), 30 - early)
-  var game = with_an_offer(with_hen_flying_in(spring, 30))
+  var game = offered_for_the_twig(with_hen_flying_in(spring, 30))
   (game.app.is_fast, game.app.shows_support) = (is_fast, each(false, true))
   screen = game.wait_for("brings down 2 pieces")
   expect screen.contains(hen_lets_go) and screen.contains("Offer lapsed: a twig fell.")

@@ -1,6 +1,8 @@
 import random
 import ./fixtures { bare_nest, bring, good_pegs, hanging_nest, peg, pose }
-import ./season { before_a_hurricane, left_alone, with_woven }
+import ./season { before_a_hurricane, left_alone, stocked, with_pegs, with_woven }
+
+const at_my_feet: List<(Kind, Int)> = [(:hanger, 40), (:twig, 40), (:string, 40)]
 
 test "the ledger accounts for every piece, whichever crow has it" {
   var site = hanging_nest()
@@ -18,8 +20,7 @@ test "the cursor gives a piece's joint and its hold" {
 }
 
 test "the best hold that's shown among a crow's tries is the one that the piece ends up with" {
-  var spring = Season(each(0..6)), shown = ""
-  for (column, row) in good_pegs { spring.fix_peg(Cell { column, row }) }
+  var spring = with_pegs(each(0..6)), shown = ""
   _ = spring.leave(:hanger)
   spring.walk(20)
   while not spring.tick().any(event => event is :kept(_, _) | :dropped(_, _)) {
@@ -60,13 +61,8 @@ test "the advice names only keys that would leave something, and only eggs that 
   var asked_for = Set<Kind>(), has_promised_chicks = false
   for seed in 0..8 {
     // One kind stays in the bag, or none does. The pegs are pulled on day 14.
-    var spring = Season(seed)
-    for (column, row) in good_pegs { spring.fix_peg(Cell { column, row }) }
-    for at, kind in Kind.all {
-      while at != seed % 4 and spring.leave(kind) {}
-    }
-
-    spring.walk(20)
+    piles = at_my_feet.filter(((kind, _)) => Int(kind) != seed % 4)
+    var spring = stocked(seed, piles: piles, watch_from: 60)
     while spring.ending is none {
       if spring.ticks == 13 * season.ticks_per_day {
         for (column, row) in good_pegs { _ = spring.pull_peg(Cell { column, row }) }
@@ -155,13 +151,7 @@ test "the advice points to weaving just when one weave would really save an egg"
   set_time_limit(120s)
   var seen = Set<(Bool, Bool)>()
   for seed in 0..12 {
-    var spring = Season(seed, is_hard: true)
-    for (column, row) in good_pegs { spring.fix_peg(Cell { column, row }) }
-    for kind in Kind.all {
-      while spring.leave(kind) {}
-    }
-
-    spring.walk(20)
+    var spring = stocked(seed, is_hard: true, piles: at_my_feet, watch_from: 60)
     for day in [9, 13, 16, 19] {
       while spring.day() < day - 1 and spring.ending is none { _ = spring.tick() }
       end = day * 120
