@@ -1,5 +1,5 @@
 // One spring, a tick at a time: the calendar, the crows, the wind and the player's few moves.
-part season/forecast
+part season/clock, season/gusts, season/forecast
 part proofs/season
 
 import random { Rng }
@@ -16,24 +16,17 @@ import ./support { Cell, is_hold_of, weaves_nothing_new }
 import ./wall
 import ./wind { Gale, Gust }
 
-pub const ticks_per_day = 120
 pub const first_laying_day = 6
 pub const last_laying_day = 12
-pub const hatching_day = 20
 
 pub const ticks_to_fall = 12
 
 // Crows ignore a piece for this long after one of them has given up on it.
 const ticks_shunned = 100
 
-// How far into its day a gale's last gust strikes, in ticks.
-const last_gust = 90
-
 const kick_distance = 6
 
 const peanut_supply = 3
-
-pub type Ending = hatched(chicks: Size) | no_eggs | eggs_lost
 
 pub type News =
   | kept(Bird, piece: Size)
@@ -219,15 +212,6 @@ spec fn Season.follows_offer(self, earlier: Size?, news: [News]) -> Bool {
   }
 }
 
-// A spring is won just if it ends with an egg in the nest, and then each of those hatches.
-spec fn is_earned(ending: Ending, clutch: Clutch) -> Bool {
-  match ending {
-    :hatched(chicks) => chicks == clutch.lying.size and chicks > 0
-    :no_eggs => clutch.lying.is_empty() and clutch.broken == 0
-    :eggs_lost => clutch.lying.is_empty() and clutch.broken > 0
-  }
-}
-
 pub fn Season.new(seed: Int, is_hard: Bool = false) -> Season {
   claim result.gales.map(gale => (gale.day, gale.peak.force)) == calendar.all_gales(is_hard)
   claim result.is_hard == is_hard and result.peanuts == 3 and result.offer is none
@@ -238,13 +222,6 @@ pub fn Season.new(seed: Int, is_hard: Bool = false) -> Season {
   crows = Bird.all.map(bird => Crow(bird))
   Season { site, is_hard, gales, crows, clutch: Clutch.new(), rng }
 }
-
-pub fn Season.day(self) -> Int { @ticks / ticks_per_day + 1 }
-
-// Returns today's gale, or else the next one.
-pub fn Season.next_gale(self) -> Gale? { @gales.first_where(gale => gale.day >= @day()) }
-
-pub fn Season.is_stormy(self) -> Bool { @next_gale()?.day == @day() }
 
 pub fn Season.is_laying_over(self) -> Bool {
   @day() > last_laying_day or @clutch.lying.size + @clutch.broken >= eggs.places.size
@@ -637,15 +614,6 @@ fn Season.let_crows_act(edit self) -> List<News> {
   news
 }
 
-fn Season.advance_clock(edit self) {
-  claim @prospect() == (old self).prospect().aged()
-
-  @ticks += 1
-  now = @ticks
-  proof eggs_land_in_time(@falls, now)
-  @falls.retain(fall => now < fall.since + ticks_to_fall)
-}
-
 fn Season.findable_by(self, bird: Bird) -> List<(Size, Spot)> {
   @litter().filter(((piece, spot)) => {
     is_mates = @crows.any(crow => crow.bird != bird and crow.errand == :fetching(piece))
@@ -659,48 +627,6 @@ fn Season.note(edit self, outcome: Outcome) -> News {
   @falls.push(Fall { what: :piece(outcome.piece, outcome.last_pose), since: @ticks })
   @shunned_until[outcome.piece] = @ticks + ticks_shunned
   :dropped(outcome.bird, outcome.piece)
-}
-
-// A gale is three gusts that rise to its peak. Any other day has one, from the side that the next
-// gale will come from, and much weaker.
-fn Season.gust_due(self) -> Gust? {
-  claim result == gust_at(@gales, @ticks)
-
-  peak = (try @next_gale()).peak
-  below_peak = match (@is_stormy(), @ticks % ticks_per_day) {
-    (true, 30) => 2
-    (true, 60) => 1
-    (true, season.last_gust) => 0
-    (false, 60) => 5
-    else => return none
-  }
-
-  Gust { ..peak, force: peak.force - below_peak }
-}
-
-fn Season.blow(edit self, gust: Gust) -> News {
-  claim @prospect() == (old self).prospect().struck_by(gust)
-  claim @clutch.lying.size + @clutch.broken == old @clutch.lying.size + old @clutch.broken
-  claim result is :gusted(_, _, eggs) and eggs == @clutch.broken - old @clutch.broken
-  claim @site.pieces.all.size == old @site.pieces.all.size
-
-  // Wire is too heavy to blow along the ground.
-  for (piece, spot) in @litter() {
-    invariant is_nest_untouched(old @site.pieces.all, @site.pieces.all)
-    invariant @site.pieces.all.size == old @site.pieces.all.size
-    invariant every at, each in old @site.pieces.all { @site.pieces.all[at].kind == each.kind }
-    invariant @structure() == (old self).structure()
-
-    if @is_stormy() and @site.pieces.all[piece].kind is not :hanger {
-      @site.slide(piece, within_street(spot + gust.from.heading * @rng.between(0, 3)))
-    }
-  }
-
-  before = copy @site.pieces.all
-  gust.blow(edit @site)
-  @gust = (gust, @ticks)
-  (pieces, eggs) = follow_falls(before, @site, edit @clutch, edit @falls, @ticks)
-  :gusted(gust, pieces, eggs)
 }
 
 fn Season.is_egg_due(self) -> Bool {
@@ -740,18 +666,4 @@ fn Season.lay_if_ready(edit self) -> Bool {
   if not (hen.has_sat() and @clutch.lay(@site)) { return false }
   @last_egg_day = @day()
   true
-}
-
-// The ending waits for any egg that's still in the air.
-fn Season.ending_due(self) -> Ending? {
-  claim (result is not none) == @prospect().should_end()
-  claim if result is some(ending) { is_earned(ending, @clutch) }
-
-  if @falls.any(fall => fall.what is :egg(_)) { return none }
-  if @clutch.lying.is_empty() {
-    if @day() <= last_laying_day and @clutch.broken < eggs.places.size { return none }
-    return if @clutch.broken == 0 { :no_eggs } else { :eggs_lost }
-  }
-
-  if @day() >= hatching_day { :hatched(@clutch.lying.size) } else { none }
 }

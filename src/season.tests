@@ -126,12 +126,6 @@ test "good pegs raise most of the chicks, and a bare ledge raises none" {
   expect seeds.sum(seed => chicks(play(seed, [], sensible_order))) == 0
 }
 
-test "with no help there are no eggs, and then time stops" {
-  var season = play(1, [], "")
-  expect season.ending == :no_eggs and season.day() == last_laying_day + 1
-  expect season.tick().is_empty() and season.ticks == last_laying_day * ticks_per_day
-}
-
 test "a seed repeats a spring" {
   expect play(7, good_pegs, "hhhttts").site.pieces.all
     == play(7, good_pegs, "hhhttts").site.pieces.all
@@ -161,48 +155,6 @@ test "two crows don't both get one piece" {
   }
 }
 
-// Each row has a gale's day, the force of each day's gust before it, and the forces of its own.
-// These tests write their numbers out, so that a change to a constant is noticed.
-const gusts_by_gale = [
-  (5, 3, [6, 7, 8]),
-  (9, 6, [9, 10, 11]),
-  (13, 8, [11, 12, 13]),
-  (16, 9, [12, 13, 14]),
-  (19, 10, [13, 14, 15]),
-]
-
-test "every gust of a spring comes on its day, with its force, from its gale's side" (seed: u16) {
-  var season = Season(seed), gusts = List<(Int, Gust)>()
-  while season.ticks < 19 * 120 {
-    season.ending = none  // With no eggs, it would be over on day 13.
-    for news in season.tick() {
-      if news is :gusted(gust, _, _) { gusts.push((season.ticks, gust)) }
-    }
-  }
-
-  var expected = List<(Int, Gust)>(), today = 1
-  for at, (day, breeze, forces) in gusts_by_gale {
-    from = season.gales[at].peak.from
-    expect season.gales[at] == Gale { day, peak: Gust { from, force: forces[2] } }
-    for calm in today..day {
-      expected.push((120 * (calm - 1) + 60, Gust { from, force: breeze }))
-    }
-
-    for count, force in forces {
-      expected.push((120 * (day - 1) + 30 * (count + 1), Gust { from, force }))
-    }
-
-    today = day + 1
-  }
-
-  expect gusts == expected
-}
-
-test "each gale can come from either side" {
-  at = each(0..5)
-  expect Set.of(List.filled_by(20, seed => Season(seed).gales[at].peak.from)).size == 2
-}
-
 // A spring with no wind, whose cup is finished as this day begins.
 fn ready_on(day: Int) -> Season {
   Season { ..calm_with(build(0, good_pegs)), ticks: (day - 1) * 120 }
@@ -218,52 +170,6 @@ test "the hen lays an egg a day on days 6 to 12, four at most, and they hatch on
 
   expect laid == expected
   expect season.ending == :hatched(expected.size) and season.ticks == 19 * 120
-}
-
-test "a cup that's finished on day 13 is too late" {
-  var season = ready_on(13)
-  expect season.tick().is_empty() and season.ending == :no_eggs
-}
-
-test "a broken egg isn't replaced, and the spring ends once no more can be laid" {
-  (laid, last_day) = each((1, 13), (4, 9))
-  var season = ready_on(6)
-  while season.clutch.lying.size < laid { _ = season.tick() }
-
-  // With no ledge under it, the whole nest comes down with its pegs.
-  season.site.tear_out([:ledge], 0)
-  var reported = 0
-  for peg in copy season.site.pegs {
-    if season.pull_peg(peg) is [:unpegged(_, eggs)] { reported += eggs }
-  }
-
-  expect season.clutch.lying.is_empty() and season.clutch.broken == laid and reported == laid
-  while season.ending is none { _ = season.tick() }
-  expect season.ending == :eggs_lost and season.day() == last_day
-}
-
-test "only the eggs that are still in the nest hatch" {
-  var season = ready_on(6)
-  while season.clutch.lying.size < 4 { _ = season.tick() }
-  for piece in eggs.bed(season.site, season.clutch.lying[3]) { season = without(season, piece) }
-
-  left = season.clutch.lying.size
-  expect 0 < left < 4 and left_alone(season, 20 * 120).ending == :hatched(left)
-}
-
-test "a gale blows twigs and string downwind, and no other gust moves what's in the street" {
-  var season = Season(each(0..4))
-  for kind in Kind.all {
-    for _ in 0..6 { _ = season.leave(kind) }
-  }
-
-  season = left_alone(season, 4 * 120)
-  expect season.litter().size == 18 and season.litter().all(((_, spot)) => spot == 40)
-
-  season = left_alone(season, 5 * 120)
-  blown = season.litter().map(((_, spot)) => (spot - 40) * season.gales[0].peak.from.heading)
-  expect blown[..6].all(distance => distance == 0) and blown.all(distance => distance >= 0)
-  expect blown[6..12].sum() > 0 and blown[12..].sum() > 0
 }
 
 test "both crows shun a dropped piece for 10 seconds, and then come back for it" {
