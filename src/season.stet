@@ -1,5 +1,5 @@
 // One spring, a tick at a time: the calendar, the crows, the wind and the player's few moves.
-part season/clock, season/gusts, season/forecast
+part season/clock, season/moves, season/gusts, season/falls, season/forecast
 part proofs/season
 
 import random { Rng }
@@ -19,12 +19,8 @@ import ./wind { Gale, Gust }
 pub const first_laying_day = 6
 pub const last_laying_day = 12
 
-pub const ticks_to_fall = 12
-
 // Crows ignore a piece for this long after one of them has given up on it.
 const ticks_shunned = 100
-
-const kick_distance = 6
 
 const peanut_supply = 3
 
@@ -42,11 +38,6 @@ pub table OfferRefusal | message: Str {
   nothing_to_weave     | "That has nothing to weave. It has to rest or lean on a peg or a piece."
   no_peanut            | "You have no peanuts left."
 }
-
-pub type Faller = piece(Size, from: Pose) | egg(from: Cell)
-
-// Something that was seen to fall at tick `since`. By the rules it's in the street from then on.
-pub data Fall { what: Faller, since: Int }
 
 pub type Season {
   pub readonly site: Nest,
@@ -114,10 +105,6 @@ pub type Season {
   }
 
 spec fn Season.structure(self) -> Structure { @site.pieces.structure() }
-
-spec fn eggs_in(falls: [Fall]) -> [Int] {
-  falls.filter(fall => fall.what is :egg(_)).map(fall => fall.since)
-}
 
 spec fn Season.prospect(self) -> Prospect {
   Prospect {
@@ -227,86 +214,6 @@ pub fn Season.is_laying_over(self) -> Bool {
   @day() > last_laying_day or @clutch.lying.size + @clutch.broken >= eggs.places.size
 }
 
-// Returns the pieces that have come to rest in the street.
-pub fn Season.litter(self) -> List<(Size, Spot)> {
-  var found = List<(Size, Spot)>()
-  for at, piece in @site.pieces.all {
-    is_falling = @falls.any(fall => fall.what is :piece(falling, _) and falling == at)
-    if piece.place is :street(spot) and not is_falling { found.push((at, spot)) }
-  }
-
-  found
-}
-
-// Whether the nest has just the pieces that it had before, each where it was.
-spec fn is_nest_untouched(before: [Piece], after: [Piece]) -> Bool {
-  after.size >= before.size and every at, piece in after {
-    if at < before.size and before[at].place is :nest(_) {
-      piece == before[at]
-    } else {
-      piece.place is not :nest(_)
-    }
-  }
-}
-
-pub fn Season.walk(edit self, steps: Int) {
-  claim @site.pieces.all == old @site.pieces.all
-  claim @prospect() == (old self).prospect()
-
-  @street.walk(steps)
-}
-
-// Leaves a piece at the player's feet. Returns false if there are no more of that kind.
-pub fn Season.leave(edit self, kind: Kind) -> Bool {
-  spec left = Piece { kind, place: :street(old @street.player) }
-  claim result == ((old @site.pieces).in_bag(kind) > 0)
-  claim @site.pieces.all
-    == if result { old @site.pieces.all + [left] } else { old @site.pieces.all }
-  claim is_nest_untouched(old @site.pieces.all, @site.pieces.all)
-  claim @prospect() == (old self).prospect()
-
-  @site.leave(kind, @street.player)
-}
-
-// Returns the pieces that are at the player's feet, or beside them.
-pub fn Season.underfoot(self) -> List<(Size, Spot)> {
-  @litter().filter(((_, spot)) => (spot - @street.player).abs() <= 1)
-}
-
-// Kicks what's underfoot the way that the player is facing. Returns false if there's nothing.
-pub fn Season.kick(edit self) -> Bool {
-  claim is_nest_untouched(old @site.pieces.all, @site.pieces.all)
-  claim @prospect() == (old self).prospect()
-
-  kicked = @underfoot()
-  for (piece, spot) in kicked {
-    @site.slide(piece, within_street(spot + kick_distance * @street.facing))
-  }
-
-  not kicked.is_empty()
-}
-
-pub fn Season.fix_peg(edit self, cell: Cell) {
-  claim @site.pieces.all == old @site.pieces.all
-  claim @prospect() == (old self).prospect()
-
-  @site.fix_peg(cell)
-}
-
-pub fn Season.pull_peg(edit self, cell: Cell) -> List<News> {
-  // Just what's left with no chain falls, and then just the eggs that have nothing under them.
-  claim @structure() == (old self).structure().without([:peg(cell)])
-  claim @clutch.lying == (old @clutch.lying).filter(place => @structure().bears(place))
-  claim @follows_offer(old @offer, result)
-
-  before = copy @site.pieces.all
-  @site.pull_peg(cell)
-  (pieces, eggs) = follow_falls(before, @site, edit @clutch, edit @falls, @ticks)
-  var news: List<News> = [:unpegged(pieces, eggs)]
-  if @let_offer_lapse() is some(piece) { news.push(:lapsed(piece)) }
-  news
-}
-
 // Offers a peanut for weaving this piece, in place of any other, or withdraws the offer if it's
 // already for this one.
 pub fn Season.toggle_offer(edit self, piece: Size) {
@@ -343,40 +250,6 @@ fn Season.let_offer_lapse(edit self) -> Size? {
   if @site.pieces.can_weave(piece) { return none }
   @end_offer()
   piece
-}
-
-// Lets the eggs follow the pieces that have left the nest since `before`, and returns how many of
-// each fell. It can't take the whole season, whose claim is broken until the eggs have followed.
-fn follow_falls(
-  before: [Piece],
-  site: Nest,
-  edit clutch: Clutch,
-  edit falls: List<Fall>,
-  now: Int,
-) -> (Int, Int) {
-  spec lost = (old clutch.lying).filter(place => not site.pieces.structure().bears(place))
-  claim clutch.lying == (old clutch.lying).filter(place => site.pieces.structure().bears(place))
-  claim clutch.broken == old clutch.broken + lost.size and result.1 == lost.size
-  claim eggs_in(falls) == eggs_in(old falls) + lost.map(_ => now)
-
-  var pieces = 0
-  for at, piece in before {
-    invariant eggs_in(falls) == eggs_in(old falls)
-
-    if piece.place is :nest(pose) and not site.pieces.is_built_in(at) {
-      falls.push(Fall { what: :piece(at, pose), since: now })
-      pieces += 1
-    }
-  }
-
-  eggs = clutch.settle(site)
-  for at, place in eggs {
-    invariant eggs_in(falls) == eggs_in(old falls) + eggs[..at].map(_ => now)
-
-    falls.push(Fall { what: :egg(place), since: now })
-  }
-
-  (pieces, eggs.size)
 }
 
 // Moves everything on by one tick, and returns what happened.

@@ -131,21 +131,6 @@ test "a seed repeats a spring" {
     == play(7, good_pegs, "hhhttts").site.pieces.all
 }
 
-test "a piece under the awning is never found, until it's kicked out" {
-  var season = with_pegs(1)
-  season.leave_at(:hanger, 12)
-  for _ in 0..400 { _ = season.tick() }
-  expect season.site.pieces.all[0].source is none
-
-  season.walk(10 - season.street.player)
-  expect not season.kick()
-  season.walk(1)
-  expect season.kick()
-  season.walk(35)
-  for _ in 0..400 { _ = season.tick() }
-  expect season.site.pieces.all[0].source == 18
-}
-
 test "two crows don't both get one piece" {
   var season = with_pegs(each(0..8))
   season.leave_at(:hanger, 64)
