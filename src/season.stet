@@ -1,5 +1,5 @@
 // One spring, a tick at a time: the calendar, the crows, the wind and the player's few moves.
-part season/clock, season/moves, season/gusts, season/falls, season/forecast
+part season/clock, season/moves, season/building, season/gusts, season/falls, season/forecast
 part proofs/season
 
 import random { Rng }
@@ -18,9 +18,6 @@ import ./wind { Gale, Gust }
 
 pub const first_laying_day = 6
 pub const last_laying_day = 12
-
-// Crows ignore a piece for this long after one of them has given up on it.
-const ticks_shunned = 100
 
 const peanut_supply = 3
 
@@ -116,26 +113,6 @@ spec fn Season.prospect(self) -> Prospect {
     falling: eggs_in(@falls),
     is_over: @ending is not none,
   }
-}
-
-// Whether each piece in the nest was there before, or else came from the beak of a crow that's said
-// to have kept it.
-spec fn is_built_by_crows(before: [Piece], after: [Piece], news: [News]) -> Bool {
-  after.size == before.size and every at, piece in after {
-    if piece.place is :nest(_) {
-      piece == before[at] or (before[at].place is :beak(bird) and news.has(:kept(bird, at)))
-    }
-  }
-}
-
-spec fn had_what_they_kept(before: [Piece], news: [News]) -> Bool {
-  every each in news {
-    if each is :kept(bird, piece) { before.get(piece)?.place == :beak(bird) }
-  }
-}
-
-spec fn has_kept(news: [News]) -> Bool {
-  any each in news { each is :kept(_, _) }
 }
 
 spec fn has_woven(news: [News]) -> Bool {
@@ -414,9 +391,11 @@ fn Season.let_crow_take_job(edit self) -> News? {
   @crows[Int(bird)].hire()
 
   outcome = try emptied
-  if @site.pieces.is_built_in(outcome.piece) { return :kept(bird, outcome.piece) }
-  @falls.push(Fall { what: :piece(outcome.piece, outcome.last_pose), since: @ticks })
-  :let_go(bird, outcome.piece)
+  if @start_fall_unless_kept(outcome) {
+    :let_go(bird, outcome.piece)
+  } else {
+    :kept(bird, outcome.piece)
+  }
 }
 
 // Gives the crow that has taken the offer its turn. Returns the news if it finishes.
@@ -442,64 +421,6 @@ fn Season.let_crow_weave(edit self) -> News? {
   @site.weave(piece)
   @peanuts -= 1
   :woven(@crows[at].bird, piece, @site.pieces.hold(piece))
-}
-
-fn Season.let_crows_act(edit self) -> List<News> {
-  spec was = old self
-  claim is_built_by_crows(was.site.pieces.all, @site.pieces.all, result)
-  claim was.structure().is_part_of(@structure())
-  claim @prospect() == Prospect { ..was.prospect(), standing: @structure() }
-  claim has_kept(result) or @structure() == was.structure()
-  claim not has_woven(result) and not has_let_go(result)
-  claim not result.has(:laid) and had_what_they_kept(was.site.pieces.all, result)
-
-  // After a job, the hen doesn't go for a piece or pick one up while she could lay.
-  spec must_lay = was.has_hen_had_job() and was.hens_errand() != :carrying and was.could_hen_lay()
-  claim if must_lay { @hens_errand() is not some(:fetching(_) | :carrying) }
-
-  @put_egg_first()
-  var news = List<News>()
-  for at in 0..@crows.size {
-    // The claims hold after each crow's turn.
-    invariant is_built_by_crows(was.site.pieces.all, @site.pieces.all, news)
-    invariant was.structure().is_part_of(@structure())
-    invariant @prospect() == Prospect { ..was.prospect(), standing: @structure() }
-    invariant has_kept(news) or @structure() == was.structure()
-
-    // A crow that hasn't had its turn still has what it had, so it can't build with a new piece.
-    invariant every piece, each in @site.pieces.all {
-      if each.place is :beak(bird) and Int(bird) >= at { each == was.site.pieces.all[piece] }
-    }
-
-    // A hen that must lay has been sent to, unless she's at work, and her turn comes first.
-    invariant if must_lay {
-      @hens_errand() is not some(:fetching(_) | :carrying)
-        and (at > 0 or @hens_errand() is not some(:searching(_)))
-    }
-
-    findable = @findable_by(@crows[at].bird)
-    is_nest_busy = @crows.any(crow => crow.is_at_nest())
-    if @crows[at].act(edit @site, findable, is_nest_busy, edit @rng) is some(outcome) {
-      news.push(@note(outcome))
-    }
-  }
-
-  news
-}
-
-fn Season.findable_by(self, bird: Bird) -> List<(Size, Spot)> {
-  @litter().filter(((piece, spot)) => {
-    is_mates = @crows.any(crow => crow.bird != bird and crow.errand == :fetching(piece))
-    is_shunned = @shunned_until.get(piece) is some(until) and @ticks < until
-    @street.obstacle(spot) is none and not is_mates and not is_shunned
-  })
-}
-
-fn Season.note(edit self, outcome: Outcome) -> News {
-  if @site.pieces.is_built_in(outcome.piece) { return :kept(outcome.bird, outcome.piece) }
-  @falls.push(Fall { what: :piece(outcome.piece, outcome.last_pose), since: @ticks })
-  @shunned_until[outcome.piece] = @ticks + ticks_shunned
-  :dropped(outcome.bird, outcome.piece)
 }
 
 fn Season.is_egg_due(self) -> Bool {

@@ -19,6 +19,13 @@ pub fn Season.litter(self) -> List<(Size, Spot)> {
   found
 }
 
+// A piece that a crow has finished with is either in the nest or falls. Returns true if it falls.
+fn Season.start_fall_unless_kept(edit self, outcome: Outcome) -> Bool {
+  if @site.pieces.is_built_in(outcome.piece) { return false }
+  @falls.push(Fall { what: :piece(outcome.piece, outcome.last_pose), since: @ticks })
+  true
+}
+
 // Lets the eggs follow the pieces that have left the nest since `before`, and returns how many of
 // each fell. It can't take the whole season, whose claim is broken until the eggs have followed.
 fn follow_falls(
