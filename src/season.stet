@@ -1,5 +1,6 @@
 // One spring, a tick at a time: the calendar, the crows, the wind and the player's few moves.
-part season/clock, season/moves, season/building, season/gusts, season/falls, season/forecast
+part season/clock, season/moves, season/building, season/laying
+part season/gusts, season/falls, season/forecast
 part proofs/season
 
 import random { Rng }
@@ -15,9 +16,6 @@ import ./structure { Structure }
 import ./support { Cell, is_hold_of, weaves_nothing_new }
 import ./wall
 import ./wind { Gale, Gust }
-
-pub const first_laying_day = 6
-pub const last_laying_day = 12
 
 const peanut_supply = 3
 
@@ -52,8 +50,7 @@ pub type Season {
   // The piece that a peanut is offered for. That peanut stays in the bag until it's been earned.
   pub readonly offer: Size? = none,
   last_egg_day: Int = 0,
-  // This lasts from the end of the hen's job until she has her next piece.
-  is_hen_back_from_job: Bool = false,
+  hens_priority: Priority = :trip_first,
   shunned_until: Map<Size, Int> = Map(),
   rng: Rng,
 }
@@ -91,7 +88,7 @@ pub type Season {
   claim every method {
     if (old self).has_hen_had_job() { @has_hen_had_job() or (old self).hens_errand() == :carrying }
   }
-  claim every method except [tick, let_crows_act, put_egg_first] {
+  claim every method except [tick, let_crows_act, turn_hen_back_to_lay] {
     @has_hen_had_job() or not (old self).has_hen_had_job()
   }
   // Only her own turn sends her for a piece.
@@ -126,22 +123,6 @@ spec fn has_let_go(news: [News]) -> Bool {
 // The middle of the cup is at dot (44, 20), and a crow flies diagonally as fast as it does
 // straight.
 spec fn flight_of(crow: Crow) -> Int { max((crow.at.x - 44).abs(), (crow.at.y - 20).abs()) }
-
-spec fn Season.hens_errand(self) -> crow.Errand? { @crows.get(0)?.errand }
-
-// Whether she has a job, or is back from one.
-spec fn Season.has_hen_had_job(self) -> Bool {
-  @is_hen_back_from_job or @hens_errand() is some(:hired(_) | :weaving(_))
-}
-
-spec fn Season.could_hen_lay(self) -> Bool {
-  6 <= day_at(@ticks) <= 12
-    and @last_egg_day < day_at(@ticks)
-    and @clutch.next_place(@site) is not none
-}
-
-// She's laying from when she sets off for the nest, until she has no more time to sit.
-spec fn Season.is_hen_laying(self) -> Bool { @hens_errand() is some(:sitting(ticks)) and ticks > 0 }
 
 // Whether an offer that's waiting for a crow should go to this one.
 spec fn Season.should_hire(self, bird: Bird) -> Bool {
@@ -187,10 +168,6 @@ pub fn Season.new(seed: Int, is_hard: Bool = false) -> Season {
   Season { site, is_hard, gales, crows, clutch: Clutch.new(), rng }
 }
 
-pub fn Season.is_laying_over(self) -> Bool {
-  @day() > last_laying_day or @clutch.lying.size + @clutch.broken >= eggs.places.size
-}
-
 // Offers a peanut for weaving this piece, in place of any other, or withdraws the offer if it's
 // already for this one.
 pub fn Season.toggle_offer(edit self, piece: Size) {
@@ -218,7 +195,7 @@ fn Season.end_offer(edit self) {
   @offer = none
   at = @weaver() else return
   @crows[at].dismiss()
-  if @crows[at].bird is :hen { @is_hen_back_from_job = true }
+  if @crows[at].bird is :hen { @put_egg_first_after_job() }
 }
 
 // Ends the offer if its piece has fallen or has nothing left to weave, and returns that piece.
@@ -421,43 +398,4 @@ fn Season.let_crow_weave(edit self) -> News? {
   @site.weave(piece)
   @peanuts -= 1
   :woven(@crows[at].bird, piece, @site.pieces.hold(piece))
-}
-
-fn Season.is_egg_due(self) -> Bool {
-  first_laying_day <= @day() <= last_laying_day and @last_egg_day < @day()
-}
-
-// After a job, the hen goes to lay if she can, before her turn could take her off for a piece.
-fn Season.put_egg_first(edit self) {
-  errand = @crows[Int(Bird.hen)].errand
-  if errand is :carrying { @is_hen_back_from_job = false }
-  if @is_hen_back_from_job
-      and errand is :resting(_) | :searching(_) | :fetching(_)
-      and @is_egg_due()
-      and @clutch.next_place(@site) is not none {
-    @crows[Int(Bird.hen)].go_and_sit()
-  }
-}
-
-// The hen lays one egg a day at most, between her trips. Returns true as she does.
-fn Season.lay_if_ready(edit self) -> Bool {
-  claim @clutch.lying.size == old @clutch.lying.size + if result { 1 } else { 0 }
-  claim @clutch.broken == old @clutch.broken
-  claim if result {
-    6 <= day_at(@ticks) <= 12
-      and old @clutch.lying.size + @clutch.broken < 4
-      and old @last_egg_day < @last_egg_day
-      and @last_egg_day == day_at(@ticks)
-  }
-
-  // Once her egg is in the nest, she can take a job.
-  claim if result { not @is_hen_laying() }
-
-  if not @is_egg_due() { return false }
-
-  edit hen = @crows[Int(Bird.hen)]
-  if hen.is_idle() and @clutch.next_place(@site) is not none { hen.go_and_sit() }
-  if not (hen.has_sat() and @clutch.lay(@site)) { return false }
-  @last_egg_day = @day()
-  true
 }

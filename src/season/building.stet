@@ -17,7 +17,7 @@ fn Season.let_crows_act(edit self) -> List<News> {
   spec must_lay = was.has_hen_had_job() and was.hens_errand() != :carrying and was.could_hen_lay()
   claim if must_lay { @hens_errand() is not some(:fetching(_) | :carrying) }
 
-  @put_egg_first()
+  @turn_hen_back_to_lay()
   var news = List<News>()
   for at in 0..@crows.size {
     // The claims hold after each crow's turn.
