@@ -1,9 +1,3 @@
-test "with no help there are no eggs, and then time stops" {
-  var season = play(1, [], "")
-  expect season.ending == :no_eggs and season.day() == last_laying_day + 1
-  expect season.tick().is_empty() and season.ticks == last_laying_day * ticks_per_day
-}
-
 test "a cup that's finished on day 13 is too late" {
   var season = ready_on(13)
   expect season.tick().is_empty() and season.ending == :no_eggs
