@@ -3,6 +3,10 @@ import random
 import ./crow
 import ./fixtures { good_pegs, peg, twig_on_a_hanger }
 import ./instinct
+import ./play/player {
+  Game, at_the_wall, back_tab, down, forecasts, hanger_warning, left, listed_chain, offered_at,
+  offered_for_the_twig, opened, previews, right, up, weaving_advice,
+}
 import ./pieces { Bird, Spot }
 import ./scene { color_of }
 import ./readback {
@@ -16,40 +20,6 @@ import ./season {
 import ./shape { Kind }
 import ./street
 import ./support_view { expect_a_true_forecast, legend_colors }
-
-const left = "\x1b[D"
-const right = "\x1b[C"
-const down = "\x1b[B"
-const up = "\x1b[A"
-const back_tab = "\x1b[Z"
-
-type Game { app: App, session: ui.Session }
-
-fn Game.new(size: (Int, Int) = (80, 24)) -> Game {
-  Game { app: App(0), session: ui.Session.new(size) }
-}
-
-fn Game.frame(edit self, palette: ColorSupport = :true_color) -> Frame {
-  edit state = @app
-  @session.render((edit provider) => with ui.View = edit provider { show(edit state, palette) })
-}
-
-fn Game.screen(edit self) -> Text { @frame().text() }
-
-fn Game.press(edit self, keys: Str) -> Text {
-  _ = @screen()
-  @session.send_keys(keys)
-  @screen()
-}
-
-fn Game.wait(edit self, beats: Int) -> Text {
-  for _ in 0..beats {
-    _ = @screen()
-    @session.advance(beat)
-  }
-
-  @screen()
-}
 
 test "leaving things takes them from the bag, until it's empty" {
   var game = Game()
@@ -166,34 +136,10 @@ test "whatever is said in a spring fits on its row" {
   for line in said { expect line.char_count() <= 78 }
 }
 
-// Fixes three pegs and leaves the whole bag before any time has passed, and opens the support view.
-fn opened(seed: app.Seed, is_hard: Bool = false) -> Game {
-  var game = Game { ..Game(), app: App(seed, is_hard) }
-  _ = game.press(" p\r" + left.repeat(26) + "\r" + right.repeat(19) + down.repeat(6) + "\rp")
-  _ = game.press(left.repeat(5) + "h".repeat(12) + "t".repeat(18) + "s".repeat(6))
-  _ = game.press(right.repeat(8) + " v")
-  game
-}
-
-// A gale's gusts strike 30, 60 and 90 ticks into its day.
-fn Game.watch_until(edit self, day: Int, ticks: Int = 0) -> Text {
-  while @app.spring.ticks < (day - 1) * ticks_per_day + ticks and @app.spring.ending is none {
-    @app.beat()
-  }
-
-  @screen()
-}
-
 // What's at risk is in italics, and the top two rows have the calendar and the legend.
 fn Game.marks_a_risk(edit self) -> Bool {
   @frame().runs()[2..].any(runs => runs.any(run => run.style.italic))
 }
-
-fn forecasts(screen: Str, day: Int, losses: Str) -> Bool {
-  screen.contains("By the end of day {day}'s gale,") and screen.contains(" {losses} would fall.")
-}
-
-const hanger_warning = "This hanger would fall!"
 
 test "the forecast counts all that's still to fall in a gale" {
   var game = opened(77)
@@ -249,12 +195,6 @@ test "the forecast moves on to the next gale once the last gust has struck" {
   screen = game.watch_until(13, 90)
   expect forecasts(screen, 16, "2 pieces") and game.marks_a_risk()
   expect screen.contains("GALE TODAY: force 13")
-}
-
-// Returns what the status row says with the cursor on this cell.
-fn Game.point_at(edit self, cell: Cell) -> Text {
-  (@app.is_at_wall, @app.cursor, @app.message) = (true, cell, none)
-  @screen().lines()[rows - 3].trim()
 }
 
 test "the cursor describes the key hanger, and not a twig that's hidden behind it" {
@@ -319,11 +259,6 @@ test "I'm not told that the eggs will hatch while the last of them is falling" {
   expect not game.press(left).contains("The eggs hatch")
 }
 
-// Returns the lines of the chain that the support view lists.
-fn listed_chain(screen: Str) -> Text {
-  screen.lines().filter(line => line.contains("An egg ") or line.contains(" └ ")).join("\n")
-}
-
 test "a hanger that's under every egg is named before one that could be spared" {
   var game = opened(66)
   screen = game.watch_until(13)
@@ -386,8 +321,6 @@ test "the forecast stops where the spring would, once no more eggs can be laid" 
   expect screen.contains("Spring would end by day 19's gale.") and not screen.contains(needs_an_egg)
   expect screen.contains(" 1 piece and 3 eggs would fall.")
 }
-
-fn Game.top_row(edit self) -> Text { @screen().lines()[0] }
 
 test "the top row says that the spring is over, however it ended" {
   (seed, day, ending): (app.Seed, Int, season.Ending) =
@@ -529,36 +462,7 @@ test "the bag and the ledger fit on their row, wherever the pieces are" {
     == " 4 hangers, 10 twigs, 2 strings, 3 pegs, 3 peanuts Street 10+beaks 0+nest 10=20"
 }
 
-const on_the_twig = Cell { column: 42, row: 3 }
 const on_the_hanger = Cell { column: 40, row: 7 }
-
-// A peanut has been offered for a twig that rests on a hanger.
-fn offered_for_the_twig(take spring: Season = calm_with(twig_on_a_hanger())) -> Game {
-  var game = Game()
-  game.app.spring = spring
-  _ = game.point_at(on_the_twig)
-  _ = game.press("w")
-  game
-}
-
-fn Game.wait_for(edit self, text: Str) -> Text {
-  for _ in 0..ticks_per_day {
-    if not @screen().contains(text) { @app.beat() }
-  }
-
-  expect @screen().contains(text)
-  @screen()
-}
-
-// Returns the cells of the scene whose style passes this test.
-fn Game.cells_where(edit self, is_wanted: fn(Style) -> Bool) -> Set<Cell> {
-  found = glyphs(@frame()).filter(each => is_wanted(each.style))
-  Set.of(found.map(each => Cell { ..each.cell, row: each.cell.row - 1 }))
-}
-
-fn Game.cells_of(self, piece: Size) -> Set<Cell> {
-  Set.of(@app.spring.site.pieces.body(piece).dots.map(dot => dot.cell()))
-}
 
 test "w offers a peanut for the piece at the cursor, and again withdraws it" {
   var game = offered_for_the_twig()
@@ -627,22 +531,6 @@ test "a gust's news doesn't push out the lapse that it causes" {
   var game = offered_for_the_twig(before_a_hurricane(twig_on_a_hanger()))
   game.app.is_fast = each(false, true)
   expect game.wait_for("brings down 2 pieces").contains("Offer lapsed: a twig fell.")
-}
-
-// After the opening, this watches until a day begins, pauses and goes to the wall.
-fn at_the_wall(seed: app.Seed, day: Int, is_hard: Bool = false) -> Game {
-  var game = opened(seed, is_hard)
-  _ = game.watch_until(day)
-  _ = game.press(" p")
-  game
-}
-
-fn Game.status(edit self) -> Text { @screen().lines()[rows - 3].trim() }
-
-// Presses Tab or Shift-Tab, and returns the piece that's then selected.
-fn Game.select(edit self, key: Str) -> Size {
-  _ = @press(key)
-  @app.selected else panic("nothing is selected")
 }
 
 test "Tab goes round the pieces at risk and then the rest, and Shift-Tab goes back" {
@@ -727,10 +615,6 @@ test "Tab says so if there's nothing to select" {
   expect game.press("p\t").contains("No piece has anything to weave.") and game.app.selected is none
 }
 
-fn previews(screen: Str, now: Int, woven: Int, losses: Str) -> Bool {
-  screen.contains(" Hold {now}, or {woven} if woven, and then {losses} would fall.")
-}
-
 test "each piece that I select shows what weaving it would do" {
   var game = at_the_wall(75, 19)
   game.app.shows_support = each(false, true)
@@ -769,11 +653,6 @@ fn offered_for_the_maroon_hanger() -> Game {
   game
 }
 
-fn Game.woven_pieces(self) -> Set<Size> {
-  woven = @app.spring.site.pieces.joints.filter(joint => joint.grip is :woven)
-  Set.of(woven.map(joint => joint.piece))
-}
-
 test "a peanut for the maroon hanger saves both eggs" {
   var game = offered_for_the_maroon_hanger()
   _ = game.press(" ")
@@ -796,8 +675,6 @@ test "if I move the offer to the green hanger, only that is woven" {
   expect game.press("w").contains("That has nothing to weave.")
   expect game.app.spring.offer is none and game.watch_until(20).contains("2 peanuts")
 }
-
-const weaving_advice = "Weaving could save an egg."
 
 test "if I withdraw the offer, I'm advised to weave, and the eggs fall as they would have" {
   var game = offered_for_the_maroon_hanger(), watched = opened(1658)
@@ -960,15 +837,6 @@ test "while the hen is on her way to lay her mate keeps his twig, and she weaves
   while not game.wait(1).contains("Eggs 3") { expect game.load_of(:cock) == twig }
   while game.app.spring.offer is not none { expect not game.wait(1).contains("lets go") }
   expect game.screen().contains("The hen wove the green hanger: hold 15.")
-}
-
-// After the opening, this watches until a tick, and offers a peanut for the first piece in Tab's
-// order.
-fn offered_at(seed: app.Seed, tick: Int) -> Game {
-  var game = opened(seed)
-  _ = game.watch_until(1, tick)
-  _ = game.press(" p\tw ")
-  game
 }
 
 test "the hen lays the day's egg within 3 seconds of weaving" {
@@ -1221,14 +1089,14 @@ test "a gust's news ends the warning, but a crow's adding to the peg doesn't" {
 test "the crows' routine news doesn't hide that weaving could save an egg" {
   set_time_limit(120s)
   var game = opened(55, is_hard: true)
-  _ = game.watch_until(1, 1954)
+  _ = game.watch_until_tick(1954)
   expect game.status() == "Her mate leaves the red hanger resting on a peg: hold 13."
   for tick in 2026..2190 {
-    _ = game.watch_until(1, tick)
+    _ = game.watch_until_tick(tick)
     expect game.status() == "{weaving_advice} Press p, then Tab to find the piece, and then w."
   }
 
-  _ = game.watch_until(1, 2190)
+  _ = game.watch_until_tick(2190)
   expect game.status() == "A gust of force 14 brings down 3 pieces."
 }
 
@@ -1261,8 +1129,8 @@ test "the hen takes the job if I offer it just as she has laid" {
   (seed, tick, piece): (app.Seed, Int, Str) =
     each((273, 818, "a twig"), (161, 868, "the purple hanger"))
   var game = opened(seed)
-  expect not game.watch_until(1, tick - 1).contains("has laid")
-  expect game.watch_until(1, tick).contains("The hen has laid an egg!")
+  expect not game.watch_until_tick(tick - 1).contains("has laid")
+  expect game.watch_until_tick(tick).contains("The hen has laid an egg!")
   _ = game.press(" p\tw ")
   _ = game.wait(1)
   expect game.app.spring.crows[0].is_hired() and game.wait(29).contains("The hen wove {piece}:")
