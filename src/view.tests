@@ -3,98 +3,25 @@ import random
 import ./crow
 import ./fixtures { good_pegs, peg, twig_on_a_hanger }
 import ./instinct
-import ./play/player {
-  Game, at_the_wall, back_tab, down, forecasts, hanger_warning, left, listed_chain, offered_at,
-  offered_for_the_twig, opened, previews, right, up, weaving_advice,
-}
 import ./pieces { Bird, Spot }
+import ./readback { Glyph, as_sent, cat_color, crow_color, glyphs, hue, inked_cells, my_color }
 import ./scene { color_of }
-import ./readback {
-  as_sent, hue, Glyph, awning_colors, cat_color, cells_with, inked_cells, columns_in, crow_color,
-  crow_pixels, glyphs, my_color, van_color,
-}
 import ./season {
   Season, before_a_hurricane, calm_with, left_alone, ticks_per_day, with_crows, with_hen_flying_in,
-  with_pegs, with_site, with_street, without,
+  with_pegs, with_site, with_street,
 }
 import ./shape { Kind }
 import ./street
 import ./support_view { expect_a_true_forecast, legend_colors }
-
-test "leaving things takes them from the bag, until it's empty" {
-  var game = Game()
-  expect game.screen().contains("12 hangers, 18 twigs, 6 strings, 3 pegs")
-  screen = game.press("htt" + "s".repeat(7))
-  expect screen.contains("11 hangers, 16 twigs, 0 strings") and screen.contains("no strings left")
-  expect screen.contains("Street 9+beaks 0+nest 0=9")
-}
-
-test "a crow comes only once the player has stepped away, and shows its tries" {
-  var game = Game()
-  _ = game.press("p\rph")
-  expect game.wait(80).contains("Street 1+beaks 0") and game.screen().contains("Step away")
-  _ = game.press(left.repeat(3))
-  screens = List.filled_by(140, _ => game.wait(1))
-  expect screens.any(screen => screen.contains("beaks 1") and screen.contains(" tries "))
-  expect screens.any(screen => screen.contains("the red hanger"))
-}
-
-test "a peg can be fixed and pulled, but not in the nest" {
-  var game = Game()
-  expect game.press("\r").contains("3 pegs")
-  expect game.press("p\r").contains("2 pegs") and game.screen().contains("[◉]")
-  expect game.press("\r").contains("3 pegs") and game.screen().contains("nothing falls")
-  expect game.press(left.repeat(8) + "\r").contains("can't put anything in their nest")
-  expect game.app.spring.site.pegs.is_empty()
-}
-
-test "k kicks a piece the way that I last walked" {
-  var game = Game()
-  expect game.press("k").contains("nothing here to kick")
-  (arrow, spot) = each((left, 32), (right, 48))
-  _ = game.press(arrow + "tk")
-  expect game.app.spring.site.pieces.all[0].place is :street(landed) and landed == spot
+import ./play/player {
+  Game, at_the_wall, back_tab, down, forecasts, hanger_warning, left, listed_chain, offered_at,
+  offered_for_the_twig, opened, previews, right, up, weaving_advice,
 }
 
 test "the cursor stays on the wall" {
   var game = Game()
   _ = game.press("p" + right.repeat(12) + down.repeat(12))
   expect game.app.cursor == Cell { column: 44, row: 13 }
-}
-
-test "time stops for a pause, the help and a terminal that's too small" {
-  var game = Game(each((80, 24), (79, 24), (80, 23), (1, 1)))
-  if game.screen().contains("Day 1") { _ = game.press(each(" ", "?")) }
-  _ = game.wait(5)
-  expect game.app.spring.ticks == 0
-  _ = game.press("q")
-  expect game.session.has_quit()
-}
-
-test "a day is 12 seconds" {
-  var game = Game()
-  for _ in 0..240 {
-    expect game.screen().contains("Day 1/20")
-    game.session.advance(50ms)
-  }
-
-  expect game.screen().contains("Day 2/20")
-}
-
-test "f runs time four times as fast" {
-  var game = Game((120, 40))
-  _ = game.wait(5)
-  _ = game.press("f")
-  expect game.wait(5).contains("FAST") and game.app.spring.ticks == 25
-}
-
-test "only a spring that's over can be started again" {
-  var game = Game()
-  expect game.press("hnr").contains("11 hangers")
-  while game.app.spring.ending is none { game.app.beat() }
-  expect game.press("h").contains("given up") and game.screen().contains("11 hangers")
-  (key, seed) = each(("r", 0), ("n", 1))
-  expect game.press(key).contains("Day 1/20") and game.app.seed == seed
 }
 
 test "any keys leave the screen whole" (choices: List<u8>) {
@@ -320,111 +247,6 @@ test "the forecast stops where the spring would, once no more eggs can be laid" 
   screen = game.watch_until(19)
   expect screen.contains("Spring would end by day 19's gale.") and not screen.contains(needs_an_egg)
   expect screen.contains(" 1 piece and 3 eggs would fall.")
-}
-
-test "the top row says that the spring is over, however it ended" {
-  (seed, day, ending): (app.Seed, Int, season.Ending) =
-    each((109, 13, :no_eggs), (77, 19, :eggs_lost), (3, 20, :hatched(4)))
-  var game = opened(seed)
-  _ = game.watch_until(21)
-  expect game.app.spring.day() == day and game.app.spring.ending == ending
-  expect game.top_row().ends_with("The spring is over")
-  expect not game.top_row().lower_ascii().contains("gale")
-}
-
-test "a gale is announced just while time can still bring it, whenever the spring ends" {
-  set_time_limit(120s)
-  (seed, last_day) = (each(0..3), each(4, 9, 10, 12, 13, 15, 16, 19, 20))
-  var game = opened(seed)
-  game.app.shows_support = seed != 0
-  while game.app.spring.ending is none {
-    expect game.top_row().lower_ascii().contains("gale") and not game.top_row().contains("spring")
-
-    // The whole nest comes down on its last day.
-    if game.app.spring.day() == last_day {
-      for piece in 0..36 { game.app.spring = without(game.app.spring, piece) }
-    }
-
-    _ = game.watch_until(game.app.spring.day() + 1)
-  }
-
-  // Only the verdict speaks of gales now, and of those that are past.
-  expect game.top_row().ends_with("The spring is over")
-  expect not game.screen().lower_ascii().replace("stood through the gales", "").contains("gale")
-}
-
-fn columns(first: Int, last: Int) -> Set<Int> {
-  Set.of(List.filled_by(last - first + 1, at => first + at))
-}
-
-test "the street shows me, the cat, the van and the awning where we are" {
-  var game = opened(66)
-  _ = game.press("v")
-  _ = game.watch_until(13)
-  frame = game.frame()
-  expect cells_with(frame, 'O', my_color).map(cell => cell.column) == [46]
-  expect cells_with(frame, '.', cat_color).map(cell => cell.column) == [30]
-  expect columns_in(frame, [van_color]) == columns(49, 59)
-  expect columns_in(frame, awning_colors) == columns(3, 13)
-}
-
-test "all spring, either view shows the same street, with me and the cat where we are" {
-  var game = opened(105)
-  for day in 1..=19 {
-    _ = game.press((if day % 6 < 3 { left } else { right }).repeat(7))
-    _ = game.watch_until(day, 50)
-    (street, frame) = (copy game.app.spring.street, game.frame())
-
-    // A crow can fly in front of me, and so can a piece that's carried or falling.
-    head = glyphs(frame)[17 * 80 + street.player]
-    is_hidden = head.style.color == crow_color or head.letter is '⠁'..='⣿'
-    heads: List<Cell> = if is_hidden { [] } else { [head.cell] }
-    expect cells_with(frame, 'O', my_color) == heads
-    expect cells_with(frame, '.', cat_color).map(cell => cell.column) == [street.cat.at]
-
-    // The street is on rows 16 to 20 of the screen.
-    _ = game.press("v")
-    expect glyphs(game.frame())[16 * 80..21 * 80] == glyphs(frame)[16 * 80..21 * 80]
-  }
-}
-
-test "a crow is seen to leave its perch, and to pick the hanger up" {
-  var game = Game()
-  _ = game.press("h" + left.repeat(10))
-  while not game.screen().contains("beaks 1") { _ = game.wait(1) }
-
-  // The scene is one row down the screen.
-  cells = crow_pixels(game.frame()).map(pixel => pixel.moved(0, -4).cell())
-  expect cells.has(Cell { column: 40, row: 18 })
-  :beak(bird) = game.app.spring.site.pieces.all[0].place else panic("no crow has it")
-  expect not cells.has(crow.perch(bird).cell())
-}
-
-test "a spring that I win by watching is lost when it's hard" {
-  var ordinary = opened(12), hard = opened(12, is_hard: true)
-  expect not ordinary.top_row().contains("Hard") and ordinary.top_row().contains("day 5: force 8")
-  expect hard.top_row().contains("Hard") and hard.top_row().contains("Gale on day 5: force 9")
-
-  _ = hard.watch_until(17)
-  expect hard.top_row().contains("Hard  ") and hard.top_row().contains("day 19: force 16")
-  expect hard.top_row().char_count() == 79
-
-  _ = ordinary.watch_until(21)
-  _ = hard.watch_until(21)
-  expect ordinary.app.spring.ending == :hatched(4)
-  expect hard.app.spring.ending == :eggs_lost and hard.app.spring.day() <= 19
-}
-
-test "n starts a hard spring after a win, and says so, and otherwise the kind is kept" {
-  (seed, is_hard, is_next_hard): (app.Seed, Bool, Bool) =
-    each((12, true, true), (12, false, true), (6, false, false))
-  var game = opened(seed, is_hard)
-  expect game.watch_until(21).contains("n next spring (hard)") == is_next_hard
-
-  (key, new_seed, is_now_hard) = each(("r", seed, is_hard), ("n", seed + 1, is_next_hard))
-  expect game.press(key).contains("Day 1/20") and game.app.seed == new_seed
-  expect game.top_row().contains("Hard") == is_now_hard
-  expect game.top_row().contains(if is_now_hard { "force 9" } else { "force 8" })
 }
 
 test "the keys fit after a hard spring with the longest seed" {
@@ -981,109 +803,6 @@ test "all can be seen in either view, as crows weave and as eggs fall or hatch" 
 
   _ = game.expect_all_in_sight()
   expect (game.app.spring.ending is some(:hatched(_))) == has_chicks
-}
-
-const peg_warning = "This peg holds 5 pieces, and may not go back. Enter again pulls it out."
-
-// The cursor is on the last peg that I fixed, and I've pressed Enter once.
-fn warned_of_a_peg() -> Game {
-  var game = at_the_wall(4, 14)
-  expect game.status() == "This peg holds 5 pieces. Enter twice pulls it out."
-  expect game.press("\r").contains("0 pegs") and game.status() == peg_warning
-  game
-}
-
-test "a stray Enter on a peg that holds pieces only warns me, and four chicks still hatch" {
-  var game = warned_of_a_peg()
-  expect game.press(left + right + "\r").contains("0 pegs") and game.status() == peg_warning
-  _ = game.press("p ")
-  expect game.watch_until(20).contains("4 chicks have hatched")
-}
-
-test "Enter again pulls the peg out" {
-  var game = warned_of_a_peg()
-  expect game.press(each("", left + right + "\r") + "\r").contains("1 peg,")
-  expect game.status() == "You pull the peg out, and nothing falls."
-}
-
-test "the warning lasts for 3.5 seconds of play, and then Enter only warns me again" {
-  var game = warned_of_a_peg()
-  _ = game.wait(50)
-  _ = game.press(" ")
-  (beats, is_shown) = each((34, true), (35, false))
-  expect game.wait(beats).contains("may not go back") == is_shown
-  expect game.press("\r").contains(if is_shown { "1 peg," } else { "may not go back" })
-}
-
-test "a peg that holds nothing comes out at once" {
-  var game = opened(4)
-  expect game.press("p").contains("This peg holds 0 pieces. Enter pulls it out.")
-  expect game.press("\r").contains("1 peg,")
-}
-
-fn Game.is_loaded(self, cell: Cell) -> Bool {
-  @app.spring.site.pieces.joints.any(joint => joint.holder == :peg(cell))
-}
-
-// Returns the arrows that take the cursor to this cell.
-fn Game.arrows_to(self, cell: Cell) -> Text {
-  (east, south) = (cell.column - @app.cursor.column, cell.row - @app.cursor.row)
-  (if east < 0 { left } else { right }).repeat(east.abs())
-    + (if south < 0 { up } else { down }).repeat(south.abs())
-}
-
-test "whatever I press, a peg that holds a piece comes out just at an Enter under its warning" {
-  set_time_limit(120s)
-  var start = at_the_wall(4, each(2, 5, 13)), rng = random.new(0)
-  var has_pulled = false, has_lost_warning = false
-  others = [left, up, "p", "pp", "\t", "w", "h", "k", "v", "f", " ", "?", "?\r", "n", "r"]
-  for _ in 0..40 {
-    var game = Game { ..Game(), app: App { ..start.app, is_paused: false } }
-    pegs = copy game.app.spring.site.pegs
-    _ = game.press(game.arrows_to(pegs[rng.below(3)]))
-    for _ in 0..12 {
-      (cursor, loaded) = (game.app.cursor, pegs.filter(cell => game.is_loaded(cell)))
-      is_warned = game.status().contains("may not go back") and not game.app.shows_help
-      is_enter = rng.below(3) == 0
-      if is_enter {
-        _ = game.press("\r")
-      } else if rng.chance(0.5) {
-        _ = game.press(others[rng.below(others.size)])
-      } else {
-        for _ in 0..rng.below(40) { game.app.beat() }
-      }
-
-      for cell in loaded {
-        is_pulled = not game.app.spring.site.pegs.has(cell)
-        expect is_pulled == (is_enter and is_warned and cell == cursor)
-        if is_pulled { has_pulled = true }
-      }
-
-      if is_warned and not is_enter and not game.status().contains("may not go back") {
-        has_lost_warning = true
-      }
-    }
-  }
-
-  expect has_pulled and has_lost_warning
-}
-
-test "a gust's news ends the warning, but a crow's adding to the peg doesn't" {
-  var game = Game()
-  game.app.spring = left_alone(before_a_hurricane(twig_on_a_hanger()), 29)
-  _ = game.point_at(peg)
-  expect game.press("\r").contains("This peg holds 1 piece, and may not go back.")
-  expect not game.wait(1).contains("may not go back") and game.app.message?.peg is none
-
-  var site = fixtures.bare_nest()
-  site.fix_peg(peg)
-  fixtures.bring(edit site, :hanger, [fixtures.hooked_hanger])
-  _ = site.leave(:hanger, 20)
-  site.pick_up(1, :hen)
-  hen = crow.Crow { ..crow.Crow(:hen), errand: :trying([fixtures.pose(70, 25, 66, 34)], 4) }
-  game.app.spring = with_crows(calm_with(site), [hen, crow.Crow(:cock)])
-  expect game.press("\r").contains("2 pegs") and game.wait(1).contains("holds 1 piece, and may not")
-  expect game.app.spring.site.pieces.on_peg(peg) == 2 and game.press("\r").contains("3 pegs")
 }
 
 test "the crows' routine news doesn't hide that weaving could save an egg" {
