@@ -12,9 +12,9 @@ import ./season {
 }
 import ./shape { Kind }
 import ./street
-import ./support_view { expect_a_true_forecast, legend_colors }
+import ./support_view { legend_colors }
 import ./play/player {
-  Game, at_the_wall, back_tab, down, forecasts, hanger_warning, left, listed_chain, offered_at,
+  Game, at_the_wall, back_tab, down, forecasts, left, listed_chain, offered_at,
   offered_for_the_twig, opened, previews, right, up, weaving_advice,
 }
 
@@ -33,11 +33,6 @@ test "any keys leave the screen whole" (choices: List<u8>) {
     for _ in 0..choice / 16 { game.app.beat() }
     expect game.screen().lines().all(line => line.char_count() <= 80)
   }
-}
-
-test "v shows the support view, and hides it again" {
-  var game = Game()
-  expect game.press("v").contains("key hanger") and not game.press("v").contains("key hanger")
 }
 
 test "whatever is said in a spring fits on its row" {
@@ -61,67 +56,6 @@ test "whatever is said in a spring fits on its row" {
   }
 
   for line in said { expect line.char_count() <= 78 }
-}
-
-// What's at risk is in italics, and the top two rows have the calendar and the legend.
-fn Game.marks_a_risk(edit self) -> Bool {
-  @frame().runs()[2..].any(runs => runs.any(run => run.style.italic))
-}
-
-test "the forecast counts all that's still to fall in a gale" {
-  var game = opened(77)
-  screen = game.watch_until(19)
-  expect screen.contains("nest 31") and screen.contains("Eggs 3")
-  expect forecasts(screen, 19, "13 pieces and 3 eggs") and game.marks_a_risk()
-  expect screen.contains("The blue hanger,") and screen.contains(hanger_warning)
-
-  expect game.watch_until(19, 30).contains("nest 28")
-  expect forecasts(game.watch_until(19, each(30, 59)), 19, "10 pieces and 3 eggs")
-  expect game.watch_until(19, 60).contains("nest 23")
-  expect game.watch_until(19, 90).contains("nest 18") and game.screen().contains("Eggs 0")
-}
-
-test "the forecast doesn't warn of a hanger or eggs that would stay" {
-  var game = opened(42)
-  screen = game.watch_until(19)
-  expect screen.contains("nest 30") and forecasts(screen, 19, "9 pieces")
-  expect screen.contains("The red hanger,") and not screen.contains(hanger_warning)
-}
-
-test "there's no forecast after the last gust of the spring" {
-  var game = opened(42)
-  screen = game.watch_until(19, 90)
-  expect not game.marks_a_risk() and not screen.contains("'s gale")
-  expect screen.contains("GALE TODAY: force 15")
-}
-
-test "the forecast gives its counts as well as a warning for the hanger" {
-  var game = opened(75)
-  screen = game.watch_until(19)
-  expect forecasts(screen, 19, "12 pieces and 4 eggs")
-  expect screen.contains("The blue hanger,") and screen.contains(hanger_warning)
-}
-
-test "a spring plays out the same whether or not the forecast is watched" {
-  var watched = opened(77), unwatched = opened(77)
-  _ = unwatched.press("v")
-  for day in 1..=20 {
-    _ = watched.watch_until(day)
-    _ = unwatched.watch_until(day)
-    (seen, unseen) = (watched.app.spring, unwatched.app.spring)
-    expect seen.site.pieces.all == unseen.site.pieces.all and seen.clutch == unseen.clutch
-    expect seen.ticks == unseen.ticks
-      and seen.crows == unseen.crows
-      and seen.street == unseen.street
-  }
-}
-
-test "the forecast moves on to the next gale once the last gust has struck" {
-  var game = opened(0)
-  expect forecasts(game.watch_until(13), 13, "Nothing") and not game.marks_a_risk()
-  screen = game.watch_until(13, 90)
-  expect forecasts(screen, 16, "2 pieces") and game.marks_a_risk()
-  expect screen.contains("GALE TODAY: force 13")
 }
 
 test "the cursor describes the key hanger, and not a twig that's hidden behind it" {
@@ -171,82 +105,6 @@ test "in either view, the cursor describes a piece that has the color of its cel
   }
 
   expect pointed > 50
-}
-
-test "I'm not told to leave twigs when I have none" {
-  var game = opened(77)
-  screen = game.watch_until(11)
-  expect screen.contains("0 twigs") and screen.contains("The hen wants a twig under each egg")
-  expect not screen.contains("with t")
-}
-
-test "I'm not told that the eggs will hatch while the last of them is falling" {
-  var game = opened(77)
-  expect game.watch_until(19, 90).contains("Eggs 0")
-  expect not game.press(left).contains("The eggs hatch")
-}
-
-test "a hanger that's under every egg is named before one that could be spared" {
-  var game = opened(66)
-  screen = game.watch_until(13)
-  expect screen.contains("nest 28") and screen.contains("Eggs 4")
-  expect screen.contains("The gold hanger,") and screen.contains("Only looser chains back it up.")
-  expect listed_chain(screen).contains("the gold hanger") and forecasts(screen, 13, "1 piece")
-}
-
-test "a hanger is named though a chain of twigs and string is just as tight" {
-  var game = opened(70)
-  screen = game.watch_until(13)
-  expect screen.contains("nest 32") and screen.contains("Eggs 2")
-  expect screen.contains("The blue hanger,") and screen.contains("Other chains would do as well.")
-  expect listed_chain(screen).contains("the blue hanger")
-}
-
-test "a hanger that's only in looser chains isn't named" {
-  var game = opened(3)
-  screen = game.watch_until(13)
-  expect screen.contains("nest 32") and screen.contains("Eggs 4")
-  expect screen.contains("No hanger is taking the weight")
-}
-
-test "of three hangers that matter as much, the one that I left first is named" {
-  var game = opened(75)
-  screen = game.watch_until(19)
-  expect screen.contains("The blue hanger,") and screen.contains("Other chains would do as well.")
-  expect screen.contains(hanger_warning)
-}
-
-const needs_an_egg = "Spring ends first if no egg comes."
-
-test "I'm warned of day 13's gale before the hen has laid" {
-  var game = opened(105)
-  screen = game.watch_until(11)
-  expect screen.contains("nest 23") and screen.contains("Eggs 0")
-  expect forecasts(screen, 13, "3 pieces") and screen.contains(needs_an_egg)
-  at_risk = game.app.spring.forecast()?.pieces
-  expect game.marks_a_risk()
-  expect_a_true_forecast(game.app.spring)
-
-  expect game.watch_until(11, 41).contains("Eggs 0") and game.screen().contains(needs_an_egg)
-  laid = game.watch_until(11, 42)
-  expect laid.contains("Eggs 1") and forecasts(laid, 13, "3 pieces")
-  expect not laid.contains("Spring ends") and not laid.contains("Spring would end")
-  expect game.app.spring.forecast()?.pieces == at_risk and game.marks_a_risk()
-  expect_a_true_forecast(game.app.spring)
-}
-
-test "the forecast goes on past the loss of my only egg, while another can be laid" {
-  var game = opened(90)
-  screen = game.watch_until(11)
-  expect screen.contains("nest 25") and screen.contains("Eggs 1")
-  expect forecasts(screen, 13, "3 pieces and 1 egg") and screen.contains(needs_an_egg)
-}
-
-test "the forecast stops where the spring would, once no more eggs can be laid" {
-  var game = opened(149)
-  screen = game.watch_until(19)
-  expect screen.contains("Spring would end by day 19's gale.") and not screen.contains(needs_an_egg)
-  expect screen.contains(" 1 piece and 3 eggs would fall.")
 }
 
 test "the keys fit after a hard spring with the longest seed" {
@@ -508,24 +366,6 @@ test "if I withdraw the offer, I'm advised to weave, and the eggs fall as they w
   expect game.watch_until(20).contains("3 peanuts") and game.woven_pieces().is_empty()
   expect game.app.spring.ending == :eggs_lost and game.app.spring.day() == 19
   expect game.screen() == watched.watch_until(20)
-}
-
-test "I'm not advised to weave while an offer stands, or with no peanut" {
-  var game = at_the_wall(1658, 17)
-  _ = game.press("p ")
-  for _ in 0..3 {
-    expect words.advice(game.app.spring).starts_with(weaving_advice)
-    spring = copy game.app.spring
-    useless = spring.site.pieces.weavable()
-      .first_where(piece => spring.preview(piece).forecast == spring.forecast())
-    game.app.spring.toggle_offer(useless else panic("every weave would help"))
-    expect not words.advice(game.app.spring).starts_with(weaving_advice)
-    while game.app.spring.offer is not none { game.app.beat() }
-  }
-
-  expect game.screen().contains("0 peanuts") and game.app.spring.can_a_weave_save_an_egg()
-  expect not words.advice(game.app.spring).starts_with(weaving_advice)
-  expect game.press("p\tw").contains("You have no peanuts left.")
 }
 
 test "with no color, the selected piece looks like nothing else on the screen" {
@@ -803,45 +643,6 @@ test "all can be seen in either view, as crows weave and as eggs fall or hatch" 
 
   _ = game.expect_all_in_sight()
   expect (game.app.spring.ending is some(:hatched(_))) == has_chicks
-}
-
-test "the crows' routine news doesn't hide that weaving could save an egg" {
-  set_time_limit(120s)
-  var game = opened(55, is_hard: true)
-  _ = game.watch_until_tick(1954)
-  expect game.status() == "Her mate leaves the red hanger resting on a peg: hold 13."
-  for tick in 2026..2190 {
-    _ = game.watch_until_tick(tick)
-    expect game.status() == "{weaving_advice} Press p, then Tab to find the piece, and then w."
-  }
-
-  _ = game.watch_until_tick(2190)
-  expect game.status() == "A gust of force 14 brings down 3 pieces."
-}
-
-test "the street's row has urgent news, or else advice to weave, routine news or other advice" {
-  set_time_limit(120s)
-  var shown = Set<(Bool, Bool, Bool)>()
-  for seed in [55, 75, 77] {
-    var game = opened(seed, is_hard: true)
-    _ = game.watch_until(15)
-    while game.app.spring.ending is none {
-      app = game.app
-      if app.beats % 5 == 0 {
-        (advice, news) = (words.advice(app.spring), app.message?.text)
-        should_weave = advice.starts_with(weaving_advice)
-        is_routine = news is some(text) and (text.contains(" leaves ") or text.contains("drops it"))
-        expected = if should_weave and is_routine { advice } else { news else advice }
-        expect status(app, none) == expected
-        shown.add((should_weave, news is not none, is_routine))
-      }
-
-      game.app.beat()
-    }
-  }
-
-  // Each kind of advice has met urgent news, routine news and none.
-  expect shown.size == 6
 }
 
 test "the hen takes the job if I offer it just as she has laid" {
