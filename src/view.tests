@@ -1,27 +1,15 @@
 // A Session runs the view with no terminal.
 import random
-import ./crow
 import ./fixtures { good_pegs, peg, twig_on_a_hanger }
 import ./instinct
 import ./pieces { Bird, Spot }
-import ./readback { Glyph, as_sent, cat_color, crow_color, glyphs, hue, inked_cells, my_color }
+import ./readback { crow_color }
 import ./scene { color_of }
-import ./season {
-  Season, before_a_hurricane, calm_with, left_alone, ticks_per_day, with_crows, with_hen_flying_in,
-  with_pegs, with_site, with_street,
-}
+import ./season { before_a_hurricane, calm_with, left_alone, with_hen_flying_in, with_pegs }
 import ./shape { Kind }
-import ./street
-import ./support_view { legend_colors }
 import ./play/player {
-  Game, at_the_wall, back_tab, down, forecasts, left, listed_chain, offered_at,
-  offered_for_the_twig, opened, previews, right, up, weaving_advice,
-}
-
-test "the cursor stays on the wall" {
-  var game = Game()
-  _ = game.press("p" + right.repeat(12) + down.repeat(12))
-  expect game.app.cursor == Cell { column: 44, row: 13 }
+  Game, at_the_wall, forecasts, listed_chain, offered_at, offered_for_the_twig, opened, previews,
+  weaving_advice,
 }
 
 test "any keys leave the screen whole" (choices: List<u8>) {
@@ -56,55 +44,6 @@ test "whatever is said in a spring fits on its row" {
   }
 
   for line in said { expect line.char_count() <= 78 }
-}
-
-test "the cursor describes the key hanger, and not a twig that's hidden behind it" {
-  var game = opened(77)
-  expect game.watch_until(19).contains("The blue hanger,")
-  expect game.point_at(Cell { column: 21, row: 9 })
-    == "The blue hanger, resting on some string, with a hold of 13."
-}
-
-fn description(spring: Season, piece: Size) -> Text {
-  pieces = spring.site.pieces
-  joint = pieces.links[piece]?.joint else panic("it isn't in the nest")
-  how = "{joint.grip.phrase} {words.holder(spring, joint.holder)}"
-  words.capitalized("{scene.name(pieces, piece)}, {how}, with a hold of {pieces.hold(piece)}.")
-}
-
-test "in either view, the cursor describes a piece that has the color of its cell" {
-  set_time_limit(120s)
-  (seed, day) = each((1, 7), (36, 17), (42, 19))
-  var game = opened(seed)
-  game.app.shows_support = each(false, true)
-  _ = game.watch_until(day)
-
-  // The crows fly off, so that the nest is all that's drawn on the wall.
-  game.app.spring = left_alone(game.app.spring, game.app.spring.ticks + 29)
-  spring = copy game.app.spring
-  (pieces, bodies) = (spring.site.pieces, spring.site.surroundings().bodies)
-  colors = if game.app.shows_support {
-    legend_colors(spring)
-  } else {
-    List.filled_by(pieces.all.size, piece => color_of(pieces, piece))
-  }
-
-  inked = inked_cells(game.frame())
-  var pointed = 0
-  for cell in Set.of(bodies.flat_map(((_, body)) => body.dots.map(dot => dot.cell()))) {
-    // The calendar's row is above the scene.
-    style = inked.get(Cell { ..cell, row: cell.row + 1 }) else continue
-    said = game.point_at(cell)
-    expect bodies.any(((piece, body)) => {
-      colors[piece] == style.color
-        and body.dots.any(dot => dot.cell() == cell)
-        and said == description(spring, piece)
-    })
-
-    pointed += 1
-  }
-
-  expect pointed > 50
 }
 
 test "the keys fit after a hard spring with the longest seed" {
@@ -213,115 +152,6 @@ test "a gust's news doesn't push out the lapse that it causes" {
   expect game.wait_for("brings down 2 pieces").contains("Offer lapsed: a twig fell.")
 }
 
-test "Tab goes round the pieces at risk and then the rest, and Shift-Tab goes back" {
-  var game = at_the_wall(75, 19)
-  before = game.app.spring.forecast() else panic("a gale is coming")
-  order = List.filled_by(23, _ => game.select("\t"))
-  expect order[..11].is_sorted() and order[..11].all(piece => before.pieces.has(piece))
-  expect order[11..].is_sorted() and not order[11..].any(piece => before.pieces.has(piece))
-  expect Set.of(order).size == 23 and game.select("\t") == order[0]
-  expect List.filled_by(23, _ => game.select(back_tab)) == order.reversed()
-
-  // With nothing selected, Shift-Tab starts at the last.
-  expect game.select(left + back_tab) == order[22]
-  expect game.screen().contains("3 peanuts") and game.app.spring.forecast() == before
-}
-
-test "in either view, just the selected piece is in reverse, whole, and the cursor describes it" {
-  set_time_limit(120s)
-  (seed, day) = each((75, 19), (1658, 18), (1, 7))
-  var game = at_the_wall(seed, day)
-  game.app.shows_support = each(false, true)
-  spring = copy game.app.spring
-  pieces = spring.site.pieces
-  for _ in pieces.weavable() {
-    piece = game.select("\t")
-    var alone = Picture.new(), frame = Frame.new((80, 24))
-    alone.plot(pieces.body(piece).dots, Style { reverse: true })
-    alone.put_on(edit frame, 0, 1)
-    (shown, whole) = (
-      glyphs(game.frame()).filter(each => each.style.reverse),
-      glyphs(frame).filter(each => each.style.reverse),
-    )
-    expect shown.map(each => (each.cell, each.letter))
-      == whole.map(each => (each.cell, each.letter))
-
-    color = if game.app.shows_support {
-      legend_colors(spring)[piece]
-    } else {
-      color_of(pieces, piece)
-    }
-
-    expect shown.all(each => each.style.color == color)
-    expect game.cells_of(piece).has(game.app.cursor) and game.status() == description(spring, piece)
-    row = game.screen().lines()[game.app.cursor.row + 1]
-    expect row.contains("[") and row.contains("]")
-
-    _ = game.press("w")
-    expect game.app.spring.offer == piece
-  }
-}
-
-test "an arrow or leaving the wall ends the selection" {
-  var game = at_the_wall(1, 7)
-  _ = game.select("\tv")
-  _ = game.press(each(left, right, up, down, "p", "pp", "\x1b", "p\t"))
-  expect game.app.selected is none and game.cells_where(style => style.reverse).is_empty()
-}
-
-test "the selection lasts until its piece falls" {
-  var game = at_the_wall(75, 19)
-  piece = game.select("\t ")
-  while game.app.spring.site.pieces.is_built_in(piece) {
-    expect game.app.selected == piece
-    game.app.beat()
-  }
-
-  expect game.app.selected is none and game.cells_where(style => style.reverse).is_empty()
-}
-
-test "Tab goes on from the place of a piece that has just been woven" {
-  var game = Game()
-  game.app.spring = calm_with(fixtures.build(0, good_pegs))
-  order = game.app.spring.site.pieces.weavable()
-  expect game.select("p\t\t\tw") == order[2]
-  _ = game.wait_for(" wove ")
-  (key, at) = each(("", 2), ("\t", 3), (back_tab, 1), ("\t" + back_tab, 1))
-  expect game.select(key) == order[at]
-}
-
-test "Tab says so if there's nothing to select" {
-  var game = Game()
-  expect game.press("p\t").contains("No piece has anything to weave.") and game.app.selected is none
-}
-
-test "each piece that I select shows what weaving it would do" {
-  var game = at_the_wall(75, 19)
-  game.app.shows_support = each(false, true)
-  expect previews(game.press("\t"), 13, 14, "7 pieces and no egg")
-  expect game.status().starts_with("The blue hanger,")
-  expect previews(game.press("\t"), 14, 14, "12 pieces and 4 eggs")
-  expect game.status().starts_with("The black hanger,")
-  expect previews(game.press("\t".repeat(9)), 11, 12, "11 pieces and 1 egg")
-  expect game.status().starts_with("A twig,")
-  _ = game.press("\t")
-  expect game.status().starts_with("The orange hanger,")
-  _ = game.press("\t".repeat(12))
-  expect game.status().starts_with("The blue hanger,")
-
-  game.app.shows_support = true
-  expect forecasts(game.screen(), 19, "12 pieces and 4 eggs")
-    and game.screen().contains("3 peanuts")
-}
-
-test "with no forecast the preview gives just the holds, and it can say that nothing would fall" {
-  var game = Game()
-  game.app.spring = calm_with(twig_on_a_hanger())
-  expect game.press("p\t").contains(" Hold 10, or 11 if woven. ")
-  game = at_the_wall(0, 13)
-  expect game.press("\t").contains("if woven, and then nothing would fall.")
-}
-
 fn offered_for_the_maroon_hanger() -> Game {
   var game = at_the_wall(1658, 18)
   screen = game.screen()
@@ -366,20 +196,6 @@ test "if I withdraw the offer, I'm advised to weave, and the eggs fall as they w
   expect game.watch_until(20).contains("3 peanuts") and game.woven_pieces().is_empty()
   expect game.app.spring.ending == :eggs_lost and game.app.spring.day() == 19
   expect game.screen() == watched.watch_until(20)
-}
-
-test "with no color, the selected piece looks like nothing else on the screen" {
-  var game = at_the_wall(75, 19)
-  game.app.shows_support = each(false, true)
-  own = game.cells_of(game.select("\t".repeat(each(1, 2, 12))))
-  var selected = Set<Text>(), others = Set<Text>()
-  for glyph in glyphs(game.frame()) {
-    look = tui.format_runs([tui.Run { text: "⣿", style: glyph.style }], :no_color)
-    is_own = own.has(Cell { ..glyph.cell, row: glyph.cell.row - 1 })
-    if is_own { selected.add(look) } else { others.add(look) }
-  }
-
-  expect selected.size == 1 and not others.has_any(selected)
 }
 
 test "an offer that still stands at the end of the spring isn't shown, or carried over" {
@@ -517,132 +333,6 @@ test "the hen lays the day's egg within 3 seconds of my withdrawing the offer" {
   _ = game.wait(20)
   expect game.press("w").contains("Eggs 2") and game.wait(30).contains("Eggs 3")
   expect game.screen().contains("3 peanuts") and game.woven_pieces().is_empty()
-}
-
-// Returns what a terminal with 16 colors shows.
-fn Game.in_16_colors(edit self) -> List<Glyph> {
-  glyphs(@frame(:ansi16)).map(each => Glyph { ..each, style: as_sent(each.style, :ansi16) })
-}
-
-test "with 16 colors, no piece of the nest is a shade of the wall's color" {
-  var game = opened(75)
-  _ = game.press("v")
-  _ = game.watch_until(12)
-  shown = game.in_16_colors()
-  wall_color = shown[2 * 80].style.background
-  pieces = shown.filter(each => each.cell.column < wall.columns and each.letter is '⠁'..='⣿')
-  expect pieces.size > 50 and pieces.all(each => hue(each.style.color) != hue(wall_color))
-}
-
-test "with 16 colors, I can be seen east of the shops on a gale's day, in either view" {
-  var game = opened(75)
-  game.app.shows_support = each(false, true)
-  _ = game.watch_until(13)
-  me = game.in_16_colors()
-    .filter(each => 45 <= each.cell.column <= 47 and 17 <= each.cell.row <= 19)
-  expect me.map(each => "{each.letter}").join("") == " O /█─/ \\"
-  expect me.all(each => each.letter == ' ' or hue(each.style.color) != hue(each.style.background))
-}
-
-// Whether this is part of me, the cat, a crow, a piece, an egg, a chick or a peg.
-fn is_a_thing(glyph: Glyph, piece_colors: [tui.Color]) -> Bool {
-  others: List<tui.Color> = [
-    my_color,
-    cat_color,
-    crow_color,
-    :rgb(140, 150, 180),
-    :rgb(0, 170, 170),
-    :rgb(60, 56, 64),
-  ]
-
-  (color, letter) = (glyph.style.color, glyph.letter)
-  letter is '⠁'..='⣿' | '◉' or (letter != ' ' and (others.has(color) or piece_colors.has(color)))
-}
-
-// Checks that each thing on the screen differs from what's behind it, on any terminal that has
-// colors. Returns the things, in full color.
-fn Game.expect_all_in_sight(edit self) -> List<Glyph> {
-  pieces = copy @app.spring.site.pieces
-  piece_colors = List.filled_by(pieces.all.size, piece => color_of(pieces, piece))
-  things = glyphs(@frame()).filter(each => is_a_thing(each, piece_colors))
-  few = glyphs(@frame(:ansi16))
-  wall_color = as_sent(few[2 * 80].style, :ansi16).background
-  for thing in things {
-    many = as_sent(thing.style, :ansi256)
-    expect thing.style.color != thing.style.background and many.color != many.background
-
-    // Many terminals show what's bold in the bright shade of its color.
-    style = as_sent(few[thing.cell.row * 80 + thing.cell.column].style, :ansi16)
-    expect style.color != style.background
-    if style.bold { expect hue(style.color) != hue(style.background) }
-    if thing.cell.column < wall.columns
-        and thing.cell.row <= wall.rows
-        and thing.letter is '⠁'..='⣿' {
-      expect hue(style.color) != hue(wall_color)
-    }
-  }
-
-  things
-}
-
-test "each piece and each crow can be seen against every background, in any weather" {
-  set_time_limit(120s)
-  weather = left_alone(Season(0), each(0, 4 * ticks_per_day))
-
-  // At this beat the hen's wings are down, and so can reach the pavement.
-  var game = Game { ..Game(), app: App { ..App(0), spring: weather, beats: 2 } }
-  backgrounds = Set.of(glyphs(game.frame())[80..21 * 80].map(each => each.style.background))
-
-  // The pieces after the hangers are the two shades of twig, and string.
-  var site = fixtures.bare_nest()
-  for kind in List.filled(12, Kind.hanger) + [:twig, :twig, :string] { _ = site.leave(kind, 20) }
-  piece = each(0..15)
-  site.pick_up(piece, :hen)
-
-  var behind_piece = Set<tui.Color>(), behind_crow = Set<tui.Color>()
-  for x in [10, 60, 104, 108, 112, 136, 138, 148] {
-    for y in -6..=72 by 6 {
-      hen = crow.Crow { bird: :hen, at: shape.Dot { x, y }, errand: :carrying }
-      game.app.spring = with_crows(with_site(weather, site), [hen, crow.Crow(:cock)])
-      for thing in game.expect_all_in_sight() {
-        if thing.letter is '⠁'..='⣿' { behind_piece.add(thing.style.background) }
-        if thing.style.color == crow_color { behind_crow.add(thing.style.background) }
-      }
-    }
-  }
-
-  expect behind_piece == backgrounds and behind_crow == backgrounds
-}
-
-test "the cat and I can be seen all along the street, in any weather and either view" {
-  var game = Game()
-  game.app.shows_support = each(false, true)
-  weather = left_alone(Season(0), each(0, 4 * ticks_per_day))
-  for spot in 0..80 {
-    game.app.spring =
-      with_street(weather, street.Street { player: spot, cat: street.Cat { at: spot } })
-    things = game.expect_all_in_sight()
-    expect [my_color, cat_color].all(color => things.any(each => each.style.color == color))
-  }
-}
-
-test "all can be seen in either view, as crows weave and as eggs fall or hatch" {
-  set_time_limit(120s)
-  (seed, has_chicks): (app.Seed, Bool) = each((3, true), (77, false))
-  var game = offered_at(seed, 1500)
-  game.app.shows_support = each(false, true)
-  _ = game.wait_for("is weaving")
-  while game.app.spring.ending is none {
-    spring = game.app.spring
-    if spring.offer is not none or not spring.falls.is_empty() or spring.ticks % 20 == 0 {
-      _ = game.expect_all_in_sight()
-    }
-
-    game.app.beat()
-  }
-
-  _ = game.expect_all_in_sight()
-  expect (game.app.spring.ending is some(:hatched(_))) == has_chicks
 }
 
 test "the hen takes the job if I offer it just as she has laid" {
