@@ -4,7 +4,19 @@ import ./fixtures { good_pegs }
 import ./instinct
 import ./season { calm_with, with_pegs }
 import ./shape { Kind }
-import ./play/player { Game }
+import ./play/player { Game, paused }
+
+test "the game is in the middle of a large terminal, and ignores keys in one that's too small" {
+  var game = paused((100, 30))
+  expect game.row(3).starts_with("Day 1/20") and game.row(26).starts_with("←→ walk")
+  expect game.screen().lines()[4].starts_with(" ".repeat(10) + "▀█")
+
+  game.session.resize((79, 24))
+  expect game.screen().trim() == "The game is paused until the terminal is at least 80 by 24."
+  _ = game.press("h")
+  game.session.resize((80, 24))
+  expect game.row(1).contains("PAUSED") and game.screen().contains("12 hangers")
+}
 
 test "any keys leave the screen whole" (choices: List<u8>) {
   var game = Game()

@@ -1,7 +1,34 @@
 // The advice in the street, and what comes before it on the status row.
-import ../app
 import ../words
-import ./player { at_the_wall, left, opened, weaving_advice }
+import ./player { at_the_wall, left, opened, paused, right, weaving_advice }
+
+test "the advice takes me through the first moves" {
+  var game = paused()
+  for (keys, advice) in [
+    ("", "The ledge is too slippery by itself. Press p to fix pegs to the wall."),
+    ("p", "Enter fixes a peg here. Hangers hook on pegs at the sides, close to the nest."),
+    ("\rp", "Press h to leave a few hangers for a frame, and then step away."),
+    ("h", "Step away, and a crow will come for it."),
+    (left, "Step away, and a crow will come for it."),
+    (left, "Step away, and a crow will come for it."),
+    (left, "The hen lays on days 6 to 12, once 8 parts of the cup are built."),
+  ] {
+    _ = game.press(keys)
+    expect game.status() == advice
+  }
+}
+
+test "I'm told what keeps the crows from the piece at my feet" {
+  var game = paused()
+  for (arrow, steps, advice) in [
+    (right, 5, "Crows can't see what's under the van. Kick it out with k."),
+    (right, 10, "The cat is keeping the crows off. Walk up to it to shoo it away."),
+    (left, 29, "Crows can't see what's under the awning. Kick it out with k."),
+  ] {
+    _ = game.press(arrow.repeat(steps) + "t")
+    expect game.status() == advice
+  }
+}
 
 test "I'm not told to leave twigs when I have none" {
   var game = opened(77)

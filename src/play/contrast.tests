@@ -3,7 +3,6 @@ import extra/tui
 import ../app { App }
 import ../crow
 import ../fixtures
-import ../pieces
 import ../readback { Glyph, as_sent, cat_color, crow_color, glyphs, hue, my_color }
 import ../scene { color_of }
 import ../season { Season, left_alone, ticks_per_day, with_crows, with_site, with_street }

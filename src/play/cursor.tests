@@ -2,7 +2,6 @@
 import extra/tui { Frame, Style }
 import ../fixtures { good_pegs, twig_on_a_hanger }
 import ../picture { Picture }
-import ../pieces
 import ../readback { glyphs, inked_cells }
 import ../scene { color_of }
 import ../season { Season, calm_with, left_alone }

@@ -35,6 +35,23 @@ test "a gust's news doesn't push out a crow's letting go, even in the same tick"
   expect not game.wait(35).contains("lets go")
 }
 
+test "a crow's letting go takes the preview's place, if a refusal takes its own" {
+  offered = "Peanut offered for the pink hanger."
+  var game = at_the_wall(425, 19, is_hard: true)
+  game.app.shows_support = each(false, true)
+  _ = game.press("\t\tw ")
+  expect game.row(15).starts_with(offered)
+  _ = game.wait(1)
+  _ = game.press(" ")
+  expect game.status() == hen_lets_go and game.row(15).starts_with(offered)
+  expect game.row(16)
+    .starts_with("Hold 14, or 15 if woven, and then 12 pieces and no egg would fall.")
+
+  _ = game.press("h")
+  expect game.status() == "You have no hangers left." and game.row(15).starts_with(offered)
+  expect game.row(16).starts_with(hen_lets_go) and not game.row(16).contains("would fall")
+}
+
 fn Game.load_of(self, bird: Bird) -> Size {
   @app.spring.site.pieces.carried_by(bird) else panic("its beak is empty")
 }

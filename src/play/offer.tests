@@ -5,7 +5,7 @@ import ../scenery { ink }
 import ../season { before_a_hurricane }
 import ../support { Cell }
 import ./player {
-  Game, at_the_wall, forecasts, listed_chain, offered_for_the_twig, opened, previews,
+  Game, at_the_wall, forecasts, left, listed_chain, offered_for_the_twig, opened, previews,
   weaving_advice,
 }
 
@@ -78,6 +78,24 @@ test "a peanut for the maroon hanger saves both eggs" {
   expect forecasts(screen, 19, "8 pieces") and not screen.contains("if woven")
   expect game.watch_until(20).contains("2 chicks have hatched")
   expect game.cells_where(style => style.reverse).is_empty()
+}
+
+test "the news of a weave stays whatever I press, until I make another offer" {
+  woven = "The hen wove the maroon hanger: hold 15."
+  var game = offered_for_the_maroon_hanger()
+  _ = game.press(each(" ", "v "))
+  _ = game.wait_for(woven)
+  expect game.press(" w").contains("That has nothing to weave.") and game.row(15).starts_with(woven)
+  for key in [left, "p", "p", "\t"] {
+    _ = game.press(key)
+    expect game.row(15).starts_with(woven)
+  }
+
+  _ = game.press("w")
+  expect game.row(15).starts_with("Peanut offered for the blue hanger.")
+  screen = game.press("w")
+  expect game.row(15).contains("LAUNDRY") and game.row(15).contains("BAKERY")
+  expect not screen.contains(woven) and not screen.contains("Peanut offered")
 }
 
 test "if I move the offer to the green hanger, only that is woven" {

@@ -5,7 +5,7 @@ import ../crow
 import ../fixtures { peg, twig_on_a_hanger }
 import ../season { before_a_hurricane, calm_with, left_alone, with_crows }
 import ../support { Cell }
-import ./player { Game, at_the_wall, down, left, opened, right, up }
+import ./player { Game, at_the_wall, down, left, opened, paused, right, up }
 
 test "a peg can be fixed and pulled, but not in the nest" {
   var game = Game()
@@ -14,6 +14,20 @@ test "a peg can be fixed and pulled, but not in the nest" {
   expect game.press("\r").contains("3 pegs") and game.screen().contains("nothing falls")
   expect game.press(left.repeat(8) + "\r").contains("can't put anything in their nest")
   expect game.app.spring.site.pegs.is_empty()
+}
+
+test "the cursor says why a peg can't go there, and so does Enter" {
+  var game = paused()
+  _ = game.press("p")
+  refusals: List<(Text, Str)> = [
+    ("\r{right}".repeat(3), "You have no pegs left, but you can pull one out."),
+    (down.repeat(5) + left.repeat(22), "There's something there already."),
+  ]
+
+  for (keys, reason) in refusals {
+    expect game.press(keys).contains("0 pegs") and game.status() == reason
+    expect game.press("\r").contains("0 pegs") and game.status() == reason
+  }
 }
 
 test "a peg that holds nothing comes out at once" {

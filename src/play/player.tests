@@ -22,6 +22,13 @@ pub fn Game.new(size: (Int, Int) = (80, 24)) -> Game {
   Game { app: App(0), session: ui.Session.new(size) }
 }
 
+// Seed 0, paused before any time has passed.
+pub fn paused(size: (Int, Int) = (80, 24)) -> Game {
+  var game = Game(size)
+  _ = game.press(" ")
+  game
+}
+
 // Fixes three pegs and leaves the whole bag before any time has passed, and opens the support view.
 pub fn opened(seed: app.Seed, is_hard: Bool = false) -> Game {
   var game = Game { ..Game(), app: App(seed, is_hard) }
@@ -117,7 +124,9 @@ pub fn Game.screen(edit self) -> Text { @frame().text() }
 
 pub fn Game.top_row(edit self) -> Text { @screen().lines()[0] }
 
-pub fn Game.status(edit self) -> Text { @screen().lines()[21].trim() }
+pub fn Game.row(edit self, row: Int) -> Text { @screen().lines()[row].trim() }
+
+pub fn Game.status(edit self) -> Text { @row(21) }
 
 // Returns the cells of the scene whose style passes this test.
 pub fn Game.cells_where(edit self, is_wanted: fn(Style) -> Bool) -> Set<Cell> {

@@ -4,9 +4,8 @@ import ../readback {
   awning_colors, cat_color, cells_with, columns_in, crow_color, crow_pixels, glyphs, my_color,
   van_color,
 }
-import ../street
 import ../support { Cell }
-import ./player { Game, left, opened, right }
+import ./player { Game, left, opened, paused, right }
 
 test "leaving things takes them from the bag, until it's empty" {
   var game = Game()
@@ -22,6 +21,20 @@ test "k kicks a piece the way that I last walked" {
   (arrow, spot) = each((left, 32), (right, 48))
   _ = game.press(arrow + "tk")
   expect game.app.spring.site.pieces.all[0].place is :street(landed) and landed == spot
+}
+
+// Returns what column 40 shows on rows 16 to 19.
+fn Game.pile(edit self) -> Text {
+  cells = glyphs(@frame()).filter(each => each.cell.column == 40 and 16 <= each.cell.row <= 19)
+  cells.map(each => "{each.letter}").join("")
+}
+
+test "a pile shows its first three pieces, and a plus if it has more" {
+  var game = paused()
+  _ = game.press("hts" + left.repeat(3))
+  expect game.pile().ends_with("~/∆") and not game.pile().starts_with("+")
+  expect game.press(right.repeat(3) + "hh" + left.repeat(3)).contains("Street 5+beaks 0+nest 0=5")
+  expect game.pile() == "+~/∆"
 }
 
 test "a crow comes only once the player has stepped away, and shows its tries" {

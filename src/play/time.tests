@@ -81,6 +81,14 @@ test "n starts a hard spring after a win, and says so, and otherwise the kind is
   expect game.top_row().contains(if is_now_hard { "force 9" } else { "force 8" })
 }
 
+test "seed 0 comes after the last seed" {
+  var game = Game { ..Game(), app: app.App(999_999_999) }
+  expect game.watch_until(21).contains("Day 13/20")
+  _ = game.press("n")
+  _ = game.watch_until(21)
+  expect game.row(23) == "n next spring  r try this one again (seed 0)  v support  q quit"
+}
+
 test "a spring that I win by watching is lost when it's hard" {
   var ordinary = opened(12), hard = opened(12, is_hard: true)
   expect not ordinary.top_row().contains("Hard") and ordinary.top_row().contains("day 5: force 8")
