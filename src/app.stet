@@ -1,19 +1,14 @@
 // The state of the interface, and what each of the player's moves does to it.
+import ./messages { Messages }
 import ./season { News, Season }
 import ./shape { Kind }
 import ./support { Cell }
 import ./wall
 import ./words
 
-// How many beats a message stays for, unless something that matters as much replaces it.
-const beats_to_read = 35
-
 const fast_ticks_per_beat = 4
 
 pub type Seed = Int where 0 <= it <= 999_999_999
-
-// `peg` is the one that it warns against pulling, if it's such a warning.
-pub data Message { text: Text, is_urgent: Bool, until: Int, peg: Cell? = none }
 
 pub data App {
   seed: Seed,
@@ -28,11 +23,7 @@ pub data App {
   is_fast: Bool = false,
   shows_support: Bool = false,
   shows_help: Bool = false,
-  message: Message? = none,
-  // How the last offer ended. It has a place of its own, since a gust's news may come with it.
-  offer_news: Message? = none,
-  // The message that a crow has let go of its piece, which is kept in case another replaces it.
-  let_go_news: Message? = none,
+  messages: Messages = Messages.new(),
 }
 
 pub fn App.new(seed: Seed, is_hard: Bool = false) -> App {
@@ -45,9 +36,11 @@ pub fn App.is_next_hard(self) -> Bool { @spring.is_hard or @spring.ending is som
 
 pub fn App.next_spring(edit self) { self = App(Seed.of(@seed + 1) else 0, @is_next_hard()) }
 
-fn App.say(edit self, take text: Text, is_urgent: Bool, peg: Cell? = none) {
-  if not is_urgent and @message?.is_urgent == true { return }
-  @message = Message { text, is_urgent, until: @beats + beats_to_read, peg }
+table kind_of(news: News) -> messages.Kind {
+  :kept(_, _) or :dropped(_, _)                => :routine
+  :gusted(_, _, _) or :unpegged(_, _) or :laid => :urgent
+  :let_go(_, _)                                => :let_go
+  :woven(_, _, _) or :lapsed(_)                => :offer_ended
 }
 
 fn App.report(edit self, news: News) {
@@ -55,26 +48,14 @@ fn App.report(edit self, news: News) {
   if @selected is some(piece) and not @spring.site.pieces.is_built_in(piece) { @selected = none }
 
   text = words.news(@spring, news) else return
-  if news is :woven(_, _, _) | :lapsed(_) {
-    @offer_news = Message { text, is_urgent: true, until: @beats + beats_to_read }
-  } else {
-    @say(text, news is not :kept(_, _) | :dropped(_, _))
-    if news is :let_go(_, _) { @let_go_news = @message }
-  }
-}
-
-// Returns the message that a crow has let go, if an urgent one has taken its place too soon.
-pub fn App.pushed_out(self) -> Message? {
-  if @message?.is_urgent == true and @message != @let_go_news { @let_go_news } else { none }
+  @messages.post(kind_of(news), text)
 }
 
 // Moves time on by a tenth of a second.
 pub fn App.beat(edit self) {
   if @is_paused or @shows_help { return }
   @beats += 1
-  if @message is some(message) and message.until <= @beats { @message = none }
-  if @offer_news is some(message) and message.until <= @beats { @offer_news = none }
-  if @let_go_news is some(message) and message.until <= @beats { @let_go_news = none }
+  @messages.beat()
   for _ in 0..if @is_fast { fast_ticks_per_beat } else { 1 } {
     for news in @spring.tick() { @report(news) }
   }
@@ -82,7 +63,8 @@ pub fn App.beat(edit self) {
 
 // Moves the player, or the cursor while they're at the wall.
 pub fn App.step(edit self, right: Int, down: Int) {
-  (@message, @selected) = (none, none)
+  @messages.clear_status_row()
+  @selected = none
   if @is_at_wall {
     moved = Cell { column: @cursor.column + right, row: @cursor.row + down }
     if wall.is_on_wall(moved) { @cursor = moved }
@@ -92,14 +74,17 @@ pub fn App.step(edit self, right: Int, down: Int) {
 }
 
 pub fn App.toggle_wall(edit self) {
-  (@is_at_wall, @message, @selected) = (not @is_at_wall, none, none)
+  @messages.clear_status_row()
+  (@is_at_wall, @selected) = (not @is_at_wall, none)
 }
 
 // Selects the next piece that has something to weave, or the previous one if `step` is -1.
 pub fn App.select(edit self, step: Int) {
-  @message = none
+  @messages.clear_status_row()
   var order = @spring.site.pieces.weavable()
-  if order.is_empty() { return @say("No piece has anything to weave.", true) }
+  if order.is_empty() {
+    return @messages.post(:urgent, "No piece has anything to weave.")
+  }
 
   // Once the selected piece is woven it has no place in the order, but it's still where to go from.
   if @selected is some(piece) { _ = order.push_unique(piece) }
@@ -120,13 +105,13 @@ fn App.cell_on(self, piece: Size) -> Cell {
 }
 
 pub fn App.leave(edit self, kind: Kind) {
-  @message = none
-  if not @spring.leave(kind) { @say("You have no {kind.name}s left.", true) }
+  @messages.clear_status_row()
+  if not @spring.leave(kind) { @messages.post(:urgent, "You have no {kind.name}s left.") }
 }
 
 pub fn App.kick(edit self) {
-  @message = none
-  if not @spring.kick() { @say("There's nothing here to kick.", true) }
+  @messages.clear_status_row()
+  if not @spring.kick() { @messages.post(:urgent, "There's nothing here to kick.") }
 }
 
 // Fixes a peg at the cursor, or pulls out the one that's there. One that holds a piece comes out
@@ -135,7 +120,7 @@ pub fn App.use_peg(edit self) {
   spec was = old self
   spec peg = old @cursor
   spec is_loaded = any joint in was.spring.site.pieces.joints { joint.holder == :peg(peg) }
-  spec must_warn = is_loaded and was.message?.peg != peg
+  spec must_warn = is_loaded and was.messages.posted.get(:status_row)?.kind != :peg_warning(peg)
 
   // The peg at the cursor comes out unless it has to warn me first, and no other peg does.
   claim every cell in was.spring.site.pegs {
@@ -144,28 +129,27 @@ pub fn App.use_peg(edit self) {
 
   claim if must_warn {
     identical(@spring, was.spring)
-      and @message is some(message)
-      and message.is_urgent
-      and message.peg == peg
+      and @messages.posted.get(:status_row)?.kind == :peg_warning(peg)
+      and @messages.urgent() is not none
   }
 
-  is_warned = @message?.peg == @cursor
-  @message = none
+  is_warned = @messages.at(:status_row)?.kind == :peg_warning(@cursor)
+  @messages.clear_status_row()
   if not @spring.site.pegs.has(@cursor) {
-    @spring.fix_peg(@cursor) catch refusal { @say(refusal.message, true) }
+    @spring.fix_peg(@cursor) catch refusal { @messages.post(:urgent, refusal.message) }
   } else if is_warned or @spring.site.pieces.on_peg(@cursor) == 0 {
     for news in @spring.pull_peg(@cursor) { @report(news) }
   } else {
-    @say(words.peg_warning(@spring, @cursor), true, peg: @cursor)
+    @messages.post(:peg_warning(@cursor), words.peg_warning(@spring, @cursor))
   }
 }
 
 // Offers a peanut for the piece that the cursor describes, or withdraws it. `shown` is the piece
 // that's on top in the cursor's cell, which is the selected one if there is one.
 pub fn App.use_peanut(edit self, shown: Size?) {
-  @message = none
+  @messages.clear_status_row()
   described = if @spring.site.pegs.has(@cursor) { none } else { shown }
-  piece = described else return @say("There's no piece here to weave.", true)
-  @spring.toggle_offer(piece) catch refusal { return @say(refusal.message, true) }
-  @offer_news = none
+  piece = described else return @messages.post(:urgent, "There's no piece here to weave.")
+  @spring.toggle_offer(piece) catch refusal { return @messages.post(:urgent, refusal.message) }
+  @messages.clear_offer_row()
 }

@@ -113,11 +113,11 @@ fn key_line(app: App) -> Text {
 
 fn status(app: App, under_cursor: Size?) -> Text {
   if app.spring.ending is some(ending) { return words.verdict(ending) }
-  if app.message is some(message) and message.is_urgent { return message.text }
+  if app.messages.urgent() is some(message) { return message.text }
   if app.is_at_wall {
     words.at_cursor(app.spring, app.cursor, under_cursor)
   } else {
-    words.advice(app.spring, routine_news: app.message?.text)
+    words.advice(app.spring, routine_news: app.messages.at(:status_row)?.text)
   }
 }
 
@@ -135,7 +135,7 @@ fn paint(app: App, palette: ColorSupport = :true_color) -> Picture {
 
   if app.is_at_wall and spring.ending is none { draw_cursor(edit painted, app) }
   draw_offer(edit painted, app)
-  if app.pushed_out() is some(news) {
+  if app.messages.pushed_out() is some(news) {
     painted.write(0, wall.rows + 1, " {news.text} ", Style { ..caption, bold: true })
   } else if selected is some(piece) and spring.site.pieces.can_weave(piece) {
     painted.write(0, wall.rows + 1, " {words.preview(spring, piece)} ", caption)
@@ -159,7 +159,7 @@ fn draw(edit frame: Frame, app: App, palette: ColorSupport) {
   })
 
   painted.put_on(edit frame, left, top + 1)
-  is_urgent = spring.ending is not none or app.message?.is_urgent == true
+  is_urgent = spring.ending is not none or app.messages.urgent() is not none
   frame.put(left, top + rows - 3, spread(status(app, painted.piece_at(app.cursor)), ""), Style {
     ..bar,
     color: :rgb(255, 224, 130),
@@ -211,7 +211,7 @@ fn draw_offer(edit painted: Picture, app: App) {
   if spring.offer is some(piece) and spring.ending is none {
     painted.underline(spring.site.pieces.body(piece).dots)
     painted.write(0, wall.rows, " {words.offer(spring, piece)}".pad_end(wall.columns), caption)
-  } else if app.offer_news is some(news) {
+  } else if app.messages.at(:offer_row) is some(news) {
     painted.write(0, wall.rows, " {news.text}".pad_end(wall.columns), Style {
       ..caption,
       bold: true,

@@ -84,7 +84,7 @@ test "the street's row has urgent news, or else advice to weave, routine news or
     while game.app.spring.ending is none {
       app = game.app
       if app.beats % 5 == 0 {
-        (advice, news) = (words.advice(app.spring), app.message?.text)
+        (advice, news) = (words.advice(app.spring), app.messages.at(:status_row)?.text)
         should_weave = advice.starts_with(weaving_advice)
         is_routine = news is some(text) and (text.contains(" leaves ") or text.contains("drops it"))
         expected = if should_weave and is_routine { advice } else { news else advice }

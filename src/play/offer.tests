@@ -111,7 +111,7 @@ test "if I move the offer to the green hanger, only that is woven" {
 test "if I withdraw the offer, I'm advised to weave, and the eggs fall as they would have" {
   var game = offered_for_the_maroon_hanger(), watched = opened(1658)
   _ = game.press("w p")
-  expect game.app.message is none and game.status().starts_with(weaving_advice)
+  expect game.app.messages.at(:status_row) is none and game.status().starts_with(weaving_advice)
   _ = game.watch_until(18, 119)
   expect game.status().starts_with(weaving_advice)
 

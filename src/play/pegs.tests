@@ -73,7 +73,8 @@ test "a gust's news ends the warning, but a crow's adding to the peg doesn't" {
   game.app.spring = left_alone(before_a_hurricane(twig_on_a_hanger()), 29)
   _ = game.point_at(peg)
   expect game.press("\r").contains("This peg holds 1 piece, and may not go back.")
-  expect not game.wait(1).contains("may not go back") and game.app.message?.peg is none
+  expect not game.wait(1).contains("may not go back")
+  expect game.app.messages.at(:status_row)?.kind == :urgent
 
   var site = fixtures.bare_nest()
   site.fix_peg(peg)

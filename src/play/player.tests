@@ -80,7 +80,8 @@ pub fn Game.select(edit self, key: Str) -> Size {
 
 // Returns what the status row says with the cursor on this cell.
 pub fn Game.point_at(edit self, cell: Cell) -> Text {
-  (@app.is_at_wall, @app.cursor, @app.message) = (true, cell, none)
+  (@app.is_at_wall, @app.cursor) = (true, cell)
+  @app.messages.clear_status_row()
   @status()
 }
 
