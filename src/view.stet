@@ -111,14 +111,14 @@ fn key_line(app: App) -> Text {
   }
 }
 
+// The first of these that applies takes the status row.
 fn status(app: App, under_cursor: Size?) -> Text {
   if app.spring.ending is some(ending) { return words.verdict(ending) }
   if app.messages.urgent() is some(message) { return message.text }
-  if app.is_at_wall {
-    words.at_cursor(app.spring, app.cursor, under_cursor)
-  } else {
-    words.advice(app.spring, routine_news: app.messages.at(:status_row)?.text)
-  }
+  if app.is_at_wall { return words.at_cursor(app.spring, app.cursor, under_cursor) }
+  if words.advice_to_weave(app.spring) is some(advice) { return advice }
+  if app.messages.at(:status_row) is some(routine) { return routine.text }
+  words.other_advice(app.spring)
 }
 
 // Returns all that goes between the top row and the bottom three.

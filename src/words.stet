@@ -174,15 +174,15 @@ fn keys_for(kinds: [Kind]) -> Text {
   if last == 0 { keys[0] } else { "{keys[..last].join(", ")} or {keys[last]}" }
 }
 
-// What the player could most usefully do now. Only the advice to weave comes before any
-// `routine_news`.
-pub fn advice(spring: Season, routine_news: Text? = none) -> Text {
-  if spring.offer is none and spring.peanuts > 0 and spring.can_a_weave_save_an_egg() {
-    return "Weaving could save an egg. Press p, then Tab to find the piece, and then w."
-  }
+// Points to weaving, if the player could offer a peanut and one weave would save an egg.
+pub fn advice_to_weave(spring: Season) -> Text? {
+  can_offer = spring.offer is none and spring.peanuts > 0
+  if not (can_offer and spring.can_a_weave_save_an_egg()) { return none }
+  "Weaving could save an egg. Press p, then Tab to find the piece, and then w."
+}
 
-  if routine_news is some(text) { return text }
-
+// What the player could most usefully do now, apart from weaving.
+pub fn other_advice(spring: Season) -> Text {
   site = spring.site
   is_laying_over = spring.is_laying_over()
 

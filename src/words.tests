@@ -50,6 +50,8 @@ test "the news of a pulled peg counts the pieces that fell" {
     == ["You pull the peg out, which brings down 3 pieces."]
 }
 
+fn advice(spring: Season) -> Text { advice_to_weave(spring) else other_advice(spring) }
+
 // Returns the kinds whose keys are named in this advice.
 fn kinds_asked_for(said: Str) -> List<Kind> {
   keys: List<(Kind, Str)> = [(:hanger, "h"), (:twig, "t"), (:string, "s")]

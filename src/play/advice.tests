@@ -47,17 +47,17 @@ test "I'm not advised to weave while an offer stands, or with no peanut" {
   var game = at_the_wall(1658, 17)
   _ = game.press("p ")
   for _ in 0..3 {
-    expect words.advice(game.app.spring).starts_with(weaving_advice)
+    expect words.advice_to_weave(game.app.spring) is some(said) and said.starts_with(weaving_advice)
     spring = copy game.app.spring
     useless = spring.site.pieces.weavable()
       .first_where(piece => spring.preview(piece).forecast == spring.forecast())
     game.app.spring.toggle_offer(useless else panic("every weave would help"))
-    expect not words.advice(game.app.spring).starts_with(weaving_advice)
+    expect words.advice_to_weave(game.app.spring) is none
     while game.app.spring.offer is not none { game.app.beat() }
   }
 
   expect game.screen().contains("0 peanuts") and game.app.spring.can_a_weave_save_an_egg()
-  expect not words.advice(game.app.spring).starts_with(weaving_advice)
+  expect words.advice_to_weave(game.app.spring) is none
   expect game.press("p\tw").contains("You have no peanuts left.")
 }
 
@@ -84,7 +84,8 @@ test "the street's row has urgent news, or else advice to weave, routine news or
     while game.app.spring.ending is none {
       app = game.app
       if app.beats % 5 == 0 {
-        (advice, news) = (words.advice(app.spring), app.messages.at(:status_row)?.text)
+        advice = words.advice_to_weave(app.spring) else words.other_advice(app.spring)
+        news = app.messages.at(:status_row)?.text
         should_weave = advice.starts_with(weaving_advice)
         is_routine = news is some(text) and (text.contains(" leaves ") or text.contains("drops it"))
         expected = if should_weave and is_routine { advice } else { news else advice }
