@@ -13,7 +13,9 @@ pub type Seed = Int where 0 <= it <= 999_999_999
 pub data App {
   seed: Seed,
   spring: Season,
-  // Counts up for as long as the program runs, except while it's paused.
+  // Tenths of a second of play in this spring, which time the animation. They stop for a pause, the
+  // help and a terminal that's too small. Unlike ticks, they never run fast, and outlast the
+  // ending.
   beats: Int = 0,
   cursor: Cell = Cell { column: 35, row: 5 },
   is_at_wall: Bool = false,

@@ -181,13 +181,13 @@ fn tightest_through(
 
 // A hanger that's in a tightest chain of `carries` eggs. Without it `would_fall` eggs would have
 // no chain at all, and the chains of the rest would have `added_slack` more slack between them.
-pub data Keystone { piece: Size, carries: Int, would_fall: Int, added_slack: Int }
+pub data KeyHanger { piece: Size, carries: Int, would_fall: Int, added_slack: Int }
 
-// Returns the hanger that matters most to eggs in these places, or none if their tightest chains
-// have no hanger.
-pub fn keystone(site: Nest, eggs: [Cell]) -> Keystone? {
+// The key hanger is the one that matters most to eggs in these places. There's none if their
+// tightest chains have no hanger.
+pub fn find_key_hanger(site: Nest, eggs: [Cell]) -> KeyHanger? {
   spec standing = site.pieces.structure()
-  claim if result is some(key) { is_true_of(key, site, eggs) }
+  claim if result is some(hanger) { is_true_of(hanger, site, eggs) }
 
   // No hanger at all would drop more eggs, so if none is named then none would drop any.
   claim every piece, each in site.pieces.all {
@@ -199,23 +199,23 @@ pub fn keystone(site: Nest, eggs: [Cell]) -> Keystone? {
   // One is named whenever any tightest chain has a hanger, and no such hanger comes before it.
   claim every piece, each in site.pieces.all {
     if each.kind is :hanger and standing.eggs_carried(piece, eggs) > 0 {
-      result is some(key) and any rival: Keystone {
-        rival.piece == piece and is_true_of(rival, site, eggs) and not comes_before(rival, key)
+      result is some(hanger) and any rival: KeyHanger {
+        rival.piece == piece and is_true_of(rival, site, eggs) and not comes_before(rival, hanger)
       }
     }
   }
 
   beds = eggs.map(place => bed(site, place))
-  var hangers = List<Keystone>()
+  var hangers = List<KeyHanger>()
   for piece in 0..site.pieces.all.size {
-    invariant every key in hangers { is_true_of(key, site, eggs) and key.piece < piece }
+    invariant every hanger in hangers { is_true_of(hanger, site, eggs) and hanger.piece < piece }
     invariant every j in 0..hangers.size {
       every i in 0..j { hangers[i].piece < hangers[j].piece }
     }
 
     invariant every earlier in 0..piece {
       if site.pieces.all[earlier].kind is :hanger and standing.eggs_carried(earlier, eggs) > 0 {
-        any key in hangers { key.piece == earlier }
+        any hanger in hangers { hanger.piece == earlier }
       }
     }
 
@@ -224,7 +224,7 @@ pub fn keystone(site: Nest, eggs: [Cell]) -> Keystone? {
     if carries == 0 { continue }
 
     (would_fall, added_slack) = harm_without(site, piece, beds, proof_only(eggs))
-    hangers.push(Keystone { piece, carries, would_fall, added_slack })
+    hangers.push(KeyHanger { piece, carries, would_fall, added_slack })
   }
 
   prove every piece in 0..site.pieces.all.size {
@@ -238,19 +238,19 @@ pub fn keystone(site: Nest, eggs: [Cell]) -> Keystone? {
 }
 
 // Whether this is a hanger in an egg's tightest chain, and what's said of it is so.
-pub spec fn is_true_of(key: Keystone, site: Nest, eggs: [Cell]) -> Bool {
+pub spec fn is_true_of(hanger: KeyHanger, site: Nest, eggs: [Cell]) -> Bool {
   standing = site.pieces.structure()
-  site.pieces.all.get(key.piece)?.kind == :hanger
-    and key.carries == standing.eggs_carried(key.piece, eggs)
-    and key.carries > 0
-    and standing.loosens_in_all(key.piece, eggs, key.added_slack)
-    and key.would_fall == standing.eggs_dropped(key.piece, eggs)
-    and (key.would_fall == 0 and key.added_slack <= 0)
-      == every place in eggs { standing.can_spare(key.piece, place) }
+  site.pieces.all.get(hanger.piece)?.kind == :hanger
+    and hanger.carries == standing.eggs_carried(hanger.piece, eggs)
+    and hanger.carries > 0
+    and standing.loosens_in_all(hanger.piece, eggs, hanger.added_slack)
+    and hanger.would_fall == standing.eggs_dropped(hanger.piece, eggs)
+    and (hanger.would_fall == 0 and hanger.added_slack <= 0)
+      == every place in eggs { standing.can_spare(hanger.piece, place) }
 }
 
 // Pieces are numbered in the order that the player left them.
-spec fn comes_before(one: Keystone, other: Keystone) -> Bool {
+spec fn comes_before(one: KeyHanger, other: KeyHanger) -> Bool {
   if one.would_fall != other.would_fall { return one.would_fall > other.would_fall }
   if one.carries != other.carries { return one.carries > other.carries }
   if one.added_slack != other.added_slack { return one.added_slack > other.added_slack }

@@ -25,8 +25,8 @@ test "the chain under an egg runs through both hangers to the peg" {
   site = hanging_nest()
   expect chain_under(site, places[0]).map(joint => joint.holder)
     == [:piece(1), :piece(0), :peg(peg)]
-  expect keystone(site, places[..2])
-    == Keystone { piece: 0, carries: 2, would_fall: 2, added_slack: 0 }
+  expect find_key_hanger(site, places[..2])
+    == KeyHanger { piece: 0, carries: 2, would_fall: 2, added_slack: 0 }
 }
 
 test "no hanger is named if the eggs lie on twigs on the ledge" {
@@ -35,16 +35,16 @@ test "no hanger is named if the eggs lie on twigs on the ledge" {
   bring(edit site, :twig, [pose(36, 39, 43, 34)])
   bring(edit site, :twig, [pose(40, 39, 42, 32)])
   expect chain_under(site, places[0]).last()?.holder == :ledge
-  expect keystone(site, places) is none
+  expect find_key_hanger(site, places) is none
 }
 
-test "what's said of the keystone is what happens when it's torn out" {
+test "what's said of the key hanger is what happens when it's torn out" {
   var site = build(each(0..6), good_pegs.first_items(each(0..=3)))
   var clutch = full_clutch(site)
 
   // Thin the nest out a piece at a time, so that fewer and fewer chains are left.
   for gone in reverse 0..site.pieces.all.size {
-    named = keystone(site, clutch.lying)
+    named = find_key_hanger(site, clutch.lying)
     for piece in 0..12 {
       var damaged = copy site, left = copy clutch
       damaged.tear_out([:piece(piece)], 0)

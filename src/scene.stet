@@ -65,10 +65,10 @@ table symbol(kind: Kind) -> Str {
   :string => "~"
 }
 
-// `frame` counts up for as long as the program runs.
-pub fn draw(spring: Season, frame: Int, palette: ColorSupport = :true_color) -> Picture {
+// `beats` times the animation, and is `App.beats`.
+pub fn draw(spring: Season, beats: Int, palette: ColorSupport = :true_color) -> Picture {
   var scene = Picture.new(palette)
-  scenery.draw(edit scene, spring.is_stormy(), frame)
+  scenery.draw(edit scene, spring.is_stormy(), beats)
   gust = if spring.gust is some((gust, since)) and spring.ticks < since + ticks_per_gust {
     gust
   } else {
@@ -77,14 +77,14 @@ pub fn draw(spring: Season, frame: Int, palette: ColorSupport = :true_color) -> 
 
   if spring.ending is none and spring.next_gale() is some(gale) {
     streaks = gust?.force else if spring.is_stormy() { 3 } else { 0 }
-    scenery.draw_wind(edit scene, gale.peak.from.heading, streaks, frame)
+    scenery.draw_wind(edit scene, gale.peak.from.heading, streaks, beats)
   }
 
   draw_nest(edit scene, spring, gust?.force else 0)
   draw_fixtures(edit scene, spring, ink(96, 92, 100))
-  draw_eggs(edit scene, spring, frame)
-  draw_street(edit scene, spring, frame)
-  for bird in spring.crows { draw_crow(edit scene, spring, bird, frame) }
+  draw_eggs(edit scene, spring, beats)
+  draw_street(edit scene, spring, beats)
+  for bird in spring.crows { draw_crow(edit scene, spring, bird, beats) }
   draw_falls(edit scene, spring)
   scene
 }
@@ -119,11 +119,11 @@ pub fn draw_fixtures(edit scene: Picture, spring: Season, stone: Style) {
   }
 }
 
-pub fn draw_eggs(edit scene: Picture, spring: Season, frame: Int) {
+pub fn draw_eggs(edit scene: Picture, spring: Season, beats: Int) {
   for at, place in spring.clutch.lying {
     if spring.ending is some(:hatched(_)) {
       scene.write(place.column, place.row, "█", ink(60, 56, 64))
-      beak = if (frame / 3 + at) % 3 == 0 { "∧" } else { "V" }
+      beak = if (beats / 3 + at) % 3 == 0 { "∧" } else { "V" }
       scene.write(place.column, place.row - 1, beak, Style { ..ink(225, 60, 70), bold: true })
     } else {
       scene.write(place.column, place.row, "●", Style { ..ink(0, 170, 170), bold: true })
@@ -132,7 +132,7 @@ pub fn draw_eggs(edit scene: Picture, spring: Season, frame: Int) {
 }
 
 // Pieces at one spot pile up, and a plus tops a pile that has more than can be shown.
-fn draw_street(edit scene: Picture, spring: Season, frame: Int) {
+fn draw_street(edit scene: Picture, spring: Season, beats: Int) {
   pieces = spring.site.pieces
   var heights = List.filled(picture.columns, 0)
   for (piece, spot) in spring.litter() {
@@ -150,7 +150,7 @@ fn draw_street(edit scene: Picture, spring: Season, frame: Int) {
   }
 
   cat = spring.street.cat
-  tail = if frame / 6 % 2 == 0 { "~" } else { "-" }
+  tail = if beats / 6 % 2 == 0 { "~" } else { "-" }
   fur = Style { ..ink(255, 190, 110), bold: true }
   scene.write(
     cat.at - 2,
@@ -168,7 +168,7 @@ fn draw_street(edit scene: Picture, spring: Season, frame: Int) {
   )
 }
 
-fn draw_crow(edit scene: Picture, spring: Season, bird: Crow, frame: Int) {
+fn draw_crow(edit scene: Picture, spring: Season, bird: Crow, beats: Int) {
   is_over = spring.ending is not none
   beak = if is_over { crow.perch(bird.bird) } else { bird.at }
   facing = if is_over { -1 } else { bird.facing }
@@ -186,21 +186,21 @@ fn draw_crow(edit scene: Picture, spring: Season, bird: Crow, frame: Int) {
   }
 
   is_standing = is_perched or bird.errand is :sitting(_) and beak.distance(wall.heart) <= 6
-  sprite = if is_standing { standing } else { flapping(bird, frame) }
+  sprite = if is_standing { standing } else { flapping(bird, beats) }
   draw_sprite(edit scene, sprite, beak, facing, ink(18, 18, 26))
 }
 
 // The support view paints over the crows, but one that's weaving has to be seen there too.
-pub fn draw_weaver(edit scene: Picture, spring: Season, frame: Int, feathers: Style) {
+pub fn draw_weaver(edit scene: Picture, spring: Season, beats: Int, feathers: Style) {
   for bird in spring.crows {
     if bird.errand is :weaving(_) and spring.ending is none {
-      draw_sprite(edit scene, flapping(bird, frame), bird.at, bird.facing, feathers)
+      draw_sprite(edit scene, flapping(bird, beats), bird.at, bird.facing, feathers)
     }
   }
 }
 
-fn flapping(bird: Crow, frame: Int) -> Sprite {
-  if (frame / 2 + Int(bird.bird)) % 2 == 0 { wings_up } else { wings_down }
+fn flapping(bird: Crow, beats: Int) -> Sprite {
+  if (beats / 2 + Int(bird.bird)) % 2 == 0 { wings_up } else { wings_down }
 }
 
 fn draw_sprite(edit scene: Picture, sprite: Sprite, beak: Dot, facing: Int, feathers: Style) {

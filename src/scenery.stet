@@ -9,18 +9,18 @@ const bright_white: Color = :numbered(15)
 
 pub fn ink(red: u8, green: u8, blue: u8) -> Style { Style { color: :rgb(red, green, blue) } }
 
-// `frame` counts up for as long as the program runs.
-pub fn draw(edit scene: Picture, is_stormy: Bool, frame: Int) {
-  sky(edit scene, is_stormy, frame)
+// `beats` times the animation, and is `App.beats`.
+pub fn draw(edit scene: Picture, is_stormy: Bool, beats: Int) {
+  sky(edit scene, is_stormy, beats)
   building(edit scene, is_stormy)
-  park(edit scene, is_stormy and frame / 3 % 2 == 0)
+  park(edit scene, is_stormy and beats / 3 % 2 == 0)
   scene.fill(0, ground_row + 1, picture.columns, 1, :rgb(110, 110, 116))
   scene.write(0, ground_row + 1, "▔".repeat(picture.columns), Style {
     color: scene.pick(:rgb(70, 70, 76), of_16: :black),
   })
 }
 
-fn sky(edit scene: Picture, is_stormy: Bool, frame: Int) {
+fn sky(edit scene: Picture, is_stormy: Bool, beats: Int) {
   for row in 0..picture.rows {
     haze = u8(row * 2)
     paper: Color = if is_stormy {
@@ -33,8 +33,8 @@ fn sky(edit scene: Picture, is_stormy: Bool, frame: Int) {
   }
 
   white = if is_stormy { ink(104, 112, 130) } else { ink(255, 255, 255) }
-  scene.stamp(32 + (frame / 25 + 16) % 50, 0, ["   ▄▄██▄▄", "▄██████████▄"], white)
-  scene.stamp(36 + (frame / 40 + 34) % 46, 2, ["  ▄▄▄", "▀▀▀▀▀▀▀▀"], white)
+  scene.stamp(32 + (beats / 25 + 16) % 50, 0, ["   ▄▄██▄▄", "▄██████████▄"], white)
+  scene.stamp(36 + (beats / 40 + 34) % 46, 2, ["  ▄▄▄", "▀▀▀▀▀▀▀▀"], white)
 }
 
 fn building(edit scene: Picture, is_stormy: Bool) {
@@ -114,9 +114,9 @@ fn park(edit scene: Picture, is_swaying: Bool) {
 }
 
 // Streaks that cross the whole scene. `heading` is 1 for a wind that blows east, and -1 for west.
-pub fn draw_wind(edit scene: Picture, heading: Int, streaks: Int, frame: Int) {
+pub fn draw_wind(edit scene: Picture, heading: Int, streaks: Int, beats: Int) {
   for streak in 0..streaks {
-    column = (streak * 37 + heading * frame * (4 + streak % 3)).floor_mod(picture.columns + 8) - 4
+    column = (streak * 37 + heading * beats * (4 + streak % 3)).floor_mod(picture.columns + 8) - 4
     scene.write(column, 1 + streak * 5 % 13, "─~──", ink(96, 120, 156))
   }
 }

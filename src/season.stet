@@ -111,7 +111,7 @@ pub fn Season.new(seed: Int, is_hard: Bool = false) -> Season {
 
   var rng = random.new(seed)
   site = Nest(wall.awkward_ledge(edit rng))
-  gales = wind.forecast(is_hard, edit rng)
+  gales = wind.pick_gales(is_hard, edit rng)
   crows = Bird.all.map(bird => Crow(bird))
   Season { site, is_hard, gales, crows, clutch: Clutch.new(), rng }
 }

@@ -1,6 +1,6 @@
 // The support view, which paints over the scene to show what's holding up the eggs.
 import extra/tui { Color, Style }
-import ./eggs { Keystone }
+import ./eggs { KeyHanger }
 import ./picture { Picture }
 import ./scene
 import ./scenery { ink }
@@ -40,13 +40,13 @@ fn egg_places(spring: Season) -> List<Cell> {
   if spring.clutch.lying.is_empty() { copy eggs.places[..] } else { spring.clutch.lying }
 }
 
-pub fn draw(edit painted: Picture, spring: Season, frame: Int, selected: Size? = none) {
+pub fn draw(edit painted: Picture, spring: Season, beats: Int, selected: Size? = none) {
   site = spring.site
   places = egg_places(spring)
-  key = eggs.keystone(site, places)
-  chains = places.map(place => eggs.chain_under(site, place, key?.piece))
+  key_hanger = eggs.find_key_hanger(site, places)
+  chains = places.map(place => eggs.chain_under(site, place, key_hanger?.piece))
   forecast = spring.forecast()
-  doomed: List<Size> = forecast?.pieces else []
+  at_risk: List<Size> = forecast?.pieces else []
 
   painted.fill(0, 0, picture.columns, wall.rows, paper(painted))
   bodies = site.surroundings().bodies
@@ -58,29 +58,29 @@ pub fn draw(edit painted: Picture, spring: Season, frame: Int, selected: Size? =
   // A cell has one color. So each layer gets its cells to itself, which lets its shapes show, and
   // keeps a safe piece from taking on the color of one that's at risk.
   draw_layer(edit painted, others, Outlook.safe.style)
-  draw_layer(edit painted, others.filter(((piece, _)) => doomed.has(piece)), Outlook.at_risk.style)
+  draw_layer(edit painted, others.filter(((piece, _)) => at_risk.has(piece)), Outlook.at_risk.style)
   draw_layer(edit painted, bearing, chain_style)
-  draw_layer(edit painted, bearing.filter(((piece, _)) => doomed.has(piece)), Style {
+  draw_layer(edit painted, bearing.filter(((piece, _)) => at_risk.has(piece)), Style {
     ..Outlook.at_risk.style,
     bold: true,
   })
 
-  draw_layer(edit painted, bearing.filter(((piece, _)) => piece == key?.piece), key_style)
+  draw_layer(edit painted, bearing.filter(((piece, _)) => piece == key_hanger?.piece), key_style)
   feathers = Style { color: painted.pick(:rgb(140, 150, 180), of_16: :white) }
-  scene.draw_weaver(edit painted, spring, frame, feathers)
+  scene.draw_weaver(edit painted, spring, beats, feathers)
   scene.draw_fixtures(edit painted, spring, ink(170, 185, 215))
   for place in places {
     painted.write(place.column, place.row, "○", ink(0, 170, 170))
   }
 
-  scene.draw_eggs(edit painted, spring, frame)
+  scene.draw_eggs(edit painted, spring, beats)
 
-  chain = chains.first_where(each => each.any(joint => joint.piece == key?.piece))
+  chain = chains.first_where(each => each.any(joint => joint.piece == key_hanger?.piece))
     else chains.max_by(each => each.size)
   for row, (text, style) in explanation(
     spring,
-    key,
-    doomed,
+    key_hanger,
+    at_risk,
     chain else panic("there's always a place"),
   ) {
     painted.write(panel_column, row + 1, text, style)
@@ -89,11 +89,14 @@ pub fn draw(edit painted: Picture, spring: Season, frame: Int, selected: Size? =
   legend(edit painted)
   if forecast is some(coming) { draw_forecast(edit painted, coming) }
 
-  // Only the selected piece may come after this. The keystone stays gold, since the panel says if
+  // Only the selected piece may come after this. The key hanger stays gold, since the panel says if
   // it would fall.
-  uncover(edit painted, bodies.filter(((piece, _)) => doomed.has(piece) and piece != key?.piece))
+  uncover(
+    edit painted,
+    bodies.filter(((piece, _)) => at_risk.has(piece) and piece != key_hanger?.piece),
+  )
   if selected is some(piece) {
-    style = style_of(piece == key?.piece, doomed.has(piece), is_in(chains, piece))
+    style = style_of(piece == key_hanger?.piece, at_risk.has(piece), is_in(chains, piece))
     painted.highlight(site.pieces.body(piece).dots, piece, style)
   }
 }
@@ -123,8 +126,8 @@ fn is_in(chains: [List<Joint>], piece: Size) -> Bool {
 
 fn explanation(
   spring: Season,
-  key: Keystone?,
-  doomed: [Size],
+  key_hanger: KeyHanger?,
+  at_risk: [Size],
   chain: [Joint],
 ) -> List<(Text, Style)> {
   pieces = spring.site.pieces
@@ -134,7 +137,7 @@ fn explanation(
   var lines: List<(Text, Style)> = [
     (if has_eggs { "HOLDING UP THE EGGS" } else { "READY TO HOLD UP EGGS" }, plain),
   ]
-  if key is some(hanger) {
+  if key_hanger is some(hanger) {
     source = pieces.all[hanger.piece].source else panic("a crow brought it")
     lines.push((words.capitalized(scene.name(pieces, hanger.piece)) + ",", key_style))
     lines.push(("stolen from {street.landmark(source)}.", key_style))
@@ -143,8 +146,10 @@ fn explanation(
     lines.push(("No hanger is taking the weight.", key_style))
   }
 
-  is_key_doomed = key is some(hanger) and doomed.has(hanger.piece)
-  lines.push((if is_key_doomed { "This hanger would fall!" } else { "" }, Outlook.at_risk.style))
+  is_hanger_at_risk = key_hanger is some(hanger) and at_risk.has(hanger.piece)
+  lines.push(
+    (if is_hanger_at_risk { "This hanger would fall!" } else { "" }, Outlook.at_risk.style)
+  )
   lines.push(
     (
       "An egg {if has_eggs { "lies" } else { "goes" }} on {scene.name(pieces, first.piece)}",
@@ -152,16 +157,16 @@ fn explanation(
     )
   )
 
-  lines + listing(spring, chain, key?.piece)
+  lines + listing(spring, chain, key_hanger?.piece)
 }
 
-// Gives each joint a row. A long chain keeps its ends, and the joint to the named hanger.
-fn listing(spring: Season, chain: [Joint], key: Size?) -> List<(Text, Style)> {
+// Gives each joint a row. A long chain keeps its ends, and the joint to the key hanger.
+fn listing(spring: Season, chain: [Joint], key_hanger: Size?) -> List<(Text, Style)> {
   last = chain.size - 1
-  to_key = chain.find_where(joint => joint.holder is :piece(piece) and piece == key)
+  to_hanger = chain.find_where(joint => joint.holder is :piece(piece) and piece == key_hanger)
   shown: List<Int> = if chain.size <= max_chain_rows {
     List.filled_by(chain.size, at => at)
-  } else if to_key is some(at) and at > 2 {
+  } else if to_hanger is some(at) and at > 2 {
     [0, at, last]
   } else {
     [0, 1, 2, last]
@@ -174,7 +179,7 @@ fn listing(spring: Season, chain: [Joint], key: Size?) -> List<(Text, Style)> {
     }
 
     joint = chain[at]
-    style = if at == to_key { key_style } else { chain_style }
+    style = if at == to_hanger { key_style } else { chain_style }
     lines.push((" └ {joint.grip.phrase} {words.holder(spring, joint.holder)}", style))
     next = at + 1
   }
@@ -182,7 +187,7 @@ fn listing(spring: Season, chain: [Joint], key: Size?) -> List<(Text, Style)> {
   lines
 }
 
-fn consequence(hanger: Keystone, has_eggs: Bool) -> Text {
+fn consequence(hanger: KeyHanger, has_eggs: Bool) -> Text {
   if hanger.would_fall > 0 and not has_eggs { return "No other chain backs it up." }
   if hanger.would_fall > 0 {
     return "Without it, {hanger.would_fall.with_noun("egg", "eggs")} would fall."

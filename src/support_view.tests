@@ -20,12 +20,12 @@ fn frame_of(spring: Season) -> Frame {
 // Returns the color that the legend gives each piece.
 pub fn legend_colors(spring: Season) -> List<Color> {
   places = egg_places(spring)
-  key = eggs.keystone(spring.site, places)
-  doomed: List<Size> = spring.forecast()?.pieces else []
-  chains = places.map(place => eggs.chain_under(spring.site, place, key?.piece))
+  key_hanger = eggs.find_key_hanger(spring.site, places)
+  at_risk: List<Size> = spring.forecast()?.pieces else []
+  chains = places.map(place => eggs.chain_under(spring.site, place, key_hanger?.piece))
   List.filled_by(spring.site.pieces.all.size, piece => {
-    if piece == key?.piece { return key_style.color }
-    if doomed.has(piece) { return Outlook.at_risk.style.color }
+    if piece == key_hanger?.piece { return key_style.color }
+    if at_risk.has(piece) { return Outlook.at_risk.style.color }
     if is_in(chains, piece) { chain_style.color } else { Outlook.safe.style.color }
   })
 }
@@ -63,9 +63,10 @@ test "no hanger is named when an egg hangs by twigs and string" {
   expect text.contains("No hanger is taking the weight.") and text.contains("└ tied to a peg")
 }
 
-test "the keystone is named, and just its cells are lit" {
+test "the key hanger is named, and just its cells are lit" {
   spring = spring_with_eggs(each(1, 3))
-  hanger = eggs.keystone(spring.site, spring.clutch.lying) else panic("no hanger holds the eggs")
+  hanger =
+    eggs.find_key_hanger(spring.site, spring.clutch.lying) else panic("no hanger holds the eggs")
   frame = frame_of(spring)
   expect frame.text().contains("HOLDING UP THE EGGS")
   expect frame.text().lower_ascii().contains(scene.name(spring.site.pieces, hanger.piece) + ",")
@@ -95,13 +96,13 @@ test "a long chain is shortened, and still ends at the wall" {
   expect lines.all(line => panel_column + line.char_count() <= picture.columns)
 }
 
-test "the named hanger isn't among the joints that a long chain leaves out" {
+test "the key hanger isn't among the joints that a long chain leaves out" {
   var spring = stocked(267, [(38, 2)])
   while spring.day() < 10 { _ = spring.tick() }
   text = frame_of(spring).text()
   expect text.contains("The maroon hanger,") and text.contains(" more joints")
   expect text.lines().any(line => line.contains(" └ ") and line.contains("the maroon hanger"))
-  _ = expect_a_true_keystone(spring)
+  _ = expect_a_true_key_hanger(spring)
 }
 
 test "wherever the hanger is in a chain, it's listed, and no joint goes uncounted" {
@@ -112,8 +113,8 @@ test "wherever the hanger is in a chain, it's listed, and no joint goes uncounte
     Joint { piece: at, holder: if at == size - 1 { :ledge } else { :piece(at + 1) }, grip: :tied }
   })
 
-  key = Keystone { piece: hanger, carries: 1, would_fall: 1, added_slack: 0 }
-  lines = explanation(spring, key, [], chain)[5..].map(((text, _)) => text)
+  key_hanger = KeyHanger { piece: hanger, carries: 1, would_fall: 1, added_slack: 0 }
+  lines = explanation(spring, key_hanger, [], chain)[5..].map(((text, _)) => text)
   expect lines.any(line => line.contains(scene.name(spring.site.pieces, hanger)))
   expect lines.size <= 6 and lines.last() == " └ tied to the ledge"
 
@@ -179,15 +180,17 @@ pub fn expect_a_true_forecast(spring: Season) {
     }
   }
 
-  key = eggs.keystone(spring.site, egg_places(spring))
-  expect text.contains("This hanger would fall!") == fallen.any(piece => piece == key?.piece)
+  key_hanger = eggs.find_key_hanger(spring.site, egg_places(spring))
+  expect text.contains("This hanger would fall!") == fallen.any(piece => piece == key_hanger?.piece)
 
   // Each of the other pieces that fall can be seen to be at risk, and no part of a safe one can.
   red = dots_at_risk(frame)
   falling = bodies.filter(((piece, _)) => fallen.has(piece)).flat_map(((_, body)) => body.dots)
   expect Set.of(falling).has_all(red)
   for (piece, body) in bodies {
-    if fallen.has(piece) and piece != key?.piece { expect body.dots.any(dot => red.has(dot)) }
+    if fallen.has(piece) and piece != key_hanger?.piece {
+      expect body.dots.any(dot => red.has(dot))
+    }
   }
 
   expect text.contains("Spring ends first if no egg comes.") == (can_lay and later.ticks < end)
@@ -262,7 +265,7 @@ test "a string that's at risk isn't hidden by the legend" {
   expect dots_at_risk(frame_of(spring)) == Set.of(site.surroundings().bodies[0].1.dots)
 }
 
-// What the panel can say of the named hanger, apart from a number of eggs.
+// What the panel can say of the key hanger, apart from a number of eggs.
 const no_backup = "No other chain backs it up."
 const looser_backup = "Only looser chains back it up."
 const equal_backup = "Other chains would do as well."
@@ -302,14 +305,14 @@ fn is_drawn(chain: [Joint], bodies: [(Size, Body)], inked: Map<Cell, Style>) -> 
     .all(dot => inked.get(dot.cell())?.color != Outlook.safe.style.color)
 }
 
-fn spelled_out(spring: Season, chain: [Joint], named: Size? = none) -> List<Text> {
+fn spelled_out(spring: Season, chain: [Joint], key_hanger: Size? = none) -> List<Text> {
   lies = if spring.clutch.lying.is_empty() { "goes" } else { "lies" }
   egg: List<Text> = ["An egg {lies} on {scene.name(spring.site.pieces, chain[0].piece)}"]
   joints = chain.map(joint => " └ {joint.grip.phrase} {words.holder(spring, joint.holder)}")
   if joints.size <= 5 { return egg + joints }
 
   last = joints.size - 1
-  if chain.find_where(joint => joint.piece == named) is some(at) and at > 3 {
+  if chain.find_where(joint => joint.piece == key_hanger) is some(at) and at > 3 {
     gap: List<Text> = if at < last {
       [" └ … {(last - at).with_noun("more joint", "more joints")}"]
     } else {
@@ -324,7 +327,7 @@ fn spelled_out(spring: Season, chain: [Joint], named: Size? = none) -> List<Text
 
 // Really tears each hanger out, to see which one the panel should name and what it should say.
 // Returns that sentence.
-fn expect_a_true_keystone(spring: Season) -> Text {
+fn expect_a_true_key_hanger(spring: Season) -> Text {
   frame = frame_of(spring)
   (site, text) = (spring.site, frame.text())
   has_eggs = not spring.clutch.lying.is_empty()
@@ -400,13 +403,13 @@ test "the panel names the hanger whose loss is worst, and says just what that lo
     var spring = stocked(seed)
     while spring.day() < 10 {
       _ = spring.tick()
-      if spring.ticks % 150 == 0 { said.add(expect_a_true_keystone(spring)) }
+      if spring.ticks % 150 == 0 { said.add(expect_a_true_key_hanger(spring)) }
     }
 
     // Thin the nest out a piece at a time, so that fewer and fewer chains are left.
     for piece in reverse 0..spring.site.pieces.all.size {
       spring = without(spring, piece)
-      said.add(expect_a_true_keystone(spring))
+      said.add(expect_a_true_key_hanger(spring))
     }
   }
 
@@ -420,9 +423,10 @@ fn colorless(style: Style) -> Style { Style { ..style, color: :usual, background
 
 test "with no color, the legend's key hanger doesn't look like its chain" {
   runs = frame_of(Season(1)).runs()[0]
-  key = runs.first_where(run => run.text == "⣿ key hanger") else panic("it isn't in the legend")
+  key_hanger =
+    runs.first_where(run => run.text == "⣿ key hanger") else panic("it isn't in the legend")
   chain = runs.first_where(run => run.text == "⣿ chain") else panic("it isn't in the legend")
-  expect colorless(key.style) != colorless(chain.style)
+  expect colorless(key_hanger.style) != colorless(chain.style)
 }
 
 test "every layer can be told from the others, on any terminal that has styles" {

@@ -153,7 +153,7 @@ fn draw(edit frame: Frame, app: App, palette: ColorSupport) {
   (left, top) = ((frame.columns - picture.columns) / 2, (frame.rows - rows) / 2)
   spring = app.spring
   painted = paint(app, palette)
-  frame.put(left, top, spread(words.calendar(spring), words.forecast(spring)), Style {
+  frame.put(left, top, spread(words.calendar(spring), words.gale_warning(spring)), Style {
     ..bar,
     bold: true,
   })

@@ -44,7 +44,7 @@ test "whatever is said in a spring fits on its row" {
     if app.beats % 10 == 0 {
       cell = Cell { column: app.beats / 10 % 45, row: 6 }
       said.add(words.at_cursor(app.spring, cell, scene.draw(app.spring, 0).piece_at(cell)))
-      said.add("{words.calendar(app.spring)} {words.forecast(app.spring)}")
+      said.add("{words.calendar(app.spring)} {words.gale_warning(app.spring)}")
       said.add("{words.bag(app.spring)} {words.ledger(app.spring)}")
     }
   }

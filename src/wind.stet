@@ -25,7 +25,7 @@ const exposed_rows = 2
 
 // The gales come on the same days each spring, and get worse. Every gust is reckoned from a gale's
 // peak, so a hard spring only has to raise those.
-pub fn forecast(is_hard: Bool, edit rng: Rng) -> List<Gale> {
+pub fn pick_gales(is_hard: Bool, edit rng: Rng) -> List<Gale> {
   claim result.map(gale => (gale.day, gale.peak.force)) == calendar.all_gales(is_hard)
 
   var gales = List<Gale>()

@@ -29,7 +29,7 @@ test "what's stripped lands downwind" {
 
 test "each gale is worse than the last" (seed: u32, is_hard: Bool) {
   var rng = random.new(seed)
-  gales = forecast(is_hard, edit rng)
+  gales = pick_gales(is_hard, edit rng)
   for at in 1..gales.size {
     expect gales[at].day > gales[at - 1].day and gales[at].peak.force > gales[at - 1].peak.force
   }

@@ -67,7 +67,7 @@ pub fn calendar(spring: Season) -> Text {
   "{progress}   {brood} {spring.clutch.lying.size}{if spring.is_hard { "   Hard" } else { "" }}"
 }
 
-pub fn forecast(spring: Season) -> Text {
+pub fn gale_warning(spring: Season) -> Text {
   if spring.ending is not none { return "The spring is over" }
   gale = spring.next_gale() else return "The gales are over"
   when = match gale.day - spring.day() {

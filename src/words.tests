@@ -137,7 +137,7 @@ test "the top row gives the day, the force and the side of the next gale" {
 
   spring = left_alone(Season(each(0..6)), (day - 1) * 120)
   side = if spring.gales[at].peak.from is :west { "west" } else { "east" }
-  expect forecast(spring) == "{warning} from the {side}"
+  expect gale_warning(spring) == "{warning} from the {side}"
   expect calendar(spring) == "Day {day}/20   Cup 0/9   Eggs 0"
 }
 

@@ -1,4 +1,4 @@
-// The lemmas behind what's said of the keystone.
+// The lemmas behind what's said of the key hanger.
 part of eggs
 
 proof fn bearers_show_the_harm(
