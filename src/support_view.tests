@@ -24,19 +24,19 @@ pub fn legend_colors(spring: Season) -> List<Color> {
   at_risk: List<Size> = spring.forecast()?.pieces else []
   chains = places.map(place => eggs.chain_under(spring.site, place, key_hanger?.piece))
   List.filled_by(spring.site.pieces.all.size, piece => {
-    if piece == key_hanger?.piece { return key_style.color }
-    if at_risk.has(piece) { return Outlook.at_risk.style.color }
-    if is_in(chains, piece) { chain_style.color } else { Outlook.safe.style.color }
+    if piece == key_hanger?.piece { return Layer.key_hanger.style.color }
+    if at_risk.has(piece) { return Layer.at_risk.style.color }
+    if is_in(chains, piece) { Layer.chain.style.color } else { Layer.safe.style.color }
   })
 }
 
 // Returns the dots that are drawn as at risk, apart from the legend's.
 fn dots_at_risk(frame: Frame) -> Set<Dot> {
   braille = [(0, 0), (0, 1), (0, 2), (1, 0), (1, 1), (1, 2), (0, 3), (1, 3)]
-  in_legend = Cell { column: 33, row: 0 }
+  legends_cell = Cell { column: 33, row: 0 }
   var dots = Set<Dot>()
   for glyph in dotted(frame) {
-    if glyph.style.color != Outlook.at_risk.style.color or glyph.cell == in_legend { continue }
+    if glyph.style.color != Layer.at_risk.style.color or glyph.cell == legends_cell { continue }
     for bit, (right, down) in braille {
       if (Int(glyph.letter) >> bit) % 2 == 1 {
         dots.add(Dot { x: 2 * glyph.cell.column + right, y: 4 * glyph.cell.row + down })
@@ -75,7 +75,12 @@ test "the key hanger is named, and just its cells are lit" {
   body = Map.of_pairs(spring.site.surroundings().bodies).get(hanger.piece) else panic("it fell")
   cells = Set.of(body.dots.map(dot => dot.cell()).filter(cell => not spring.site.pegs.has(cell)))
   lit = inked_cells(frame)
-    .filter_map((cell, style) => if style.color == key_style.color { cell } else { none })
+    .filter_map((cell, style) => if style.color == Layer.key_hanger.style.color {
+      cell
+    } else {
+      none
+    })
+
   expect Set.of(lit) == cells
 }
 
@@ -171,11 +176,11 @@ pub fn expect_a_true_forecast(spring: Season) {
 
   for cell, style in inked {
     pieces = sharing.get(cell) else panic("no piece is there")
-    if style.color == Outlook.at_risk.style.color {
+    if style.color == Layer.at_risk.style.color {
       expect pieces.any(piece => fallen.has(piece))
-    } else if style.color == Outlook.safe.style.color {
+    } else if style.color == Layer.safe.style.color {
       expect not pieces.any(piece => fallen.has(piece))
-    } else if style.color != key_style.color {
+    } else if style.color != Layer.key_hanger.style.color {
       expect not pieces.all(piece => fallen.has(piece))
     }
   }
@@ -237,7 +242,7 @@ test "a twig that's at risk isn't painted over by safe pieces" {
 
   twig = Map.of_pairs(spring.site.surroundings().bodies).get(20) else panic("it isn't in the nest")
   inked = inked_cells(frame_of(spring))
-  expect twig.dots.any(dot => inked.get(dot.cell())?.color == Outlook.at_risk.style.color)
+  expect twig.dots.any(dot => inked.get(dot.cell())?.color == Layer.at_risk.style.color)
 }
 
 test "a twig that's at risk isn't hidden by the eggs' chains" {
@@ -302,7 +307,7 @@ fn tightest_chains(site: nest.Nest, place: Cell) -> List<List<Joint>> {
 // Whether no cell of this chain's pieces is drawn as safe and outside the chains.
 fn is_drawn(chain: [Joint], bodies: [(Size, Body)], inked: Map<Cell, Style>) -> Bool {
   dots_of(bodies.filter(((piece, _)) => chain.any(joint => joint.piece == piece)))
-    .all(dot => inked.get(dot.cell())?.color != Outlook.safe.style.color)
+    .all(dot => inked.get(dot.cell())?.color != Layer.safe.style.color)
 }
 
 fn spelled_out(spring: Season, chain: [Joint], key_hanger: Size? = none) -> List<Text> {
