@@ -124,6 +124,9 @@ pub fn Picture.pixel(edit self, dot: Dot, style: Style) {
 }
 
 // Returns the number of the nearest of the 16 colors, in which 8 to 15 are the bright shades.
+//
+// extra/tui picks that color as it writes to the terminal, and has no call that returns it. A copy
+// of its rule could disagree with what's shown, so this reads the escape code that it would send.
 fn nearest_of_16(color: Color) -> Int {
   sent = tui.format_runs([tui.Run { text: " ", style: Style { color } }], :ansi16)
   match sent.cut('m').0.cut_last(';').1?.to_int() {

@@ -13,6 +13,8 @@ import ./wall
 // How long a gust stays in sight, in ticks.
 const ticks_per_gust = 16
 
+pub const eggshell = ink(0, 170, 170)
+
 // Each hanger has its own color, so that it can be told from the rest.
 table Paint | color: Color {
   red       | :rgb(210, 30, 30)
@@ -126,7 +128,7 @@ pub fn draw_eggs(edit scene: Picture, spring: Season, beats: Int) {
       beak = if (beats / 3 + at) % 3 == 0 { "∧" } else { "V" }
       scene.write(place.column, place.row - 1, beak, Style { ..ink(225, 60, 70), bold: true })
     } else {
-      scene.write(place.column, place.row, "●", Style { ..ink(0, 170, 170), bold: true })
+      scene.write(place.column, place.row, "●", Style { ..eggshell, bold: true })
     }
   }
 }
@@ -232,7 +234,7 @@ fn draw_falls(edit scene: Picture, spring: Season) {
       }
       :egg(from) => {
         row = from.row + (ground_row - from.row) * age * age / (ticks_to_fall - 1).pow(2)
-        scene.write(from.column, row, if row == ground_row { "*" } else { "●" }, ink(0, 170, 170))
+        scene.write(from.column, row, if row == ground_row { "*" } else { "●" }, eggshell)
       }
     }
   }

@@ -58,18 +58,8 @@ fn building(edit scene: Picture, is_stormy: Bool) {
   width = Cover.awning.last - Cover.awning.first + 1
   scene.fill(Cover.awning.first, 16, width, 3, :rgb(176, 172, 168))
   for at in 0..width {
-    scene.write(
-      Cover.awning.first + at,
-      15,
-      "█",
-      if at % 2 == 0 { ink(200, 60, 60) } else { ink(255, 255, 255) },
-    )
-    scene.write(
-      Cover.awning.first + at,
-      16,
-      "▀",
-      if at % 2 == 0 { ink(200, 60, 60) } else { ink(255, 255, 255) },
-    )
+    stripe = if at % 2 == 0 { ink(200, 60, 60) } else { ink(255, 255, 255) }
+    scene.stamp(Cover.awning.first + at, 15, ["█", "▀"], stripe)
   }
 }
 

@@ -39,9 +39,7 @@ pub fn draw(edit painted: Picture, spring: Season, beats: Int, selected: Size? =
   feathers = Style { color: painted.pick(:rgb(140, 150, 180), of_16: :white) }
   scene.draw_weaver(edit painted, spring, beats, feathers)
   scene.draw_fixtures(edit painted, spring, ink(170, 185, 215))
-  for place in survey.places {
-    painted.write(place.column, place.row, "○", ink(0, 170, 170))
-  }
+  for place in survey.places { painted.write(place.column, place.row, "○", scene.eggshell) }
 
   scene.draw_eggs(edit painted, spring, beats)
   draw_panel(edit painted, spring, survey)

@@ -93,12 +93,17 @@ fn keys(edit app: App) {
     if ui.is_pressed(:enter) { app.use_peg() }
     if ui.is_pressed(:tab) { app.select(1) }
     if ui.is_pressed(:tab, mods: :shift) { app.select(-1) }
-    if ui.is_pressed(:char('w')) { app.use_peanut(paint(app).piece_at(app.cursor)) }
+    if ui.is_pressed(:char('w')) { app.use_peanut(piece_at_cursor(app)) }
   }
 
   if ui.is_pressed(:char(' ')) { app.is_paused = not app.is_paused }
   if ui.is_pressed(:char('f')) { app.is_fast = not app.is_fast }
 }
+
+// Where pieces share a cell, the one on top depends on the view and on all that it draws. So this
+// paints the picture, which keeps w to the piece that's seen and described. It costs one more
+// picture for each press.
+fn piece_at_cursor(app: App) -> Size? { paint(app).piece_at(app.cursor) }
 
 fn key_line(app: App) -> Text {
   if app.spring.ending is not none {
