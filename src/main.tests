@@ -3,6 +3,7 @@ import sockets { FakeSignals }
 import system { FakeEnv, FakeLog, FakeStdin, FakeStdout }
 import unix { FakeTerminal }
 import extra/tui
+import ./play/player { down, left, right }
 import ./readback { glyphs, hue }
 
 with Env = FakeEnv.new(),
@@ -48,6 +49,13 @@ test "--hard starts a hard spring" {
   expect Stdout.out.contains(if is_hard { "force 9" } else { "force 8" })
 }
 
+// Returns the screen as it was before the terminal was put back.
+fn last_screen() -> tui.Frame {
+  var screen = tui.Pane.new(80, 24, 0)
+  _ = screen.push(Stdout.out.cut_bytes("\x1b[?1049l").0)
+  screen.frame(0)
+}
+
 test "with 16 colors, the navy and silver hangers and I can be seen on a gale's day" {
   run_as_written()
   (Env.arguments, Env.vars["TERM"]) = (["--seed", "0"], "xterm")
@@ -57,14 +65,28 @@ test "with 16 colors, the navy and silver hangers and I can be seen on a gale's 
   Stdin.after(50s, "q")
   expect main() == 0
 
-  // This is the screen as it was before the terminal was put back.
-  var screen = tui.Pane.new(80, 24, 0)
-  _ = screen.push(Stdout.out.cut_bytes("\x1b[?1049l").0)
-  expect screen.frame(0).text().contains("Day 5/20")
+  screen = last_screen()
+  expect screen.text().contains("Day 5/20")
 
-  street = glyphs(screen.frame(0)).filter(each => 17 <= each.cell.row <= 19 and each.letter != ' ')
+  street = glyphs(screen).filter(each => 17 <= each.cell.row <= 19 and each.letter != ' ')
   me = street.filter(each => 73 <= each.cell.column <= 75 and each.style.bold)
   hangers = street.filter(each => each.letter == '∆' and each.cell.column is 66 | 70)
   expect me.size == 6 and hangers.size == 3
   for each in me + hangers { expect hue(each.style.color) != hue(each.style.background) }
+}
+
+test "the spring in README.md hatches four chicks, however soon I pause" {
+  set_time_limit(120s)
+  run_as_written()
+  Env.arguments = ["--seed", "644"]
+  pegs = "p\r" + left.repeat(26) + "\r" + right.repeat(19) + down.repeat(6) + "\rp"
+  bag = left.repeat(5) + "h".repeat(12) + "t".repeat(18) + "s".repeat(6)
+  Stdin.after(1s, "\r")
+  Stdin.after(each(1010ms, 6s), " ")
+  Stdin.after(10s, pegs + bag + right.repeat(8) + " ")
+  Stdin.after(245s, "q")
+  expect main() == 0
+  expect last_screen()
+    .text()
+    .contains("The nest stood through the gales, and 4 chicks have hatched!")
 }
