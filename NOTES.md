@@ -33,7 +33,7 @@ None.
 ### The nest and the pegs
 - A hold is 13 less the slack of the piece's tightest chain, and at least 1, plus 1 for each further joint, up to 3. A hook, a knot or a woven joint has 1 slack, a balanced rest 2 and a lean 3. The ledge adds 3.
 - A piece may be braced by something that hangs only from it. A twig on the ledge has a hold of 8, and 9 with a string dangling from it.
-- A position holds if there's room, and the piece is hooked, tied or balanced there. Tries are judged as the nest is when the crow decides, and in a tie it keeps the earlier. One crow tries positions or weaves at a time.
+- A position holds if there's room, and the piece is hooked, tied or balanced there. Nothing is built where the eggs go, or over them. Tries are judged as the nest is when the crow decides, and in a tie it keeps the earlier. One crow tries positions or weaves at a time.
 - String has to be tied to a peg or a piece, and lashes the pieces that it crosses. Nothing hooks or ties to the ledge.
 - A new peg holds nothing until a crow uses it, and can't go on a piece or the ledge, or inside the nest's outline.
 - Enter pulls a peg that holds nothing at once. On one that holds any piece it gives a warning, and pulls it only while that's on the screen. The warning goes after 3.5 seconds of play, when I move or act, or when news replaces it. News of a piece that's kept or dropped doesn't, even if the peg then holds more than it said.

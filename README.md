@@ -67,4 +67,4 @@ The proofs take the geometry as given, and they don't show that the game can't c
 - It's only tested that the crows get things done: that they find and try pieces, that they finish a weave, and that the hen really lays. The same goes for the cat, and for how long things take.
 - Six springs with no offer are compared with a record of every tick.
 
-No test looks at the scenery that has no part in the rules.
+Most of the scenery isn't tested at all.
